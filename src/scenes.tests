@@ -1,0 +1,34 @@
+// What the scenes share. A scene runs the real server beside an empty database, on a simulated
+// network, and on a clock that starts on Monday 2027-03-01 just after 09:00 UTC.
+import json
+import keys { FakeKeys }
+import server/db { Schema }
+import server/scenarios { TestClient, as_user }
+import server/test_db
+import ./database
+import ./main
+
+const admin_token: Str = "the admin's token for tests"
+
+// The test database accepts any client, so its password is empty.
+pub fn server_keys() -> FakeKeys {
+  FakeKeys.with_keys([("DATABASE_URL", "".bytes), ("ADMIN_TOKEN", admin_token.bytes)])
+}
+
+pub fn with_server(scene: fn()) { test_db.run(main.main, database.Migrations.steps, scene) }
+
+fn with_token(name: Str, token: Str) -> TestClient {
+  as_user(name).with_header("authorization", "Bearer {token}")
+}
+
+pub fn admin() -> TestClient { with_token("admin", admin_token) }
+
+pub data Account { id: Int, client: TestClient }
+
+pub fn new_account(name: Str) -> Account {
+  id = admin().post("/accounts", json.object().put("name", name).finish()).int_at("id")
+  Account {
+    id,
+    client: with_token(name, admin().post("/accounts/{id}/token", "").text_at("token")),
+  }
+}

@@ -1,11 +1,17 @@
 // Who is calling, and which rows they may reach. A statement takes each table from one of these
 // functions, and the library adds the owner's condition, so a handler can't forget it.
 
+import error
+import json { Json }
 import keys
 import sql { Row }
 import server/auth
-import server/http { Staff }
-import server/tables
+import server/db { Tx }
+import server/http { SignedIn, Staff }
+import server/owned
+import server/row_ids
+import server/tables { Admits, OfTenant }
+import server/verbs
 
 // ## Accounts
 
@@ -45,3 +51,82 @@ pub fn sign_in(request: http.SignInRequest, admin_token: keys.Key) -> auth.SignI
 pub fn accounts(admin: Staff<Text>) -> sql.Writable<Accounts, sql.Everyone> {
   Accounts.whole().for_staff(admin).where("id <> {admin_id}")
 }
+
+// ## Roles at a hotel
+// A handler whose first parameter is a Member or an Owner runs only for such a person at the hotel
+// in its path. Anyone who doesn't work there gets 404.
+
+// In order of rank. Each may do all that those before it may.
+pub type Role = clerk | manager | owner
+pub Role is Json
+pub Role is Row
+
+data Membership is Row { role: Role }
+type Members = tables.Seats<Membership>
+
+pub data AtHotel { hotel: Text }
+
+fn admit_as(least: Role, user: SignedIn<Text>, hotel: Str, edit tx: Tx) -> Member {
+  // The lock lets an owner change their own role. Clerks' writes don't have to take turns.
+  (tenant, membership) = Members.admit_in(edit tx, user.owner(), hotel, lock: least is :owner)
+  if Int(membership.role) < Int(least) { fail error.forbidden() }
+  Member { tenant, account: user.id }
+}
+
+pub check Member { tenant: owned.Tenant, account: Text }
+
+pub Member is verbs.Caller<Text> {
+  checks = ["member"]
+  fn admit(take by: SignedIn<Text>, given: AtHotel, edit tx: Tx) -> Member {
+    admit_as(:clerk, by, given.hotel, edit tx)
+  }
+}
+
+pub check Owner { member: Member }
+
+pub Owner is verbs.Caller<Text> {
+  checks = ["member", "manager", "owner"]
+  fn admit(take by: SignedIn<Text>, given: AtHotel, edit tx: Tx) -> Owner {
+    Owner { member: admit_as(:owner, by, given.hotel, edit tx) }
+  }
+}
+
+// Makes the user the owner of a new hotel, whose row the caller then adds.
+pub fn found_hotel(edit tx: Tx, user: SignedIn<Text>) -> Owner {
+  tenant = owned.create_tenant(edit tx, user.owner(), Role.owner.name)
+  Owner { member: Member { tenant, account: user.id } }
+}
+
+pub fn Owner.members(self) -> sql.Writable<Members> { Members.writable(@member.tenant) }
+
+// Anyone may give up their own seat, since an owner doesn't need their consent to give them one.
+pub fn Member.resignation(self) -> sql.Statement {
+  "delete from {Members.writable(@tenant)} where who = {@account}"
+}
+
+data AccountId is Row { id: Int }
+
+// Ids are handed out in order, so a seat for one that isn't in use would go to a stranger later.
+pub fn Owner.can_hire(self, edit tx: Tx, account: Int) -> Bool {
+  tx.find<AccountId>(Accounts.whole().any_owner_read<AccountId>("true"), account) is not none
+}
+
+// ## A hotel's tables
+
+pub type Hotels {}
+
+Hotels is tables.OfTenant {
+  name = "hotel"
+  tenant_column = "id"
+}
+
+pub Hotels is row_ids.Table {
+  fn column() -> row_ids.Column { Hotels.whole().ids_in("id") }
+}
+
+pub fn workplaces(user: SignedIn<Text>) -> sql.Rows<Hotels> {
+  Hotels.readable_in(Members.tenants_of(user.owner()))
+}
+
+pub fn Member.hotel(self) -> sql.Rows<Hotels> { Hotels.readable(@tenant) }
+pub fn Owner.hotel(self) -> sql.Writable<Hotels> { Hotels.writable(@member.tenant) }

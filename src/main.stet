@@ -12,9 +12,11 @@ import server/http
 import ./access
 import ./accounts
 import ./database
+import ./hotels
 
 fn add_routes(edit router: http.Router<Text>) {
   accounts.add_routes(edit router)
+  hotels.add_routes(edit router)
   router.health("/healthz", () => true)
 }
 

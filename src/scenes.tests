@@ -32,3 +32,28 @@ pub fn new_account(name: Str) -> Account {
     client: with_token(name, admin().post("/accounts/{id}/token", "").text_at("token")),
   }
 }
+
+// A hotel, with the path that its routes are under.
+pub data Inn { path: Text, owner: TestClient, owner_id: Int }
+
+pub fn add_hotel(owner: Account, name: Str, rooms: Int, records_from: Str = "2025-01-01") -> Inn {
+  body = json.object()
+    .put("name", name)
+    .put("rooms", rooms)
+    .put("currency", "EUR")
+    .put("time_zone", "Europe/Paris")
+    .put("records_from", records_from)
+  id = owner.client.post("/hotels", body.finish()).text_at("id")
+  Inn { path: "/hotels/{id}", owner: owner.client, owner_id: owner.id }
+}
+
+pub fn open_hotel(owner: Str, rooms: Int = 10, records_from: Str = "2025-01-01") -> Inn {
+  add_hotel(new_account(owner), "{owner}'s inn", rooms, records_from)
+}
+
+pub fn hire(inn: Inn, name: Str, role: Str) -> Account {
+  account = new_account(name)
+  body = json.object().put("role", role).finish()
+  expect inn.owner.put("{inn.path}/members/{account.id}", body).status() == 200
+  account
+}

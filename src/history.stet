@@ -1,0 +1,113 @@
+// What a stay was on each day since it was booked. A change never overwrites anything: it ends one
+// version and begins the next, so the books can be rebuilt as they were at the end of any day.
+import json { Json }
+import sql { Row }
+import ./calendar { Day }
+
+// In the hotel's own currency.
+pub type Money = Decimal(2)
+pub type Rate = Money where 0 <= it <= 1_000_000_000
+
+pub type CustomerType = leisure | business | group | other
+pub CustomerType is Json
+pub CustomerType is Row
+
+// One room, at `rate` a night.
+pub data Terms { check_in: Day, check_out: Day, customer_type: CustomerType, rate: Rate }
+  where check_in < check_out
+
+// `until` is the day on which it was changed or canceled.
+pub data Version { terms: Terms, since: Day, until: Day? }
+
+// Whether it was on the books at the end of that day.
+pub fn Version.stood_on(self, day: Day) -> Bool {
+  @since <= day and not (@until is some(end) and end <= day)
+}
+
+pub type History { pub readonly versions: List<Version> }
+  claim @versions.size >= 1
+  claim every version in @versions {
+    if version.until is some(end) { version.since <= end }
+  }
+  claim every i in 1..@versions.size {
+    @versions[i - 1].until is some(end) and end <= @versions[i].since
+  }
+
+pub type Refusal = canceled | not_canceled | out_of_order
+
+// The terms of each version that stood on that day.
+pub spec fn History.terms_on(self, day: Day) -> [Terms] {
+  @versions.filter(version => version.stood_on(day)).map(version => version.terms)
+}
+
+// However often a stay was changed, it's never on the books twice.
+pub proof fn stands_at_most_once(history: History, day: Day) {
+  claim history.terms_on(day).size <= 1
+}
+
+pub fn History.book(terms: Terms, day: Day) -> History {
+  claim every other: Day {
+    result.terms_on(other) == if other < day { [] } else { [terms] }
+  }
+
+  History { versions: [Version { terms, since: day, until: none }] }
+}
+
+// Returns none if the versions overlap or are out of order.
+pub fn History.restore(take versions: List<Version>) -> History? {
+  claim if result is some(history) { history.versions == old versions }
+
+  if versions.is_empty() { return none }
+  if versions.any(version => version.until is some(end) and end < version.since) { return none }
+  for i in 1..versions.size {
+    if try versions[i - 1].until > versions[i].since { return none }
+  }
+
+  History { versions }
+}
+
+pub fn History.latest(self) -> Version { @versions[@versions.size - 1] }
+
+pub fn History.canceled_on(self) -> Day? { @latest().until }
+
+pub fn History.cancel(edit self, day: Day) {
+  claim succeeds == ((old self).canceled_on() is none and (old self).latest().since <= day)
+  claim if fails { self == old self }
+  claim every other: Day {
+    if succeeds {
+      @terms_on(other) == if other < day { (old self).terms_on(other) } else { [] }
+    }
+  }
+
+  if @canceled_on() is not none { fail Refusal.canceled }
+  if day < @latest().since { fail Refusal.out_of_order }
+  @versions[@versions.size - 1].until = day
+}
+
+// Puts a canceled stay back on the books. It stays off them for the days in between.
+pub fn History.reinstate(edit self, terms: Terms, day: Day) {
+  claim succeeds == ((old self).canceled_on() is some(end) and end <= day)
+  claim if fails { self == old self }
+  claim every other: Day {
+    if succeeds {
+      @terms_on(other) == if other < day { (old self).terms_on(other) } else { [terms] }
+    }
+  }
+
+  end = @canceled_on() else fail Refusal.not_canceled
+  if day < end { fail Refusal.out_of_order }
+  @versions.push(Version { terms, since: day, until: none })
+}
+
+pub fn History.change(edit self, terms: Terms, day: Day) {
+  claim succeeds == ((old self).canceled_on() is none and (old self).latest().since <= day)
+  claim if fails { self == old self }
+  claim every other: Day {
+    if succeeds {
+      @terms_on(other) == if other < day { (old self).terms_on(other) } else { [terms] }
+    }
+  }
+
+  @cancel(day)
+  @reinstate(terms, day)
+}

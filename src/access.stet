@@ -130,3 +130,25 @@ pub fn workplaces(user: SignedIn<Text>) -> sql.Rows<Hotels> {
 
 pub fn Member.hotel(self) -> sql.Rows<Hotels> { Hotels.readable(@tenant) }
 pub fn Owner.hotel(self) -> sql.Writable<Hotels> { Hotels.writable(@member.tenant) }
+
+pub type Stays {}
+
+Stays is tables.OfTenant {
+  name = "stay"
+  tenant_column = "hotel_id"
+}
+
+pub Stays is row_ids.Table {
+  Key = Int
+  fn column() -> row_ids.Column { Stays.whole().ids_in("id") }
+}
+
+pub type Versions {}
+
+Versions is tables.OfTenant {
+  name = "stay_version"
+  tenant_column = "hotel_id"
+}
+
+pub fn Member.stays(self) -> sql.Writable<Stays> { Stays.writable(@tenant) }
+pub fn Member.versions(self) -> sql.Writable<Versions> { Versions.writable(@tenant) }

@@ -18,6 +18,11 @@ fn set_up_hotel(name: Str) -> Customer {
   _ = inn.owner.delete("{inn.path}/members/{hire(inn, "{name} temp", "clerk").id}")
   _ = inn.owner.patch(inn.path, `{"rooms":11}`)
 
+  stay = scenes.book(inn, "{name}-1", "2027-03-01", "2027-03-03", "2027-02-01")
+  _ = inn.owner.post("{stay}/changes", `{"rate":120}`)
+  _ = inn.owner.post("{stay}/cancellation", `{}`)
+  _ = inn.owner.post("{stay}/reinstatement", `{"reinstated_on":"2027-03-01"}`)
+
   Customer {
     people: [inn.owner, manager, clerk],
     refused: [

@@ -42,5 +42,51 @@ pub Migrations is db.Schema {
       "exists (select 1 from st_seat where tenant = hotel.id and role = 'owner')",
       message: "a hotel has to keep an owner",
     ),
+    db.step(
+      "create_stay",
+      """
+        create table stay (
+          hotel_id text not null references hotel,
+          id bigserial unique,
+          reference text not null,
+          primary key (hotel_id, id),
+          constraint stay_entered_once unique (hotel_id, reference));
+        create table stay_version (
+          hotel_id text not null,
+          stay_id bigint not null,
+          number integer not null,
+          since date not null,
+          until date check (until >= since),
+          check_in date not null,
+          check_out date not null check (check_out > check_in),
+          customer_type text not null,
+          rate numeric(12, 2) not null check (rate >= 0),
+          primary key (hotel_id, stay_id, number),
+          foreign key (hotel_id, stay_id) references stay)
+        """,
+    ),
+
+    // Together these keep a stay's versions from overlapping, and its past as it was.
+    db_rules.on_insert(
+      "version_follows_the_last",
+      "stay_version",
+      """
+        new.number = 0 or exists (
+          select 1 from stay_version last
+          where last.hotel_id = new.hotel_id and last.stay_id = new.stay_id
+            and last.number = new.number - 1 and last.until <= new.since)
+        """,
+    ),
+    db_rules.on_update(
+      "version_is_only_ended",
+      "stay_version",
+      """
+        old.until is null
+        and (new.stay_id, new.number, new.since) = (old.stay_id, old.number, old.since)
+        and (new.check_in, new.check_out) = (old.check_in, old.check_out)
+        and (new.customer_type, new.rate) = (old.customer_type, old.rate)
+        """,
+    ),
+    db_rules.on_delete("version_is_kept", "stay_version", "false"),
   ]
 }

@@ -11,7 +11,7 @@ import server/row
 import server/row_ids { Id }
 import server/verbs { Verbs }
 import ./access { Hotels, Member, Owner, Role }
-import ./calendar { Date }
+import ./calendar { Date, Day }
 
 pub fn add_routes(edit router: http.Router<Text>) {
   router.change("POST /hotels", add_hotel)
@@ -55,6 +55,11 @@ fn Details.check_time_zone(self) {
 
 pub fn find(member: Member, edit tx: Tx) -> Hotel {
   row.required(tx.one<Hotel>("select * from {member.hotel()}"))
+}
+
+pub fn today(hotel: Hotel) -> Day {
+  zone = tzdata.load(hotel.details.value.time_zone) else panic("a saved time zone was checked")
+  zone.to_local(Clock.now()).date.day_number()
 }
 
 fn add_hotel(user: SignedIn<Text>, edit tx: Tx, new: Details) -> Created<Hotel> {

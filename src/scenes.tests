@@ -2,6 +2,7 @@
 // network, and on a clock that starts on Monday 2027-03-01 just after 09:00 UTC.
 import json
 import keys { FakeKeys }
+import sql
 import server/db { Schema }
 import server/scenarios { TestClient, as_user }
 import server/test_db
@@ -56,4 +57,45 @@ pub fn hire(inn: Inn, name: Str, role: Str) -> Account {
   body = json.object().put("role", role).finish()
   expect inn.owner.put("{inn.path}/members/{account.id}", body).status() == 200
   account
+}
+
+pub fn stay_body(
+  reference: Str,
+  check_in: Str,
+  check_out: Str,
+  booked_on: Str,
+  customer_type: Str = "leisure",
+  rate: Int = 100,
+) -> Text {
+  json.object()
+    .put("reference", reference)
+    .put("check_in", check_in)
+    .put("check_out", check_out)
+    .put("booked_on", booked_on)
+    .put("customer_type", customer_type)
+    .put("rate", rate)
+    .finish()
+}
+
+// Returns the new stay's path.
+pub fn book(
+  inn: Inn,
+  reference: Str,
+  check_in: Str,
+  check_out: Str,
+  booked_on: Str,
+  customer_type: Str = "leisure",
+  rate: Int = 100,
+) -> Text {
+  body = stay_body(reference, check_in, check_out, booked_on, customer_type, rate)
+  "{inn.path}/stays/{inn.owner.post("{inn.path}/stays", body).int_at("id")}"
+}
+
+// Sends a statement straight to the database, as another program might.
+pub fn is_refused(statement: Sql) -> Bool {
+  with db.Pool = db.new_pool(), db.Db = test_db.of_scene() {
+    db.transaction(tx => tx.execute(db.unchecked(statement))) catch _ { return true }
+  }
+
+  false
 }

@@ -1,0 +1,69 @@
+// Loads and saves stays' histories, which have a row for each version.
+import sql { Row }
+import server/db { Tx }
+import ./access { Member }
+import ./calendar { Date }
+import ./history { CustomerType, History, Rate, Terms, Version }
+
+data VersionRow is Row {
+  stay_id: Int,
+  number: Int,  // Its position in the history.
+  since: Date,
+  until: Date?,
+  check_in: Date,
+  check_out: Date,
+  customer_type: CustomerType,
+  rate: Rate,
+}
+
+fn VersionRow.of(stay_id: Int, number: Int, version: Version) -> VersionRow {
+  VersionRow {
+    stay_id,
+    number,
+    since: calendar.date_of(version.since),
+    until: version.until.map(calendar.date_of),
+    check_in: calendar.date_of(version.terms.check_in),
+    check_out: calendar.date_of(version.terms.check_out),
+    customer_type: version.terms.customer_type,
+    rate: version.terms.rate,
+  }
+}
+
+fn VersionRow.version(self) -> Version {
+  terms = Terms {
+    check_in: @check_in.day_number(),
+    check_out: @check_out.day_number(),
+    customer_type: @customer_type,
+    rate: @rate,
+  }
+
+  Version { terms, since: @since.day_number(), until: @until.map(date => date.day_number()) }
+}
+
+// Returns a history for each id, in the same order. Each has to be that of one of the hotel's
+// stays.
+pub fn load(member: Member, edit tx: Tx, ids: [Int]) -> List<History> {
+  rows = tx.all<VersionRow>(
+    "select * from {member.versions()} where stay_id = any({ids}) order by number"
+  )
+
+  ids.map(id => {
+    History.restore(rows.filter(row => row.stay_id == id).map(row => row.version()))
+      else panic("the database keeps each stay's versions in order")
+  })
+}
+
+// Writes the difference from `saved`, which are the versions that the stay had when it was loaded.
+pub fn save(member: Member, edit tx: Tx, id: Int, saved: [Version], history: History) {
+  for number, version in history.versions {
+    row = VersionRow.of(id, number, version)
+    if number >= saved.size {
+      tx.insert(member.versions(), row)
+    } else if version != saved[number] {
+      tx.must_change("""
+        update {member.versions()} set until = {row.until}
+        where stay_id = {id} and number = {number}
+        """)
+    }
+  }
+}

@@ -152,3 +152,17 @@ Versions is tables.OfTenant {
 
 pub fn Member.stays(self) -> sql.Writable<Stays> { Stays.writable(@tenant) }
 pub fn Member.versions(self) -> sql.Writable<Versions> { Versions.writable(@tenant) }
+
+pub type Outages {}
+
+Outages is tables.OfTenant {
+  name = "outage"
+  tenant_column = "hotel_id"
+}
+
+pub Outages is row_ids.Table {
+  Key = Int
+  fn column() -> row_ids.Column { Outages.whole().ids_in("id") }
+}
+
+pub fn Member.outages(self) -> sql.Writable<Outages> { Outages.writable(@tenant) }

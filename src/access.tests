@@ -23,6 +23,9 @@ fn set_up_hotel(name: Str) -> Customer {
   _ = inn.owner.post("{stay}/cancellation", `{}`)
   _ = inn.owner.post("{stay}/reinstatement", `{"reinstated_on":"2027-03-01"}`)
 
+  outage = scenes.take_out(inn, 1, "2027-03-01", "2027-03-05").int_at("id")
+  _ = inn.owner.patch("{inn.path}/outages/{outage}", json.object().put("reason", name).finish())
+
   Customer {
     people: [inn.owner, manager, clerk],
     refused: [

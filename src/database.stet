@@ -88,5 +88,33 @@ pub Migrations is db.Schema {
         """,
     ),
     db_rules.on_delete("version_is_kept", "stay_version", "false"),
+    db.step(
+      "create_outage",
+      """
+        create table outage (
+          id bigserial primary key,
+          hotel_id text not null references hotel,
+          first_night date not null,
+          back_on date not null check (back_on > first_night),
+          rooms integer not null check (rooms > 0),
+          reason text not null);
+        create index outage_by_end on outage (hotel_id, back_on, id)
+        """,
+    ),
+
+    // The running total of the rooms that go out and come back is how many are out each night.
+    db_rules.always(
+      "outages_fit_the_hotel",
+      "hotel",
+      """
+        rooms >= all (
+          select sum(step.rooms) over (order by step.day)
+          from (
+            select first_night as day, rooms from outage where hotel_id = hotel.id
+            union all
+            select back_on, -rooms from outage where hotel_id = hotel.id) step)
+        """,
+      message: "a night would have more rooms out of service than the hotel has",
+    ),
   ]
 }

@@ -13,12 +13,14 @@ import ./access
 import ./accounts
 import ./database
 import ./hotels
+import ./outages
 import ./stays
 
 fn add_routes(edit router: http.Router<Text>) {
   accounts.add_routes(edit router)
   hotels.add_routes(edit router)
   stays.add_routes(edit router)
+  outages.add_routes(edit router)
   router.health("/healthz", () => true)
 }
 

@@ -4,7 +4,7 @@ import json
 import keys { FakeKeys }
 import sql
 import server/db { Schema }
-import server/scenarios { TestClient, as_user }
+import server/scenarios { Reply, TestClient, as_user }
 import server/test_db
 import ./database
 import ./main
@@ -89,6 +89,11 @@ pub fn book(
 ) -> Text {
   body = stay_body(reference, check_in, check_out, booked_on, customer_type, rate)
   "{inn.path}/stays/{inn.owner.post("{inn.path}/stays", body).int_at("id")}"
+}
+
+pub fn take_out(inn: Inn, rooms: Int, first_night: Str, back_on: Str) -> Reply {
+  body = json.object().put("rooms", rooms).put("first_night", first_night).put("back_on", back_on)
+  inn.owner.post("{inn.path}/outages", body.finish())
 }
 
 // Sends a statement straight to the database, as another program might.

@@ -1,0 +1,66 @@
+// The routes for rooms that are out of service. The database refuses a change that would leave a
+// night with more of them than the hotel has.
+import error
+import format
+import json { Json }
+import sql { Row }
+import server/db { Page, Tx }
+import server/http { Created }
+import server/row
+import server/row_ids { Id }
+import server/verbs { Verbs }
+import ./access { Member, Outages }
+import ./calendar { Date }
+import ./hotels { Paging, RoomCount }
+
+pub fn add_routes(edit router: http.Router<Text>) {
+  router.change("POST /hotels/:hotel/outages", add_outage)
+  router.query("GET /hotels/:hotel/outages", list_outages)
+  router.change("PATCH /hotels/:hotel/outages/:id", correct_outage)
+  router.change("DELETE /hotels/:hotel/outages/:id", remove_outage)
+}
+
+type Reason = Text where it.char_count() <= 500
+
+// Like a checkout day, `back_on` isn't one of its nights.
+data Details is Json, Row {
+  first_night: Date,
+  back_on: Date,
+  rooms: RoomCount,
+  reason: Reason = "",
+}
+
+data Outage is Json, Row { id: Id<Outages>, details: format.Flat<Details> }
+
+fn Details.check_dates(self) {
+  if @back_on <= @first_night {
+    fail calendar.bad_date("back_on", "must be after first_night")
+  }
+}
+
+fn add_outage(member: Member, edit tx: Tx, new: Details) -> Created<Outage> {
+  new.check_dates()
+  Created(row.required(tx.execute_one<Outage>("""
+    insert into {member.outages()} (first_night, back_on, rooms, reason)
+    values ({new.first_night}, {new.back_on}, {new.rooms}, {new.reason})
+    returning *
+    """)))
+}
+
+fn list_outages(member: Member, edit tx: Tx, paging: Paging) -> Page<Outage> {
+  tx.page<Outage>(member.outages(), "back_on desc, id desc", paging.page())
+}
+
+fn correct_outage(member: Member, edit tx: Tx, id: Int, patch: http.Patch<Details>) -> Outage {
+  before = error.found(tx.find<Outage>(member.outages(), id))
+  details = patch.applied_to(before.details.value)
+  details.check_dates()
+
+  after = Outage { id: before.id, details: format.Flat(details) }
+  tx.save(member.outages(), before, after)
+  after
+}
+
+fn remove_outage(member: Member, edit tx: Tx, id: Int) {
+  tx.must_change("delete from {member.outages()} where id = {id}")
+}

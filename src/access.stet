@@ -53,8 +53,8 @@ pub fn accounts(admin: Staff<Text>) -> sql.Writable<Accounts, sql.Everyone> {
 }
 
 // ## Roles at a hotel
-// A handler whose first parameter is a Member or an Owner runs only for such a person at the hotel
-// in its path. Anyone who doesn't work there gets 404.
+// A handler whose first parameter is a Member, a Manager or an Owner runs only for such a person at
+// the hotel in its path. Anyone who doesn't work there gets 404.
 
 // In order of rank. Each may do all that those before it may.
 pub type Role = clerk | manager | owner
@@ -79,6 +79,15 @@ pub Member is verbs.Caller<Text> {
   checks = ["member"]
   fn admit(take by: SignedIn<Text>, given: AtHotel, edit tx: Tx) -> Member {
     admit_as(:clerk, by, given.hotel, edit tx)
+  }
+}
+
+pub check Manager { pub readonly member: Member }
+
+pub Manager is verbs.Caller<Text> {
+  checks = ["member", "manager"]
+  fn admit(take by: SignedIn<Text>, given: AtHotel, edit tx: Tx) -> Manager {
+    Manager { member: admit_as(:manager, by, given.hotel, edit tx) }
   }
 }
 

@@ -25,6 +25,7 @@ fn set_up_hotel(name: Str) -> Customer {
 
   outage = scenes.take_out(inn, 1, "2027-03-01", "2027-03-05").int_at("id")
   _ = inn.owner.patch("{inn.path}/outages/{outage}", json.object().put("reason", name).finish())
+  _ = inn.owner.get("{inn.path}/nights/2027-03-01?max_lead_days=1")
 
   Customer {
     people: [inn.owner, manager, clerk],
@@ -33,6 +34,7 @@ fn set_up_hotel(name: Str) -> Customer {
       (manager, "/hotels/:hotel/members/*"),
       (clerk, "PATCH /hotels/:hotel"),
       (clerk, "/hotels/:hotel/members/*"),
+      (clerk, "/hotels/:hotel/nights/*"),
     ],
     leavers: [
       (founded.owner, inn.owner.new_request("DELETE", "{inn.path}/members/{founded.owner_id}", "")),

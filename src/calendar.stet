@@ -9,7 +9,7 @@ pub type Date = time.Date where 1900 <= it.year <= 2999
 // it begins.
 pub type Day = time.DayNumber
 
-pub fn date_of(day: Day) -> Date { time.Date.from_day_number(day) }
+pub fn date_of(day: Day) -> time.Date { time.Date.from_day_number(day) }
 
 pub fn bad_date(field: Str, reason: error.Sentence) -> error.Error {
   error.with_field(error.bad_request(reason), field)

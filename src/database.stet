@@ -116,5 +116,9 @@ pub Migrations is db.Schema {
         """,
       message: "a night would have more rooms out of service than the hotel has",
     ),
+    db.step(
+      "index_versions_by_nights",
+      "create index version_by_nights on stay_version (hotel_id, check_out, check_in)",
+    ),
   ]
 }

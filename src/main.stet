@@ -14,6 +14,7 @@ import ./accounts
 import ./database
 import ./hotels
 import ./outages
+import ./reports
 import ./stays
 
 fn add_routes(edit router: http.Router<Text>) {
@@ -21,6 +22,7 @@ fn add_routes(edit router: http.Router<Text>) {
   hotels.add_routes(edit router)
   stays.add_routes(edit router)
   outages.add_routes(edit router)
+  reports.add_routes(edit router)
   router.health("/healthz", () => true)
 }
 

@@ -10,8 +10,10 @@ import server/row
 import server/row_ids { Id }
 import server/verbs { Verbs }
 import ./access { Member, Outages }
-import ./calendar { Date }
+import ./books { Span }
+import ./calendar { Date, date_of }
 import ./hotels { Paging, RoomCount }
+import ./nights
 
 pub fn add_routes(edit router: http.Router<Text>) {
   router.change("POST /hotels/:hotel/outages", add_outage)
@@ -63,4 +65,18 @@ fn correct_outage(member: Member, edit tx: Tx, id: Int, patch: http.Patch<Detail
 
 fn remove_outage(member: Member, edit tx: Tx, id: Int) {
   tx.must_change("delete from {member.outages()} where id = {id}")
+}
+
+// Returns the outages that have a night in the span.
+pub fn during(member: Member, edit tx: Tx, span: Span) -> List<nights.Outage> {
+  rows = tx.all<Details>("""
+    select * from {member.outages()}
+    where back_on > {date_of(span.first)} and first_night <= {date_of(span.last)}
+    """)
+
+  rows.map(row => nights.Outage {
+    first_night: row.first_night.day_number(),
+    back_on: row.back_on.day_number(),
+    rooms: row.rooms,
+  })
 }

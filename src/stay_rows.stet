@@ -1,8 +1,10 @@
 // Loads and saves stays' histories, which have a row for each version.
 import sql { Row }
+import time { Date }
 import server/db { Tx }
 import ./access { Member }
-import ./calendar { Date }
+import ./books { Span }
+import ./calendar { date_of }
 import ./history { CustomerType, History, Rate, Terms, Version }
 
 data VersionRow is Row {
@@ -20,10 +22,10 @@ fn VersionRow.of(stay_id: Int, number: Int, version: Version) -> VersionRow {
   VersionRow {
     stay_id,
     number,
-    since: calendar.date_of(version.since),
-    until: version.until.map(calendar.date_of),
-    check_in: calendar.date_of(version.terms.check_in),
-    check_out: calendar.date_of(version.terms.check_out),
+    since: date_of(version.since),
+    until: version.until.map(date_of),
+    check_in: date_of(version.terms.check_in),
+    check_out: date_of(version.terms.check_out),
     customer_type: version.terms.customer_type,
     rate: version.terms.rate,
   }
@@ -51,6 +53,15 @@ pub fn load(member: Member, edit tx: Tx, ids: [Int]) -> List<History> {
     History.restore(rows.filter(row => row.stay_id == id).map(row => row.version()))
       else panic("the database keeps each stay's versions in order")
   })
+}
+
+// Returns every version, standing or not, that has a night in the span.
+pub fn versions_during(member: Member, edit tx: Tx, span: Span) -> List<Version> {
+  rows = tx.all<VersionRow>("""
+    select * from {member.versions()}
+    where check_out > {date_of(span.first)} and check_in <= {date_of(span.last)}
+    """)
+  rows.map(row => row.version())
 }
 
 // Writes the difference from `saved`, which are the versions that the stay had when it was loaded.

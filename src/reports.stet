@@ -11,6 +11,7 @@ import ./history { CustomerType }
 import ./hotels { Hotel }
 import ./nights { Customers }
 import ./outages
+import ./pace { WeeksBack }
 import ./stay_rows
 
 pub fn add_routes(edit router: http.Router<Text>) {
@@ -35,8 +36,6 @@ fn open_books(hotel: Hotel, as_of: Day, records: [Records]) -> Books {
   Books(as_of, details.records_from.day_number(), details.rooms, records)
 }
 
-// Whole weeks keep the weekday. The range is enough to follow Easter.
-type WeeksBack = Int where 46 <= it <= 58
 type LeadDays = Int where 0 <= it <= 730
 
 data NightQuery is http.Query {
@@ -47,7 +46,7 @@ data NightQuery is http.Query {
 
 fn show_night(manager: Manager, request: http.Request, night: Date, query: NightQuery) -> Curve {
   this_year = night.day_number()
-  last_year = this_year - 7 * query.weeks_back
+  last_year = pace.last_year(this_year, query.weeks_back)
   spans = [Span { first: this_year, last: this_year }, Span { first: last_year, last: last_year }]
   (hotel, records) =
     db.snapshot(tx => (hotels.find(manager.member, edit tx), load(manager, edit tx, spans)))

@@ -1,0 +1,164 @@
+// Judges a coming night against similar nights of the past: whether it's lagging, and how full it
+// will be. A night's lead time is the number of days from the books' `as_of` to it.
+import json { Json }
+import ./books { Books, Span }
+import ./calendar { Day }
+import ./nights { Customers }
+
+// ## Similar nights
+
+// How far back last year's night is. Whole weeks keep the weekday, and the range can follow Easter.
+pub type WeeksBack = Int where 46 <= it <= 58
+
+pub fn last_year(day: Day, weeks_back: WeeksBack) -> Day { day - 7 * weeks_back }
+
+const enough_nights = 4
+const season_weeks = 3  // On each side of last year's night.
+const recent_weeks = 8
+
+// The nights that have to be in the books, to judge those in `ahead`.
+pub fn spans_needed(ahead: Span, as_of: Day, weeks_back: WeeksBack) -> List<Span> {
+  season = Span {
+    first: last_year(ahead.first, weeks_back) - 7 * season_weeks,
+    last: last_year(ahead.last, weeks_back) + 7 * season_weeks,
+  }
+
+  [ahead, season, Span { first: as_of - 7 * recent_weeks, last: as_of - 1 }]
+}
+
+// The day on which `past` had the lead time that `night` has now.
+fn at_same_lead(books: Books, night: Day, past: Day) -> Day { past - (night - books.as_of) }
+
+// Of `count` nights a week apart, returns those that can show how `night` may go.
+fn weekly(books: Books, night: Day, first: Day, count: Size) -> List<Day> {
+  List.filled_by(count, week => Day(first + 7 * week)).filter(past => {
+    past < books.as_of
+      and books.knows(at_same_lead(books, night, past))
+      and books.night(past).rooms_in_service > 0
+  })
+}
+
+// Those of the same season last year, or the latest ones if the season has too few.
+pub fn similar_nights(books: Books, night: Day, weeks_back: WeeksBack) -> List<Day> {
+  claim every past in result { past < books.as_of and (night - past) % 7 == 0 }
+  claim every i in 1..result.size { result[i - 1] < result[i] }
+  claim every past in result {
+    past - (night - books.as_of) >= books.records_from and books.night(past).rooms_in_service > 0
+  }
+
+  season_starts = last_year(night, weeks_back) - 7 * season_weeks
+  season = weekly(books, night, season_starts, 2 * season_weeks + 1)
+  if season.size >= enough_nights { return season }
+
+  recent_starts = books.as_of - 7 * recent_weeks + (night - books.as_of).floor_mod(7)
+  weekly(books, night, recent_starts, recent_weeks)
+}
+
+spec fn is_median(middle: Int, values: [Int]) -> Bool {
+  2 * values.count(value => value <= middle) >= values.size
+    and 2 * values.count(value => value >= middle) >= values.size
+}
+
+// The median, rounded down, so that one wedding or one storm doesn't set what's expected.
+fn usual(values: [Int]) -> Int {
+  require not values.is_empty()
+  claim is_median(result, values)
+
+  sorted = values.sorted()
+  (sorted[(sorted.size - 1) / 2] + sorted[sorted.size / 2]).floor_div(2)
+}
+
+// ## Lagging
+
+pub type Pace = unknown | on_pace | lagging
+pub Pace is Json
+
+pub data Verdict { usual_rooms_sold: Int?, pace: Pace }
+
+const min_rooms_short = 2
+const tolerated_percent = 20
+
+// A night can't be short of more rooms than it has left to sell.
+fn is_lagging(sold: Int, usually_sold: Int, rooms_left: Int) -> Bool {
+  short = min(usually_sold - sold, rooms_left)
+  short >= min_rooms_short and 100 * short > tolerated_percent * (sold + short)
+}
+
+fn sold(books: Books, night: Day, on: Day, customers: Customers) -> Int {
+  books.night(night).rooms_sold(on, customers)
+}
+
+pub fn judge(books: Books, night: Day, weeks_back: WeeksBack, customers: Customers) -> Verdict {
+  claim (result.pace is :unknown) == (similar_nights(books, night, weeks_back).size < 4)
+  claim (result.pace is :unknown) == (result.usual_rooms_sold is none)
+
+  claim if result.usual_rooms_sold is some(usually) {
+    is_median(usually, similar_nights(books, night, weeks_back).map(past => {
+      books.night(past).rooms_sold(past - (night - books.as_of), customers)
+    }))
+  }
+
+  // It's lagging if it's two rooms and over 20% short of what's usual, or of what it has room for.
+  spec has = sold(books, night, books.as_of, customers)
+  spec left = books.night(night).rooms_in_service - sold(books, night, books.as_of, :everyone)
+  claim if result.usual_rooms_sold is some(usually) {
+    target = min(usually, has + left)
+    (result.pace is :lagging) == (has <= target - 2 and 5 * has < 4 * target)
+  }
+
+  // Nobody is told to chase bookings for a night that's full, or that no similar night was ahead
+  // of.
+  claim if result.pace is :lagging {
+    left > 0 and any past in similar_nights(books, night, weeks_back) {
+      sold(books, past, past - (night - books.as_of), customers) > has
+    }
+  }
+
+  similar = similar_nights(books, night, weeks_back)
+  if similar.size < enough_nights { return Verdict { usual_rooms_sold: none, pace: :unknown } }
+
+  usually_sold =
+    usual(similar.map(past => sold(books, past, at_same_lead(books, night, past), customers)))
+  rooms_left = books.night(night).rooms_in_service - sold(books, night, books.as_of, :everyone)
+  is_behind = is_lagging(sold(books, night, books.as_of, customers), usually_sold, rooms_left)
+  Verdict { usual_rooms_sold: usually_sold, pace: if is_behind { :lagging } else { :on_pace } }
+}
+
+// ## Forecasts
+
+// The gain is net of cancellations and no-shows, so it can be negative.
+pub data Forecast { usual_gain: Int, rooms: Int }
+
+fn gain(books: Books, night: Day, past: Day) -> Int {
+  sold(books, past, books.as_of, :everyone)
+    - sold(books, past, at_same_lead(books, night, past), :everyone)
+}
+
+pub fn forecast(books: Books, night: Day, weeks_back: WeeksBack) -> Forecast? {
+  require books.night(night).rooms_in_service >= 0
+  claim (result is none) == (similar_nights(books, night, weeks_back).size < 4)
+
+  spec in_service = books.night(night).rooms_in_service
+  claim if result is some(made) { 0 <= made.rooms <= in_service }
+  claim if result is some(made) {
+    expected = sold(books, night, books.as_of, :everyone) + made.usual_gain
+    made.rooms
+      == if expected < 0 { 0 } else if expected > in_service { in_service } else { expected }
+  }
+
+  claim if result is some(made) {
+    gains = similar_nights(books, night, weeks_back).map(past => {
+      books.night(past).rooms_sold(books.as_of, :everyone)
+        - books.night(past).rooms_sold(past - (night - books.as_of), :everyone)
+    })
+
+    is_median(made.usual_gain, gains)
+  }
+
+  similar = similar_nights(books, night, weeks_back)
+  if similar.size < enough_nights { return none }
+
+  usual_gain = usual(similar.map(past => gain(books, night, past)))
+  expected = sold(books, night, books.as_of, :everyone) + usual_gain
+  Forecast { usual_gain, rooms: expected.clamp(0, books.night(night).rooms_in_service) }
+}

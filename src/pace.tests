@@ -1,0 +1,124 @@
+import ./books { Records }
+import ./history { CustomerType, Terms, Version }
+import ./nights { Outage }
+
+const today = 1000
+const holiday = 1040
+const year_ago = holiday - 364
+const season: List<Day> = List.filled_by(7, week => year_ago - 21 + 7 * week)
+
+// A hotel of 20 rooms.
+type Hotel { records_from: Day = 0, versions: List<Version> = [], outages: List<Outage> = [] }
+
+fn Hotel.sell(
+  edit self,
+  rooms: Size,
+  night: Day,
+  lead: Int,
+  canceled_on: Day? = none,
+  customer_type: CustomerType = :leisure,
+) {
+  terms = Terms { check_in: night, check_out: night + 1, customer_type, rate: 100 }
+  @versions.grow_by(rooms, Version { terms, since: night - lead, until: canceled_on })
+}
+
+fn Hotel.close(edit self, rooms: Int, night: Day) {
+  @outages.push(Outage { first_night: night, back_on: night + 1, rooms })
+}
+
+fn Hotel.books(self, night: Day = holiday) -> Books {
+  spans = spans_needed(Span { first: night, last: night }, today, 52)
+  records = spans.map(span => Records { span, versions: @versions, outages: @outages })
+  Books(today, @records_from, 20, records)
+}
+
+fn Hotel.pace(self, customers: Customers = :everyone) -> Pace {
+  judge(@books(), holiday, 52, customers).pace
+}
+
+// Last season's nights had `early` rooms sold at 40 days, and `late` more came the day after.
+fn with_season(early: Size, late: Size) -> Hotel {
+  var hotel = Hotel {}
+  for night in season {
+    hotel.sell(early, night, 40)
+    hotel.sell(late, night, 39)
+  }
+
+  hotel
+}
+
+expect usual([9, 1, 200, 3, 4]) == 4
+expect usual([9, 1, 200, 4]) == 6
+expect usual([-1, -1, 0, 0]) == -1
+
+test "similar nights are last season's, or else the latest of the weekday" {
+  expect similar_nights(Hotel {}.books(), holiday, 52) == season
+  expect similar_nights(Hotel { records_from: year_ago - 40 }.books(), holiday, 52) == season[3..]
+  expect similar_nights(Hotel { records_from: year_ago - 39 }.books(), holiday, 52)
+    == [949, 956, 963, 970, 977, 984, 991, 998]
+}
+
+test "tonight isn't a past night, and nor is last year's if that's still to come" {
+  for night in [today, today + 7, today + 700] {
+    expect similar_nights(Hotel {}.books(night), night, 52).all(past => past < today)
+  }
+
+  expect similar_nights(Hotel {}.books(today + 364), today + 364, 52).last() == today - 7
+  expect similar_nights(Hotel {}.books(today + 363), today + 363, 52).last() == today - 1
+}
+
+test "a night on which the hotel was closed isn't similar" {
+  var hotel = Hotel {}
+  hotel.close(20, season[0])
+  hotel.close(19, season[1])
+  expect similar_nights(hotel.books(), holiday, 52) == season[1..]
+}
+
+test "an empty night is lagging against four past nights, but not against three" {
+  var hotel = Hotel { records_from: 977 - 40 }
+  for night in [977, 984, 991, 998] { hotel.sell(10, night, 40) }
+  expect hotel.pace() == :lagging
+
+  hotel.records_from += 1
+  expect hotel.pace() == :unknown and forecast(hotel.books(), holiday, 52) is none
+}
+
+test "lagging takes over a fifth, and two rooms" {
+  for (usually, now, pace) in [
+    (10, 8, Pace.on_pace),
+    (10, 7, Pace.lagging),
+    (1, 0, Pace.on_pace),
+    (2, 0, Pace.lagging),
+  ] {
+    var hotel = with_season(usually, 5)
+    hotel.sell(now, holiday, 40)
+    expect hotel.pace() == pace
+  }
+}
+
+test "one customer type can lag, until the others have filled the hotel" {
+  var hotel = with_season(10, 0)
+  hotel.sell(10, holiday, 50, customer_type: :group)
+  expect hotel.pace() == :on_pace and hotel.pace(:only(:group)) == :on_pace
+  expect hotel.pace(:only(:leisure)) == :lagging
+
+  hotel.close(10, holiday)
+  expect hotel.pace(:only(:leisure)) == :on_pace
+}
+
+test "a forecast adds the usual gain, up to the rooms in service" {
+  var hotel = with_season(10, 5)
+  hotel.sell(5, season[2], 1)  // One busy night changes nothing.
+  hotel.sell(8, holiday, 40)
+  expect forecast(hotel.books(), holiday, 52) == Forecast { usual_gain: 5, rooms: 13 }
+
+  hotel.close(9, holiday)
+  expect forecast(hotel.books(), holiday, 52) == Forecast { usual_gain: 5, rooms: 11 }
+}
+
+test "no-shows that were canceled the next morning are a loss" {
+  var hotel = Hotel {}
+  for night in season { hotel.sell(3, night, 60, canceled_on: night + 1) }
+  hotel.sell(2, holiday, 40)
+  expect forecast(hotel.books(), holiday, 52) == Forecast { usual_gain: -3, rooms: 0 }
+}

@@ -26,6 +26,7 @@ fn set_up_hotel(name: Str) -> Customer {
   outage = scenes.take_out(inn, 1, "2027-03-01", "2027-03-05").int_at("id")
   _ = inn.owner.patch("{inn.path}/outages/{outage}", json.object().put("reason", name).finish())
   _ = inn.owner.get("{inn.path}/nights/2027-03-01?max_lead_days=1")
+  _ = inn.owner.get("{inn.path}/pace?as_of=2027-03-01&from=2027-03-01&nights=2")
 
   Customer {
     people: [inn.owner, manager, clerk],
@@ -35,6 +36,7 @@ fn set_up_hotel(name: Str) -> Customer {
       (clerk, "PATCH /hotels/:hotel"),
       (clerk, "/hotels/:hotel/members/*"),
       (clerk, "/hotels/:hotel/nights/*"),
+      (clerk, "/hotels/:hotel/pace"),
     ],
     leavers: [
       (founded.owner, inn.owner.new_request("DELETE", "{inn.path}/members/{founded.owner_id}", "")),

@@ -1,21 +1,26 @@
 // The routes for reports. Each reads its rows at one moment, and lets go of the database before it
 // works out its answer.
+import format
+import json { Json }
+import time
 import server/db { Tx }
 import server/http
 import server/verbs { Verbs }
 import ./access { Manager }
 import ./books { Books, Records, Span }
-import ./calendar { Date, Day }
+import ./calendar { Date, Day, date_of }
 import ./curve { Curve }
 import ./history { CustomerType }
 import ./hotels { Hotel }
 import ./nights { Customers }
 import ./outages
+import ./outlook { NightView, Outlook, Summary }
 import ./pace { WeeksBack }
 import ./stay_rows
 
 pub fn add_routes(edit router: http.Router<Text>) {
   router.read("GET /hotels/:hotel/nights/:night", show_night)
+  router.read("GET /hotels/:hotel/pace", show_pace)
 }
 
 fn load(manager: Manager, edit tx: Tx, spans: [Span]) -> List<Records> {
@@ -35,6 +40,8 @@ fn open_books(hotel: Hotel, as_of: Day, records: [Records]) -> Books {
   details = hotel.details.value
   Books(as_of, details.records_from.day_number(), details.rooms, records)
 }
+
+// ## One night
 
 type LeadDays = Int where 0 <= it <= 730
 
@@ -61,5 +68,65 @@ fn show_night(manager: Manager, request: http.Request, night: Date, query: Night
       query.max_lead_days,
       customers,
     )
+  })
+}
+
+// ## The coming nights
+
+// For later nights, ask again with a later `from`.
+type NightCount = Int where 1 <= it <= 100
+
+data PaceQuery is http.Query {
+  as_of: Date? = none,
+  from: Date? = none,
+  nights: NightCount = 90,
+  weeks_back: WeeksBack = 52,
+}
+
+// What a pace report is worked out from.
+data Source { hotel: Hotel, as_of: Day, ahead: Span, records: List<Records> }
+
+fn read_source(manager: Manager, edit tx: Tx, query: PaceQuery) -> Source {
+  hotel = hotels.find(manager.member, edit tx)
+  today = hotels.today(hotel)
+  as_of = query.as_of?.day_number() else today
+  if as_of > today { fail calendar.bad_date("as_of", "can't be in the future") }
+
+  first = query.from?.day_number() else as_of
+  if first < as_of {
+    fail calendar.bad_date("from", "can't be before as_of, which is today unless it's given")
+  }
+
+  ahead = Span { first, last: first + query.nights - 1 }
+  records = load(manager, edit tx, pace.spans_needed(ahead, as_of, query.weeks_back))
+  Source { hotel, as_of, ahead, records }
+}
+
+data Overview is Json {
+  hotel: Hotel,
+  as_of: time.Date,
+  from: time.Date,
+  to: time.Date,
+  summary: Summary,
+}
+
+data Report is Json { overview: format.Flat<Overview>, nights: List<NightView> }
+
+fn Source.overview(self, outlook: Outlook) -> Overview {
+  Overview {
+    hotel: @hotel,
+    as_of: date_of(@as_of),
+    from: date_of(@ahead.first),
+    to: date_of(@ahead.last),
+    summary: outlook.summary(),
+  }
+}
+
+fn show_pace(manager: Manager, request: http.Request, query: PaceQuery) -> Report {
+  source = db.snapshot(tx => read_source(manager, edit tx, query))
+  request.compute(() => {
+    books = open_books(source.hotel, source.as_of, source.records)
+    outlook = Outlook(books, source.ahead, query.weeks_back)
+    Report { overview: format.Flat(source.overview(outlook)), nights: outlook.nights(books) }
   })
 }

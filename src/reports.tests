@@ -1,6 +1,6 @@
 import keys
-import server/scenarios
-import ./scenes { book, hire, open_hotel, take_out, with_server }
+import server/scenarios { wait }
+import ./scenes { Inn, book, hire, open_hotel, take_out, with_server }
 
 with scenarios, Keys, keys.KeyChecks = scenes.server_keys()
 
@@ -43,5 +43,110 @@ test "a manager sees a future night up to today's lead time, and a clerk doesn't
     expect curve.int_at("leads.40.this_year.rooms_sold") == 1
     expect curve.json_at("leads.39.this_year") == "null"
     expect curve.int_at("leads.39.last_year.rooms_sold") == 0
+  })
+}
+
+// Saturday 2027-04-10 is 40 days away, and half full. On each Saturday of last year's season, eight
+// rooms were sold by then, one of those was canceled, and two more came late.
+fn with_holiday_ahead(owner: Str) -> Inn {
+  inn = open_hotel(owner, rooms: 10)
+  for (night, next_day, early, late) in [
+    ("2026-03-21", "2026-03-22", "2026-02-09", "2026-02-10"),
+    ("2026-04-04", "2026-04-05", "2026-02-23", "2026-02-24"),
+    ("2026-04-11", "2026-04-12", "2026-03-02", "2026-03-03"),
+    ("2026-05-02", "2026-05-03", "2026-03-23", "2026-03-24"),
+  ] {
+    stays = List.filled_by(8, i => book(inn, "{night}-{i}", night, next_day, early))
+    _ = inn.owner.post("{stays[0]}/cancellation", json.object().put("canceled_on", late).finish())
+    for i in 8..10 {
+      _ = book(inn, "{night}-{i}", night, next_day, late, "business")
+    }
+  }
+
+  for i in 0..4 {
+    _ = book(inn, "L{i}", "2027-04-09", "2027-04-11", "2027-02-01", rate: 120)
+  }
+
+  _ = book(inn, "B", "2027-04-10", "2027-04-11", "2027-03-01", "business", rate: 200)
+  inn
+}
+
+test "forty days out, a manager sees that half full is behind" {
+  with_server(() => {
+    inn = with_holiday_ahead("ann")
+    report = inn.owner.get("{inn.path}/pace?from=2027-04-09&nights=3")
+    expect report.text_at("as_of") == "2027-03-01" and report.text_at("to") == "2027-04-11"
+
+    for (field, expected) in [
+      ("lead_days", "40"),
+      ("rooms_sold", "5"),
+      ("occupancy", "50.0"),
+      ("average_rate", "136.00"),
+      ("last_year", `{"rooms_sold":8,"occupancy":80.0,"revenue":800.00,"average_rate":100.00}`),
+      ("usual_rooms_sold", "8"),
+      ("pace", `"lagging"`),
+      ("forecast", `{"usual_gain":1,"rooms":6,"occupancy":60.0}`),
+      ("similar_nights.size", "7"),
+      ("by_customer_type.leisure.pace", `"lagging"`),
+      ("by_customer_type.business.pace", `"on_pace"`),
+      ("by_customer_type.business.average_rate", "200.00"),
+    ] {
+      expect report.json_at("nights.1.{field}") == expected
+    }
+
+    for (field, expected) in [
+      ("rooms_sold", "9"),
+      ("occupancy", "30.0"),
+      ("average_rate", "128.89"),
+      ("last_year.rooms_sold", "8"),
+      ("lagging_nights", `["2027-04-10"]`),
+      ("forecast.rooms", "10"),
+      ("by_customer_type.leisure.rooms_sold", "8"),
+      ("by_customer_type.business.lagging_nights", "[]"),
+    ] {
+      expect report.json_at("summary.{field}") == expected
+    }
+  })
+}
+
+test "a report as of an earlier day isn't changed by what has happened since" {
+  with_server(() => {
+    inn = with_holiday_ahead("ann")
+    stay = book(inn, "X", "2027-04-10", "2027-04-12", "2027-02-01")
+    before = inn.owner.get("{inn.path}/pace").body
+
+    wait(48h)
+    _ = inn.owner.post("{stay}/changes", `{"check_in":"2027-04-01","rate":5}`)
+    _ = inn.owner.post("{stay}/cancellation", `{}`)
+    _ = book(inn, "Y", "2027-04-10", "2027-04-12", "2027-03-02")
+    expect inn.owner.get("{inn.path}/pace?as_of=2027-03-01").body == before
+  })
+}
+
+test "a new hotel is only judged where it has enough past nights" {
+  with_server(() => {
+    inn = open_hotel("ann", records_from: "2027-02-01")
+    report = inn.owner.get("{inn.path}/pace")
+    expect report.int_at("nights.size") == 90 and report.text_at("nights.7.pace") == "unknown"
+    expect report.json_at("nights.7.forecast") == "null"
+
+    // It has four weeks of records, which is only enough for the coming week.
+    expect report.text_at("nights.6.pace") == "on_pace"
+    expect report.int_at("summary.nights_not_judged") == 83
+    expect report.json_at("summary.last_year") == "null"
+    expect report.json_at("summary.forecast") == "null"
+  })
+}
+
+test "a report is about coming nights, however far off" {
+  with_server(() => {
+    inn = open_hotel("ann")
+    for query in ["as_of=2027-03-02", "from=2027-02-28", "nights=0", "nights=101", "weeks_back=1"] {
+      expect inn.owner.get("{inn.path}/pace?{query}").status() == 400
+    }
+
+    for path in ["pace?from=2999-12-31", "pace?as_of=1900-01-01", "nights/1900-01-01"] {
+      expect inn.owner.get("{inn.path}/{path}").status() == 200
+    }
   })
 }

@@ -4,6 +4,14 @@ import ./history { Money }
 
 pub data Sales { rooms_in_service: Int, rooms_sold: Int, revenue: Money }
 
+pub fn total(nights: [Sales]) -> Sales {
+  Sales {
+    rooms_in_service: nights.sum(night => night.rooms_in_service),
+    rooms_sold: nights.sum(night => night.rooms_sold),
+    revenue: nights.sum(night => night.revenue),
+  }
+}
+
 pub type Percent = Decimal(1)
 
 // It's none if no room is in service, and over 100 if the hotel is overbooked.

@@ -9,7 +9,7 @@ import server/auth
 import server/db { Tx }
 import server/http { SignedIn, Staff }
 import server/owned
-import server/row_ids
+import server/row_ids { Id }
 import server/tables { Admits, OfTenant }
 import server/verbs
 
@@ -100,6 +100,11 @@ pub Owner is verbs.Caller<Text> {
   }
 }
 
+// For a route whose path names no hotel.
+pub fn manager_at(user: SignedIn<Text>, hotel: Id<Hotels>, edit tx: Tx) -> Manager {
+  Manager { member: admit_as(:manager, user, hotel.value, edit tx) }
+}
+
 // Makes the user the owner of a new hotel, whose row the caller then adds.
 pub fn found_hotel(edit tx: Tx, user: SignedIn<Text>) -> Owner {
   tenant = owned.create_tenant(edit tx, user.owner(), Role.owner.name)
@@ -135,6 +140,11 @@ pub Hotels is row_ids.Table {
 
 pub fn workplaces(user: SignedIn<Text>) -> sql.Rows<Hotels> {
   Hotels.readable_in(Members.tenants_of(user.owner()))
+}
+
+pub fn owned_hotels(user: SignedIn<Text>) -> sql.Rows<Hotels> {
+  seats = Members.rows_naming(user.owner())
+  workplaces(user).where("id in (select tenant from {seats} where role = {Role.owner})")
 }
 
 pub fn Member.hotel(self) -> sql.Rows<Hotels> { Hotels.readable(@tenant) }

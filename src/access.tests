@@ -27,6 +27,7 @@ fn set_up_hotel(name: Str) -> Customer {
   _ = inn.owner.patch("{inn.path}/outages/{outage}", json.object().put("reason", name).finish())
   _ = inn.owner.get("{inn.path}/nights/2027-03-01?max_lead_days=1")
   _ = inn.owner.get("{inn.path}/pace?as_of=2027-03-01&from=2027-03-01&nights=2")
+  _ = inn.owner.get("/comparison?as_of=2027-03-01&from=2027-03-01&nights=2")
 
   Customer {
     people: [inn.owner, manager, clerk],

@@ -57,8 +57,10 @@ pub fn find(member: Member, edit tx: Tx) -> Hotel {
   row.required(tx.one<Hotel>("select * from {member.hotel()}"))
 }
 
-pub fn today(hotel: Hotel) -> Day {
-  zone = tzdata.load(hotel.details.value.time_zone) else panic("a saved time zone was checked")
+pub fn today(hotel: Hotel) -> Day { today_in(hotel.details.value.time_zone) }
+
+pub fn today_in(time_zone: Str) -> Day {
+  zone = tzdata.load(time_zone) else panic("a saved time zone was checked")
   zone.to_local(Clock.now()).date.day_number()
 }
 

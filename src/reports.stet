@@ -3,8 +3,9 @@
 import format
 import json { Json }
 import time
-import server/db { Tx }
-import server/http
+import server/db { Page, Tx }
+import server/http { SignedIn }
+import server/owned
 import server/verbs { Verbs }
 import ./access { Manager }
 import ./books { Books, Records, Span }
@@ -21,6 +22,7 @@ import ./stay_rows
 pub fn add_routes(edit router: http.Router<Text>) {
   router.read("GET /hotels/:hotel/nights/:night", show_night)
   router.read("GET /hotels/:hotel/pace", show_pace)
+  router.read("GET /comparison", compare)
 }
 
 fn load(manager: Manager, edit tx: Tx, spans: [Span]) -> List<Records> {
@@ -129,4 +131,39 @@ fn show_pace(manager: Manager, request: http.Request, query: PaceQuery) -> Repor
     outlook = Outlook(books, source.ahead, query.weeks_back)
     Report { overview: format.Flat(source.overview(outlook)), nights: outlook.nights(books) }
   })
+}
+
+// ## Comparing hotels
+
+// Summarizes each hotel that the caller owns, over the same nights. One is loaded at a time, so a
+// page needs no more memory than its largest hotel.
+fn compare(
+  user: SignedIn<Text>,
+  request: http.Request,
+  query: PaceQuery,
+  paging: owned.Wanted<20>,
+) -> Page<Overview> {
+  (page, time_zones) = db.snapshot(tx => {
+    mine = access.owned_hotels(user)
+    (
+      tx.page<Hotel>(mine, "name, id", paging.page()),
+      tx.all<Text>("select distinct time_zone from {mine}"),
+    )
+  })
+
+  // Hotels may be on different dates, so go by the latest one that they've all reached.
+  reached = time_zones.map(name => hotels.today_in(name)).min()
+  shared = PaceQuery { ..query, as_of: query.as_of else reached.map(day => date_of(day)) }
+
+  var items = List<Overview>()
+  for hotel in page.items {
+    source =
+      db.snapshot(tx => read_source(access.manager_at(user, hotel.id, edit tx), edit tx, shared))
+    items.push(request.compute(() => {
+      books = open_books(source.hotel, source.as_of, source.records)
+      source.overview(Outlook(books, source.ahead, query.weeks_back))
+    }))
+  }
+
+  Page { items, next: page.next }
 }

@@ -150,3 +150,30 @@ test "a report is about coming nights, however far off" {
     }
   })
 }
+
+test "an owner compares their own hotels, over the same nights" {
+  with_server(() => {
+    inn = with_holiday_ahead("ann")
+    ann = scenes.Account { id: inn.owner_id, client: inn.owner }
+    lodge = scenes.add_hotel(ann, "beach lodge", rooms: 4)
+    _ = book(lodge, "A", "2027-04-10", "2027-04-11", "2027-02-01")
+
+    // She only manages this one.
+    other = open_hotel("bo")
+    expect other.owner.put("{other.path}/members/{ann.id}", `{"role":"manager"}`).status() == 200
+    expect hire(inn, "cy", "clerk").client.get("/comparison").int_at("items.size") == 0
+
+    holiday = "from=2027-04-10&nights=1"
+    both = ann.client.get("/comparison?{holiday}")
+    expect both.int_at("items.size") == 2 and both.json_at("items.1.summary.occupancy") == "25.0"
+    expect both.json_at("items.0.summary")
+      == ann.client.get("{inn.path}/pace?{holiday}").json_at("summary")
+
+    // It's still February in Hawaii, and that goes for every page.
+    _ = ann.client.patch(lodge.path, `{"time_zone":"Pacific/Honolulu"}`)
+    first = ann.client.get("/comparison?limit=1")
+    second = ann.client.get("/comparison?limit=1&after={first.text_at("next")}")
+    expect second.text_at("items.0.hotel.name") == "beach lodge"
+    for page in [first, second] { expect page.text_at("items.0.from") == "2027-02-28" }
+  })
+}

@@ -1,5 +1,6 @@
 import keys
 import server/access_test { Customer }
+import server/request_search
 import server/scenarios
 import ./scenes { Inn, hire, open_hotel, with_server }
 
@@ -56,4 +57,9 @@ test "each route keeps hotels and roles apart" {
     :untested("DELETE /hotels/:hotel/membership"),
     :untested("/accounts/*"),  // Only the admin can call these, as accounts.tests checks.
   ])
+}
+
+test "no sequence of requests makes the server fail" (seed: request_search.Seed) {
+  set_time_limit(5m)
+  request_search.run(with_server, seed, set_up_hotel, except: ["/accounts/*"])
 }

@@ -67,8 +67,8 @@ type Members = tables.Seats<Membership>
 pub data AtHotel { hotel: Text }
 
 fn admit_as(least: Role, user: SignedIn<Text>, hotel: Str, edit tx: Tx) -> Member {
-  // The lock lets an owner change their own role. Clerks' writes don't have to take turns.
-  (tenant, membership) = Members.admit_in(edit tx, user.owner(), hotel, lock: least is :owner)
+  // In a change, this also locks the hotel until the commit.
+  (tenant, membership) = Members.admit_in(edit tx, user.owner(), hotel)
   if Int(membership.role) < Int(least) { fail error.forbidden() }
   Member { tenant, account: user.id }
 }

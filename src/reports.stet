@@ -20,9 +20,12 @@ import ./pace { WeeksBack }
 import ./stay_rows
 
 pub fn add_routes(edit router: http.Router<Text>) {
-  router.read("GET /hotels/:hotel/nights/:night", show_night)
-  router.read("GET /hotels/:hotel/pace", show_pace)
-  router.read("GET /comparison", compare)
+  // These are enough for the largest hotel, full on every night (slow/largest_hotel.sh).
+  router.with(http.Options { cpu: 10s, memory: 1 << 30, time_limit: 2m }, reports => {
+    reports.read("GET /hotels/:hotel/nights/:night", show_night)
+    reports.read("GET /hotels/:hotel/pace", show_pace)
+    reports.read("GET /comparison", compare)
+  })
 }
 
 fn load(manager: Manager, edit tx: Tx, spans: [Span]) -> List<Records> {

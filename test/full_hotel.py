@@ -1,0 +1,119 @@
+#!/usr/bin/env python3
+"""Runs the built server on a hotel that's always full, with busy clerks and the largest reports.
+
+Takes the hotel's number of rooms, and needs PROGRAM, PORT and an empty database in DATABASE_URL.
+"""
+import concurrent.futures
+import datetime
+import json
+import os
+import subprocess
+import sys
+import time
+import urllib.request
+
+ROOMS = int(sys.argv[1]) if len(sys.argv) > 1 else 500
+ADMIN = "the admin's token for scripts"
+URL = f"http://127.0.0.1:{os.environ['PORT']}"
+TODAY = datetime.datetime.now(datetime.timezone.utc).date()
+
+
+def day(offset):
+    return str(TODAY + datetime.timedelta(days=offset))
+
+
+def call(token, method, path, body=None):
+    headers = {"authorization": f"Bearer {token}", "content-type": "application/json"}
+    data = None if body is None else json.dumps(body).encode()
+    request = urllib.request.Request(URL + path, data, headers, method=method)
+    with urllib.request.urlopen(request, timeout=300) as reply:
+        return json.load(reply)
+
+
+def timed(token, path):
+    started = time.monotonic()
+    reply = call(token, "GET", path)
+    print(f"{time.monotonic() - started:.2f} s for {path}")
+    return reply
+
+
+def wait_until_ready():
+    for _ in range(600):
+        try:
+            return urllib.request.urlopen(URL + "/healthz").close()
+        except OSError:
+            time.sleep(0.1)
+    sys.exit("the server didn't start")
+
+
+def fill(hotel):
+    """Sells every room on every night, in stays of two nights. Even rooms are booked 120 days
+    ahead and repriced later, and odd ones are booked 10 days ahead."""
+    subprocess.run(["psql", "-q", "-v", "ON_ERROR_STOP=1", os.environ["DATABASE_URL"]], check=True, text=True, input=f"""
+        create temp table planned as
+          select row_number() over () as id, room, date '{TODAY}' + start as check_in,
+            date '{TODAY}' + start - case room % 2 when 0 then 120 else 10 end as booked_on
+          from generate_series(-400, 110, 2) start, generate_series(1, {ROOMS}) room;
+        delete from planned where booked_on > '{TODAY}';
+        insert into stay select '{hotel}', id, 'OLD-' || id from planned;
+        select setval('stay_id_seq', max(id)) from stay \\g /dev/null
+        insert into stay_version
+          select '{hotel}', id, 0, booked_on, case room % 2 when 0 then booked_on + 5 end,
+            check_in, check_in + 2, 'leisure', 90 + 10 * (room % 2) from planned;
+        insert into stay_version
+          select '{hotel}', id, 1, booked_on + 5, null, check_in, check_in + 2, 'leisure', 100
+          from planned where room % 2 = 0;
+        analyze stay, stay_version;
+        """)
+
+
+def check_reports(token, path):
+    report = timed(token, f"{path}/pace?as_of={day(0)}&nights=100")
+    tonight, later = report["nights"][0], report["nights"][40]
+    assert tonight["occupancy"] == 100 and tonight["average_rate"] == 100, tonight
+    assert later["occupancy"] == later["last_year"]["occupancy"] == 50, later
+    assert later["forecast"] == {"usual_gain": ROOMS // 2, "rooms": ROOMS, "occupancy": 100}, later
+    assert report["summary"]["lagging_nights"] == []
+
+    comparison = timed(token, f"/comparison?as_of={day(0)}&nights=100")
+    assert comparison["items"][0]["summary"] == report["summary"]
+
+    curve = timed(token, f"{path}/nights/{day(0)}?max_lead_days=730")
+    sold = [curve["leads"][lead]["this_year"]["rooms_sold"] for lead in (10, 11, 120, 121)]
+    assert sold == [ROOMS, ROOMS // 2, ROOMS // 2, 0], sold
+
+
+def check_busy_clerks(token, path):
+    def book_and_change(number):
+        stay = call(token, "POST", f"{path}/stays", {
+            "reference": f"NEW-{number}", "check_in": day(200), "check_out": day(201),
+            "customer_type": "group", "rate": 1,
+        })
+        call(token, "POST", f"{path}/stays/{stay['id']}/changes", {"rate": 1_000_000_000})
+
+    started = time.monotonic()
+    with concurrent.futures.ThreadPoolExecutor(8) as clerks:
+        list(clerks.map(book_and_change, range(400)))
+    print(f"{time.monotonic() - started:.2f} s for 800 writes by 8 clerks")
+
+    latest = call(token, "GET", f"{path}/nights/{day(200)}")["latest"]
+    assert (latest["rooms_sold"], latest["revenue"]) == (400, 400_000_000_000), latest
+    assert len(timed(token, f"{path}/stays")["items"]) == 100
+
+
+server = subprocess.Popen([os.environ["PROGRAM"]], env={**os.environ, "ADMIN_TOKEN": ADMIN})
+try:
+    wait_until_ready()
+    account = call(ADMIN, "POST", "/accounts", {"name": "ann"})["id"]
+    token = call(ADMIN, "POST", f"/accounts/{account}/token", {})["token"]
+    hotel = call(token, "POST", "/hotels", {
+        "name": "Grand", "rooms": ROOMS, "currency": "EUR", "time_zone": "UTC",
+        "records_from": day(-800),
+    })["id"]
+
+    fill(hotel)
+    check_reports(token, f"/hotels/{hotel}")
+    check_busy_clerks(token, f"/hotels/{hotel}")
+finally:
+    server.terminate()
+    server.wait()

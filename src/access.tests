@@ -61,5 +61,5 @@ test "each route keeps hotels and roles apart" {
 
 test "no sequence of requests makes the server fail" (seed: request_search.Seed) {
   set_time_limit(5m)
-  request_search.run(with_server, seed, set_up_hotel, except: ["/accounts/*"])
+  request_search.run(with_server, seed, set_up_hotel)
 }

@@ -5,11 +5,28 @@
 - **Which nights are similar, and how many are enough?** Taken as the same weekday within three weeks of last year's night, or the latest eight of that weekday for a hotel without those. Four are enough.
 - **How far behind is lagging?** Taken as over 20%, and at least two rooms, below what similar nights usually had at the same lead time.
 - **Which customer types?** Taken as leisure, business, group and other.
+- **Who may date an event in the past?** Any clerk may, since old stays have to be entered somehow. That changes the reports from that day on, and the service doesn't keep who did it.
 
 ## What must always hold
 1. A stay counts once for each of its nights, and never for its checkout day, however often it was changed.
-2. What was on the books on a day stays as it was. A booking that's changed or canceled later still counts, as it stood, at the earlier lead times.
+2. A booking that's changed or canceled still counts, as it stood, at the lead times before that happened.
 3. A night is only flagged as lagging against at least four past nights of the same weekday, and a full night is never flagged.
 4. A forecast is the rooms sold plus what similar nights usually gained. It's never below zero, or above the rooms in service.
 5. No night has more rooms out of service than the hotel has.
 6. Nobody sees or changes a hotel that they don't work for, and clerks don't see its reports.
+
+## Other rules
+- A booking doesn't count on the day of its cancellation, so one that's made and canceled on the same day never counts.
+- Today counts what has been recorded so far, against whole days of the past. For like with like, ask as of yesterday.
+- A stay's events are recorded in order: none can be dated in the future, or before the last one. To correct a wrong booking date, cancel the stay as of that date, and enter it under a new reference.
+- A stay can't be booked after its checkout day, so a past one needs its `booked_on`.
+- A change or a cancellation applies to all of a stay's nights, even those already slept. Record an early departure as a change of `check_out`, and a no-show as a cancellation.
+- References are kept in capitals, and a canceled stay keeps its own.
+- Overbooking is recorded and not refused, so occupancy can pass 100. It's null for a night with no room in service.
+- Outages and a hotel's details have no history, so a correction applies to earlier reports too. For a new wing, raise `rooms`, and record the new ones as out of service until they open.
+- Dates are from 1900 to 2999, and a rate has two decimal places and is at most 1,000,000,000. Occupancy and average rate round halves up, and medians round down.
+- A pace report starts no earlier than its `as_of`, which can't be in the future. A past night's final figures are the `latest` of its own report.
+- A figure that can't be known is null and not zero: last year's before `records_from`, a lead time that's still to come, and a summary's forecast if any of its nights has none.
+- Each customer type is judged against its own usual rooms. Forecasts are for the whole hotel.
+- A comparison lists hotels by name, up to 20 on a page, as of the latest date that all of them have reached. Currencies aren't converted.
+- An owner may give a role to any account, and anyone but the last owner may leave. The admin has no access to a hotel without a role there, but can issue any account's token.

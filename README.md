@@ -1,3 +1,72 @@
 # Hotel Booking Pace
 
-An HTTP service on Postgres that compares the rooms sold for each future night with the same lead time last year, and forecasts how full the hotel will be.
+An HTTP service on Postgres that compares the rooms sold for each future night with the same lead time last year, and forecasts how full the hotel will be. Clerks record stays and rooms out of service, managers read the reports, and owners compare their hotels.
+
+## Running it
+Build it with `stet build`. It needs Postgres 14 or later, and creates its own tables.
+
+    export ADMIN_TOKEN=$(openssl rand -hex 16)
+    sh kit/bin/with-database tmp/main &
+
+That starts a development database, unless DATABASE_URL names one. HOST and PORT default to 127.0.0.1 and 8080, and HOSTS lists any names that the server is called by. Once it's ready:
+
+    api() { path=$1; shift; curl -s "127.0.0.1:8080$path" -H "Authorization: Bearer $TOKEN" "$@"; }
+    field() { python3 -c "import json, sys; print(json.load(sys.stdin)['$1'])"; }
+
+    TOKEN=$ADMIN_TOKEN
+    ANN=$(api /accounts --json '{"name": "Ann"}' | field id)
+    TOKEN=$(api /accounts/$ANN/token -X POST | field token)
+    HOTEL=/hotels/$(api /hotels --json '{"name": "Harbor Inn", "rooms": 40, "currency": "EUR",
+      "time_zone": "Europe/Lisbon", "records_from": "2025-01-01"}' | field id)
+
+    api $HOTEL/stays --json '{"reference": "A100", "check_in": "2027-02-13", "check_out": "2027-02-15",
+      "customer_type": "leisure", "rate": 120.50, "booked_on": "2026-12-01"}'
+    api "$HOTEL/pace?as_of=2027-01-04&from=2027-02-13&nights=3"
+
+To be compared with last year, a hotel enters its old stays with the days on which they were booked, changed and canceled. `records_from` is the first day on which every booking that it held is in the service.
+
+## Routes
+Each takes a bearer token. At a hotel, a manager may do all that a clerk may, and an owner all that a manager may. `H` stands for `/hotels/:hotel`, and a field in brackets is optional.
+
+| Who | Route | Body or query |
+|-|-|-|
+| Admin | `POST /accounts` | name |
+| Admin | `POST /accounts/:id/token` | Ends the account's last token |
+| Any account | `POST /hotels`, whose caller becomes its owner | name, rooms (up to 10,000), currency, time_zone, records_from |
+| Any account | `GET /hotels`, which lists the caller's | |
+| Clerk | `GET H`, and `DELETE H/membership` to leave | |
+| Clerk | `POST H/stays` | reference, check_in, check_out, customer_type, rate, [booked_on] |
+| Clerk | `GET H/stays`, `GET H/stays/:id` | The list takes [reference] |
+| Clerk | `POST H/stays/:id/changes` | [check_in, check_out, customer_type, rate, changed_on] |
+| Clerk | `POST H/stays/:id/cancellation` | [canceled_on], or just `{}` |
+| Clerk | `POST H/stays/:id/reinstatement` | [reinstated_on], or just `{}` |
+| Clerk | `POST H/outages` | first_night, back_on, rooms, [reason] |
+| Clerk | `GET H/outages`, `PATCH` or `DELETE H/outages/:id` | |
+| Manager | `GET H/pace`: each coming night, and a summary | [as_of, from, nights (90, up to 100), weeks_back (52, from 46 to 58)] |
+| Manager | `GET H/nights/:date`: one night at each lead time | [customer_type, max_lead_days (90, up to 730), weeks_back] |
+| Owner | `GET /comparison`: the summary of each hotel that they own | As for `pace` |
+| Owner | `PATCH H` | Any of the hotel's fields |
+| Owner | `GET H/members`, `PUT` or `DELETE H/members/:account` | role: clerk, manager or owner |
+
+A stay is one room at a nightly `rate`, and its `customer_type` is leisure, business, group or other. An event's day is today at the hotel, unless an earlier one is given. Lists take `limit`, and `after` from the last page's `next`. A write can be retried safely under an `idempotency-key` header. `GET /healthz` needs no token.
+
+## Reading a report
+- **Lead time** is the number of days before a night. What had been sold at a lead time is what stood at the end of that day.
+- **`occupancy`** is the rooms sold as a percentage of those in service, and **`average_rate`** is the revenue for each room sold.
+- **`last_year`** is the night 52 weeks earlier, at the same lead time. For a holiday that moves, set `weeks_back`.
+- **`similar_nights`** are the past nights of the same weekday within three weeks of last year's night. If there are fewer than four, they're those of the last eight weeks. A night is left out if the hotel was closed, or if that lead time was before `records_from`.
+- **`pace`** is `lagging` if a night is at least two rooms, and over 20%, short of `usual_rooms_sold`, the similar nights' median at that lead time. If it hasn't enough rooms left to reach that, it's measured against what it could reach. With fewer than four similar nights it's `unknown`, and there's no forecast.
+- **`forecast`** adds the median of what similar nights gained from that lead time on, net of cancellations, and stays between zero and the rooms in service.
+
+## What's checked
+**Proved,** about the code that does the calculations:
+- A change, a cancellation or a reinstatement leaves a stay as it was on every earlier day.
+- However often it was changed, a stay counts once on each of its nights, and never on its checkout day. A night's rooms and revenue as of a day are those of exactly the bookings that stood then, and the customer types' rooms add up to the total.
+- A night is only called lagging against at least four different past nights of its weekday, by the rule above. It's never lagging if it's full, or if none of those nights had sold more at that lead time.
+- A forecast is the rooms sold plus a median gain of the similar nights, held between zero and the rooms in service.
+
+**Checked by the database on every write:** a stay's versions never overlap and are never rewritten, no reference is used twice, no night has more rooms out of service than the hotel has, and a hotel keeps an owner.
+
+**Only tested:** saving and loading the rows, gathering the nights that a report needs, which past nights are chosen as similar, last year's figures, occupancy, average rate and the summaries, time zones, and who may do what. Whole reports are compared with a separate model that replays the clerks' requests.
+
+The largest pace report took 0.1 s for a full hotel of 500 rooms (test/full_hotel.py), and 2 s and 400 MB for one of 10,000 (slow/largest_hotel.sh). NOTES.md has the open questions and the smaller rules.

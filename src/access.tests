@@ -60,6 +60,6 @@ test "each route keeps hotels and roles apart" {
 }
 
 test "no sequence of requests makes the server fail" (seed: request_search.Seed) {
-  set_time_limit(5m)
-  request_search.run(with_server, seed, set_up_hotel)
+  set_time_limit(10m)
+  request_search.run(with_server, seed, set_up_hotel, requests: 250)
 }

@@ -13,7 +13,7 @@
 3. A night is only flagged as lagging against at least four past nights of the same weekday, and a full night is never flagged.
 4. A forecast is the rooms sold plus what similar nights usually gained. It's never below zero, or above the rooms in service.
 5. No night has more rooms out of service than the hotel has.
-6. Nobody sees or changes a hotel that they don't work for, and clerks don't see its reports.
+6. Nobody sees or changes a hotel that they don't work for, and clerks don't see its reports. No id, count, order or refusal tells them about its business.
 
 ## Other rules
 - A booking doesn't count on the day of its cancellation, so one that's made and canceled on the same day never counts.
@@ -21,6 +21,7 @@
 - A stay's events are recorded in order: none can be dated in the future, or before the last one. To correct a wrong booking date, cancel the stay as of that date, and enter it under a new reference.
 - A stay can't be booked after its checkout day, so a past one needs its `booked_on`.
 - A change or a cancellation applies to all of a stay's nights, even those already slept. Record an early departure as a change of `check_out`, and a no-show as a cancellation.
+- A new stay or outage gets a random id of up to 15 digits. Stays are listed in the order that they were entered, and outages by `back_on`, latest first, with ties in no particular order.
 - References are kept in capitals, and a canceled stay keeps its own.
 - Overbooking is recorded and not refused, so occupancy can pass 100. It's null for a night with no room in service.
 - Outages and a hotel's details have no history, so a correction applies to earlier reports too. For a new wing, raise `rooms`, and record the new ones as out of service until they open.

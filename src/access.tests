@@ -1,7 +1,11 @@
 import keys
 import server/access_test { Customer }
 import server/request_search
-import server/scenarios
+import server/scenarios { Reply }
+import server/test_db
+import server/two_worlds
+import ./database
+import ./main
 import ./scenes { Inn, hire, open_hotel, with_server }
 
 with scenarios, Keys, keys.KeyChecks = scenes.server_keys()
@@ -62,4 +66,51 @@ test "each route keeps hotels and roles apart" {
 test "no sequence of requests makes the server fail" (seed: request_search.Seed) {
   set_time_limit(10m)
   request_search.run(with_server, seed, set_up_hotel, requests: 250)
+}
+
+// ## What a count, an order or a refusal gives away
+// The access test misses these. Here Ann has to be sent the same bytes, whatever Bo's hotel does.
+
+fn do_business(inn: Inn) -> Reply {
+  _ = scenes.book(inn, "A", "2027-03-01", "2027-03-02", "2027-03-01")
+  scenes.take_out(inn, 1, "2027-03-01", "2027-03-02")
+}
+
+fn serve_records() -> u8 {
+  main.serve(has_reports: false) catch _ { return 1 }
+  0
+}
+
+fn without_reports(scene: fn()) { test_db.run(serve_records, database.Migrations.steps, scene) }
+
+test "an owner can't tell that another hotel has sold a room" {
+  set_time_limit(10m)
+  two_worlds.run(without_reports, worlds => {
+    (ann, bo) = (open_hotel("ann"), open_hotel("bo"))
+    _ = worlds.secretly(owner: bo.owner, outsiders: [ann.owner], () => do_business(bo))
+    _ = do_business(ann)
+    expect ann.owner.delete("{bo.path}/membership").status() == 404
+  })
+}
+
+test "an owner's reports don't depend on another hotel, even one where she's a clerk" {
+  with_server(() => {
+    (ann, bo) = (open_hotel("ann"), open_hotel("bo"))
+    expect bo.owner.put("{bo.path}/members/{ann.owner_id}", `{"role":"clerk"}`).status() == 200
+    _ = do_business(ann)
+    reports = ["{ann.path}/pace?nights=2", "{ann.path}/nights/2027-03-01", "/comparison?nights=2"]
+    before = reports.map(path => ann.owner.get(path))
+
+    // Bo sells tonight and last year's night, and moves to where it's still February.
+    _ = do_business(bo)
+    _ = scenes.book(bo, "B", "2026-02-01", "2027-02-28", "2026-01-01")
+    expect bo.owner.patch(bo.path, `{"time_zone":"Pacific/Honolulu"}`).status() == 200
+    for i, path in reports {
+      expect before[i].status() == 200 and ann.owner.get(path).body == before[i].body
+    }
+
+    // Owning one hotel doesn't make her more than a clerk at the other.
+    expect ann.owner.get("{bo.path}/pace").status() == 403
+    expect ann.owner.get("{bo.path}/nights/2027-03-01").status() == 403
+  })
 }

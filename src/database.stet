@@ -120,5 +120,31 @@ pub Migrations is db.Schema {
       "index_versions_by_nights",
       "create index version_by_nights on stay_version (hotel_id, check_out, check_in)",
     ),
+
+    // All hotels shared each counter, so the gaps in one's ids counted the others' rows. An id is
+    // now 48 random bits, which any JSON reader holds exactly. Old rows keep theirs, and since old
+    // stays all have the same `entered_at`, they keep their order too.
+    db.step(
+      "random_stay_ids",
+      """
+        alter table stay
+          alter id set default ('x' || right(gen_random_uuid()::text, 12))::bit(48)::bigint,
+          add entered_at timestamptz not null default '2000-01-01 00:00Z';
+        alter table stay alter entered_at set default clock_timestamp();
+        drop sequence stay_id_seq
+        """,
+    ).ignorable(),
+    db.step(
+      "random_outage_ids",
+      """
+        alter table outage
+          alter id set default ('x' || right(gen_random_uuid()::text, 12))::bit(48)::bigint;
+        drop sequence outage_id_seq
+        """,
+    ).ignorable(),
+    db.step(
+      "index_stays_by_entry",
+      "create index concurrently if not exists stay_by_entry on stay (hotel_id, entered_at, id)",
+    ),
   ]
 }

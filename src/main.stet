@@ -17,17 +17,21 @@ import ./outages
 import ./reports
 import ./stays
 
-fn add_routes(edit router: http.Router<Text>) {
+fn add_routes(edit router: http.Router<Text>, has_reports: Bool) {
   accounts.add_routes(edit router)
   hotels.add_routes(edit router)
   stays.add_routes(edit router)
   outages.add_routes(edit router)
-  reports.add_routes(edit router)
+  if has_reports { reports.add_routes(edit router) }
   router.health("/healthz", () => true)
 }
 
-// HOSTS lists the names that the server answers to, and DATABASE_URL names the database.
-fn main() {
+fn main() { serve(has_reports: true) }
+
+// HOSTS lists the names that the server answers to, and DATABASE_URL names the database. A test
+// that calls every route thousands of times leaves the reports out, since they're too slow for
+// that.
+pub fn serve(has_reports: Bool) {
   system.private_file_modes()  // so that this machine's other users can't read what it saves
   host = settings.host("HOST") else "127.0.0.1"
   port = settings.port("PORT") else 8080
@@ -56,7 +60,7 @@ fn main() {
         http_config,
         request => access.sign_in(request, admin_token),
         http.json_errors,
-        add_routes,
+        router => add_routes(edit router, has_reports),
       )
     }
   })

@@ -29,7 +29,7 @@ type Reference = Text
   where 1 <= it.size <= 64 and it.bytes.all(byte => byte is '!'..='~'),
     "must be 1 to 64 ASCII characters, with no spaces"
 
-data Stay is Row { id: Id<Stays>, reference: Text }
+data Stay is Row { id: Id<Stays>, reference: Text, entered_at: Moment }
 
 data TermsView is Json { check_in: Date, check_out: Date, customer_type: CustomerType, rate: Rate }
 
@@ -93,7 +93,7 @@ fn list_stays(member: Member, edit tx: Tx, search: Search, paging: Paging) -> Pa
     stays = stays.where("reference = {reference.upper_ascii()}")
   }
 
-  page = tx.page<Stay>(stays, "id", paging.page())
+  page = tx.page<Stay>(stays, "entered_at, id", paging.page())
   histories = stay_rows.load(member, edit tx, page.items.map(stay => stay.id.value))
   Page {
     items: List.filled_by(histories.size, i => page.items[i].view(histories[i])),

@@ -55,8 +55,7 @@ def fill(hotel):
             date '{TODAY}' + start - case room % 2 when 0 then 120 else 10 end as booked_on
           from generate_series(-400, 110, 2) start, generate_series(1, {ROOMS}) room;
         delete from planned where booked_on > '{TODAY}';
-        insert into stay select '{hotel}', id, 'OLD-' || id from planned;
-        select setval('stay_id_seq', max(id)) from stay \\g /dev/null
+        insert into stay (hotel_id, id, reference) select '{hotel}', id, 'OLD-' || id from planned;
         insert into stay_version
           select '{hotel}', id, 0, booked_on, case room % 2 when 0 then booked_on + 5 end,
             check_in, check_in + 2, 'leisure', 90 + 10 * (room % 2) from planned;

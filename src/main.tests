@@ -1,117 +1,50 @@
-// Compares the real server with a slow model, which replays what the clerks sent. The model is
-// written from SPEC.md and README.md, and calls none of the server's code.
+// Compares the real server's reports, byte for byte, with those of the model in replay.tests.
 import json
 import keys
 import random
-import time
-import server/scenarios { Reply }
-import ./scenes { Inn, open_hotel, take_out, with_server }
+import server/scenarios
+import ./replay { Booking, Event, Model, Query, Repair, date, kinds }
+import ./scenes { Account, Inn, take_out, with_server }
 
 with scenarios, Keys, keys.KeyChecks = scenes.server_keys()
 
-// The model counts days from the scene's first, which is day 0.
-fn date(day: Int) -> Text {
-  "{time.Date.of(2027, 3, 1)?.plus_days(day) else panic("a date")}"
-}
+// A hotel on the server, and the model of it.
+type Twin { inn: Inn, model: Model }
 
-const hotel_rooms = 12
-const kinds: List<Text> = ["leisure", "business", "group", "other"]
-
-type Booking { check_in: Int, check_out: Int, kind: Text, rate: Int }
-
-// What a stay became on a day. A canceled one is none.
-type Event { day: Int, booking: Booking? }
-type Repair { first_night: Int, back_on: Int, rooms: Int }
-type Model { records_from: Int, stays: List<List<Event>> = [], repairs: List<Repair> = [] }
-
-// An empty `kind` is every kind.
-fn Model.rates(self, night: Int, day: Int, kind: Str) -> List<Int> {
-  @stays.filter_map(events => {
-    booking = try (try events.last_where(event => event.day <= day)).booking
-    is_there = booking.check_in <= night < booking.check_out
-    if is_there and (kind.is_empty() or kind == booking.kind) { booking.rate } else { none }
-  })
-}
-
-fn Model.sold(self, night: Int, day: Int, kind: Str = "") -> Int { @rates(night, day, kind).size }
-
-fn Model.in_service(self, night: Int) -> Int {
-  out = @repairs.filter(repair => repair.first_night <= night < repair.back_on)
-  hotel_rooms - out.sum(repair => repair.rooms)
-}
-
-fn Model.similar(self, night: Int, as_of: Int) -> List<Int> {
-  usable = List.filled_by(500, i => as_of - 500 + i).filter(past => {
-    (night - past) % 7 == 0 and past - (night - as_of) >= @records_from and @in_service(past) > 0
-  })
-
-  season = usable.filter(past => (past - (night - 364)).abs() <= 21)
-  if season.size >= 4 { season } else { usable.filter(past => as_of - past <= 56) }
-}
-
-fn median(take values: List<Int>) -> Int {
-  values.sort()
-  while values.size > 2 { values = copy values[1..values.size - 1] }
-  values.sum().floor_div(values.size)
-}
-
-fn Model.pace(self, night: Int, as_of: Int, kind: Str) -> Str {
-  similar = @similar(night, as_of)
-  if similar.size < 4 { return "unknown" }
-
-  has = @sold(night, as_of, kind)
-  usual = median(similar.map(past => @sold(past, past - night + as_of, kind)))
-  could_have = min(usual, has + @in_service(night) - @sold(night, as_of))
-  if could_have - has >= 2 and 10 * has < 8 * could_have { "lagging" } else { "on_pace" }
-}
-
-fn Model.check_figures(self, report: Reply, at: Str, night: Int, as_of: Int, kind: Str) {
-  expect report.int_at("{at}.rooms_sold") == @sold(night, as_of, kind)
-  expect report.json_at("{at}.revenue") == "{@rates(night, as_of, kind).sum()}.00"
-  expect report.text_at("{at}.pace") == @pace(night, as_of, kind)
-
-  if as_of - 364 < @records_from {
-    expect report.json_at("{at}.last_year") == "null"
-  } else {
-    expect report.int_at("{at}.last_year.rooms_sold") == @sold(night - 364, as_of - 364, kind)
-  }
-}
-
-fn Model.check_night(self, report: Reply, at: Str, night: Int, as_of: Int) {
-  similar = @similar(night, as_of)
-  expect report.int_at("{at}.rooms_in_service") == @in_service(night)
-  expect report.json_at("{at}.similar_nights") == json.encode(similar.map(date))
-  @check_figures(report, at, night, as_of, "")
-  for kind in kinds {
-    @check_figures(report, "{at}.by_customer_type.{kind}", night, as_of, kind)
-  }
-
-  if similar.size < 4 {
-    expect report.json_at("{at}.forecast") == "null"
-  } else {
-    gain = median(similar.map(past => @sold(past, as_of) - @sold(past, past - night + as_of)))
-    expect report.int_at("{at}.forecast.rooms")
-      == max(0, min(@sold(night, as_of) + gain, @in_service(night)))
+fn open_twin(owner: Account, name: Str, rooms: Int, records_from: Int) -> Twin {
+  Twin {
+    inn: scenes.add_hotel(owner, name, rooms, date(records_from)),
+    model: Model { rooms, records_from },
   }
 }
 
 // Stays crowd around the nights that the reports read, and run over both ends of each span.
 fn random_booking(edit rng: random.Rng) -> Booking {
-  check_in = if rng.below(2) == 0 { rng.below(85) - 400 } else { rng.below(95) - 70 }
+  check_in = if rng.below(3) > 0 { rng.below(170) - 440 } else { rng.below(95) - 70 }
   Booking {
     check_in,
     check_out: check_in + 1 + rng.below(14),
     kind: kinds[rng.below(2) * rng.below(4)],
-    rate: rng.below(300),
+    cents: rng.below(30_000),
   }
 }
 
-fn Model.add_stay(edit self, inn: Inn, edit rng: random.Rng) {
+fn terms_of(booking: Booking) -> json.Writer {
+  json.object()
+    .put("check_in", date(booking.check_in))
+    .put("check_out", date(booking.check_out))
+    .put("customer_type", booking.kind)
+    .put("rate", Rate.units(booking.cents))
+}
+
+type Rate = Decimal(2)
+
+fn Twin.add_stay(edit self, edit rng: random.Rng) {
   var booking = random_booking(edit rng)
   var day = min(booking.check_in - rng.below(30), 0)
-  (check_in, check_out) = (date(booking.check_in), date(booking.check_out))
-  path =
-    scenes.book(inn, "{@stays.size}", check_in, check_out, date(day), booking.kind, booking.rate)
+  new = terms_of(booking).put("reference", "{@model.stays.size}").put("booked_on", date(day))
+  stays = "{@inn.path}/stays"
+  path = "{stays}/{@inn.owner.post(stays, new.finish()).int_at("id")}"
   var events: List<Event> = [Event { day, booking }]
 
   while rng.below(3) == 0 {
@@ -119,56 +52,98 @@ fn Model.add_stay(edit self, inn: Inn, edit rng: random.Rng) {
     is_canceled = events[events.size - 1].booking is none
     if is_canceled {
       body = json.object().put("reinstated_on", date(day))
-      expect inn.owner.post("{path}/reinstatement", body.finish()).status() == 200
+      expect @inn.owner.post("{path}/reinstatement", body.finish()).status() == 200
       events.push(Event { day, booking })
     } else if rng.below(2) == 0 {
       body = json.object().put("canceled_on", date(day))
-      expect inn.owner.post("{path}/cancellation", body.finish()).status() == 200
+      expect @inn.owner.post("{path}/cancellation", body.finish()).status() == 200
       events.push(Event { day, booking: none })
     } else {
       booking = random_booking(edit rng)
-      body = json.object()
-        .put("check_in", date(booking.check_in))
-        .put("check_out", date(booking.check_out))
-        .put("customer_type", booking.kind)
-        .put("rate", booking.rate)
-        .put("changed_on", date(day))
-      expect inn.owner.post("{path}/changes", body.finish()).status() == 200
+      body = terms_of(booking).put("changed_on", date(day))
+      expect @inn.owner.post("{path}/changes", body.finish()).status() == 200
       events.push(Event { day, booking })
     }
   }
 
-  @stays.push(events)
+  @model.stays.push(events)
+}
+
+fn Twin.repair(edit self, first_night: Int, back_on: Int, rooms: Int) {
+  expect take_out(@inn, rooms, date(first_night), date(back_on)).status() == 201
+  @model.repairs.push(Repair { first_night, back_on, rooms })
+}
+
+fn Twin.overview(self, query: Query) -> Text {
+  @model.overview(@inn.owner.get(@inn.path).body, query)
+}
+
+// The default is left for the server to fill in.
+fn weeks(weeks_back: Int) -> Text {
+  if weeks_back == 52 { "" } else { "&weeks_back={weeks_back}" }
+}
+
+fn written(query: Query) -> Text {
+  "as_of={date(query.as_of)}&from={date(query.from)}&nights={query.nights}{weeks(query.weeks_back)}"
+}
+
+// Returns the report.
+fn Twin.check_pace(self, query: Query) -> Text {
+  report = @inn.owner.get("{@inn.path}/pace?{written(query)}")
+  nights = List.filled_by(query.nights, i => @model.night(query.from + i, query))
+  for i, night in nights { expect report.json_at("nights.{i}") == night }
+
+  overview = @overview(query)
+  expect report.body == "{overview[..overview.size - 1]},\"nights\":[{nights.join(",")}]}"
+  report.body
+}
+
+fn Twin.check_curve(self, night: Int, weeks_back: Int, kind: Str) {
+  query = "max_lead_days=40&customer_type={kind}{weeks(weeks_back)}"
+  expect @inn.owner.get("{@inn.path}/nights/{date(night)}?{query}").body
+    == @model.curve(night, weeks_back, 40, kind)
 }
 
 test "reports agree with a replay of what the clerks sent" {
-  set_time_limit(120s)
+  set_time_limit(5m)
 
   // The records cover all of last year's season, part of it, and none of it.
   records_from = each(-500, -366, -45)
   with_server(() => {
-    var rng = random.new(u64(-records_from)), model = Model { records_from }
-    inn = open_hotel("ann", rooms: hotel_rooms, records_from: date(records_from))
-    for _ in 0..200 { model.add_stay(inn, edit rng) }
+    ann = scenes.new_account("ann")
+    var rng = random.new(u64(-records_from))
+    var inn = open_twin(ann, "inn", 12, records_from), lodge = open_twin(ann, "lodge", 3, -400)
+    for _ in 0..300 { inn.add_stay(edit rng) }
+    for _ in 0..50 { lodge.add_stay(edit rng) }
 
     for (first_night, back_on, rooms) in [(-360, -357, 12), (-10, -8, 12), (-1, 4, 3), (3, 30, 2)] {
-      expect take_out(inn, rooms, date(first_night), date(back_on)).status() == 201
-      model.repairs.push(Repair { first_night, back_on, rooms })
+      inn.repair(first_night, back_on, rooms)
     }
+
+    lodge.repair(1, 3, 3)
 
     var seen = ""
-    for (as_of, from) in [(0, 0), (0, 12), (-5, -2), (-9, 360)] {
-      report = inn.owner.get("{inn.path}/pace?as_of={date(as_of)}&from={date(from)}&nights=12")
-      for i in 0..12 { model.check_night(report, "nights.{i}", from + i, as_of) }
-      seen += report.body
+    for (as_of, from, weeks_back) in [
+      (0, 0, 52),
+      (0, 12, 52),
+      (-5, -2, 52),
+      (-9, 360, 52),
+      (0, 0, 46),
+      (-2, 3, 53),
+      (-5, -5, 58),
+    ] {
+      query = Query { as_of, from, nights: 12, weeks_back }
+      seen += inn.check_pace(query)
+
+      comparison = ann.client.get("/comparison?{written(query)}")
+      expect comparison.json_at("items") == "[{inn.overview(query)},{lodge.overview(query)}]"
     }
 
-    // The comparison would show little if every night got the same verdict.
+    // This would show little if every night got the same verdict.
     expect seen.contains(`"lagging"`) and seen.contains(`"on_pace"`)
 
-    curve = inn.owner.get("{inn.path}/nights/{date(-3)}?max_lead_days=40")
-    for lead in 0..=40 {
-      expect curve.int_at("leads.{lead}.this_year.rooms_sold") == model.sold(-3, -3 - lead)
+    for (night, weeks_back) in [(-3, 52), (5, 52), (-9, 46), (2, 58)] {
+      for kind in ["", "leisure", "business"] { inn.check_curve(night, weeks_back, kind) }
     }
   })
 }

@@ -109,6 +109,31 @@ test "forty days out, a manager sees that half full is behind" {
   })
 }
 
+// Easter Saturday is 2027-03-27, and was 2026-04-04, which is 51 weeks earlier.
+test "weeks_back follows a holiday that moves" {
+  with_server(() => {
+    inn = open_hotel("ann")
+    _ = book(inn, "EASTER", "2026-04-04", "2026-04-05", "2026-03-09")
+    _ = book(inn, "A-DAY-LATER", "2026-04-04", "2026-04-05", "2026-03-10")
+
+    easter = "from=2027-03-27&nights=1"
+    expect inn.owner.get("{inn.path}/pace?{easter}").int_at("nights.0.last_year.rooms_sold") == 0
+
+    report = inn.owner.get("{inn.path}/pace?{easter}&weeks_back=51")
+    expect report.text_at("nights.0.last_year_night") == "2026-04-04"
+    expect report.text_at("nights.0.similar_nights.3") == "2026-04-04"
+    expect report.int_at("nights.0.last_year.rooms_sold") == 1
+
+    comparison = inn.owner.get("/comparison?{easter}&weeks_back=51")
+    expect comparison.int_at("items.0.summary.last_year.rooms_sold") == 1
+    for path in ["{inn.path}/pace", "{inn.path}/nights/2027-03-27", "/comparison"] {
+      for weeks in [45, 59] {
+        expect inn.owner.get("{path}?weeks_back={weeks}").status() == 400
+      }
+    }
+  })
+}
+
 test "a report as of an earlier day isn't changed by what has happened since" {
   with_server(() => {
     inn = with_holiday_ahead("ann")

@@ -1,0 +1,199 @@
+// A slow model of a hotel, which replays what its clerks sent, and writes out each report in full.
+// It's written from SPEC.md, README.md and NOTES.md, and calls none of the server's code.
+import time
+
+// The model counts days from the scene's first, which is day 0.
+pub fn date(day: Int) -> Text {
+  "{time.Date.of(2027, 3, 1)?.plus_days(day) else panic("a date")}"
+}
+
+pub const kinds: List<Text> = ["leisure", "business", "group", "other"]
+
+pub data Booking { check_in: Int, check_out: Int, kind: Text, cents: Int }
+
+// What a stay became on a day. A canceled one is none.
+pub data Event { day: Int, booking: Booking? }
+pub data Repair { first_night: Int, back_on: Int, rooms: Int }
+
+pub data Model {
+  rooms: Int,
+  records_from: Int,
+  stays: List<List<Event>> = [],
+  repairs: List<Repair> = [],
+}
+
+pub data Query { as_of: Int, from: Int, nights: Size, weeks_back: Int }
+
+// ## The figures
+
+// An empty `kind` is every kind.
+fn Model.rates(self, night: Int, day: Int, kind: Str) -> List<Int> {
+  @stays.filter_map(events => {
+    booking = try (try events.last_where(event => event.day <= day)).booking
+    is_there = booking.check_in <= night < booking.check_out
+    if is_there and (kind.is_empty() or kind == booking.kind) { booking.cents } else { none }
+  })
+}
+
+fn Model.sold(self, night: Int, day: Int, kind: Str = "") -> Int { @rates(night, day, kind).size }
+
+fn Model.in_service(self, night: Int) -> Int {
+  out = @repairs.filter(repair => repair.first_night <= night < repair.back_on)
+  @rooms - out.sum(repair => repair.rooms)
+}
+
+fn Model.similar(self, night: Int, query: Query) -> List<Int> {
+  usable = List.filled_by(500, i => query.as_of - 500 + i).filter(past => {
+    (night - past) % 7 == 0
+      and past - (night - query.as_of) >= @records_from
+      and @in_service(past) > 0
+  })
+
+  season = usable.filter(past => (past - (night - 7 * query.weeks_back)).abs() <= 21)
+  if season.size >= 4 { season } else { usable.filter(past => query.as_of - past <= 56) }
+}
+
+// The median of a figure over the similar nights, if there are enough. The figure is given each of
+// them, and the day on which it had the same lead time.
+fn Model.usual(self, night: Int, query: Query, figure: fn(Int, Int) -> Int) -> Int? {
+  var values = @similar(night, query).map(past => figure(past, past - night + query.as_of)).sorted()
+  if values.size < 4 { return none }
+  while values.size > 2 { values = copy values[1..values.size - 1] }
+  values.sum().floor_div(values.size)
+}
+
+fn Model.usually_sold(self, night: Int, query: Query, kind: Str) -> Int? {
+  @usual(night, query, (past, day) => @sold(past, day, kind))
+}
+
+fn Model.pace(self, night: Int, query: Query, kind: Str) -> Str {
+  usual = @usually_sold(night, query, kind) else return "unknown"
+  has = @sold(night, query.as_of, kind)
+  could_have = min(usual, has + @in_service(night) - @sold(night, query.as_of))
+  if could_have - has >= 2 and 10 * has < 8 * could_have { "lagging" } else { "on_pace" }
+}
+
+// ## Writing JSON
+
+fn quoted(text: Str) -> Text { "\"{text}\"" }
+fn member(name: Str, value: Str) -> Text { "{quoted(name)}:{value}" }
+fn object(members: [Text]) -> Text { "\{{members.join(",")}}" }
+fn list(items: [Text]) -> Text { "[{items.join(",")}]" }
+fn dates(days: [Int]) -> Text { list(days.map(day => quoted(date(day)))) }
+
+fn money(cents: Int) -> Text { "{cents / 100}.{(cents % 100).zero_pad(2)}" }
+
+// Halves go up.
+fn rounded(amount: Int, parts: Int) -> Int { (2 * amount + parts) / (2 * parts) }
+
+fn percent(part: Int, whole: Int) -> Text {
+  if whole == 0 { return "null" }
+  tenths = rounded(1000 * part, whole)
+  "{tenths / 10}.{tenths % 10}"
+}
+
+// ## The reports
+
+fn Model.sales(self, nights: [Int], day: Int, kind: Str) -> List<Text> {
+  rates = nights.flat_map(night => @rates(night, day, kind))
+  average = if rates.is_empty() { Text("null") } else { money(rounded(rates.sum(), rates.size)) }
+  [
+    member("rooms_sold", "{rates.size}"),
+    member("occupancy", percent(rates.size, nights.sum(night => @in_service(night)))),
+    member("revenue", money(rates.sum())),
+    member("average_rate", average),
+  ]
+}
+
+fn Model.sales_or_null(self, nights: [Int], day: Int, kind: Str) -> Text {
+  if @records_from <= day <= 0 { object(@sales(nights, day, kind)) } else { "null" }
+}
+
+fn Model.both_years(self, nights: [Int], query: Query, kind: Str) -> List<Text> {
+  back = 7 * query.weeks_back
+  last_year = @sales_or_null(nights.map(night => night - back), query.as_of - back, kind)
+  @sales(nights, query.as_of, kind) + [member("last_year", last_year)]
+}
+
+fn Model.forecast(self, nights: [Int], query: Query) -> Text {
+  var gained = 0, rooms = 0
+  for night in nights {
+    gain = @usual(night, query, (past, day) => @sold(past, query.as_of) - @sold(past, day))
+      else return "null"
+    gained += gain
+    rooms += max(0, min(@sold(night, query.as_of) + gain, @in_service(night)))
+  }
+
+  object([
+    member("usual_gain", "{gained}"),
+    member("rooms", "{rooms}"),
+    member("occupancy", percent(rooms, nights.sum(night => @in_service(night)))),
+  ])
+}
+
+fn Model.figures(self, night: Int, query: Query, kind: Str) -> List<Text> {
+  usual = @usually_sold(night, query, kind).map(rooms => "{rooms}") else "null"
+  pace = quoted(@pace(night, query, kind))
+  @both_years([night], query, kind) + [member("usual_rooms_sold", usual), member("pace", pace)]
+}
+
+fn by_kind(members: fn(Str) -> List<Text>) -> Text {
+  member("by_customer_type", object(kinds.map(kind => member(kind, object(members(kind))))))
+}
+
+// An item of a pace report's `nights`.
+pub fn Model.night(self, night: Int, query: Query) -> Text {
+  object([
+    member("night", quoted(date(night))),
+    member("lead_days", "{night - query.as_of}"),
+    member("rooms_in_service", "{@in_service(night)}"),
+    @figures(night, query, "").join(","),
+    member("forecast", @forecast([night], query)),
+    member("last_year_night", quoted(date(night - 7 * query.weeks_back))),
+    member("similar_nights", dates(@similar(night, query))),
+    by_kind(kind => @figures(night, query, kind)),
+  ])
+}
+
+fn Model.totals(self, nights: [Int], query: Query, kind: Str) -> List<Text> {
+  lagging = nights.filter(night => @pace(night, query, kind) == "lagging")
+  @both_years(nights, query, kind) + [member("lagging_nights", dates(lagging))]
+}
+
+// An item of a comparison, which is also how a pace report begins.
+pub fn Model.overview(self, hotel: Str, query: Query) -> Text {
+  nights = List.filled_by(query.nights, i => query.from + i)
+  summary = object([
+    member("rooms_in_service", "{nights.sum(night => @in_service(night))}"),
+    @totals(nights, query, "").join(","),
+    member("nights_not_judged", "{nights.count(night => @similar(night, query).size < 4)}"),
+    member("forecast", @forecast(nights, query)),
+    by_kind(kind => @totals(nights, query, kind)),
+  ])
+
+  object([
+    member("hotel", hotel),
+    member("as_of", quoted(date(query.as_of))),
+    member("from", quoted(date(query.from))),
+    member("to", quoted(date(query.from + query.nights - 1))),
+    member("summary", summary),
+  ])
+}
+
+// One night at each lead time, as of day 0.
+pub fn Model.curve(self, night: Int, weeks_back: Int, max_lead: Size, kind: Str) -> Text {
+  last_year = night - 7 * weeks_back
+  leads = List.filled_by(max_lead + 1, lead => object([
+    member("lead_days", "{lead}"),
+    member("this_year", @sales_or_null([night], night - lead, kind)),
+    member("last_year", @sales_or_null([last_year], last_year - lead, kind)),
+  ]))
+
+  object([
+    member("night", quoted(date(night))),
+    member("last_year_night", quoted(date(last_year))),
+    member("as_of", quoted(date(0))),
+    member("latest", object(@sales([night], 0, kind))),
+    member("leads", list(leads)),
+  ])
+}

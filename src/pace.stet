@@ -54,18 +54,52 @@ pub fn similar_nights(books: Books, night: Day, weeks_back: WeeksBack) -> List<D
   weekly(books, night, recent_starts, recent_weeks)
 }
 
-spec fn is_median(middle: Int, values: [Int]) -> Bool {
-  2 * values.count(value => value <= middle) >= values.size
-    and 2 * values.count(value => value >= middle) >= values.size
+// Whether `value` would be at that position, counting from 0, if the values were in order.
+spec fn has_rank(value: Int, rank: Int, values: [Int]) -> Bool {
+  values.count(other => other < value) <= rank < values.count(other => other <= value)
+}
+
+// Halfway between the two middle values, rounded down. If their number is odd, those are the same.
+pub spec fn is_median(middle: Int, values: [Int]) -> Bool {
+  any low in values {
+    any high in values {
+      has_rank(low, (values.size - 1) / 2, values)
+        and has_rank(high, values.size / 2, values)
+        and 2 * middle <= low + high < 2 * middle + 2
+    }
+  }
+}
+
+pub proof fn has_one_median(a: Int, b: Int, values: [Int]) {
+  require is_median(a, values) and is_median(b, values)
+  claim a == b
 }
 
 // The median, rounded down, so that one wedding or one storm doesn't set what's expected.
 fn usual(values: [Int]) -> Int {
   require not values.is_empty()
   claim is_median(result, values)
+  claim 2 * values.count(value => value <= result) >= values.size
+  claim 2 * values.count(value => value >= result) >= values.size
 
   sorted = values.sorted()
-  (sorted[(sorted.size - 1) / 2] + sorted[sorted.size / 2]).floor_div(2)
+  (low, high) = ((sorted.size - 1) / 2, sorted.size / 2)
+  prove has_rank(sorted[low], low, values) by { sorting_ranks(sorted, low) }
+  prove has_rank(sorted[high], high, values) by { sorting_ranks(sorted, high) }
+  prove values.has(sorted[low]) and values.has(sorted[high])
+  (sorted[low] + sorted[high]).floor_div(2)
+}
+
+proof fn sorting_ranks(sorted: [Int], rank: Int) {
+  require 0 <= rank < sorted.size
+  require every i in 0..sorted.size {
+    every j in i..sorted.size { sorted[i] <= sorted[j] }
+  }
+
+  claim has_rank(sorted[rank], rank, sorted)
+
+  prove sorted[rank..].count(other => other < sorted[rank]) == 0
+  prove sorted[..rank + 1].count(other => other <= sorted[rank]) == rank + 1
 }
 
 // ## Lagging

@@ -1,7 +1,10 @@
 // A hotel's nights over the spans of dates that a report needs.
+part proofs/books
+
 import ./calendar { Day }
-import ./history { Version }
-import ./nights { Customers, Night, Outage }
+import ./history { History, Version }
+import ./ledger { Ledger, rate_for }
+import ./nights { Customers, Night, Outage, holds_room, is_for }
 import ./sales { Sales }
 
 pub data Span { first: Day, last: Day } where first <= last
@@ -9,17 +12,84 @@ pub data Span { first: Day, last: Day } where first <= last
 // All that was ever recorded about a span's nights.
 pub data Records { span: Span, versions: List<Version>, outages: List<Outage> }
 
+// What the proofs take on trust of the database: that it returns each row that has a night in the
+// span, once, in any order.
+pub spec fn Records.are_from(self, ledger: Ledger) -> Bool {
+  is_permutation(@versions, ledger.versions().filter(version => {
+    version.terms.check_out > @span.first and version.terms.check_in <= @span.last
+  }))
+    and is_permutation(@outages, ledger.outages.filter(outage => {
+      outage.back_on > @span.first and outage.first_night <= @span.last
+    }))
+}
+
+pub spec fn are_all_from(ledger: Ledger, rooms: Int, records: [Records]) -> Bool {
+  ledger.rooms == rooms and every part in records { part.are_from(ledger) }
+}
+
 // Nothing that happened after the day `as_of` is known.
 pub type Books { pub readonly as_of: Day, pub readonly records_from: Day, nights: Map<Day, Night> }
 
+spec fn is_night_of(ledger: Ledger, day: Day, night: Night) -> Bool {
+  night.rooms_in_service == ledger.rooms_in_service(day)
+    and is_permutation(night.versions, ledger.versions().filter(version => is_for(version, day)))
+}
+
+spec fn are_nights_of(ledger: Ledger, by_day: Map<Day, Night>) -> Bool {
+  every day, night in by_day { is_night_of(ledger, day, night) }
+}
+
+pub spec fn Books.are_from(self, ledger: Ledger) -> Bool {
+  @records_from == ledger.records_from and are_nights_of(ledger, @nights)
+}
+
 pub fn Books.new(as_of: Day, records_from: Day, rooms: Int, records: [Records]) -> Books {
+  claim result.as_of == as_of
+  claim every ledger: Ledger {
+    if ledger.records_from == records_from and are_all_from(ledger, rooms, records) {
+      result.are_from(ledger)
+    }
+  }
+
   var by_day = Map<Day, Night>()
   for part in records {
-    spread = nights.spread(part.versions, part.outages, rooms, part.span.first, part.span.last)
-    for i, night in take spread { by_day[part.span.first + i] = night }
+    invariant every ledger: Ledger {
+      if are_all_from(ledger, rooms, records) { are_nights_of(ledger, by_day) }
+    }
+
+    part.add_nights(rooms, edit by_day)
   }
 
   Books { as_of, records_from, nights: by_day }
+}
+
+fn Records.add_nights(self, rooms: Int, edit by_day: Map<Day, Night>) {
+  claim every ledger: Ledger {
+    if ledger.rooms == rooms and @are_from(ledger) and are_nights_of(ledger, old by_day) {
+      are_nights_of(ledger, by_day)
+    }
+  }
+
+  spread = nights.spread(@versions, @outages, rooms, @span.first, @span.last)
+  prove every ledger: Ledger {
+    if ledger.rooms == rooms and @are_from(ledger) {
+      every i, night in spread { is_night_of(ledger, @span.first + i, night) }
+    }
+  } by {
+    prove every i, night in spread { is_night_of(ledger, @span.first + i, night) } by {
+      span_has_the_night(ledger, self, @span.first + i)
+    }
+  }
+
+  for i, night in take spread {
+    invariant every ledger: Ledger {
+      if ledger.rooms == rooms and @are_from(ledger) and are_nights_of(ledger, old by_day) {
+        are_nights_of(ledger, by_day)
+      }
+    }
+
+    by_day[@span.first + i] = night
+  }
 }
 
 pub fn Books.night(self, night: Day) -> read Night {
@@ -30,6 +100,16 @@ pub fn Books.night(self, night: Day) -> read Night {
 pub fn Books.knows(self, day: Day) -> Bool { @records_from <= day <= @as_of }
 
 pub fn Books.sales(self, night: Day, on: Day, customers: Customers) -> Sales {
+  claim every ledger: Ledger {
+    if @are_from(ledger) {
+      result.rooms_in_service == ledger.rooms_in_service(night)
+        and result.rooms_sold == ledger.rooms_sold(night, on, customers)
+        and result.revenue == ledger.revenue(night, on, customers)
+    }
+  } by {
+    night_counts_stays(ledger, night, @night(night), on, customers)
+  }
+
   Sales {
     rooms_in_service: @night(night).rooms_in_service,
     rooms_sold: @night(night).rooms_sold(on, customers),

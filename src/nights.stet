@@ -26,7 +26,7 @@ pub fn Night.revenue(self, as_of: Day, customers: Customers) -> Money {
   })
 }
 
-spec fn is_for(version: Version, night: Int) -> Bool {
+pub spec fn is_for(version: Version, night: Int) -> Bool {
   version.terms.check_in <= night < version.terms.check_out
 }
 
@@ -71,7 +71,7 @@ fn rooms_out(outages: [Outage], night: Day) -> Int {
 // ## What the counts come to
 
 // Whether a version had sold a room for the night, at the end of the day `as_of`.
-spec fn holds_room(version: Version, night: Day, as_of: Day, customers: Customers) -> Bool {
+pub spec fn holds_room(version: Version, night: Day, as_of: Day, customers: Customers) -> Bool {
   is_for(version, night)
     and version.since <= as_of
     and (if version.until is some(end) { as_of < end })

@@ -6,6 +6,9 @@ import ./nights { Customers, Outage }
 
 pub spec data Ledger { rooms: Int, records_from: Int, stays: List<History>, outages: List<Outage> }
 
+// The database has a row for each of these.
+pub spec fn Ledger.versions(self) -> [Version] { @stays.flat_map(stay => stay.versions) }
+
 // The nightly rate of a stay that had a room for the night, by its terms at the end of the day
 // `on`. Its checkout day isn't one of its nights.
 pub spec fn rate_for(stay: History, night: Day, on: Day, customers: Customers) -> Rate? {
@@ -29,5 +32,22 @@ pub spec fn Ledger.rooms_in_service(self, night: Int) -> Int {
   })
 }
 
-// The database has a row for each of these.
-pub spec fn Ledger.versions(self) -> [Version] { @stays.flat_map(stay => stay.versions) }
+// ## Similar nights
+
+// A past night of the same weekday, when the hotel was open, whose records reach back to the lead
+// time that `night` has on the day `as_of`.
+pub spec fn Ledger.is_comparable(self, past: Int, night: Int, as_of: Int) -> Bool {
+  past < as_of
+    and (night - past) % 7 == 0
+    and past - (night - as_of) >= @records_from
+    and @rooms_in_service(past) > 0
+}
+
+// Those within three weeks of last year's night, if there are four, or else of the last eight
+// weeks.
+pub spec fn Ledger.is_similar(self, past: Int, night: Int, as_of: Int, weeks_back: Int) -> Bool {
+  year_ago = night - 7 * weeks_back
+  in_season = range_list(-3, 4).count(weeks => @is_comparable(year_ago + 7 * weeks, night, as_of))
+  @is_comparable(past, night, as_of)
+    and if in_season >= 4 { year_ago - 21 <= past <= year_ago + 21 } else { as_of - 56 <= past }
+}

@@ -3,6 +3,7 @@
 import json { Json }
 import ./books { Books, Span }
 import ./calendar { Day }
+import ./ledger { Ledger }
 import ./nights { Customers }
 
 // ## Similar nights
@@ -31,7 +32,31 @@ fn at_same_lead(books: Books, night: Day, past: Day) -> Day { past - (night - bo
 
 // Of `count` nights a week apart, returns those that can show how `night` may go.
 fn weekly(books: Books, night: Day, first: Day, count: Size) -> List<Day> {
-  List.filled_by(count, week => Day(first + 7 * week)).filter(past => {
+  require (night - first) % 7 == 0
+  claim every ledger: Ledger {
+    if books.are_from(ledger) and books.as_of <= night {
+      result.size == range_list(0, count)
+        .count(week => { ledger.is_comparable(first + 7 * week, night, books.as_of) })
+    }
+  }
+
+  claim every ledger: Ledger {
+    if books.are_from(ledger) and books.as_of <= night {
+      every past: Day {
+        result.has(past)
+          == (first <= past < first + 7 * count and ledger.is_comparable(past, night, books.as_of))
+      }
+    }
+  }
+
+  candidates = List.filled_by(count, week => Day(first + 7 * week))
+  prove every past in first..first + 7 * count {
+    if (night - past) % 7 == 0 {
+      candidates[(past - first) / 7] == past and candidates.has(past)
+    }
+  }
+
+  candidates.filter(past => {
     past < books.as_of
       and books.knows(at_same_lead(books, night, past))
       and books.night(past).rooms_in_service > 0
@@ -44,6 +69,15 @@ pub fn similar_nights(books: Books, night: Day, weeks_back: WeeksBack) -> List<D
   claim every i in 1..result.size { result[i - 1] < result[i] }
   claim every past in result {
     past - (night - books.as_of) >= books.records_from and books.night(past).rooms_in_service > 0
+  }
+
+  // None is left out.
+  claim every ledger: Ledger {
+    if books.are_from(ledger) and books.as_of <= night {
+      every past: Day {
+        result.has(past) == ledger.is_similar(past, night, books.as_of, weeks_back)
+      }
+    }
   }
 
   season_starts = last_year(night, weeks_back) - 7 * season_weeks

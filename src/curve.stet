@@ -3,6 +3,7 @@ import json { Json }
 import time { Date }
 import ./books { Books }
 import ./calendar { Day, date_of }
+import ./ledger { Ledger }
 import ./nights { Customers }
 import ./sales { SalesView }
 
@@ -21,7 +22,34 @@ pub data Curve {
 
 pub Curve is Json
 
+// Whether every date and figure is what the ledger gives.
+pub spec fn Curve.agrees_with(
+  self,
+  ledger: Ledger,
+  night: Int,
+  last_year: Int,
+  as_of: Int,
+  customers: Customers,
+) -> Bool {
+  @night.day_number() == night
+    and @last_year_night.day_number() == last_year
+    and @as_of.day_number() == as_of
+    and ledger.matches(@latest, night, as_of, customers)
+    and every lead, point in @leads {
+      point.lead_days == lead
+        and ledger.matches_if_known(point.this_year, night, night - lead, as_of, customers)
+        and ledger.matches_if_known(point.last_year, last_year, last_year - lead, as_of, customers)
+    }
+}
+
 pub fn of(books: Books, night: Day, last_year: Day, max_lead: Size, customers: Customers) -> Curve {
+  claim result.leads.size == max_lead + 1
+  claim every ledger: Ledger {
+    if books.are_from(ledger) {
+      result.agrees_with(ledger, night, last_year, books.as_of, customers)
+    }
+  }
+
   Curve {
     night: date_of(night),
     last_year_night: date_of(last_year),

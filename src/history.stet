@@ -36,8 +36,10 @@ pub type History { pub readonly versions: List<Version> }
 pub type Refusal = canceled | not_canceled | out_of_order
 
 // The terms of each version that stood on that day.
-pub spec fn History.terms_on(self, day: Day) -> [Terms] {
-  @versions.filter(version => version.stood_on(day)).map(version => version.terms)
+pub spec fn History.terms_on(self, day: Int) -> [Terms] {
+  @versions
+    .filter(version => version.since <= day and if version.until is some(end) { day < end })
+    .map(version => version.terms)
 }
 
 // However often a stay was changed, it's never on the books twice.

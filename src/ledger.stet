@@ -1,8 +1,8 @@
 // All that a hotel has recorded, and what its figures are by the rules in NOTES.md. The claims on
 // reports are stated in these terms. None of it is built, and it calls none of the reports' code.
-import ./calendar { Day }
 import ./history { History, Money, Rate, Version }
 import ./nights { Customers, Outage }
+import ./sales { SalesView }
 
 pub spec data Ledger { rooms: Int, records_from: Int, stays: List<History>, outages: List<Outage> }
 
@@ -11,18 +11,18 @@ pub spec fn Ledger.versions(self) -> [Version] { @stays.flat_map(stay => stay.ve
 
 // The nightly rate of a stay that had a room for the night, by its terms at the end of the day
 // `on`. Its checkout day isn't one of its nights.
-pub spec fn rate_for(stay: History, night: Day, on: Day, customers: Customers) -> Rate? {
+pub spec fn rate_for(stay: History, night: Int, on: Int, customers: Customers) -> Rate? {
   [terms] = stay.terms_on(on) else return none
   is_wanted = if customers is :only(wanted) { terms.customer_type == wanted } else { true }
   if is_wanted and terms.check_in <= night < terms.check_out { terms.rate } else { none }
 }
 
 // This counts stays and not their versions, so none counts twice.
-pub spec fn Ledger.rooms_sold(self, night: Day, on: Day, customers: Customers) -> Int {
+pub spec fn Ledger.rooms_sold(self, night: Int, on: Int, customers: Customers) -> Int {
   @stays.count(stay => rate_for(stay, night, on, customers) is not none)
 }
 
-pub spec fn Ledger.revenue(self, night: Day, on: Day, customers: Customers) -> Money {
+pub spec fn Ledger.revenue(self, night: Int, on: Int, customers: Customers) -> Money {
   @stays.sum(stay => rate_for(stay, night, on, customers) else 0)
 }
 
@@ -30,6 +30,35 @@ pub spec fn Ledger.rooms_in_service(self, night: Int) -> Int {
   @rooms - @outages.sum(outage => {
     if outage.first_night <= night < outage.back_on { outage.rooms } else { 0 }
   })
+}
+
+// ## What a report shows
+
+pub spec fn Ledger.matches(
+  self,
+  view: SalesView,
+  night: Int,
+  on: Int,
+  customers: Customers,
+) -> Bool {
+  view.shows(
+    @rooms_in_service(night),
+    @rooms_sold(night, on, customers),
+    @revenue(night, on, customers),
+  )
+}
+
+// Nothing is shown for a day before the records begin, or after the report's `as_of`.
+pub spec fn Ledger.matches_if_known(
+  self,
+  view: SalesView?,
+  night: Int,
+  on: Int,
+  as_of: Int,
+  customers: Customers,
+) -> Bool {
+  (view is not none) == (@records_from <= on <= as_of)
+    and if view is some(shown) { @matches(shown, night, on, customers) }
 }
 
 // ## Similar nights

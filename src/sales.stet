@@ -14,8 +14,20 @@ pub fn total(nights: [Sales]) -> Sales {
 
 pub type Percent = Decimal(1)
 
+// Whether `rounded` is the nearest whole number to amount / parts, with halves going up.
+spec fn is_rounded(rounded: Int, amount: Int, parts: Int) -> Bool {
+  if amount >= 0 and parts > 0 { -parts < 2 * (rounded * parts - amount) <= parts }
+}
+
+pub spec fn is_occupancy(shown: Percent?, rooms: Int, rooms_in_service: Int) -> Bool {
+  (shown is none) == (rooms_in_service == 0)
+    and if shown is some(percent) { is_rounded(percent.units, 1000 * rooms, rooms_in_service) }
+}
+
 // It's none if no room is in service, and over 100 if the hotel is overbooked.
 pub fn occupancy(rooms: Int, rooms_in_service: Int) -> Percent? {
+  claim is_occupancy(result, rooms, rooms_in_service)
+
   if rooms_in_service == 0 { return none }
   Percent.from_ratio(100 * rooms, rooms_in_service, :half_up)
     else panic("a count is far too small to overflow")
@@ -24,7 +36,17 @@ pub fn occupancy(rooms: Int, rooms_in_service: Int) -> Percent? {
 pub data SalesView { rooms_sold: Int, occupancy: Percent?, revenue: Money, average_rate: Money? }
 pub SalesView is Json { writes_null = true }
 
+pub spec fn SalesView.shows(self, rooms_in_service: Int, rooms_sold: Int, revenue: Money) -> Bool {
+  @rooms_sold == rooms_sold
+    and @revenue == revenue
+    and is_occupancy(@occupancy, rooms_sold, rooms_in_service)
+    and (@average_rate is not none) == (rooms_sold > 0)
+    and if @average_rate is some(rate) { is_rounded(rate.units, revenue.units, rooms_sold) }
+}
+
 pub fn Sales.view(self) -> SalesView {
+  claim result.shows(@rooms_in_service, @rooms_sold, @revenue)
+
   SalesView {
     rooms_sold: @rooms_sold,
     occupancy: occupancy(@rooms_sold, @rooms_in_service),

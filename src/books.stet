@@ -30,7 +30,7 @@ pub spec fn are_all_from(ledger: Ledger, rooms: Int, records: [Records]) -> Bool
 // Nothing that happened after the day `as_of` is known.
 pub type Books { pub readonly as_of: Day, pub readonly records_from: Day, nights: Map<Day, Night> }
 
-spec fn is_night_of(ledger: Ledger, day: Day, night: Night) -> Bool {
+pub spec fn is_night_of(ledger: Ledger, day: Day, night: Night) -> Bool {
   night.rooms_in_service == ledger.rooms_in_service(day)
     and is_permutation(night.versions, ledger.versions().filter(version => is_for(version, day)))
 }
@@ -93,6 +93,10 @@ fn Records.add_nights(self, rooms: Int, edit by_day: Map<Day, Night>) {
 }
 
 pub fn Books.night(self, night: Day) -> read Night {
+  claim every ledger: Ledger {
+    if @are_from(ledger) { result.rooms_in_service == ledger.rooms_in_service(night) }
+  }
+
   @nights.get(night) else panic("a report loads each night that it reads")
 }
 

@@ -1,10 +1,11 @@
 // All that a hotel has recorded, and what its figures are by the rules in NOTES.md. The claims on
 // reports are stated in these terms. None of it is built, and it calls none of the reports' code.
+import ./calendar { Day }
 import ./history { History, Money, Rate, Version }
 import ./nights { Customers, Outage }
 import ./sales { SalesView }
 
-pub spec data Ledger { rooms: Int, records_from: Int, stays: List<History>, outages: List<Outage> }
+pub spec data Ledger { rooms: Int, records_from: Day, stays: List<History>, outages: List<Outage> }
 
 // The database has a row for each of these.
 pub spec fn Ledger.versions(self) -> [Version] { @stays.flat_map(stay => stay.versions) }
@@ -63,8 +64,13 @@ pub spec fn Ledger.matches_if_known(
 
 // ## Similar nights
 
-// A past night of the same weekday, when the hotel was open, whose records reach back to the lead
-// time that `night` has on the day `as_of`.
+// What a manager asks about a coming night.
+pub spec data Question { night: Day, as_of: Day, weeks_back: Int }
+
+pub spec fn Question.lead(self) -> Int { @night - @as_of }
+
+// A past night of the same weekday, when the hotel was open, whose records reach back to the same
+// lead time.
 pub spec fn Ledger.is_comparable(self, past: Int, night: Int, as_of: Int) -> Bool {
   past < as_of
     and (night - past) % 7 == 0
@@ -74,9 +80,30 @@ pub spec fn Ledger.is_comparable(self, past: Int, night: Int, as_of: Int) -> Boo
 
 // Those within three weeks of last year's night, if there are four, or else of the last eight
 // weeks.
-pub spec fn Ledger.is_similar(self, past: Int, night: Int, as_of: Int, weeks_back: Int) -> Bool {
-  year_ago = night - 7 * weeks_back
-  in_season = range_list(-3, 4).count(weeks => @is_comparable(year_ago + 7 * weeks, night, as_of))
-  @is_comparable(past, night, as_of)
-    and if in_season >= 4 { year_ago - 21 <= past <= year_ago + 21 } else { as_of - 56 <= past }
+pub spec fn Ledger.is_similar(self, past: Int, asked: Question) -> Bool {
+  year_ago = asked.night - 7 * asked.weeks_back
+  in_season =
+    range_list(-3, 4).count(weeks => @is_comparable(year_ago + 7 * weeks, asked.night, asked.as_of))
+  @is_comparable(past, asked.night, asked.as_of)
+    and if in_season >= 4 {
+      year_ago - 21 <= past <= year_ago + 21
+    } else {
+      asked.as_of - 56 <= past
+    }
+}
+
+pub spec fn Ledger.similar_nights(self, asked: Question) -> [Int] {
+  range_list(@records_from, asked.as_of).filter(past => @is_similar(past, asked))
+}
+
+// What each similar night had sold at the same lead time.
+pub spec fn Ledger.sold_by_then(self, asked: Question, customers: Customers) -> [Int] {
+  @similar_nights(asked).map(past => @rooms_sold(past, past - asked.lead(), customers))
+}
+
+// What each similar night gained after that lead time.
+pub spec fn Ledger.late_gains(self, asked: Question) -> [Int] {
+  @similar_nights(asked).map(past => {
+    @rooms_sold(past, asked.as_of, :everyone) - @rooms_sold(past, past - asked.lead(), :everyone)
+  })
 }

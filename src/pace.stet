@@ -1,9 +1,11 @@
 // Judges a coming night against similar nights of the past: whether it's lagging, and how full it
 // will be. A night's lead time is the number of days from the books' `as_of` to it.
+part proofs/pace
+
 import json { Json }
-import ./books { Books, Span }
+import ./books { Books, Span, night_counts_stays }
 import ./calendar { Day }
-import ./ledger { Ledger }
+import ./ledger { Ledger, Question }
 import ./nights { Customers }
 
 // ## Similar nights
@@ -63,6 +65,10 @@ fn weekly(books: Books, night: Day, first: Day, count: Size) -> List<Day> {
   })
 }
 
+pub spec fn are_similar(nights: [Day], ledger: Ledger, asked: Question) -> Bool {
+  nights.map(night => Int(night)) == ledger.similar_nights(asked)
+}
+
 // Those of the same season last year, or the latest ones if the season has too few.
 pub fn similar_nights(books: Books, night: Day, weeks_back: WeeksBack) -> List<Day> {
   claim every past in result { past < books.as_of and (night - past) % 7 == 0 }
@@ -74,10 +80,10 @@ pub fn similar_nights(books: Books, night: Day, weeks_back: WeeksBack) -> List<D
   // None is left out.
   claim every ledger: Ledger {
     if books.are_from(ledger) and books.as_of <= night {
-      every past: Day {
-        result.has(past) == ledger.is_similar(past, night, books.as_of, weeks_back)
-      }
+      are_similar(result, ledger, Question { night, as_of: books.as_of, weeks_back })
     }
+  } by {
+    lists_the_similar(result, ledger, Question { night, as_of: books.as_of, weeks_back })
   }
 
   season_starts = last_year(night, weeks_back) - 7 * season_weeks
@@ -95,6 +101,7 @@ spec fn has_rank(value: Int, rank: Int, values: [Int]) -> Bool {
 
 // Halfway between the two middle values, rounded down. If their number is odd, those are the same.
 pub spec fn is_median(middle: Int, values: [Int]) -> Bool {
+  opaque
   any low in values {
     any high in values {
       has_rank(low, (values.size - 1) / 2, values)
@@ -124,24 +131,30 @@ fn usual(values: [Int]) -> Int {
   (sorted[low] + sorted[high]).floor_div(2)
 }
 
-proof fn sorting_ranks(sorted: [Int], rank: Int) {
-  require 0 <= rank < sorted.size
-  require every i in 0..sorted.size {
-    every j in i..sorted.size { sorted[i] <= sorted[j] }
-  }
-
-  claim has_rank(sorted[rank], rank, sorted)
-
-  prove sorted[rank..].count(other => other < sorted[rank]) == 0
-  prove sorted[..rank + 1].count(other => other <= sorted[rank]) == rank + 1
-}
-
 // ## Lagging
 
 pub type Pace = unknown | on_pace | lagging
 pub Pace is Json
 
 pub data Verdict { usual_rooms_sold: Int?, pace: Pace }
+
+pub spec fn is_verdict(
+  usual_rooms_sold: Int?,
+  pace: Pace,
+  ledger: Ledger,
+  asked: Question,
+  customers: Customers,
+) -> Bool {
+  is_judged = ledger.similar_nights(asked).size >= 4
+  usually = usual_rooms_sold else return not is_judged and pace is :unknown
+  has = ledger.rooms_sold(asked.night, asked.as_of, customers)
+  left =
+    ledger.rooms_in_service(asked.night) - ledger.rooms_sold(asked.night, asked.as_of, :everyone)
+  target = min(usually, has + left)
+  is_judged
+    and is_median(usually, ledger.sold_by_then(asked, customers))
+    and if has <= target - 2 and 5 * has < 4 * target { pace is :lagging } else { pace is :on_pace }
+}
 
 const min_rooms_short = 2
 const tolerated_percent = 20
@@ -153,6 +166,12 @@ fn is_lagging(sold: Int, usually_sold: Int, rooms_left: Int) -> Bool {
 }
 
 fn sold(books: Books, night: Day, on: Day, customers: Customers) -> Int {
+  claim every ledger: Ledger {
+    if books.are_from(ledger) { result == ledger.rooms_sold(night, on, customers) }
+  } by {
+    night_counts_stays(ledger, night, books.night(night), on, customers)
+  }
+
   books.night(night).rooms_sold(on, customers)
 }
 
@@ -182,11 +201,25 @@ pub fn judge(books: Books, night: Day, weeks_back: WeeksBack, customers: Custome
     }
   }
 
+  claim every ledger: Ledger {
+    if books.are_from(ledger) and books.as_of <= night {
+      asked = Question { night, as_of: books.as_of, weeks_back }
+      is_verdict(result.usual_rooms_sold, result.pace, ledger, asked, customers)
+    }
+  }
+
   similar = similar_nights(books, night, weeks_back)
   if similar.size < enough_nights { return Verdict { usual_rooms_sold: none, pace: :unknown } }
 
-  usually_sold =
-    usual(similar.map(past => sold(books, past, at_same_lead(books, night, past), customers)))
+  sold_by_then = similar.map(past => sold(books, past, at_same_lead(books, night, past), customers))
+  prove every ledger: Ledger {
+    if books.are_from(ledger) and books.as_of <= night {
+      sold_by_then
+        == ledger.sold_by_then(Question { night, as_of: books.as_of, weeks_back }, customers)
+    }
+  }
+
+  usually_sold = usual(sold_by_then)
   rooms_left = books.night(night).rooms_in_service - sold(books, night, books.as_of, :everyone)
   is_behind = is_lagging(sold(books, night, books.as_of, customers), usually_sold, rooms_left)
   Verdict { usual_rooms_sold: usually_sold, pace: if is_behind { :lagging } else { :on_pace } }
@@ -196,6 +229,12 @@ pub fn judge(books: Books, night: Day, weeks_back: WeeksBack, customers: Custome
 
 // The gain is net of cancellations and no-shows, so it can be negative.
 pub data Forecast { usual_gain: Int, rooms: Int }
+
+pub spec fn is_forecast(usual_gain: Int, rooms: Int, ledger: Ledger, asked: Question) -> Bool {
+  expected = ledger.rooms_sold(asked.night, asked.as_of, :everyone) + usual_gain
+  is_median(usual_gain, ledger.late_gains(asked))
+    and rooms == max(0, min(expected, ledger.rooms_in_service(asked.night)))
+}
 
 fn gain(books: Books, night: Day, past: Day) -> Int {
   sold(books, past, books.as_of, :everyone)
@@ -223,10 +262,30 @@ pub fn forecast(books: Books, night: Day, weeks_back: WeeksBack) -> Forecast? {
     is_median(made.usual_gain, gains)
   }
 
+  claim every ledger: Ledger {
+    if books.are_from(ledger) and books.as_of <= night {
+      asked = Question { night, as_of: books.as_of, weeks_back }
+      (result is none) == (ledger.similar_nights(asked).size < 4)
+        and if result is some(made) { is_forecast(made.usual_gain, made.rooms, ledger, asked) }
+    }
+  }
+
   similar = similar_nights(books, night, weeks_back)
   if similar.size < enough_nights { return none }
 
-  usual_gain = usual(similar.map(past => gain(books, night, past)))
+  gained = similar.map(past => gain(books, night, past))
+  prove gained == similar.map(past => {
+    books.night(past).rooms_sold(books.as_of, :everyone)
+      - books.night(past).rooms_sold(past - (night - books.as_of), :everyone)
+  })
+
+  prove every ledger: Ledger {
+    if books.are_from(ledger) and books.as_of <= night {
+      gained == ledger.late_gains(Question { night, as_of: books.as_of, weeks_back })
+    }
+  }
+
+  usual_gain = usual(gained)
   expected = sold(books, night, books.as_of, :everyone) + usual_gain
   Forecast { usual_gain, rooms: expected.clamp(0, books.night(night).rooms_in_service) }
 }

@@ -3,6 +3,7 @@
 import ./calendar { Day }
 import ./history { History, Money, Rate, Version }
 import ./nights { Customers, Outage }
+import ./pace { WeeksBack }
 import ./sales { SalesView }
 
 pub spec data Ledger { rooms: Int, records_from: Day, stays: List<History>, outages: List<Outage> }
@@ -65,7 +66,7 @@ pub spec fn Ledger.matches_if_known(
 // ## Similar nights
 
 // What a manager asks about a coming night.
-pub spec data Question { night: Day, as_of: Day, weeks_back: Int }
+pub spec data Question { night: Day, as_of: Day, weeks_back: WeeksBack }
 
 pub spec fn Question.lead(self) -> Int { @night - @as_of }
 

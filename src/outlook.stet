@@ -1,10 +1,13 @@
 // The pace report: each coming night, and a summary of them all, in total and by customer type.
+part outlook_rules
+
 import format { Flat }
 import json { Json }
 import time { Date }
 import ./books { Books, Span }
 import ./calendar { Day, date_of }
 import ./history { CustomerType }
+import ./ledger { Ledger, Question }
 import ./nights { Customers }
 import ./pace { Forecast, Pace, Verdict, WeeksBack }
 import ./sales { Percent, Sales, SalesView }
@@ -15,6 +18,12 @@ import ./sales { Percent, Sales, SalesView }
 data Standing { night: Day, now: Sales, last_year: Sales?, verdict: Verdict }
 
 fn standing(books: Books, night: Day, weeks_back: WeeksBack, customers: Customers) -> Standing {
+  claim every ledger: Ledger {
+    if books.are_from(ledger) and books.as_of <= night {
+      result.agrees_with(ledger, Question { night, as_of: books.as_of, weeks_back }, customers)
+    }
+  }
+
   Standing {
     night,
     now: books.sales(night, books.as_of, customers),
@@ -27,24 +36,57 @@ fn standing(books: Books, night: Day, weeks_back: WeeksBack, customers: Customer
   }
 }
 
-// Each list has an item for each night.
+// All that's said of one night. `by_type` is in the order of `CustomerType.all`.
+data Prospect {
+  everyone: Standing,
+  by_type: List<Standing>,
+  similar_nights: List<Day>,
+  forecast: Forecast?,
+} where by_type.size == CustomerType.all.size
+
+fn prospect(books: Books, night: Day, weeks_back: WeeksBack) -> Prospect {
+  claim every ledger: Ledger {
+    if books.are_from(ledger) and books.as_of <= night {
+      result.agrees_with(ledger, Question { night, as_of: books.as_of, weeks_back })
+    }
+  }
+
+  Prospect {
+    everyone: standing(books, night, weeks_back, :everyone),
+    by_type: CustomerType.all.map(only => standing(books, night, weeks_back, :only(only))),
+    similar_nights: pace.similar_nights(books, night, weeks_back),
+    forecast: pace.forecast(books, night, weeks_back),
+  }
+}
+
 pub type Outlook {
-  weeks_back: WeeksBack,
-  everyone: List<Standing>,
-  by_type: List<(CustomerType, List<Standing>)>,
-  forecasts: List<Forecast?>,
+  pub readonly as_of: Day,
+  pub readonly weeks_back: WeeksBack,
+  prospects: List<Prospect>,
 }
 
 pub fn Outlook.new(books: Books, ahead: Span, weeks_back: WeeksBack) -> Outlook {
-  days = List.filled_by(ahead.last - ahead.first + 1, i => Day(ahead.first + i))
-  Outlook {
-    weeks_back,
-    everyone: days.map(night => standing(books, night, weeks_back, :everyone)),
-    by_type: CustomerType.all.map(only => {
-      (only, days.map(night => standing(books, night, weeks_back, :only(only))))
-    }),
-    forecasts: days.map(night => pace.forecast(books, night, weeks_back)),
+  claim result.as_of == books.as_of and result.weeks_back == weeks_back
+  claim every ledger: Ledger {
+    if books.are_from(ledger) and books.as_of <= ahead.first { result.agrees_with(ledger, ahead) }
   }
+
+  count = ahead.last - ahead.first + 1
+  Outlook {
+    as_of: books.as_of,
+    weeks_back,
+    prospects: List.filled_by(count, i => prospect(books, ahead.first + i, weeks_back)),
+  }
+}
+
+// Takes a value for each of `CustomerType.all`.
+fn by_name<T: Copy + Owned>(values: [T]) -> Map<Text, T> {
+  require values.size == CustomerType.all.size
+  claim every only: CustomerType {
+    result.get(only.name) is some(value) and identical(value, values[Int(only)])
+  }
+
+  Map.of(CustomerType.all, only => (Text(only.name), values[Int(only)]))
 }
 
 // ## Each night
@@ -64,6 +106,14 @@ pub data Figures { now: Flat<SalesView>, last_year: SalesView?, usual_rooms_sold
 pub Figures is Json { writes_null = true }
 
 fn Standing.figures(self) -> Figures {
+  claim every ledger: Ledger {
+    every asked: Question {
+      every customers: Customers {
+        if @agrees_with(ledger, asked, customers) { result.agree_with(ledger, asked, customers) }
+      }
+    }
+  }
+
   Figures {
     now: Flat(@now.view()),
     last_year: @last_year?.view(),
@@ -85,23 +135,41 @@ pub data NightView {
 
 pub NightView is Json { writes_null = true }
 
-pub fn Outlook.nights(self, books: Books) -> List<NightView> {
-  List.filled_by(@everyone.size, i => {
-    total = @everyone[i]
-    NightView {
-      night: date_of(total.night),
-      lead_days: total.night - books.as_of,
-      rooms_in_service: total.now.rooms_in_service,
-      total: Flat(total.figures()),
-      forecast: @forecasts[i].map(forecast => view_forecast(forecast, total.now.rooms_in_service)),
-      last_year_night: date_of(pace.last_year(total.night, @weeks_back)),
-      similar_nights: pace.similar_nights(books, total.night, @weeks_back).map(date_of),
-      by_customer_type: Map.of(
-        @by_type,
-        ((only, nights)) => (Text(only.name), nights[i].figures()),
-      ),
+fn Prospect.view(self, as_of: Day, weeks_back: WeeksBack) -> NightView {
+  claim every ledger: Ledger {
+    asked = Question { night: @everyone.night, as_of, weeks_back }
+    if @agrees_with(ledger, asked) { result.agrees_with(ledger, asked) }
+  }
+
+  total = @everyone
+  NightView {
+    night: date_of(total.night),
+    lead_days: total.night - as_of,
+    rooms_in_service: total.now.rooms_in_service,
+    total: Flat(total.figures()),
+    forecast: @forecast.map(forecast => view_forecast(forecast, total.now.rooms_in_service)),
+    last_year_night: date_of(pace.last_year(total.night, weeks_back)),
+    similar_nights: @similar_nights.map(date_of),
+    by_customer_type: by_name(@by_type.map(standing => standing.figures())),
+  }
+}
+
+pub fn Outlook.nights(self) -> List<NightView> {
+  claim every ledger: Ledger {
+    every ahead: Span {
+      if @agrees_with(ledger, ahead) {
+        result.size == ahead.last - ahead.first + 1 and every night in ahead.first..=ahead.last {
+          result[night - ahead.first].agrees_with(ledger, Question {
+            night,
+            as_of: @as_of,
+            weeks_back: @weeks_back,
+          })
+        }
+      }
     }
-  })
+  }
+
+  @prospects.map(prospect => prospect.view(@as_of, @weeks_back))
 }
 
 // ## The summary
@@ -132,8 +200,9 @@ pub data Summary {
 pub Summary is Json { writes_null = true }
 
 pub fn Outlook.summary(self) -> Summary {
-  rooms_in_service = @everyone.sum(night => night.now.rooms_in_service)
-  made = @forecasts.filter_map(forecast => forecast)
+  everyone = @prospects.map(night => night.everyone)
+  rooms_in_service = everyone.sum(night => night.now.rooms_in_service)
+  made = @prospects.filter_map(night => night.forecast)
   whole = Forecast {
     usual_gain: made.sum(one => one.usual_gain),
     rooms: made.sum(one => one.rooms),
@@ -141,13 +210,15 @@ pub fn Outlook.summary(self) -> Summary {
 
   Summary {
     rooms_in_service,
-    total: Flat(totals(@everyone)),
-    nights_not_judged: @everyone.count(night => night.verdict.pace is :unknown),
-    forecast: if made.size == @forecasts.size {
+    total: Flat(totals(everyone)),
+    nights_not_judged: everyone.count(night => night.verdict.pace is :unknown),
+    forecast: if made.size == @prospects.size {
       view_forecast(whole, rooms_in_service)
     } else {
       none
     },
-    by_customer_type: Map.of(@by_type, ((only, nights)) => (Text(only.name), totals(nights))),
+    by_customer_type: by_name(
+      CustomerType.all.map(only => totals(@prospects.map(night => night.by_type[Int(only)])))
+    ),
   }
 }

@@ -132,7 +132,7 @@ fn show_pace(manager: Manager, request: http.Request, query: PaceQuery) -> Repor
   request.compute(() => {
     books = open_books(source.hotel, source.as_of, source.records)
     outlook = Outlook(books, source.ahead, query.weeks_back)
-    Report { overview: format.Flat(source.overview(outlook)), nights: outlook.nights(books) }
+    Report { overview: format.Flat(source.overview(outlook)), nights: outlook.nights() }
   })
 }
 

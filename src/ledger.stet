@@ -108,3 +108,41 @@ pub spec fn Ledger.late_gains(self, asked: Question) -> [Int] {
     @rooms_sold(past, asked.as_of, :everyone) - @rooms_sold(past, past - asked.lead(), :everyone)
   })
 }
+
+// ## Verdicts and forecasts
+
+// Whether `value` would be at that position, counting from 0, if the values were in order.
+pub spec fn has_rank(value: Int, rank: Int, values: [Int]) -> Bool {
+  values.count(other => other < value) <= rank < values.count(other => other <= value)
+}
+
+pub spec fn ranked(values: [Int], rank: Int) -> Int {
+  values.first_where(value => has_rank(value, rank, values)) else 0
+}
+
+// Halfway between the two middle values, rounded down. If their number is odd, those are the same.
+pub spec fn median(values: [Int]) -> Int {
+  opaque
+  (ranked(values, (values.size - 1) / 2) + ranked(values, values.size / 2)).floor_div(2)
+}
+
+pub spec fn Ledger.is_judged(self, asked: Question) -> Bool { @similar_nights(asked).size >= 4 }
+
+pub spec fn Ledger.usually_sold(self, asked: Question, customers: Customers) -> Int {
+  median(@sold_by_then(asked, customers))
+}
+
+// Two rooms and over 20% short of what's usual, or of what the night has room for.
+pub spec fn Ledger.is_lagging(self, asked: Question, customers: Customers) -> Bool {
+  has = @rooms_sold(asked.night, asked.as_of, customers)
+  left = @rooms_in_service(asked.night) - @rooms_sold(asked.night, asked.as_of, :everyone)
+  target = min(@usually_sold(asked, customers), has + left)
+  @is_judged(asked) and has <= target - 2 and 5 * has < 4 * target
+}
+
+pub spec fn Ledger.usual_gain(self, asked: Question) -> Int { median(@late_gains(asked)) }
+
+pub spec fn Ledger.forecast(self, asked: Question) -> Int {
+  expected = @rooms_sold(asked.night, asked.as_of, :everyone) + @usual_gain(asked)
+  max(0, min(expected, @rooms_in_service(asked.night)))
+}

@@ -5,7 +5,7 @@ part proofs/pace
 import json { Json }
 import ./books { Books, Span, night_counts_stays }
 import ./calendar { Day }
-import ./ledger { Ledger, Question }
+import ./ledger { Ledger, Question, has_rank, median, ranked }
 import ./nights { Customers }
 
 // ## Similar nights
@@ -94,32 +94,10 @@ pub fn similar_nights(books: Books, night: Day, weeks_back: WeeksBack) -> List<D
   weekly(books, night, recent_starts, recent_weeks)
 }
 
-// Whether `value` would be at that position, counting from 0, if the values were in order.
-spec fn has_rank(value: Int, rank: Int, values: [Int]) -> Bool {
-  values.count(other => other < value) <= rank < values.count(other => other <= value)
-}
-
-// Halfway between the two middle values, rounded down. If their number is odd, those are the same.
-pub spec fn is_median(middle: Int, values: [Int]) -> Bool {
-  opaque
-  any low in values {
-    any high in values {
-      has_rank(low, (values.size - 1) / 2, values)
-        and has_rank(high, values.size / 2, values)
-        and 2 * middle <= low + high < 2 * middle + 2
-    }
-  }
-}
-
-pub proof fn has_one_median(a: Int, b: Int, values: [Int]) {
-  require is_median(a, values) and is_median(b, values)
-  claim a == b
-}
-
 // The median, rounded down, so that one wedding or one storm doesn't set what's expected.
 fn usual(values: [Int]) -> Int {
   require not values.is_empty()
-  claim is_median(result, values)
+  claim result == median(values)
   claim 2 * values.count(value => value <= result) >= values.size
   claim 2 * values.count(value => value >= result) >= values.size
 
@@ -128,6 +106,8 @@ fn usual(values: [Int]) -> Int {
   prove has_rank(sorted[low], low, values) by { sorting_ranks(sorted, low) }
   prove has_rank(sorted[high], high, values) by { sorting_ranks(sorted, high) }
   prove values.has(sorted[low]) and values.has(sorted[high])
+  proof is_ranked(sorted[low], low, values)
+  proof is_ranked(sorted[high], high, values)
   (sorted[low] + sorted[high]).floor_div(2)
 }
 
@@ -145,15 +125,10 @@ pub spec fn is_verdict(
   asked: Question,
   customers: Customers,
 ) -> Bool {
-  is_judged = ledger.similar_nights(asked).size >= 4
-  usually = usual_rooms_sold else return not is_judged and pace is :unknown
-  has = ledger.rooms_sold(asked.night, asked.as_of, customers)
-  left =
-    ledger.rooms_in_service(asked.night) - ledger.rooms_sold(asked.night, asked.as_of, :everyone)
-  target = min(usually, has + left)
-  is_judged
-    and is_median(usually, ledger.sold_by_then(asked, customers))
-    and if has <= target - 2 and 5 * has < 4 * target { pace is :lagging } else { pace is :on_pace }
+  (usual_rooms_sold is not none) == ledger.is_judged(asked)
+    and (if usual_rooms_sold is some(usually) { usually == ledger.usually_sold(asked, customers) })
+    and (pace is :unknown) != ledger.is_judged(asked)
+    and (pace is :lagging) == ledger.is_lagging(asked, customers)
 }
 
 const min_rooms_short = 2
@@ -180,7 +155,7 @@ pub fn judge(books: Books, night: Day, weeks_back: WeeksBack, customers: Custome
   claim (result.pace is :unknown) == (result.usual_rooms_sold is none)
 
   claim if result.usual_rooms_sold is some(usually) {
-    is_median(usually, similar_nights(books, night, weeks_back).map(past => {
+    usually == median(similar_nights(books, night, weeks_back).map(past => {
       books.night(past).rooms_sold(past - (night - books.as_of), customers)
     }))
   }
@@ -231,9 +206,7 @@ pub fn judge(books: Books, night: Day, weeks_back: WeeksBack, customers: Custome
 pub data Forecast { usual_gain: Int, rooms: Int }
 
 pub spec fn is_forecast(usual_gain: Int, rooms: Int, ledger: Ledger, asked: Question) -> Bool {
-  expected = ledger.rooms_sold(asked.night, asked.as_of, :everyone) + usual_gain
-  is_median(usual_gain, ledger.late_gains(asked))
-    and rooms == max(0, min(expected, ledger.rooms_in_service(asked.night)))
+  usual_gain == ledger.usual_gain(asked) and rooms == ledger.forecast(asked)
 }
 
 fn gain(books: Books, night: Day, past: Day) -> Int {
@@ -259,13 +232,13 @@ pub fn forecast(books: Books, night: Day, weeks_back: WeeksBack) -> Forecast? {
         - books.night(past).rooms_sold(past - (night - books.as_of), :everyone)
     })
 
-    is_median(made.usual_gain, gains)
+    made.usual_gain == median(gains)
   }
 
   claim every ledger: Ledger {
     if books.are_from(ledger) and books.as_of <= night {
       asked = Question { night, as_of: books.as_of, weeks_back }
-      (result is none) == (ledger.similar_nights(asked).size < 4)
+      (result is none) != ledger.is_judged(asked)
         and if result is some(made) { is_forecast(made.usual_gain, made.rooms, ledger, asked) }
     }
   }

@@ -32,3 +32,19 @@ proof fn lists_the_similar(nights: [Day], ledger: Ledger, asked: Question) {
 
   same_members_sorted(found, all, (a, b) => a < b)
 }
+
+// Only one value has each rank.
+proof fn is_ranked(value: Int, rank: Int, values: [Int]) {
+  require values.has(value) and has_rank(value, rank, values)
+  claim ranked(values, rank) == value
+
+  spec first = ranked(values, rank)
+  prove has_rank(first, rank, values)
+  prove if first < value {
+    values.count(other => other <= first) <= values.count(other => other < value)
+  }
+
+  prove if value < first {
+    values.count(other => other <= value) <= values.count(other => other < first)
+  }
+}

@@ -1,5 +1,5 @@
 // The pace report: each coming night, and a summary of them all, in total and by customer type.
-part outlook_rules
+part outlook_rules, proofs/outlook
 
 import format { Flat }
 import json { Json }
@@ -68,7 +68,9 @@ pub type Outlook {
 pub fn Outlook.new(books: Books, ahead: Span, weeks_back: WeeksBack) -> Outlook {
   claim result.as_of == books.as_of and result.weeks_back == weeks_back
   claim every ledger: Ledger {
-    if books.are_from(ledger) and books.as_of <= ahead.first { result.agrees_with(ledger, ahead) }
+    if books.are_from(ledger) and books.as_of <= ahead.first {
+      result.agrees_with(ledger, questions(ahead, books.as_of, weeks_back))
+    }
   }
 
   count = ahead.last - ahead.first + 1
@@ -156,15 +158,10 @@ fn Prospect.view(self, as_of: Day, weeks_back: WeeksBack) -> NightView {
 
 pub fn Outlook.nights(self) -> List<NightView> {
   claim every ledger: Ledger {
-    every ahead: Span {
-      if @agrees_with(ledger, ahead) {
-        result.size == ahead.last - ahead.first + 1 and every night in ahead.first..=ahead.last {
-          result[night - ahead.first].agrees_with(ledger, Question {
-            night,
-            as_of: @as_of,
-            weeks_back: @weeks_back,
-          })
-        }
+    every nights: List<Question> {
+      if @agrees_with(ledger, nights) {
+        result.size == nights.size
+          and every i, asked in nights { result[i].agrees_with(ledger, asked) }
       }
     }
   }
@@ -180,12 +177,15 @@ pub data Totals { now: Flat<SalesView>, last_year: SalesView?, lagging_nights: L
 pub Totals is Json { writes_null = true }
 
 fn totals(nights: [Standing]) -> Totals {
+  claim result.add_up(nights)
+
   last_year = nights.filter_map(night => night.last_year)
-  lagging = nights.filter(night => night.verdict.pace is :lagging)
+  lagging = nights.filter(night => night.verdict.pace is :lagging).map(night => night.night)
+  prove lagging.map(date_of).map(date => date.day_number()) == lagging
   Totals {
     now: Flat(sales.total(nights.map(night => night.now)).view()),
     last_year: if last_year.size == nights.size { sales.total(last_year).view() } else { none },
-    lagging_nights: lagging.map(night => date_of(night.night)),
+    lagging_nights: lagging.map(date_of),
   }
 }
 
@@ -200,12 +200,26 @@ pub data Summary {
 pub Summary is Json { writes_null = true }
 
 pub fn Outlook.summary(self) -> Summary {
+  claim result.adds_up(@prospects)
+  claim every ledger: Ledger {
+    every nights: List<Question> {
+      if @agrees_with(ledger, nights) { result.agrees_with(ledger, nights, @weeks_back) }
+    }
+  } by {
+    summary_agrees(result, self, ledger, nights)
+  }
+
   everyone = @prospects.map(night => night.everyone)
   rooms_in_service = everyone.sum(night => night.now.rooms_in_service)
   made = @prospects.filter_map(night => night.forecast)
   whole = Forecast {
     usual_gain: made.sum(one => one.usual_gain),
     rooms: made.sum(one => one.rooms),
+  }
+
+  by_type = CustomerType.all.map(only => totals(@prospects.map(night => night.by_type[Int(only)])))
+  prove every only: CustomerType {
+    by_type[Int(only)].add_up(@prospects.map(night => night.by_type[Int(only)]))
   }
 
   Summary {
@@ -217,8 +231,6 @@ pub fn Outlook.summary(self) -> Summary {
     } else {
       none
     },
-    by_customer_type: by_name(
-      CustomerType.all.map(only => totals(@prospects.map(night => night.by_type[Int(only)])))
-    ),
+    by_customer_type: by_name(by_type),
   }
 }

@@ -1,6 +1,16 @@
 // What the pace report has to show. None of this is built.
 part of outlook
 
+// A question for each night that a report covers.
+pub spec fn questions(ahead: Span, as_of: Day, weeks_back: WeeksBack) -> [Question] {
+  claim result.size == ahead.last - ahead.first + 1
+  claim every i, asked in result {
+    asked == Question { night: ahead.first + i, as_of, weeks_back }
+  }
+
+  range_list(ahead.first, ahead.last + 1).map(night => Question { night, as_of, weeks_back })
+}
+
 // ## Each night
 
 spec fn Figures.agree_with(self, ledger: Ledger, asked: Question, customers: Customers) -> Bool {
@@ -37,6 +47,56 @@ pub spec fn NightView.agrees_with(self, ledger: Ledger, asked: Question) -> Bool
     }
 }
 
+// ## The summary
+
+// Whether it adds up the nights, as they stood `back` days earlier.
+spec fn adds_up(
+  view: SalesView,
+  ledger: Ledger,
+  nights: [Question],
+  back: Int,
+  customers: Customers,
+) -> Bool {
+  view.shows(
+    nights.sum(asked => ledger.rooms_in_service(asked.night - back)),
+    nights.sum(asked => ledger.rooms_sold(asked.night - back, asked.as_of - back, customers)),
+    nights.sum(asked => ledger.revenue(asked.night - back, asked.as_of - back, customers)),
+  )
+}
+
+spec fn Totals.agree_with(
+  self,
+  ledger: Ledger,
+  nights: [Question],
+  weeks_back: Int,
+  customers: Customers,
+) -> Bool {
+  back = 7 * weeks_back
+  adds_up(@now.value, ledger, nights, 0, customers)
+    and (@last_year is not none)
+      == (every asked in nights { asked.as_of - back >= ledger.records_from })
+    and (if @last_year is some(then) { adds_up(then, ledger, nights, back, customers) })
+    and @lagging_nights.map(date => date.day_number())
+      == nights.filter(asked => ledger.is_lagging(asked, customers)).map(asked => asked.night)
+}
+
+// Whether every figure is the ledger's total for those nights.
+pub spec fn Summary.agrees_with(self, ledger: Ledger, nights: [Question], weeks_back: Int) -> Bool {
+  @rooms_in_service == nights.sum(asked => ledger.rooms_in_service(asked.night))
+    and @nights_not_judged == nights.count(asked => not ledger.is_judged(asked))
+    and (@forecast is none) == (@nights_not_judged > 0)
+    and (if @forecast is some(whole) {
+      whole.usual_gain == nights.sum(asked => ledger.usual_gain(asked))
+        and whole.rooms == nights.sum(asked => ledger.forecast(asked))
+        and sales.is_occupancy(whole.occupancy, whole.rooms, @rooms_in_service)
+    })
+    and @total.value.agree_with(ledger, nights, weeks_back, :everyone)
+    and every only: CustomerType {
+      @by_customer_type.get(only.name) is some(totals)
+        and totals.agree_with(ledger, nights, weeks_back, :only(only))
+    }
+}
+
 // ## What it's worked out from
 
 spec fn are_sales_of(
@@ -70,13 +130,23 @@ spec fn Prospect.agrees_with(self, ledger: Ledger, asked: Question) -> Bool {
     and if @forecast is some(made) { pace.is_forecast(made.usual_gain, made.rooms, ledger, asked) }
 }
 
-// Whether it has the nights of `ahead`, in order, as the ledger gives them.
-pub spec fn Outlook.agrees_with(self, ledger: Ledger, ahead: Span) -> Bool {
-  @prospects.size == ahead.last - ahead.first + 1 and every night in ahead.first..=ahead.last {
-    @prospects[night - ahead.first].agrees_with(ledger, Question {
-      night,
-      as_of: @as_of,
-      weeks_back: @weeks_back,
-    })
+spec fn all_agree(
+  standings: [Standing],
+  ledger: Ledger,
+  nights: [Question],
+  weeks_back: Int,
+  customers: Customers,
+) -> Bool {
+  standings.size == nights.size and every i, asked in nights {
+    asked.weeks_back == weeks_back and standings[i].agrees_with(ledger, asked, customers)
+  }
+}
+
+// Whether it has those nights, in order, as the ledger gives them.
+pub spec fn Outlook.agrees_with(self, ledger: Ledger, nights: [Question]) -> Bool {
+  @prospects.size == nights.size and every i, asked in nights {
+    asked.as_of == @as_of
+      and asked.weeks_back == @weeks_back
+      and @prospects[i].agrees_with(ledger, asked)
   }
 }

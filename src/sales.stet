@@ -5,6 +5,10 @@ import ./history { Money }
 pub data Sales { rooms_in_service: Int, rooms_sold: Int, revenue: Money }
 
 pub fn total(nights: [Sales]) -> Sales {
+  claim result.rooms_in_service == nights.sum(night => night.rooms_in_service)
+  claim result.rooms_sold == nights.sum(night => night.rooms_sold)
+  claim result.revenue == nights.sum(night => night.revenue)
+
   Sales {
     rooms_in_service: nights.sum(night => night.rooms_in_service),
     rooms_sold: nights.sum(night => night.rooms_sold),

@@ -1,0 +1,147 @@
+// Lemmas that take a summary from the nights that it adds up to the ledger.
+part of outlook
+
+spec fn Totals.add_up(self, nights: [Standing]) -> Bool {
+  opaque
+  last_year = nights.filter_map(night => night.last_year)
+  @now.value.shows(
+    nights.sum(night => night.now.rooms_in_service),
+    nights.sum(night => night.now.rooms_sold),
+    nights.sum(night => night.now.revenue),
+  )
+    and (@last_year is not none) == (last_year.size == nights.size)
+    and (if @last_year is some(then) {
+      then.shows(
+        last_year.sum(night => night.rooms_in_service),
+        last_year.sum(night => night.rooms_sold),
+        last_year.sum(night => night.revenue),
+      )
+    })
+    and @lagging_nights.map(date => date.day_number())
+      == nights.filter(night => night.verdict.pace is :lagging).map(night => night.night)
+}
+
+proof fn keeps_all<T: Exact, U: Exact>(items: [T], f: fn(T) -> U?) {
+  spec kept = items.filter_map(f)
+  claim kept.size <= items.size
+  claim (kept.size == items.size) == every item in items { f(item) is not none }
+  claim if kept.size == items.size {
+    every i, item in items { f(item) is some(value) and identical(value, kept[i]) }
+  }
+
+  if items.size > 0 { keeps_all(items[..items.size - 1], f) }
+}
+
+proof fn same_lagging(
+  standings: [Standing],
+  ledger: Ledger,
+  nights: [Question],
+  weeks_back: Int,
+  customers: Customers,
+) {
+  require all_agree(standings, ledger, nights, weeks_back, customers)
+  claim standings.filter(night => night.verdict.pace is :lagging).map(night => night.night)
+    == nights.filter(asked => ledger.is_lagging(asked, customers)).map(asked => asked.night)
+
+  if nights.size > 0 {
+    same_lagging(
+      standings[..nights.size - 1],
+      ledger,
+      nights[..nights.size - 1],
+      weeks_back,
+      customers,
+    )
+  }
+}
+
+proof fn totals_agree(
+  totals: Totals,
+  standings: [Standing],
+  ledger: Ledger,
+  nights: [Question],
+  weeks_back: Int,
+  customers: Customers,
+) {
+  require totals.add_up(standings) and all_agree(standings, ledger, nights, weeks_back, customers)
+  claim totals.agree_with(ledger, nights, weeks_back, customers)
+
+  same_lagging(standings, ledger, nights, weeks_back, customers)
+  prove adds_up(totals.now.value, ledger, nights, 0, customers)
+
+  spec last_year = standings.filter_map(night => night.last_year)
+  keeps_all(standings, night => night.last_year)
+  if totals.last_year is some(then) {
+    prove every i, sales in last_year { standings[i].last_year == sales }
+    spec back = 7 * weeks_back
+    prove every i, asked in nights {
+      are_sales_of(ledger, last_year[i], asked.night - back, asked.as_of - back, customers)
+    }
+
+    prove last_year.sum(night => night.rooms_in_service)
+      == nights.sum(asked => ledger.rooms_in_service(asked.night - back))
+    prove last_year.sum(night => night.rooms_sold)
+      == nights.sum(asked => ledger.rooms_sold(asked.night - back, asked.as_of - back, customers))
+    prove last_year.sum(night => night.revenue)
+      == nights.sum(asked => ledger.revenue(asked.night - back, asked.as_of - back, customers))
+    prove adds_up(then, ledger, nights, 7 * weeks_back, customers)
+  }
+}
+
+spec fn Summary.adds_up(self, nights: [Prospect]) -> Bool {
+  made = nights.filter_map(night => night.forecast)
+  @rooms_in_service == nights.sum(night => night.everyone.now.rooms_in_service)
+    and @nights_not_judged == nights.count(night => night.everyone.verdict.pace is :unknown)
+    and (@forecast is not none) == (made.size == nights.size)
+    and (if @forecast is some(whole) {
+      whole.usual_gain == made.sum(one => one.usual_gain)
+        and whole.rooms == made.sum(one => one.rooms)
+        and sales.is_occupancy(whole.occupancy, whole.rooms, @rooms_in_service)
+    })
+    and @total.value.add_up(nights.map(night => night.everyone))
+    and every only: CustomerType {
+      @by_customer_type.get(only.name) is some(totals)
+        and totals.add_up(nights.map(night => night.by_type[Int(only)]))
+    }
+}
+
+proof fn summary_agrees(summary: Summary, outlook: Outlook, ledger: Ledger, nights: [Question]) {
+  require summary.adds_up(outlook.prospects) and outlook.agrees_with(ledger, nights)
+  claim summary.agrees_with(ledger, nights, outlook.weeks_back)
+
+  spec prospects = outlook.prospects
+  totals_agree(
+    summary.total.value,
+    prospects.map(night => night.everyone),
+    ledger,
+    nights,
+    outlook.weeks_back,
+    :everyone,
+  )
+  prove every only: CustomerType {
+    if summary.by_customer_type.get(only.name) is some(totals) {
+      totals.agree_with(ledger, nights, outlook.weeks_back, :only(only))
+    }
+  } by {
+    if summary.by_customer_type.get(only.name) is some(totals) {
+      totals_agree(
+        totals,
+        prospects.map(night => night.by_type[Int(only)]),
+        ledger,
+        nights,
+        outlook.weeks_back,
+        :only(only),
+      )
+    }
+  }
+
+  spec made = prospects.filter_map(night => night.forecast)
+  prove summary.rooms_in_service == nights.sum(asked => ledger.rooms_in_service(asked.night))
+  prove summary.nights_not_judged == nights.count(asked => not ledger.is_judged(asked))
+  keeps_all(prospects, night => night.forecast)
+  prove (summary.forecast is none) == (summary.nights_not_judged > 0)
+  if summary.forecast is some(whole) {
+    prove every i, one in made { prospects[i].forecast == one }
+    prove whole.usual_gain == nights.sum(asked => ledger.usual_gain(asked))
+    prove whole.rooms == nights.sum(asked => ledger.forecast(asked))
+  }
+}

@@ -13,9 +13,10 @@ import ./calendar { Date, Day, date_of }
 import ./curve { Curve }
 import ./history { CustomerType }
 import ./hotels { Hotel }
+import ./ledger { Ledger }
 import ./nights { Customers }
 import ./outages
-import ./outlook { NightView, Outlook, Summary }
+import ./outlook { NightView, Outlook, Summary, questions }
 import ./pace { WeeksBack }
 import ./stay_rows
 
@@ -41,7 +42,19 @@ fn load(manager: Manager, edit tx: Tx, spans: [Span]) -> List<Records> {
   records
 }
 
+// Whether these are the rows that the database has for a hotel with that ledger.
+spec fn are_rows_of(ledger: Ledger, hotel: Hotel, records: [Records]) -> Bool {
+  details = hotel.details.value
+  ledger.records_from == details.records_from.day_number()
+    and books.are_all_from(ledger, details.rooms, records)
+}
+
 fn open_books(hotel: Hotel, as_of: Day, records: [Records]) -> Books {
+  claim result.as_of == as_of
+  claim every ledger: Ledger {
+    if are_rows_of(ledger, hotel, records) { result.are_from(ledger) }
+  }
+
   details = hotel.details.value
   Books(as_of, details.records_from.day_number(), details.rooms, records)
 }
@@ -56,24 +69,70 @@ data NightQuery is http.Query {
   customer_type: CustomerType? = none,
 }
 
+fn NightQuery.customers(self) -> Customers {
+  claim (result is :everyone) == (@customer_type is none)
+  claim if result is :only(wanted) { @customer_type == wanted }
+
+  if @customer_type is some(only) { :only(only) } else { :everyone }
+}
+
+spec fn is_night_report(
+  curve: Curve,
+  hotel: Hotel,
+  records: [Records],
+  night: Day,
+  query: NightQuery,
+) -> Bool {
+  opaque
+  last_year = night - 7 * query.weeks_back
+  curve.leads.size == query.max_lead_days + 1 and every ledger: Ledger {
+    if are_rows_of(ledger, hotel, records) {
+      curve.agrees_with(ledger, night, last_year, curve.as_of.day_number(), query.customers())
+    }
+  }
+}
+
+fn night_report(
+  hotel: Hotel,
+  records: [Records],
+  today: Day,
+  night: Day,
+  query: NightQuery,
+) -> Curve {
+  claim is_night_report(result, hotel, records, night, query)
+  claim result.as_of.day_number() == today
+
+  last_year = pace.last_year(night, query.weeks_back)
+  curve.of(
+    open_books(hotel, today, records),
+    night,
+    last_year,
+    query.max_lead_days,
+    query.customers(),
+  )
+}
+
 fn show_night(manager: Manager, request: http.Request, night: Date, query: NightQuery) -> Curve {
+  claim if succeeds {
+    any hotels.find(_, _) returned found {
+      any load(_, _, _) returned rows {
+        is_night_report(result, found, rows, night.day_number(), query)
+      }
+    }
+  }
+
   this_year = night.day_number()
   last_year = pace.last_year(this_year, query.weeks_back)
   spans = [Span { first: this_year, last: this_year }, Span { first: last_year, last: last_year }]
   (hotel, records) =
     db.snapshot(tx => (hotels.find(manager.member, edit tx), load(manager, edit tx, spans)))
+  prove any hotels.find(_, _) returned found { identical(found, hotel) }
+  prove any load(_, _, _) returned rows { identical(rows, records) }
 
   today = hotels.today(hotel)
-  customers: Customers = if query.customer_type is some(only) { :only(only) } else { :everyone }
-  request.compute(() => {
-    curve.of(
-      open_books(hotel, today, records),
-      this_year,
-      last_year,
-      query.max_lead_days,
-      customers,
-    )
-  })
+  report = request.compute(() => night_report(hotel, records, today, this_year, query))
+  prove is_night_report(report, hotel, records, this_year, query)
+  report
 }
 
 // ## The coming nights
@@ -89,9 +148,18 @@ data PaceQuery is http.Query {
 }
 
 // What a pace report is worked out from.
-data Source { hotel: Hotel, as_of: Day, ahead: Span, records: List<Records> }
+data Source { hotel: Hotel, as_of: Day, ahead: Span, weeks_back: WeeksBack, records: List<Records> }
+  where as_of <= ahead.first
 
 fn read_source(manager: Manager, edit tx: Tx, query: PaceQuery) -> Source {
+  // It's for the days that were asked for.
+  claim if succeeds {
+    (if query.as_of is some(date) { result.as_of == date.day_number() })
+      and result.ahead.first == (query.from?.day_number() else result.as_of)
+      and result.ahead.last - result.ahead.first + 1 == query.nights
+      and result.weeks_back == query.weeks_back
+  }
+
   hotel = hotels.find(manager.member, edit tx)
   today = hotels.today(hotel)
   as_of = query.as_of?.day_number() else today
@@ -104,7 +172,7 @@ fn read_source(manager: Manager, edit tx: Tx, query: PaceQuery) -> Source {
 
   ahead = Span { first, last: first + query.nights - 1 }
   records = load(manager, edit tx, pace.spans_needed(ahead, as_of, query.weeks_back))
-  Source { hotel, as_of, ahead, records }
+  Source { hotel, as_of, ahead, weeks_back: query.weeks_back, records }
 }
 
 data Overview is Json {
@@ -117,6 +185,36 @@ data Overview is Json {
 
 data Report is Json { overview: format.Flat<Overview>, nights: List<NightView> }
 
+// Whether every figure is what the hotel's ledger gives, if the source has that ledger's rows.
+spec fn Overview.is_right(self, source: Source) -> Bool {
+  opaque
+  nights = questions(source.ahead, source.as_of, source.weeks_back)
+  @hotel == source.hotel
+    and @as_of.day_number() == source.as_of
+    and @from.day_number() == source.ahead.first
+    and @to.day_number() == source.ahead.last
+    and every ledger: Ledger {
+      if are_rows_of(ledger, source.hotel, source.records) {
+        @summary.agrees_with(ledger, nights, source.weeks_back)
+      }
+    }
+}
+
+spec fn Report.is_right(self, source: Source) -> Bool {
+  opaque
+  nights = questions(source.ahead, source.as_of, source.weeks_back)
+  @overview.value.is_right(source) and every ledger: Ledger {
+    if are_rows_of(ledger, source.hotel, source.records) {
+      @nights.size == nights.size
+        and every i, asked in nights { @nights[i].agrees_with(ledger, asked) }
+    }
+  }
+}
+
+fn Source.outlook(self) -> Outlook {
+  Outlook(open_books(@hotel, @as_of, @records), @ahead, @weeks_back)
+}
+
 fn Source.overview(self, outlook: Outlook) -> Overview {
   Overview {
     hotel: @hotel,
@@ -127,16 +225,37 @@ fn Source.overview(self, outlook: Outlook) -> Overview {
   }
 }
 
+fn Source.report(self) -> Report {
+  claim result.is_right(self)
+
+  outlook = @outlook()
+  Report { overview: format.Flat(@overview(outlook)), nights: outlook.nights() }
+}
+
 fn show_pace(manager: Manager, request: http.Request, query: PaceQuery) -> Report {
+  claim if succeeds {
+    any read_source(_, _, asked) returned found { asked == query and result.is_right(found) }
+  }
+
   source = db.snapshot(tx => read_source(manager, edit tx, query))
-  request.compute(() => {
-    books = open_books(source.hotel, source.as_of, source.records)
-    outlook = Outlook(books, source.ahead, query.weeks_back)
-    Report { overview: format.Flat(source.overview(outlook)), nights: outlook.nights() }
-  })
+  prove any read_source(_, _, asked) returned found { asked == query and identical(found, source) }
+  report = request.compute(() => source.report())
+  prove report.is_right(source)
+  report
 }
 
 // ## Comparing hotels
+
+fn Source.for_comparison(self) -> Overview {
+  claim result.is_right(self)
+
+  @overview(@outlook())
+}
+
+// Whether it asks the same as `given`, apart from filling in a missing `as_of`.
+spec fn PaceQuery.is_like(self, given: PaceQuery) -> Bool {
+  self == given or (given.as_of is none and self == PaceQuery { ..given, as_of: @as_of })
+}
 
 // Summarizes each hotel that the caller owns, over the same nights. One is loaded at a time, so a
 // page needs no more memory than its largest hotel.
@@ -146,6 +265,12 @@ fn compare(
   query: PaceQuery,
   paging: owned.Wanted<20>,
 ) -> Page<Overview> {
+  claim if succeeds {
+    every item in result.items {
+      any read_source(_, _, asked) returned found { asked.is_like(query) and item.is_right(found) }
+    }
+  }
+
   (page, time_zones) = db.snapshot(tx => {
     mine = access.owned_hotels(user)
     (
@@ -160,12 +285,19 @@ fn compare(
 
   var items = List<Overview>()
   for hotel in page.items {
+    invariant every item in items {
+      any read_source(_, _, asked) returned found { asked.is_like(query) and item.is_right(found) }
+    }
+
     source =
       db.snapshot(tx => read_source(access.manager_at(user, hotel.id, edit tx), edit tx, shared))
-    items.push(request.compute(() => {
-      books = open_books(source.hotel, source.as_of, source.records)
-      source.overview(Outlook(books, source.ahead, query.weeks_back))
-    }))
+    prove any read_source(_, _, asked) returned found {
+      asked == shared and identical(found, source)
+    }
+
+    overview = request.compute(() => source.for_comparison())
+    prove overview.is_right(source)
+    items.push(overview)
   }
 
   Page { items, next: page.next }

@@ -58,6 +58,9 @@ pub fn History.book(terms: Terms, day: Day) -> History {
 // Returns none if the versions overlap or are out of order.
 pub fn History.restore(take versions: List<Version>) -> History? {
   claim if result is some(history) { history.versions == old versions }
+  claim every saved: History {
+    if saved.versions == old versions { result is not none }
+  }
 
   if versions.is_empty() { return none }
   if versions.any(version => version.until is some(end) and end < version.since) { return none }
@@ -68,9 +71,22 @@ pub fn History.restore(take versions: List<Version>) -> History? {
   History { versions }
 }
 
-pub fn History.latest(self) -> Version { @versions[@versions.size - 1] }
+pub fn History.latest(self) -> Version {
+  claim result == @versions.last()
 
-pub fn History.canceled_on(self) -> Day? { @latest().until }
+  @versions[@versions.size - 1]
+}
+
+pub fn History.canceled_on(self) -> Day? {
+  // From its last event on, a stay is on the books until it's canceled.
+  claim every day: Day {
+    if day >= @latest().since {
+      @terms_on(day).is_empty() == (result is some(end) and end <= day)
+    }
+  }
+
+  @latest().until
+}
 
 pub fn History.cancel(edit self, day: Day) {
   claim succeeds == ((old self).canceled_on() is none and (old self).latest().since <= day)

@@ -47,6 +47,28 @@ pub spec fn NightView.agrees_with(self, ledger: Ledger, asked: Question) -> Bool
     }
 }
 
+// Rules 3 and 4 of NOTES.md, as a manager could check them from the report alone.
+pub proof fn night_does_no_harm(
+  view: NightView,
+  ledger: Ledger,
+  asked: Question,
+  figures: Figures,
+) {
+  require view.agrees_with(ledger, asked)
+  require figures == view.total.value
+    or any only: CustomerType { view.by_customer_type.get(only.name) == figures }
+
+  spec night = view.night.day_number()
+  spec similar = view.similar_nights.map(date => Int(date.day_number()))
+  claim every past in similar { past < night - view.lead_days and (night - past) % 7 == 0 }
+  claim every i in 1..similar.size { similar[i - 1] < similar[i] }
+  claim if figures.pace is :lagging {
+    similar.size >= 4 and view.total.value.now.value.rooms_sold < view.rooms_in_service
+  }
+
+  claim if view.forecast is some(made) { 0 <= made.rooms <= max(view.rooms_in_service, 0) }
+}
+
 // ## The summary
 
 // Whether it adds up the nights, as they stood `back` days earlier.

@@ -66,14 +66,31 @@ type Members = tables.Seats<Membership>
 
 pub data AtHotel { hotel: Text }
 
-fn admit_as(least: Role, user: SignedIn<Text>, hotel: Str, edit tx: Tx) -> Member {
-  // In a change, this also locks the hotel until the commit.
+// Fails with 404 if they have no role there. In a change, it also locks the hotel until the commit.
+fn look_up(user: SignedIn<Text>, hotel: Str, edit tx: Tx) -> Member {
   (tenant, membership) = Members.admit_in(edit tx, user.owner(), hotel)
-  if Int(membership.role) < Int(least) { fail error.forbidden() }
-  Member { tenant, account: user.id }
+  Member { tenant, account: user.id, role: membership.role }
 }
 
-pub check Member { tenant: owned.Tenant, account: Text }
+fn admit_as(least: Role, user: SignedIn<Text>, hotel: Str, edit tx: Tx) -> Member {
+  claim before look_up(who, at, _) { who.id == user.id and at == hotel }
+  claim if succeeds { last look_up returned found and identical(found, result) }
+
+  // Only a role that's too low is refused.
+  claim every look_up(_, _, _) returned found {
+    succeeds == match found.role {
+      :clerk => least is :clerk
+      :manager => least is not :owner
+      :owner => true
+    }
+  }
+
+  member = look_up(user, hotel, edit tx)
+  if Int(member.role) < Int(least) { fail error.forbidden() }
+  member
+}
+
+pub check Member { tenant: owned.Tenant, account: Text, role: Role }
 
 pub Member is verbs.Caller<Text> {
   checks = ["member"]
@@ -87,6 +104,8 @@ pub check Manager { pub readonly member: Member }
 pub Manager is verbs.Caller<Text> {
   checks = ["member", "manager"]
   fn admit(take by: SignedIn<Text>, given: AtHotel, edit tx: Tx) -> Manager {
+    claim if succeeds { result.member.role is not :clerk }
+
     Manager { member: admit_as(:manager, by, given.hotel, edit tx) }
   }
 }
@@ -96,19 +115,23 @@ pub check Owner { member: Member }
 pub Owner is verbs.Caller<Text> {
   checks = ["member", "manager", "owner"]
   fn admit(take by: SignedIn<Text>, given: AtHotel, edit tx: Tx) -> Owner {
+    claim if succeeds { result.member.role is :owner }
+
     Owner { member: admit_as(:owner, by, given.hotel, edit tx) }
   }
 }
 
 // For a route whose path names no hotel.
 pub fn manager_at(user: SignedIn<Text>, hotel: Id<Hotels>, edit tx: Tx) -> Manager {
+  claim if succeeds { result.member.role is not :clerk }
+
   Manager { member: admit_as(:manager, user, hotel.value, edit tx) }
 }
 
 // Makes the user the owner of a new hotel, whose row the caller then adds.
 pub fn found_hotel(edit tx: Tx, user: SignedIn<Text>) -> Owner {
   tenant = owned.create_tenant(edit tx, user.owner(), Role.owner.name)
-  Owner { member: Member { tenant, account: user.id } }
+  Owner { member: Member { tenant, account: user.id, role: :owner } }
 }
 
 pub fn Owner.members(self) -> sql.Writable<Members> { Members.writable(@member.tenant) }

@@ -40,9 +40,11 @@ fn set_up_hotel(name: Str) -> Customer {
       (manager, "PATCH /hotels/:hotel"),
       (manager, "/hotels/:hotel/members/*"),
       (clerk, "PATCH /hotels/:hotel"),
-      (clerk, "/hotels/:hotel/members/*"),
-      (clerk, "/hotels/:hotel/nights/*"),
-      (clerk, "/hotels/:hotel/pace"),
+      // This lists what a clerk may use, so that a new report is covered too.
+      (
+        clerk,
+        "/hotels/:hotel/* except /hotels/:hotel /hotels/:hotel/stays/* /hotels/:hotel/outages/*",
+      ),
     ],
     leavers: [
       (founded.owner, inn.owner.new_request("DELETE", "{inn.path}/members/{founded.owner_id}", "")),

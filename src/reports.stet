@@ -34,7 +34,7 @@ fn load(manager: Manager, edit tx: Tx, spans: [Span]) -> List<Records> {
   for span in spans {
     records.push(Records {
       span,
-      versions: stay_rows.versions_during(manager.member, edit tx, span),
+      versions: stay_rows.versions_during(manager, edit tx, span),
       outages: outages.during(manager.member, edit tx, span),
     })
   }

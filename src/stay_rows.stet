@@ -2,7 +2,7 @@
 import sql { Row }
 import time { Date }
 import server/db { Tx }
-import ./access { Member }
+import ./access { Manager, Member }
 import ./books { Span }
 import ./calendar { date_of }
 import ./history { CustomerType, History, Rate, Terms, Version }
@@ -55,10 +55,11 @@ pub fn load(member: Member, edit tx: Tx, ids: [Int]) -> List<History> {
   })
 }
 
-// Returns every version, standing or not, that has a night in the span.
-pub fn versions_during(member: Member, edit tx: Tx, span: Span) -> List<Version> {
+// Returns every version, standing or not, that has a night in the span. Reports are made from
+// these, so it takes a manager.
+pub fn versions_during(manager: Manager, edit tx: Tx, span: Span) -> List<Version> {
   rows = tx.all<VersionRow>("""
-    select * from {member.versions()}
+    select * from {manager.member.versions()}
     where check_out > {date_of(span.first)} and check_in <= {date_of(span.last)}
     """)
   rows.map(row => row.version())

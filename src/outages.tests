@@ -42,3 +42,24 @@ test "when two outages don't both fit, only one is recorded" {
     expect statuses.sorted() == [201, 409]
   })
 }
+
+test "a hotel can't shrink while an outage takes the rooms that it would lose" {
+  with_server(() => {
+    inn = open_hotel("ann", rooms: 10)
+    statuses = simulate(only: [], () => tasks.map_index(2, i => {
+      if i == 0 { return inn.owner.patch(inn.path, `{"rooms":5}`).status() }
+      take_out(inn, 6, "2027-04-01", "2027-04-10").status()
+    }))
+
+    expect statuses == [200, 409] or statuses == [409, 201]
+  })
+}
+
+test "the database refuses another program's outage that doesn't fit" {
+  with_server(() => {
+    _ = take_out(open_hotel("ann", rooms: 10), 6, "2027-04-01", "2027-04-10")
+    expect scenes.is_refused("update outage set rooms = 11")
+    expect scenes.is_refused("update hotel set rooms = 5")
+    expect not scenes.is_refused("update outage set rooms = 10")
+  })
+}

@@ -66,6 +66,18 @@ proof fn totals_agree(
   claim totals.agree_with(ledger, nights, weeks_back, customers)
 
   same_lagging(standings, ledger, nights, weeks_back, customers)
+
+  // Taking the three sums one at a time keeps the search short.
+  prove standings.sum(night => night.now.rooms_in_service)
+    == nights.sum(asked => ledger.rooms_in_service(asked.night))
+
+  // Rooms sold.
+  prove standings.sum(night => night.now.rooms_sold)
+    == nights.sum(asked => ledger.rooms_sold(asked.night, asked.as_of, customers))
+
+  // Revenue.
+  prove standings.sum(night => night.now.revenue)
+    == nights.sum(asked => ledger.revenue(asked.night, asked.as_of, customers))
   prove adds_up(totals.now.value, ledger, nights, 0, customers)
 
   spec last_year = standings.filter_map(night => night.last_year)

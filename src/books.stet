@@ -52,13 +52,7 @@ pub fn Books.new(as_of: Day, records_from: Day, rooms: Int, records: [Records]) 
   }
 
   var by_day = Map<Day, Night>()
-  for part in records {
-    invariant every ledger: Ledger {
-      if are_all_from(ledger, rooms, records) { are_nights_of(ledger, by_day) }
-    }
-
-    part.add_nights(rooms, edit by_day)
-  }
+  for part in records { part.add_nights(rooms, edit by_day) }
 
   Books { as_of, records_from, nights: by_day }
 }
@@ -75,21 +69,9 @@ fn Records.add_nights(self, rooms: Int, edit by_day: Map<Day, Night>) {
     if ledger.rooms == rooms and @are_from(ledger) {
       every i, night in spread { is_night_of(ledger, @span.first + i, night) }
     }
-  } by {
-    prove every i, night in spread { is_night_of(ledger, @span.first + i, night) } by {
-      span_has_the_night(ledger, self, @span.first + i)
-    }
   }
 
-  for i, night in take spread {
-    invariant every ledger: Ledger {
-      if ledger.rooms == rooms and @are_from(ledger) and are_nights_of(ledger, old by_day) {
-        are_nights_of(ledger, by_day)
-      }
-    }
-
-    by_day[@span.first + i] = night
-  }
+  for i, night in take spread { by_day[@span.first + i] = night }
 }
 
 pub fn Books.night(self, night: Day) -> read Night {

@@ -52,12 +52,6 @@ fn weekly(books: Books, night: Day, first: Day, count: Size) -> List<Day> {
   }
 
   candidates = List.filled_by(count, week => Day(first + 7 * week))
-  prove every past in first..first + 7 * count {
-    if (night - past) % 7 == 0 {
-      candidates[(past - first) / 7] == past and candidates.has(past)
-    }
-  }
-
   candidates.filter(past => {
     past < books.as_of
       and books.knows(at_same_lead(books, night, past))

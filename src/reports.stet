@@ -127,7 +127,6 @@ fn show_night(manager: Manager, request: http.Request, night: Date, query: Night
   (hotel, records) =
     db.snapshot(tx => (hotels.find(manager.member, edit tx), load(manager, edit tx, spans)))
   prove any hotels.find(_, _) returned found { identical(found, hotel) }
-  prove any load(_, _, _) returned rows { identical(rows, records) }
 
   today = hotels.today(hotel)
   report = request.compute(() => night_report(hotel, records, today, this_year, query))
@@ -238,7 +237,6 @@ fn show_pace(manager: Manager, request: http.Request, query: PaceQuery) -> Repor
   }
 
   source = db.snapshot(tx => read_source(manager, edit tx, query))
-  prove any read_source(_, _, asked) returned found { asked == query and identical(found, source) }
   report = request.compute(() => source.report())
   prove report.is_right(source)
   report

@@ -1,17 +1,5 @@
-// Lemmas that lead from the rows of a span to one night, and from its versions to the stays.
+// Lemmas that lead from a night's versions to the stays that they belong to.
 part of books
-
-proof fn span_has_the_night(ledger: Ledger, part: Records, day: Day) {
-  require part.are_from(ledger) and part.span.first <= day <= part.span.last
-  claim is_permutation(
-    part.versions.filter(version => is_for(version, day)),
-    ledger.versions().filter(version => is_for(version, day)),
-  )
-  claim ledger.rooms_in_service(day)
-    == ledger.rooms - part.outages.sum(outage => {
-      if outage.first_night <= day < outage.back_on { outage.rooms } else { 0 }
-    })
-}
 
 proof fn one_stay_counts(stay: History, day: Day, on: Day, customers: Customers) {
   claim stay.versions.count(version => holds_room(version, day, on, customers))

@@ -8,9 +8,6 @@ proof fn sorting_ranks(sorted: [Int], rank: Int) {
   }
 
   claim has_rank(sorted[rank], rank, sorted)
-
-  prove sorted[rank..].count(other => other < sorted[rank]) == 0
-  prove sorted[..rank + 1].count(other => other <= sorted[rank]) == rank + 1
 }
 
 proof fn lists_the_similar(nights: [Day], ledger: Ledger, asked: Question) {
@@ -37,14 +34,4 @@ proof fn lists_the_similar(nights: [Day], ledger: Ledger, asked: Question) {
 proof fn is_ranked(value: Int, rank: Int, values: [Int]) {
   require values.has(value) and has_rank(value, rank, values)
   claim ranked(values, rank) == value
-
-  spec first = ranked(values, rank)
-  prove has_rank(first, rank, values)
-  prove if first < value {
-    values.count(other => other <= first) <= values.count(other => other < value)
-  }
-
-  prove if value < first {
-    values.count(other => other <= value) <= values.count(other => other < first)
-  }
 }

@@ -43,8 +43,14 @@ pub spec fn Books.are_from(self, ledger: Ledger) -> Bool {
   @records_from == ledger.records_from and are_nights_of(ledger, @nights)
 }
 
+pub spec fn Books.has(self, night: Day) -> Bool { @nights.has(night) }
+
 pub fn Books.new(as_of: Day, records_from: Day, rooms: Int, records: [Records]) -> Books {
   claim result.as_of == as_of
+  claim every part in records {
+    every night in part.span.first..=part.span.last { result.has(night) }
+  }
+
   claim every ledger: Ledger {
     if ledger.records_from == records_from and are_all_from(ledger, rooms, records) {
       result.are_from(ledger)
@@ -58,6 +64,10 @@ pub fn Books.new(as_of: Day, records_from: Day, rooms: Int, records: [Records]) 
 }
 
 fn Records.add_nights(self, rooms: Int, edit by_day: Map<Day, Night>) {
+  claim every day: Day {
+    by_day.has(day) == ((old by_day).has(day) or @span.first <= day <= @span.last)
+  }
+
   claim every ledger: Ledger {
     if ledger.rooms == rooms and @are_from(ledger) and are_nights_of(ledger, old by_day) {
       are_nights_of(ledger, by_day)

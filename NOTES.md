@@ -6,6 +6,7 @@
 - **How far behind is lagging?** Taken as over 20%, and at least two rooms, below what similar nights usually had at the same lead time.
 - **Which customer types?** Taken as leisure, business, group and other.
 - **Who may date an event in the past?** Any clerk may, since old stays have to be entered somehow. That changes the reports from that day on, and the service doesn't keep who did it.
+- **May an owner tell how many accounts there are?** Taken as yes. Account ids are handed out in order, and giving a role to one that isn't in use gets 404. That says nothing of where anyone works.
 
 ## What must always hold
 1. A stay counts once for each of its nights, and never for its checkout day, however often it was changed.

@@ -59,14 +59,31 @@ A stay is one room at a nightly `rate`, and its `customer_type` is leisure, busi
 - **`forecast`** adds the median of what similar nights gained from that lead time on, net of cancellations, and stays between zero and the rooms in service.
 
 ## What's checked
-**Proved,** about the code that does the calculations:
-- A change, a cancellation or a reinstatement leaves a stay as it was on every earlier day.
-- However often it was changed, a stay counts once on each of its nights, and never on its checkout day. A night's rooms and revenue as of a day are those of exactly the bookings that stood then, and the customer types' rooms add up to the total.
-- A night is only called lagging against at least four different past nights of its weekday, by the rule above. It's never lagging if it's full, or if none of those nights had sold more at that lead time.
-- A forecast is the rooms sold plus a median gain of the similar nights, held between zero and the rooms in service.
+src/ledger.stet says what each figure should be, in terms of a hotel's stays and outages.
 
-**Checked by the database on every write:** a stay's versions never overlap and are never rewritten, no reference is used twice, no night has more rooms out of service than the hotel has, and a hotel keeps an owner.
+**Proved,** of what the pace report, the comparison and one night's report return, provided that the database gave them the right rows:
+- Rooms sold and revenue count each stay once on each of its nights, and never on its checkout day, by the terms that stood at the end of the day in question. That holds for the total and each customer type, this year and last, at every lead time and any `weeks_back`.
+- Rooms in service are the hotel's rooms less that night's outages. Occupancy and average rate are rounded to the nearest, with halves up. Last year's figures and a lead time's are null just when that day is outside the records.
+- `similar_nights` are exactly those described above. `usual_rooms_sold` and `usual_gain` are their medians: the middle value, or halfway between the middle two, rounded down.
+- A night is lagging exactly by the rule above. So it never is against fewer than four different past nights of its weekday, or if it's full, or if none of those nights had sold more at that lead time.
+- A forecast is the rooms sold plus the usual gain, held between zero and the rooms in service.
+- A pace report has each night that was asked for, in order. A summary adds up those nights, and lists just the lagging ones.
 
-**Only tested:** saving and loading the rows, gathering the nights that a report needs, which past nights are chosen as similar, last year's figures, occupancy, average rate and the summaries, time zones, and who may do what. Whole reports are compared with a separate model that replays the clerks' requests.
+**Also proved:**
+- A change, a cancellation or a reinstatement leaves a stay as it was on every earlier day. That's of a stay's history in memory, before it's saved.
+- Whoever is admitted to a hotel has the role that was looked up for them there. A clerk is never admitted as a manager, or a manager as an owner.
 
-The largest pace report took 0.1 s for a full hotel of 500 rooms (test/full_hotel.py), and 2 s and 400 MB for one of 10,000 (slow/largest_hotel.sh). NOTES.md has the open questions and the smaller rules.
+**Where the proofs stop:**
+- They begin after the SQL. They assume that each query for a span of nights returns all of the hotel's rows for it, once each, and that those make up valid histories.
+- They end before the JSON is written, and take the query string as already read.
+- They're about reports that succeed. One that hadn't loaded a night that it needs would fail with 500, and only tests show that none does.
+- They don't say what today is at a hotel, which hotels a comparison lists, or which role a route asks for.
+
+**Checked by the database on every write:** a stay's versions never overlap and are never rewritten, no reference is used twice at a hotel, no night has more rooms out of service than the hotel has, and a hotel keeps an owner.
+
+**Only tested:**
+- Recording, saving and loading rows, and the JSON. Whole pace reports, a comparison's items and one night's reports are compared byte for byte with a separate model that replays the clerks' requests (src/replay.tests), for two hotels and four values of `weeks_back`.
+- Time zones, signing in, and who may use each route.
+- That hotels are kept apart. One scene is played with and without another hotel's booking and outage, and an outsider has to be sent the same bytes by the routes for hotels, members, stays and outages. The reports are too slow for that search, so each is compared before and after another hotel's business. Nothing checks how long a reply takes.
+
+The largest pace report took 0.1 s for a full hotel of 500 rooms (test/full_hotel.py), and 2 to 4 s and 400 MB for one of 10,000 (slow/largest_hotel.sh). NOTES.md has the open questions and the smaller rules.

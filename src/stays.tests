@@ -57,6 +57,21 @@ test "dates that can't be right are refused" {
   })
 }
 
+test "a change can't have a stay check out before it was booked" {
+  with_server(() => {
+    // It's last year's stay, but the year was mistyped, so it was taken as booked this February.
+    inn = open_hotel("ann")
+    stay = add_stay(inn)
+    moved = inn.owner.post("{stay}/changes", `{"check_in":"2026-04-10","check_out":"2026-04-12"}`)
+    expect moved.status() == 409 and moved.text_at("code") == "ends_before_booking"
+    expect inn.owner.get(stay).int_at("history.size") == 1
+
+    // As with a new stay, a guest may leave on the day of the booking.
+    walk_in = `{"check_in":"2027-01-31","check_out":"2027-02-01"}`
+    expect inn.owner.post("{stay}/changes", walk_in).status() == 200
+  })
+}
+
 test "a day ends at the hotel's midnight" {
   with_server(() => {
     inn = open_hotel("ann")

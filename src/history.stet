@@ -33,6 +33,14 @@ pub type History { pub readonly versions: List<Version> }
     @versions[i - 1].until is some(end) and end <= @versions[i].since
   }
 
+  // Nothing that's recorded has a guest leave before the stay was booked, since that would pass for
+  // a late booking. Rows that were saved earlier may, and they still have to load.
+  claim every method {
+    every i in (old @versions).size..@versions.size {
+      @versions[0].since <= @versions[i].terms.check_out
+    }
+  }
+
 pub type Refusal = canceled | not_canceled | out_of_order
 
 // The terms of each version that stood on that day.
@@ -48,6 +56,7 @@ pub proof fn stands_at_most_once(history: History, day: Day) {
 }
 
 pub fn History.book(terms: Terms, day: Day) -> History {
+  proved require day <= terms.check_out
   claim every other: Day {
     result.terms_on(other) == if other < day { [] } else { [terms] }
   }

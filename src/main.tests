@@ -59,10 +59,16 @@ fn Twin.add_stay(edit self, edit rng: random.Rng) {
       expect @inn.owner.post("{path}/cancellation", body.finish()).status() == 200
       events.push(Event { day, booking: none })
     } else {
-      booking = random_booking(edit rng)
-      body = terms_of(booking).put("changed_on", date(day))
-      expect @inn.owner.post("{path}/changes", body.finish()).status() == 200
-      events.push(Event { day, booking })
+      wanted = random_booking(edit rng)
+      body = terms_of(wanted).put("changed_on", date(day))
+      reply = @inn.owner.post("{path}/changes", body.finish())
+      if wanted.check_out < events[0].day {
+        expect reply.status() == 409 and reply.text_at("code") == "ends_before_booking"
+      } else {
+        expect reply.status() == 200
+        booking = wanted
+        events.push(Event { day, booking })
+      }
     }
   }
 

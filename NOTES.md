@@ -20,7 +20,7 @@
 - A booking doesn't count on the day of its cancellation, so one that's made and canceled on the same day never counts.
 - Today counts what has been recorded so far, against whole days of the past. For like with like, ask as of yesterday.
 - A stay's events are recorded in order: none can be dated in the future, or before the last one. To correct a wrong booking date, cancel the stay as of that date, and enter it under a new reference.
-- A stay can't be booked after its checkout day, so a past one needs its `booked_on`.
+- A stay can't be booked after its checkout day, so a past one needs its `booked_on`. Nor can a change or a reinstatement have it check out before it was booked.
 - A change or a cancellation applies to all of a stay's nights, even those already slept. Record an early departure as a change of `check_out`, and a no-show as a cancellation.
 - A new stay or outage gets a random id of up to 15 digits. Stays are listed in the order that they were entered, and outages by `back_on`, latest first, with ties in no particular order.
 - References are kept in capitals, and a canceled stay keeps its own.

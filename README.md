@@ -70,7 +70,7 @@ src/ledger.stet says what each figure should be, in terms of a hotel's stays and
 - A pace report has each night that was asked for, in order. A summary adds up those nights, and lists just the lagging ones.
 
 **Also proved:**
-- A change, a cancellation or a reinstatement leaves a stay as it was on every earlier day. That's of a stay's history in memory, before it's saved.
+- A change, a cancellation or a reinstatement leaves a stay as it was on every earlier day. Nothing that's recorded has a stay check out before it was booked. That's of a stay's history in memory, before it's saved.
 - Whoever is admitted to a hotel has the role that was looked up for them there. A clerk is never admitted as a manager, or a manager as an owner.
 
 **Where the proofs stop:**

@@ -41,7 +41,7 @@ pub type History { pub readonly versions: List<Version> }
     }
   }
 
-pub type Refusal = canceled | not_canceled | out_of_order
+pub type Refusal = canceled | not_canceled | out_of_order | ends_before_booking
 
 // The terms of each version that stood on that day.
 pub spec fn History.terms_on(self, day: Int) -> [Terms] {
@@ -86,6 +86,8 @@ pub fn History.latest(self) -> Version {
   @versions[@versions.size - 1]
 }
 
+pub fn History.booked_on(self) -> Day { @versions[0].since }
+
 pub fn History.canceled_on(self) -> Day? {
   // From its last event on, a stay is on the books until it's canceled.
   claim every day: Day {
@@ -113,7 +115,8 @@ pub fn History.cancel(edit self, day: Day) {
 
 // Puts a canceled stay back on the books. It stays off them for the days in between.
 pub fn History.reinstate(edit self, terms: Terms, day: Day) {
-  claim succeeds == ((old self).canceled_on() is some(end) and end <= day)
+  spec is_in_order = (old self).canceled_on() is some(end) and end <= day
+  claim succeeds == (is_in_order and (old self).booked_on() <= terms.check_out)
   claim if fails { self == old self }
   claim every other: Day {
     if succeeds {
@@ -123,11 +126,13 @@ pub fn History.reinstate(edit self, terms: Terms, day: Day) {
 
   end = @canceled_on() else fail Refusal.not_canceled
   if day < end { fail Refusal.out_of_order }
+  @check_ends_in_time(terms)
   @versions.push(Version { terms, since: day, until: none })
 }
 
 pub fn History.change(edit self, terms: Terms, day: Day) {
-  claim succeeds == ((old self).canceled_on() is none and (old self).latest().since <= day)
+  spec is_in_order = (old self).canceled_on() is none and (old self).latest().since <= day
+  claim succeeds == (is_in_order and (old self).booked_on() <= terms.check_out)
   claim if fails { self == old self }
   claim every other: Day {
     if succeeds {
@@ -135,6 +140,11 @@ pub fn History.change(edit self, terms: Terms, day: Day) {
     }
   }
 
+  @check_ends_in_time(terms)  // First, so that a refusal doesn't leave it canceled.
   @cancel(day)
   @reinstate(terms, day)
+}
+
+fn History.check_ends_in_time(self, terms: Terms) {
+  if terms.check_out < @booked_on() { fail Refusal.ends_before_booking }
 }

@@ -31,6 +31,18 @@ test "an event has to follow the last one" {
   expect history.reinstate(at_rate(90), 11) fails :out_of_order
 }
 
+test "a saved stay that ends before its booking can be canceled or moved, and nothing else" {
+  saved = [Version { terms: at_rate(80), since: 103, until: none }]
+  var history = History.restore(saved) else panic("it has to load")
+  expect history.change(at_rate(90), 104) fails :ends_before_booking
+
+  var moved = copy history
+  moved.change(Terms { ..at_rate(80), check_out: 103 }, 104)
+
+  history.cancel(104)
+  expect history.reinstate(at_rate(80), 105) fails :ends_before_booking
+}
+
 test "versions that overlap aren't restored" {
   first = Version { terms: at_rate(80), since: 10, until: each(none, some(21)) }
   expect History.restore([first, Version { ..first, since: 20, until: none }]) is none

@@ -69,7 +69,7 @@ fn Stay.view(self, history: History) -> StayView {
     id: @id,
     reference: @reference,
     terms: view_terms(history.latest().terms),
-    booked_on: date_of(history.versions[0].since),
+    booked_on: date_of(history.booked_on()),
     canceled_on: history.canceled_on().map(date_of),
     history: history.versions.map(view_version),
   }
@@ -151,9 +151,10 @@ fn book(member: Member, edit tx: Tx, new: NewStay) -> Created<StayView> {
 }
 
 table conflict(refusal: Refusal) -> error.Error {
-  :canceled     => error.conflict("the stay is canceled", code: "canceled")
-  :not_canceled => error.conflict("the stay isn't canceled", code: "not_canceled")
-  :out_of_order => error.conflict("that's before the stay's last event", code: "out_of_order")
+  :canceled            => error.conflict("the stay is canceled", code: "canceled")
+  :not_canceled        => error.conflict("the stay isn't canceled", code: "not_canceled")
+  :out_of_order        => error.conflict("that's before the stay's last event", code: "out_of_order")
+  :ends_before_booking => error.conflict("check_out is before booked_on", code: "ends_before_booking")
 }
 
 fn record(

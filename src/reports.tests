@@ -163,6 +163,27 @@ test "a new hotel is only judged where it has enough past nights" {
   })
 }
 
+test "a hotel isn't shown as empty on a day before its records begin" {
+  with_server(() => {
+    // Of those who stayed on the last night of January, only this guest was still there to enter.
+    inn = open_hotel("ann", records_from: "2027-02-01")
+    _ = book(inn, "A", "2027-01-31", "2027-02-02", "2027-01-10")
+    expect inn.owner.get("{inn.path}/nights/2027-01-31").json_at("latest") == "null"
+    expect inn.owner.get("{inn.path}/nights/2027-02-01").int_at("latest.rooms_sold") == 1
+
+    early = "as_of=2027-01-31&from=2027-02-01&nights=1"
+    (report, hotels) =
+      (inn.owner.get("{inn.path}/pace?{early}"), inn.owner.get("/comparison?{early}"))
+    for figure in ["rooms_sold", "occupancy", "revenue", "average_rate"] {
+      expect report.json_at("nights.0.{figure}") == "null"
+      expect report.json_at("nights.0.by_customer_type.group.{figure}") == "null"
+      expect hotels.json_at("items.0.summary.{figure}") == "null"
+    }
+
+    expect inn.owner.get("{inn.path}/pace?as_of=2027-02-01").int_at("summary.rooms_sold") == 1
+  })
+}
+
 test "a report is about coming nights, however far off" {
   with_server(() => {
     inn = open_hotel("ann")

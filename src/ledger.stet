@@ -36,6 +36,11 @@ pub spec fn Ledger.rooms_in_service(self, night: Int) -> Int {
 
 // ## What a report shows
 
+// Before the records begin, nothing is known of what had been sold, or of who stayed the night.
+pub spec fn Ledger.knows(self, night: Int, on: Int) -> Bool {
+  @records_from <= on and @records_from <= night
+}
+
 pub spec fn Ledger.matches(
   self,
   view: SalesView,
@@ -43,11 +48,12 @@ pub spec fn Ledger.matches(
   on: Int,
   customers: Customers,
 ) -> Bool {
-  view.shows(
-    @rooms_in_service(night),
-    @rooms_sold(night, on, customers),
-    @revenue(night, on, customers),
-  )
+  @knows(night, on)
+    and view.shows(
+      @rooms_in_service(night),
+      @rooms_sold(night, on, customers),
+      @revenue(night, on, customers),
+    )
 }
 
 // Nothing is shown for a day before the records begin, or after the report's `as_of`.

@@ -137,6 +137,8 @@ test "reports agree with a replay of what the clerks sent" {
       (0, 0, 46),
       (-2, 3, 53),
       (-5, -5, 58),
+      (records_from - 1, records_from - 1, 52),
+      (records_from, records_from, 52),
     ] {
       query = Query { as_of, from, nights: 12, weeks_back }
       seen += inn.check_pace(query)
@@ -148,7 +150,14 @@ test "reports agree with a replay of what the clerks sent" {
     // This would show little if every night got the same verdict.
     expect seen.contains(`"lagging"`) and seen.contains(`"on_pace"`)
 
-    for (night, weeks_back) in [(-3, 52), (5, 52), (-9, 46), (2, 58)] {
+    for (night, weeks_back) in [
+      (-3, 52),
+      (5, 52),
+      (-9, 46),
+      (2, 58),
+      (records_from - 1, 52),
+      (records_from, 52),
+    ] {
       for kind in ["", "leisure", "business"] { inn.check_curve(night, weeks_back, kind) }
     }
   })

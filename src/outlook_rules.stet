@@ -79,11 +79,12 @@ spec fn adds_up(
   back: Int,
   customers: Customers,
 ) -> Bool {
-  view.shows(
-    nights.sum(asked => ledger.rooms_in_service(asked.night - back)),
-    nights.sum(asked => ledger.rooms_sold(asked.night - back, asked.as_of - back, customers)),
-    nights.sum(asked => ledger.revenue(asked.night - back, asked.as_of - back, customers)),
-  )
+  (every asked in nights { ledger.knows(asked.night - back, asked.as_of - back) })
+    and view.shows(
+      nights.sum(asked => ledger.rooms_in_service(asked.night - back)),
+      nights.sum(asked => ledger.rooms_sold(asked.night - back, asked.as_of - back, customers)),
+      nights.sum(asked => ledger.revenue(asked.night - back, asked.as_of - back, customers)),
+    )
 }
 
 spec fn Totals.agree_with(

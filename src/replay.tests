@@ -94,7 +94,15 @@ fn percent(part: Int, whole: Int) -> Text {
 
 // ## The reports
 
+fn Model.is_known(self, nights: [Int], day: Int) -> Bool {
+  @records_from <= day <= 0 and nights.all(night => night >= @records_from)
+}
+
 fn Model.sales(self, nights: [Int], day: Int, kind: Str) -> List<Text> {
+  if not @is_known(nights, day) {
+    return ["rooms_sold", "occupancy", "revenue", "average_rate"].map(name => member(name, "null"))
+  }
+
   rates = nights.flat_map(night => @rates(night, day, kind))
   average = if rates.is_empty() { Text("null") } else { money(rounded(rates.sum(), rates.size)) }
   [
@@ -106,7 +114,7 @@ fn Model.sales(self, nights: [Int], day: Int, kind: Str) -> List<Text> {
 }
 
 fn Model.sales_or_null(self, nights: [Int], day: Int, kind: Str) -> Text {
-  if @records_from <= day <= 0 { object(@sales(nights, day, kind)) } else { "null" }
+  if @is_known(nights, day) { object(@sales(nights, day, kind)) } else { "null" }
 }
 
 fn Model.both_years(self, nights: [Int], query: Query, kind: Str) -> List<Text> {
@@ -193,7 +201,7 @@ pub fn Model.curve(self, night: Int, weeks_back: Int, max_lead: Size, kind: Str)
     member("night", quoted(date(night))),
     member("last_year_night", quoted(date(last_year))),
     member("as_of", quoted(date(0))),
-    member("latest", object(@sales([night], 0, kind))),
+    member("latest", @sales_or_null([night], 0, kind)),
     member("leads", list(leads)),
   ])
 }

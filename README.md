@@ -63,7 +63,7 @@ src/ledger.stet says what each figure should be, in terms of a hotel's stays and
 
 **Proved,** of what the pace report, the comparison and one night's report return, provided that the database gave them the right rows:
 - Rooms sold and revenue count each stay once on each of its nights, and never on its checkout day, by the terms that stood at the end of the day in question. That holds for the total and each customer type, this year and last, at every lead time and any `weeks_back`.
-- Rooms in service are the hotel's rooms less that night's outages. Occupancy and average rate are rounded to the nearest, with halves up. Last year's figures and a lead time's are null just when that day is outside the records.
+- Rooms in service are the hotel's rooms less that night's outages. Occupancy and average rate are rounded to the nearest, with halves up. Those figures are null just when their night or their day is before `records_from`, or that day is still to come.
 - `similar_nights` are exactly those described above. `usual_rooms_sold` and `usual_gain` are their medians: the middle value, or halfway between the middle two, rounded down.
 - A night is lagging exactly by the rule above. So it never is against fewer than four different past nights of its weekday, or if it's full, or if none of those nights had sold more at that lead time.
 - A forecast is the rooms sold plus the usual gain, held between zero and the rooms in service.

@@ -95,7 +95,7 @@ pub fn Books.night(self, night: Day) -> read Night {
 // Before the records begin, a count of 0 wouldn't mean that nothing had been booked.
 pub fn Books.knows(self, day: Day) -> Bool { @records_from <= day <= @as_of }
 
-pub fn Books.sales(self, night: Day, on: Day, customers: Customers) -> Sales {
+fn Books.sales(self, night: Day, on: Day, customers: Customers) -> Sales {
   claim every ledger: Ledger {
     if @are_from(ledger) {
       result.rooms_in_service == ledger.rooms_in_service(night)
@@ -114,5 +114,5 @@ pub fn Books.sales(self, night: Day, on: Day, customers: Customers) -> Sales {
 }
 
 pub fn Books.known_sales(self, night: Day, on: Day, customers: Customers) -> Sales? {
-  if @knows(on) { @sales(night, on, customers) } else { none }
+  if @knows(on) and night >= @records_from { @sales(night, on, customers) } else { none }
 }

@@ -16,11 +16,11 @@ pub data Curve {
   as_of: Date,
 
   // This has corrections that were made after the night, such as no-shows, which no lead time does.
-  latest: SalesView,
+  latest: SalesView?,
   leads: List<Point>,
 }
 
-pub Curve is Json
+pub Curve is Json { writes_null = true }
 
 // Whether every date and figure is what the ledger gives.
 pub spec fn Curve.agrees_with(
@@ -34,11 +34,11 @@ pub spec fn Curve.agrees_with(
   @night.day_number() == night
     and @last_year_night.day_number() == last_year
     and @as_of.day_number() == as_of
-    and ledger.matches(@latest, night, as_of, customers)
+    and ledger.matches(@latest, night, as_of, as_of, customers)
     and every lead, point in @leads {
       point.lead_days == lead
-        and ledger.matches_if_known(point.this_year, night, night - lead, as_of, customers)
-        and ledger.matches_if_known(point.last_year, last_year, last_year - lead, as_of, customers)
+        and ledger.matches(point.this_year, night, night - lead, as_of, customers)
+        and ledger.matches(point.last_year, last_year, last_year - lead, as_of, customers)
     }
 }
 
@@ -54,7 +54,7 @@ pub fn of(books: Books, night: Day, last_year: Day, max_lead: Size, customers: C
     night: date_of(night),
     last_year_night: date_of(last_year),
     as_of: date_of(books.as_of),
-    latest: books.sales(night, books.as_of, customers).view(),
+    latest: books.known_sales(night, books.as_of, customers)?.view(),
     leads: List.filled_by(max_lead + 1, lead_days => Point {
       lead_days,
       this_year: books.known_sales(night, night - lead_days, customers)?.view(),

@@ -41,23 +41,8 @@ pub spec fn Ledger.knows(self, night: Int, on: Int) -> Bool {
   @records_from <= on and @records_from <= night
 }
 
+// A figure is shown just if it's known, and its day isn't after the report's `as_of`.
 pub spec fn Ledger.matches(
-  self,
-  view: SalesView,
-  night: Int,
-  on: Int,
-  customers: Customers,
-) -> Bool {
-  @knows(night, on)
-    and view.shows(
-      @rooms_in_service(night),
-      @rooms_sold(night, on, customers),
-      @revenue(night, on, customers),
-    )
-}
-
-// Nothing is shown for a day before the records begin, or after the report's `as_of`.
-pub spec fn Ledger.matches_if_known(
   self,
   view: SalesView?,
   night: Int,
@@ -65,8 +50,14 @@ pub spec fn Ledger.matches_if_known(
   as_of: Int,
   customers: Customers,
 ) -> Bool {
-  (view is not none) == (@records_from <= on <= as_of)
-    and if view is some(shown) { @matches(shown, night, on, customers) }
+  (view is not none) == (@knows(night, on) and on <= as_of)
+    and if view is some(shown) {
+      shown.shows(
+        @rooms_in_service(night),
+        @rooms_sold(night, on, customers),
+        @revenue(night, on, customers),
+      )
+    }
 }
 
 // ## Similar nights

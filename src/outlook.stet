@@ -15,7 +15,7 @@ import ./sales { Percent, Sales, SalesView }
 // ## Working it out
 
 // One night, for some of its customers. Last year's sales are those at the same lead time.
-data Standing { night: Day, now: Sales, last_year: Sales?, verdict: Verdict }
+data Standing { night: Day, now: Sales?, last_year: Sales?, verdict: Verdict }
 
 fn standing(books: Books, night: Day, weeks_back: WeeksBack, customers: Customers) -> Standing {
   claim every ledger: Ledger {
@@ -26,7 +26,7 @@ fn standing(books: Books, night: Day, weeks_back: WeeksBack, customers: Customer
 
   Standing {
     night,
-    now: books.sales(night, books.as_of, customers),
+    now: books.known_sales(night, books.as_of, customers),
     last_year: books.known_sales(
       pace.last_year(night, weeks_back),
       pace.last_year(books.as_of, weeks_back),
@@ -38,6 +38,7 @@ fn standing(books: Books, night: Day, weeks_back: WeeksBack, customers: Customer
 
 // All that's said of one night. `by_type` is in the order of `CustomerType.all`.
 data Prospect {
+  rooms_in_service: Int,
   everyone: Standing,
   by_type: List<Standing>,
   similar_nights: List<Day>,
@@ -52,6 +53,7 @@ fn prospect(books: Books, night: Day, weeks_back: WeeksBack) -> Prospect {
   }
 
   Prospect {
+    rooms_in_service: books.night(night).rooms_in_service,
     everyone: standing(books, night, weeks_back, :everyone),
     by_type: CustomerType.all.map(only => standing(books, night, weeks_back, :only(only))),
     similar_nights: pace.similar_nights(books, night, weeks_back),
@@ -117,7 +119,7 @@ fn Standing.figures(self) -> Figures {
   }
 
   Figures {
-    now: Flat(@now.view()),
+    now: sales.flat(@now?.view()),
     last_year: @last_year?.view(),
     usual_rooms_sold: @verdict.usual_rooms_sold,
     pace: @verdict.pace,
@@ -147,9 +149,9 @@ fn Prospect.view(self, as_of: Day, weeks_back: WeeksBack) -> NightView {
   NightView {
     night: date_of(total.night),
     lead_days: total.night - as_of,
-    rooms_in_service: total.now.rooms_in_service,
+    rooms_in_service: @rooms_in_service,
     total: Flat(total.figures()),
-    forecast: @forecast.map(forecast => view_forecast(forecast, total.now.rooms_in_service)),
+    forecast: @forecast.map(forecast => view_forecast(forecast, @rooms_in_service)),
     last_year_night: date_of(pace.last_year(total.night, weeks_back)),
     similar_nights: @similar_nights.map(date_of),
     by_customer_type: by_name(@by_type.map(standing => standing.figures())),
@@ -176,15 +178,21 @@ pub data Totals { now: Flat<SalesView>, last_year: SalesView?, lagging_nights: L
 
 pub Totals is Json { writes_null = true }
 
+fn total_if_known(nights: [Sales?]) -> SalesView? {
+  claim is_total(result, nights)
+
+  known = nights.filter_map(night => night)
+  if known.size == nights.size { sales.total(known).view() } else { none }
+}
+
 fn totals(nights: [Standing]) -> Totals {
   claim result.add_up(nights)
 
-  last_year = nights.filter_map(night => night.last_year)
   lagging = nights.filter(night => night.verdict.pace is :lagging).map(night => night.night)
   prove lagging.map(date_of).map(date => date.day_number()) == lagging
   Totals {
-    now: Flat(sales.total(nights.map(night => night.now)).view()),
-    last_year: if last_year.size == nights.size { sales.total(last_year).view() } else { none },
+    now: sales.flat(total_if_known(nights.map(night => night.now))),
+    last_year: total_if_known(nights.map(night => night.last_year)),
     lagging_nights: lagging.map(date_of),
   }
 }
@@ -210,7 +218,7 @@ pub fn Outlook.summary(self) -> Summary {
   }
 
   everyone = @prospects.map(night => night.everyone)
-  rooms_in_service = everyone.sum(night => night.now.rooms_in_service)
+  rooms_in_service = @prospects.sum(night => night.rooms_in_service)
   made = @prospects.filter_map(night => night.forecast)
   whole = Forecast {
     usual_gain: made.sum(one => one.usual_gain),

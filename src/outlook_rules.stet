@@ -15,14 +15,8 @@ pub spec fn questions(ahead: Span, as_of: Day, weeks_back: WeeksBack) -> [Questi
 
 spec fn Figures.agree_with(self, ledger: Ledger, asked: Question, customers: Customers) -> Bool {
   back = 7 * asked.weeks_back
-  ledger.matches(@now.value, asked.night, asked.as_of, customers)
-    and ledger.matches_if_known(
-      @last_year,
-      asked.night - back,
-      asked.as_of - back,
-      asked.as_of,
-      customers,
-    )
+  ledger.matches(@now.value.unless_blank(), asked.night, asked.as_of, asked.as_of, customers)
+    and ledger.matches(@last_year, asked.night - back, asked.as_of - back, asked.as_of, customers)
     and pace.is_verdict(@usual_rooms_sold, @pace, ledger, asked, customers)
 }
 
@@ -54,7 +48,7 @@ pub proof fn night_does_no_harm(
   asked: Question,
   figures: Figures,
 ) {
-  require view.agrees_with(ledger, asked)
+  require view.agrees_with(ledger, asked) and asked.as_of <= asked.night
   require figures == view.total.value
     or any only: CustomerType { view.by_customer_type.get(only.name) == figures }
 
@@ -63,7 +57,9 @@ pub proof fn night_does_no_harm(
   claim every past in similar { past < night - view.lead_days and (night - past) % 7 == 0 }
   claim every i in 1..similar.size { similar[i - 1] < similar[i] }
   claim if figures.pace is :lagging {
-    similar.size >= 4 and view.total.value.now.value.rooms_sold < view.rooms_in_service
+    similar.size >= 4
+      and view.total.value.now.value.rooms_sold is some(sold)
+      and sold < view.rooms_in_service
   }
 
   claim if view.forecast is some(made) { 0 <= made.rooms <= max(view.rooms_in_service, 0) }
@@ -71,20 +67,23 @@ pub proof fn night_does_no_harm(
 
 // ## The summary
 
-// Whether it adds up the nights, as they stood `back` days earlier.
+// Whether it adds up the nights, as they stood `back` days earlier, or is none if any isn't known.
 spec fn adds_up(
-  view: SalesView,
+  view: SalesView?,
   ledger: Ledger,
   nights: [Question],
   back: Int,
   customers: Customers,
 ) -> Bool {
-  (every asked in nights { ledger.knows(asked.night - back, asked.as_of - back) })
-    and view.shows(
-      nights.sum(asked => ledger.rooms_in_service(asked.night - back)),
-      nights.sum(asked => ledger.rooms_sold(asked.night - back, asked.as_of - back, customers)),
-      nights.sum(asked => ledger.revenue(asked.night - back, asked.as_of - back, customers)),
-    )
+  (view is not none)
+      == (every asked in nights { ledger.knows(asked.night - back, asked.as_of - back) })
+    and if view is some(shown) {
+      shown.shows(
+        nights.sum(asked => ledger.rooms_in_service(asked.night - back)),
+        nights.sum(asked => ledger.rooms_sold(asked.night - back, asked.as_of - back, customers)),
+        nights.sum(asked => ledger.revenue(asked.night - back, asked.as_of - back, customers)),
+      )
+    }
 }
 
 spec fn Totals.agree_with(
@@ -94,11 +93,8 @@ spec fn Totals.agree_with(
   weeks_back: Int,
   customers: Customers,
 ) -> Bool {
-  back = 7 * weeks_back
-  adds_up(@now.value, ledger, nights, 0, customers)
-    and (@last_year is not none)
-      == (every asked in nights { asked.as_of - back >= ledger.records_from })
-    and (if @last_year is some(then) { adds_up(then, ledger, nights, back, customers) })
+  adds_up(@now.value.unless_blank(), ledger, nights, 0, customers)
+    and adds_up(@last_year, ledger, nights, 7 * weeks_back, customers)
     and @lagging_nights.map(date => date.day_number())
       == nights.filter(asked => ledger.is_lagging(asked, customers)).map(asked => asked.night)
 }
@@ -124,29 +120,30 @@ pub spec fn Summary.agrees_with(self, ledger: Ledger, nights: [Question], weeks_
 
 spec fn are_sales_of(
   ledger: Ledger,
-  sales: Sales,
+  known: Sales?,
   night: Int,
   on: Int,
   customers: Customers,
 ) -> Bool {
-  sales.rooms_in_service == ledger.rooms_in_service(night)
-    and sales.rooms_sold == ledger.rooms_sold(night, on, customers)
-    and sales.revenue == ledger.revenue(night, on, customers)
+  (known is not none) == ledger.knows(night, on)
+    and if known is some(sales) {
+      sales.rooms_in_service == ledger.rooms_in_service(night)
+        and sales.rooms_sold == ledger.rooms_sold(night, on, customers)
+        and sales.revenue == ledger.revenue(night, on, customers)
+    }
 }
 
 spec fn Standing.agrees_with(self, ledger: Ledger, asked: Question, customers: Customers) -> Bool {
   back = 7 * asked.weeks_back
   @night == asked.night
     and are_sales_of(ledger, @now, asked.night, asked.as_of, customers)
-    and (@last_year is not none) == (asked.as_of - back >= ledger.records_from)
-    and (if @last_year is some(then) {
-      are_sales_of(ledger, then, asked.night - back, asked.as_of - back, customers)
-    })
+    and are_sales_of(ledger, @last_year, asked.night - back, asked.as_of - back, customers)
     and pace.is_verdict(@verdict.usual_rooms_sold, @verdict.pace, ledger, asked, customers)
 }
 
 spec fn Prospect.agrees_with(self, ledger: Ledger, asked: Question) -> Bool {
-  @everyone.agrees_with(ledger, asked, :everyone)
+  @rooms_in_service == ledger.rooms_in_service(asked.night)
+    and @everyone.agrees_with(ledger, asked, :everyone)
     and (every only: CustomerType { @by_type[Int(only)].agrees_with(ledger, asked, :only(only)) })
     and pace.are_similar(@similar_nights, ledger, asked)
     and (@forecast is none) == (@similar_nights.size < 4)

@@ -1,4 +1,5 @@
 // Occupancy and average rate, for one night or for many.
+import format { Flat }
 import json { Json }
 import ./history { Money }
 
@@ -37,8 +38,19 @@ pub fn occupancy(rooms: Int, rooms_in_service: Int) -> Percent? {
     else panic("a count is far too small to overflow")
 }
 
-pub data SalesView { rooms_sold: Int, occupancy: Percent?, revenue: Money, average_rate: Money? }
+pub data SalesView { rooms_sold: Int?, occupancy: Percent?, revenue: Money?, average_rate: Money? }
 pub SalesView is Json { writes_null = true }
+
+// Where a report has these figures among its own fields, each is null if they aren't known.
+pub fn flat(view: SalesView?) -> Flat<SalesView> {
+  Flat(view else SalesView { rooms_sold: none, occupancy: none, revenue: none, average_rate: none })
+}
+
+pub spec fn SalesView.unless_blank(self) -> SalesView? {
+  is_blank =
+    @rooms_sold is none and @occupancy is none and @revenue is none and @average_rate is none
+  if is_blank { none } else { self }
+}
 
 pub spec fn SalesView.shows(self, rooms_in_service: Int, rooms_sold: Int, revenue: Money) -> Bool {
   @rooms_sold == rooms_sold

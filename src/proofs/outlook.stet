@@ -1,22 +1,22 @@
 // Lemmas that take a summary from the nights that it adds up to the ledger.
 part of outlook
 
+spec fn is_total(view: SalesView?, nights: [Sales?]) -> Bool {
+  known = nights.filter_map(night => night)
+  (view is not none) == (known.size == nights.size)
+    and if view is some(shown) {
+      shown.shows(
+        known.sum(night => night.rooms_in_service),
+        known.sum(night => night.rooms_sold),
+        known.sum(night => night.revenue),
+      )
+    }
+}
+
 spec fn Totals.add_up(self, nights: [Standing]) -> Bool {
   opaque
-  last_year = nights.filter_map(night => night.last_year)
-  @now.value.shows(
-    nights.sum(night => night.now.rooms_in_service),
-    nights.sum(night => night.now.rooms_sold),
-    nights.sum(night => night.now.revenue),
-  )
-    and (@last_year is not none) == (last_year.size == nights.size)
-    and (if @last_year is some(then) {
-      then.shows(
-        last_year.sum(night => night.rooms_in_service),
-        last_year.sum(night => night.rooms_sold),
-        last_year.sum(night => night.revenue),
-      )
-    })
+  is_total(@now.value.unless_blank(), nights.map(night => night.now))
+    and is_total(@last_year, nights.map(night => night.last_year))
     and @lagging_nights.map(date => date.day_number())
       == nights.filter(night => night.verdict.pace is :lagging).map(night => night.night)
 }
@@ -54,6 +54,39 @@ proof fn same_lagging(
   }
 }
 
+proof fn total_agrees(
+  view: SalesView?,
+  parts: [Sales?],
+  ledger: Ledger,
+  nights: [Question],
+  back: Int,
+  customers: Customers,
+) {
+  require is_total(view, parts) and parts.size == nights.size
+  require every i, asked in nights {
+    are_sales_of(ledger, parts[i], asked.night - back, asked.as_of - back, customers)
+  }
+
+  claim adds_up(view, ledger, nights, back, customers)
+
+  spec known = parts.filter_map(night => night)
+  keeps_all(parts, night => night)
+  if view is not none {
+    prove every i, sales in known { parts[i] == sales }
+    prove every i, asked in nights {
+      are_sales_of(ledger, known[i], asked.night - back, asked.as_of - back, customers)
+    }
+
+    // Taking the three sums one at a time keeps the search short.
+    prove known.sum(night => night.rooms_in_service)
+      == nights.sum(asked => ledger.rooms_in_service(asked.night - back))
+    prove known.sum(night => night.rooms_sold)
+      == nights.sum(asked => ledger.rooms_sold(asked.night - back, asked.as_of - back, customers))
+    prove known.sum(night => night.revenue)
+      == nights.sum(asked => ledger.revenue(asked.night - back, asked.as_of - back, customers))
+  }
+}
+
 proof fn totals_agree(
   totals: Totals,
   standings: [Standing],
@@ -67,41 +100,16 @@ proof fn totals_agree(
 
   same_lagging(standings, ledger, nights, weeks_back, customers)
 
-  // Taking the three sums one at a time keeps the search short.
-  prove standings.sum(night => night.now.rooms_in_service)
-    == nights.sum(asked => ledger.rooms_in_service(asked.night))
+  spec now = standings.map(night => night.now)
+  total_agrees(totals.now.value.unless_blank(), now, ledger, nights, 0, customers)
 
-  // Rooms sold.
-  prove standings.sum(night => night.now.rooms_sold)
-    == nights.sum(asked => ledger.rooms_sold(asked.night, asked.as_of, customers))
-
-  // Revenue.
-  prove standings.sum(night => night.now.revenue)
-    == nights.sum(asked => ledger.revenue(asked.night, asked.as_of, customers))
-  prove adds_up(totals.now.value, ledger, nights, 0, customers)
-
-  spec last_year = standings.filter_map(night => night.last_year)
-  keeps_all(standings, night => night.last_year)
-  if totals.last_year is some(then) {
-    prove every i, sales in last_year { standings[i].last_year == sales }
-    spec back = 7 * weeks_back
-    prove every i, asked in nights {
-      are_sales_of(ledger, last_year[i], asked.night - back, asked.as_of - back, customers)
-    }
-
-    prove last_year.sum(night => night.rooms_in_service)
-      == nights.sum(asked => ledger.rooms_in_service(asked.night - back))
-    prove last_year.sum(night => night.rooms_sold)
-      == nights.sum(asked => ledger.rooms_sold(asked.night - back, asked.as_of - back, customers))
-    prove last_year.sum(night => night.revenue)
-      == nights.sum(asked => ledger.revenue(asked.night - back, asked.as_of - back, customers))
-    prove adds_up(then, ledger, nights, 7 * weeks_back, customers)
-  }
+  spec last_year = standings.map(night => night.last_year)
+  total_agrees(totals.last_year, last_year, ledger, nights, 7 * weeks_back, customers)
 }
 
 spec fn Summary.adds_up(self, nights: [Prospect]) -> Bool {
   made = nights.filter_map(night => night.forecast)
-  @rooms_in_service == nights.sum(night => night.everyone.now.rooms_in_service)
+  @rooms_in_service == nights.sum(night => night.rooms_in_service)
     and @nights_not_judged == nights.count(night => night.everyone.verdict.pace is :unknown)
     and (@forecast is not none) == (made.size == nights.size)
     and (if @forecast is some(whole) {

@@ -1,4 +1,5 @@
 import keys
+import tasks
 import server/scenarios { wait }
 import ./scenes { Inn, book, hire, open_hotel, take_out, with_server }
 
@@ -221,5 +222,23 @@ test "an owner compares their own hotels, over the same nights" {
     second = ann.client.get("/comparison?limit=1&after={first.text_at("next")}")
     expect second.text_at("items.0.hotel.name") == "beach lodge"
     for page in [first, second] { expect page.text_at("items.0.from") == "2027-02-28" }
+  })
+}
+
+test "an owner still gets her comparison if she loses a hotel while it's being made" {
+  with_server(() => {
+    (inn, sold) = (open_hotel("ann"), open_hotel("bo"))
+    seat = "{sold.path}/members/{inn.owner_id}"
+    expect sold.owner.put(seat, `{"role":"owner"}`).status() == 200
+
+    statuses = simulate(only: [], () => tasks.map_index(2, i => {
+      if i == 0 {
+        inn.owner.get("/comparison?nights=1").status()
+      } else {
+        sold.owner.delete(seat).status()
+      }
+    }))
+
+    expect statuses == [200, 204]
   })
 }

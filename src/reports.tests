@@ -225,20 +225,31 @@ test "an owner compares their own hotels, over the same nights" {
   })
 }
 
-test "an owner still gets her comparison if she loses a hotel while it's being made" {
-  with_server(() => {
-    (inn, sold) = (open_hotel("ann"), open_hotel("bo"))
-    seat = "{sold.path}/members/{inn.owner_id}"
-    expect sold.owner.put(seat, `{"role":"owner"}`).status() == 200
+test "an owner gets her comparison, whatever happens to one of her hotels while it's being made" {
+  (method, path, body) = each(
+    ("DELETE", "/members/2", ""),
+    ("PUT", "/members/2", `{"role":"clerk"}`),
+    ("PUT", "/members/2", `{"role":"manager"}`),
+    ("PATCH", "", `{"time_zone":"Pacific/Honolulu"}`),
+    ("PATCH", "", `{"name":"a new name","rooms":1,"records_from":"2027-03-02"}`),
+    ("POST", "/outages", `{"rooms":10,"first_night":"2027-01-01","back_on":"2027-04-01"}`),
+  )
 
-    statuses = simulate(only: [], () => tasks.map_index(2, i => {
-      if i == 0 {
-        inn.owner.get("/comparison?nights=1").status()
-      } else {
-        sold.owner.delete(seat).status()
-      }
+  with_server(() => {
+    (inn, shared) = (open_hotel("ann"), open_hotel("bo"))
+    expect inn.owner_id == 2
+    expect shared.owner.put("{shared.path}/members/2", `{"role":"owner"}`).status() == 200
+
+    replies = simulate(only: [], () => tasks.map_index(2, i => {
+      if i == 0 { return inn.owner.get("/comparison?nights=1") }
+      shared.owner.call(method, "{shared.path}{path}", body)
     }))
 
-    expect statuses == [200, 204]
+    expect replies[0].status() == 200 and replies[1].status() < 300
+
+    // It has the hotel that didn't change, and all of its hotels are as of the same day.
+    items = List.filled_by(replies[0].int_at("items.size"), i => "items.{i}")
+    expect items.count(item => replies[0].text_at("{item}.hotel.name") == "ann's inn") == 1
+    expect Set.of(items.map(item => replies[0].text_at("{item}.as_of"))).size == 1
   })
 }

@@ -30,5 +30,5 @@
 - A pace report starts no earlier than its `as_of`, which can't be in the future. A past night's final figures are the `latest` of its own report.
 - A figure that can't be known is null and not zero: any for a night or a day before `records_from`, a lead time that's still to come, and a summary's forecast if any of its nights has none.
 - Each customer type is judged against its own usual rooms. Forecasts are for the whole hotel.
-- A comparison lists hotels by name, up to 20 on a page, as of the latest date that all of them have reached. Currencies aren't converted.
+- A comparison lists hotels by name, up to 20 on a page, as of the latest date that all of them have reached, or an earlier `as_of`. One that its owner loses meanwhile is left out. Currencies aren't converted.
 - An owner may give a role to any account, and anyone but the last owner may leave. The admin has no access to a hotel without a role there, but can issue any account's token.

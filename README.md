@@ -68,6 +68,7 @@ src/ledger.stet says what each figure should be, in terms of a hotel's stays and
 - A night is lagging exactly by the rule above. So it never is against fewer than four different past nights of its weekday, or if it's full, or if none of those nights had sold more at that lead time.
 - A forecast is the rooms sold plus the usual gain, held between zero and the rooms in service.
 - A pace report has each night that was asked for, in order. A summary adds up those nights, and lists just the lagging ones.
+- The hotels on a page of a comparison are all as of the same day.
 
 **Also proved:**
 - A change, a cancellation or a reinstatement leaves a stay as it was on every earlier day. Nothing that's recorded has a stay check out before it was booked. That's of a stay's history in memory, before it's saved.

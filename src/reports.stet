@@ -150,17 +150,18 @@ data PaceQuery is http.Query {
 data Source { hotel: Hotel, as_of: Day, ahead: Span, weeks_back: WeeksBack, records: List<Records> }
   where as_of <= ahead.first
 
-fn read_source(manager: Manager, edit tx: Tx, query: PaceQuery) -> Source {
+// `reached` is the day that counts as today, if that isn't to be the hotel's own.
+fn read_source(manager: Manager, edit tx: Tx, query: PaceQuery, reached: Day?) -> Source {
   // It's for the days that were asked for.
   claim if succeeds {
-    (if query.as_of is some(date) { result.as_of == date.day_number() })
+    (if (query.as_of?.day_number() else reached) is some(day) { result.as_of == day })
       and result.ahead.first == (query.from?.day_number() else result.as_of)
       and result.ahead.last - result.ahead.first + 1 == query.nights
       and result.weeks_back == query.weeks_back
   }
 
   hotel = hotels.find(manager.member, edit tx)
-  today = hotels.today(hotel)
+  today = reached else hotels.today(hotel)
   as_of = query.as_of?.day_number() else today
   if as_of > today { fail calendar.bad_date("as_of", "can't be in the future") }
 
@@ -233,10 +234,10 @@ fn Source.report(self) -> Report {
 
 fn show_pace(manager: Manager, request: http.Request, query: PaceQuery) -> Report {
   claim if succeeds {
-    any read_source(_, _, asked) returned found { asked == query and result.is_right(found) }
+    any read_source(_, _, asked, _) returned found { asked == query and result.is_right(found) }
   }
 
-  source = db.snapshot(tx => read_source(manager, edit tx, query))
+  source = db.snapshot(tx => read_source(manager, edit tx, query, none))
   report = request.compute(() => source.report())
   prove report.is_right(source)
   report
@@ -244,15 +245,24 @@ fn show_pace(manager: Manager, request: http.Request, query: PaceQuery) -> Repor
 
 // ## Comparing hotels
 
-fn Source.for_comparison(self) -> Overview {
-  claim result.is_right(self)
+fn Source.for_comparison(self, request: http.Request) -> Overview {
+  claim if succeeds {
+    result.is_right(self) and result.as_of.day_number() == @as_of
+  }
 
-  @overview(@outlook())
+  request.compute(() => @overview(@outlook()))
 }
 
-// Whether it asks the same as `given`, apart from filling in a missing `as_of`.
-spec fn PaceQuery.is_like(self, given: PaceQuery) -> Bool {
-  self == given or (given.as_of is none and self == PaceQuery { ..given, as_of: @as_of })
+// Returns none if the user no longer owns the hotel.
+fn read_if_owned(
+  user: SignedIn<Text>,
+  edit tx: Tx,
+  hotel: Hotel,
+  query: PaceQuery,
+  reached: Day,
+) -> Source? {
+  _ = try tx.find<Hotel>(access.owned_hotels(user), hotel.id)
+  read_source(access.manager_at(user, hotel.id, edit tx), edit tx, query, reached)
 }
 
 // Summarizes each hotel that the caller owns, over the same nights. One is loaded at a time, so a
@@ -265,7 +275,13 @@ fn compare(
 ) -> Page<Overview> {
   claim if succeeds {
     every item in result.items {
-      any read_source(_, _, asked) returned found { asked.is_like(query) and item.is_right(found) }
+      any read_source(_, _, asked, _) returned found { asked == query and item.is_right(found) }
+    }
+  }
+
+  claim if succeeds {
+    every item in result.items {
+      every other in result.items { item.as_of.day_number() == other.as_of.day_number() }
     }
   }
 
@@ -279,22 +295,27 @@ fn compare(
 
   // Hotels may be on different dates, so go by the latest one that they've all reached.
   reached = time_zones.map(name => hotels.today_in(name)).min()
-  shared = PaceQuery { ..query, as_of: query.as_of else reached.map(day => date_of(day)) }
+    else return Page { items: [], next: none }
 
+  spec as_of = query.as_of?.day_number() else reached
   var items = List<Overview>()
   for hotel in page.items {
     invariant every item in items {
-      any read_source(_, _, asked) returned found { asked.is_like(query) and item.is_right(found) }
+      any read_source(_, _, asked, _) returned found { asked == query and item.is_right(found) }
     }
 
-    source =
-      db.snapshot(tx => read_source(access.manager_at(user, hotel.id, edit tx), edit tx, shared))
-    prove any read_source(_, _, asked) returned found {
-      asked == shared and identical(found, source)
+    invariant every item in items { item.as_of.day_number() == as_of }
+
+    if_owned = db.snapshot(tx => read_if_owned(user, edit tx, hotel, query, reached))
+    source = if_owned else continue
+    prove any read_source(_, _, asked, _) returned found {
+      asked == query and identical(found, source)
     }
 
-    overview = request.compute(() => source.for_comparison())
+    prove source.as_of == as_of
+    overview = source.for_comparison(request)
     prove overview.is_right(source)
+    prove overview.as_of.day_number() == source.as_of
     items.push(overview)
   }
 

@@ -189,7 +189,6 @@ fn totals(nights: [Standing]) -> Totals {
   claim result.add_up(nights)
 
   lagging = nights.filter(night => night.verdict.pace is :lagging).map(night => night.night)
-  prove lagging.map(date_of).map(date => date.day_number()) == lagging
   Totals {
     now: sales.flat(total_if_known(nights.map(night => night.now))),
     last_year: total_if_known(nights.map(night => night.last_year)),

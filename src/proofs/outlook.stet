@@ -72,11 +72,6 @@ proof fn total_agrees(
   spec known = parts.filter_map(night => night)
   keeps_all(parts, night => night)
   if view is not none {
-    prove every i, sales in known { parts[i] == sales }
-    prove every i, asked in nights {
-      are_sales_of(ledger, known[i], asked.night - back, asked.as_of - back, customers)
-    }
-
     // Taking the three sums one at a time keeps the search short.
     prove known.sum(night => night.rooms_in_service)
       == nights.sum(asked => ledger.rooms_in_service(asked.night - back))

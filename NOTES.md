@@ -1,6 +1,11 @@
 # Notes
 
 ## Open questions
+- **Should a report be as of today, or as of yesterday?** Taken as today, which sets what's been recorded so far against whole days of the past. A hotel that always has 20 rooms sold by morning, and sells 10 more that day, is told each morning that tonight is lagging and will end at 20. As of yesterday it's on pace for 30, but today's bookings don't show. The default could be yesterday.
+- **Does a role need the account's consent?** Taken as no. So any account can make a stranger the owner of a hotel, and leave. That hotel is then in the stranger's comparison, where its time zone can set the date back a day and its size can make the page fail. As its last owner, they can't leave until they hand it on. A mistyped account id also gives a stranger the hotel's data. The alternative is an invitation that has to be accepted.
+- **How is an event with the wrong date put right?** Taken as not at all, since a stay's past is never rewritten. A wrong booking date can be undone as described below, but only if the stay has no event on a later day. An old cancellation that was entered without `canceled_on` counts as today's for good. The alternative is to let a manager void a stay.
+- **How often may a stay be changed?** Taken as without limit, and even a change that alters nothing adds a version that's kept for good. A pace report needs memory for each version on each of its nights, and gets 507 past 1 GiB, as does its page of a comparison. 100 stays of 650 nights, with 1,000 changes each, did that to the default report, though one of 7 nights still worked. The alternative is a limit on versions, or ignoring a change that alters nothing.
+- **Can a rate change partway through a stay?** Taken as no: the new rate applies to the nights already slept too, and changes their final revenue. To keep it, end the stay early and enter the rest as another, which then counts as a late booking. The alternative is a rate for each night.
 - **Which night is "last year"?** Taken as 52 weeks earlier, so that a Saturday meets a Saturday. The service knows no holidays, so for one that moves, a report takes `weeks_back`.
 - **Which nights are similar, and how many are enough?** Taken as the same weekday within three weeks of last year's night, or the latest eight of that weekday for a hotel without those. Four are enough.
 - **How far behind is lagging?** Taken as over 20%, and at least two rooms, below what similar nights usually had at the same lead time.
@@ -18,13 +23,13 @@
 
 ## Other rules
 - A booking doesn't count on the day of its cancellation, so one that's made and canceled on the same day never counts.
-- Today counts what has been recorded so far, against whole days of the past. For like with like, ask as of yesterday.
-- A stay's events are recorded in order: none can be dated in the future, or before the last one. To correct a wrong booking date, cancel the stay as of that date, and enter it under a new reference.
+- A stay's events are recorded in order: none can be dated in the future, or before the last one. To correct a wrong booking date before the stay's next event, cancel the stay as of that date, and enter it under a new reference.
 - A stay can't be booked after its checkout day, so a past one needs its `booked_on`. Nor can a change or a reinstatement have it check out before it was booked.
 - A change or a cancellation applies to all of a stay's nights, even those already slept. Record an early departure as a change of `check_out`, and a no-show as a cancellation.
 - A new stay or outage gets a random id of up to 15 digits. Stays are listed in the order that they were entered, and outages by `back_on`, latest first, with ties in no particular order.
 - References are kept in capitals, and a canceled stay keeps its own.
 - Overbooking is recorded and not refused, so occupancy can pass 100. It's null for a night with no room in service.
+- If a new time zone takes a hotel back to yesterday, what it recorded today is left out of reports, and those stays can't be changed, until that day comes again.
 - Outages and a hotel's details have no history, so a correction applies to earlier reports too. For a new wing, raise `rooms`, and record the new ones as out of service until they open.
 - Dates are from 1900 to 2999, and a rate has two decimal places and is at most 1,000,000,000. Occupancy and average rate round halves up, and medians round down.
 - A pace report starts no earlier than its `as_of`, which can't be in the future. A past night's final figures are the `latest` of its own report.

@@ -57,6 +57,7 @@ A stay is one room at a nightly `rate`, and its `customer_type` is leisure, busi
 - **`similar_nights`** are the past nights of the same weekday within three weeks of last year's night. If there are fewer than four, they're those of the last eight weeks. A night is left out if the hotel was closed, or if that lead time was before `records_from`.
 - **`pace`** is `lagging` if a night is at least two rooms, and over 20%, short of `usual_rooms_sold`, the similar nights' median at that lead time. If it hasn't enough rooms left to reach that, it's measured against what it could reach. With fewer than four similar nights it's `unknown`, and there's no forecast.
 - **`forecast`** adds the median of what similar nights gained from that lead time on, net of cancellations, and stays between zero and the rooms in service.
+- **A null** for rooms sold or revenue means that the records don't reach that night or that day. It isn't zero.
 
 ## What's checked
 src/ledger.stet says what each figure should be, in terms of a hotel's stays and outages.
@@ -71,11 +72,11 @@ src/ledger.stet says what each figure should be, in terms of a hotel's stays and
 - The hotels on a page of a comparison are all as of the same day.
 
 **Also proved:**
-- A change, a cancellation or a reinstatement leaves a stay as it was on every earlier day. Nothing that's recorded has a stay check out before it was booked. That's of a stay's history in memory, before it's saved.
+- A change, a cancellation or a reinstatement leaves a stay as it was on every earlier day. None of those, and no new booking, has a stay check out before it was booked. Both rules are proved of a stay's history in memory, before it's saved.
 - Whoever is admitted to a hotel has the role that was looked up for them there. A clerk is never admitted as a manager, or a manager as an owner.
 
 **Where the proofs stop:**
-- They begin after the SQL. They assume that each query for a span of nights returns all of the hotel's rows for it, once each, and that those make up valid histories.
+- They begin once a report's rows are loaded. They assume that it has all of the right hotel's rows for its nights, once each and as they were saved, and that those make up valid histories.
 - They end before the JSON is written, and take the query string as already read.
 - They're about reports that succeed. One that hadn't loaded a night that it needs would fail with 500, and only tests show that none does.
 - They don't say what today is at a hotel, which hotels a comparison lists, or which role a route asks for.
@@ -85,6 +86,7 @@ src/ledger.stet says what each figure should be, in terms of a hotel's stays and
 **Only tested:**
 - Recording, saving and loading rows, and the JSON. Whole pace reports, a comparison's items and one night's reports are compared byte for byte with a separate model that replays the clerks' requests (src/replay.tests), for two hotels and four values of `weeks_back`.
 - Time zones, signing in, and who may use each route.
+- That a comparison still succeeds if one of its hotels changes, or changes hands, while it's being made.
 - That hotels are kept apart. One scene is played with and without another hotel's booking and outage, and an outsider has to be sent the same bytes by the routes for hotels, members, stays and outages. The reports are too slow for that search, so each is compared before and after another hotel's business. Nothing checks how long a reply takes.
 
 The largest pace report took 0.1 s for a full hotel of 500 rooms (test/full_hotel.py), and 2 to 4 s and 400 MB for one of 10,000 (slow/largest_hotel.sh). NOTES.md has the open questions and the smaller rules.

@@ -5,13 +5,8 @@
 - **Does a role need the account's consent?** Taken as no. So any account can make a stranger the owner of a hotel, and leave. That hotel is then in the stranger's comparison, where its time zone can set the date back a day and its size can make the page fail. As its last owner, they can't leave until they hand it on. A mistyped account id also gives a stranger the hotel's data. The alternative is an invitation that has to be accepted.
 - **How is an event with the wrong date put right?** Taken as not at all, since a stay's past is never rewritten. A wrong booking date can be undone as described below, but only if the stay has no event on a later day. An old cancellation that was entered without `canceled_on` counts as today's for good. The alternative is to let a manager void a stay.
 - **How often may a stay be changed?** Taken as without limit, and even a change that alters nothing adds a version that's kept for good. A pace report needs memory for each version on each of its nights, and gets 507 past 1 GiB, as does its page of a comparison. 100 stays of 650 nights, with 1,000 changes each, did that to the default report, though one of 7 nights still worked. The alternative is a limit on versions, or ignoring a change that alters nothing.
-- **Can a rate change partway through a stay?** Taken as no: the new rate applies to the nights already slept too, and changes their final revenue. To keep it, end the stay early and enter the rest as another, which then counts as a late booking. The alternative is a rate for each night.
-- **Which night is "last year"?** Taken as 52 weeks earlier, so that a Saturday meets a Saturday. The service knows no holidays, so for one that moves, a report takes `weeks_back`.
-- **Which nights are similar, and how many are enough?** Taken as the same weekday within three weeks of last year's night, or the latest eight of that weekday for a hotel without those. Four are enough.
+- **Should the service know about holidays?** Taken as no. For one that moves, a report takes `weeks_back`.
 - **How far behind is lagging?** Taken as over 20%, and at least two rooms, below what similar nights usually had at the same lead time.
-- **Which customer types?** Taken as leisure, business, group and other.
-- **Who may date an event in the past?** Any clerk may, since old stays have to be entered somehow. That changes the reports from that day on, and the service doesn't keep who did it.
-- **May an owner tell how many accounts there are?** Taken as yes. Account ids are handed out in order, and giving a role to one that isn't in use gets 404. That says nothing of where anyone works.
 
 ## What must always hold
 1. A stay counts once for each of its nights, and never for its checkout day, however often it was changed.
@@ -25,7 +20,10 @@
 - A booking doesn't count on the day of its cancellation, so one that's made and canceled on the same day never counts.
 - A stay's events are recorded in order: none can be dated in the future, or before the last one. To correct a wrong booking date before the stay's next event, cancel the stay as of that date, and enter it under a new reference.
 - A stay can't be booked after its checkout day, so a past one needs its `booked_on`. Nor can a change or a reinstatement have it check out before it was booked.
+- Any clerk may date an event in the past. That changes the reports from that day on, and the service doesn't keep who did it.
 - A change or a cancellation applies to all of a stay's nights, even those already slept. Record an early departure as a change of `check_out`, and a no-show as a cancellation.
+- A stay has one rate for all of its nights. To keep the old rate for those already slept, end the stay early and enter the rest as another, which then counts as a late booking.
+- There are four customer types: leisure, business, group and other.
 - A new stay or outage gets a random id of up to 15 digits. Stays are listed in the order that they were entered, and outages by `back_on`, latest first, with ties in no particular order.
 - References are kept in capitals, and a canceled stay keeps its own.
 - Overbooking is recorded and not refused, so occupancy can pass 100. It's null for a night with no room in service.
@@ -34,6 +32,9 @@
 - Dates are from 1900 to 2999, and a rate has two decimal places and is at most 1,000,000,000. Occupancy and average rate round halves up, and medians round down.
 - A pace report starts no earlier than its `as_of`, which can't be in the future. A past night's final figures are the `latest` of its own report.
 - A figure that can't be known is null and not zero: any for a night or a day before `records_from`, a lead time that's still to come, and a summary's forecast if any of its nights has none.
+- Last year's night is 52 weeks earlier, so that a Saturday meets a Saturday.
+- Similar nights are those of the same weekday within three weeks of last year's night, or the latest eight of that weekday for a hotel without enough of those. Four are enough.
 - Each customer type is judged against its own usual rooms. Forecasts are for the whole hotel.
 - A comparison lists hotels by name, up to 20 on a page, as of the latest date that all of them have reached, or an earlier `as_of`. One that its owner loses meanwhile is left out. Currencies aren't converted.
 - An owner may give a role to any account, and anyone but the last owner may leave. The admin has no access to a hotel without a role there, but can issue any account's token.
+- Account ids are handed out in order, and giving a role to one that isn't in use gets 404. So an owner can tell how many accounts there are, but not where anyone works.

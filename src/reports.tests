@@ -1,6 +1,7 @@
 import keys
 import tasks
-import server/scenarios { wait }
+import server/scenarios { move_clock, wait }
+import ./replay { date }
 import ./scenes { Inn, book, hire, open_hotel, take_out, with_server }
 
 with scenarios, Keys, keys.KeyChecks = scenes.server_keys()
@@ -107,6 +108,42 @@ test "forty days out, a manager sees that half full is behind" {
     ] {
       expect report.json_at("summary.{field}") == expected
     }
+  })
+}
+
+test "tonight doesn't lag in the morning, at a hotel that sells rooms on the day" {
+  set_time_limit(2m)
+  with_server(() => {
+    inn = open_hotel("ann", rooms: 40, records_from: date(-100))
+    for weeks in 0..=8 {
+      night = -7 * weeks
+      for i in 0..(if weeks == 0 { 20 } else { 30 }) {
+        booked_on = if i < 20 { night - 7 } else { night }
+        _ = book(inn, "{weeks}-{i}", date(night), date(night + 1), date(booked_on))
+      }
+    }
+
+    (by_default, as_of_today) =
+      ("{inn.path}/pace?nights=1", "{inn.path}/pace?nights=1&as_of={date(0)}")
+    (morning, so_far) = (inn.owner.get(by_default), inn.owner.get(as_of_today))
+    expect morning.text_at("nights.0.pace") == "on_pace"
+    expect morning.text_at("as_of") == date(-1) and morning.text_at("from") == date(0)
+    expect so_far.text_at("nights.0.pace") == "lagging"
+    for (field, yesterday, today) in [
+      ("lead_days", 1, 0),
+      ("rooms_sold", 20, 20),
+      ("usual_rooms_sold", 20, 30),
+      ("forecast.usual_gain", 10, 0),
+      ("forecast.rooms", 30, 20),
+    ] {
+      expect morning.int_at("nights.0.{field}") == yesterday
+      expect so_far.int_at("nights.0.{field}") == today
+    }
+
+    _ = book(inn, "WALK-IN", date(0), date(1), date(0))
+    expect inn.owner.get(by_default).body == morning.body
+    expect inn.owner.get(as_of_today).int_at("nights.0.rooms_sold") == 21
+    expect inn.owner.get("{inn.path}/nights/{date(0)}").int_at("latest.rooms_sold") == 21
   })
 }
 
@@ -222,6 +259,26 @@ test "an owner compares their own hotels, over the same nights" {
     second = ann.client.get("/comparison?limit=1&after={first.text_at("next")}")
     expect second.text_at("items.0.hotel.name") == "beach lodge"
     for page in [first, second] { expect page.text_at("items.0.from") == "2027-02-28" }
+  })
+}
+
+test "a comparison is as of the last day that has ended at all of its hotels" {
+  with_server(() => {
+    ann = scenes.new_account("ann")
+    (east, west) = (scenes.add_hotel(ann, "east", 10), scenes.add_hotel(ann, "west", 10))
+    _ = ann.client.patch(east.path, `{"time_zone":"UTC"}`)
+    _ = ann.client.patch(west.path, `{"time_zone":"Pacific/Pago_Pago"}`)
+    move_clock(9 * 24h - 4h)  // To 05:00 UTC on 10 March.
+
+    for (query, as_of) in [("", "2027-03-08"), ("&as_of=2027-03-09", "2027-03-09")] {
+      both = ann.client.get("/comparison?nights=1{query}")
+      for item in ["items.0", "items.1"] {
+        expect both.text_at("{item}.as_of") == as_of and both.text_at("{item}.from") == "2027-03-09"
+      }
+    }
+
+    own = ann.client.get("{east.path}/pace?nights=1")
+    expect own.text_at("as_of") == "2027-03-09" and own.text_at("from") == "2027-03-10"
   })
 }
 

@@ -89,8 +89,12 @@ fn weeks(weeks_back: Int) -> Text {
   if weeks_back == 52 { "" } else { "&weeks_back={weeks_back}" }
 }
 
+// So are yesterday as `as_of`, and then today as `from`.
 fn written(query: Query) -> Text {
-  "as_of={date(query.as_of)}&from={date(query.from)}&nights={query.nights}{weeks(query.weeks_back)}"
+  var text = "nights={query.nights}{weeks(query.weeks_back)}"
+  if query.as_of != -1 { text += "&as_of={date(query.as_of)}" }
+  if query.as_of != -1 or query.from != 0 { text += "&from={date(query.from)}" }
+  text
 }
 
 // Returns the report.
@@ -130,6 +134,9 @@ test "reports agree with a replay of what the clerks sent" {
 
     var seen = ""
     for (as_of, from, weeks_back) in [
+      (-1, 0, 52),
+      (-1, -1, 52),
+      (-1, 9, 51),
       (0, 0, 52),
       (0, 12, 52),
       (-5, -2, 52),

@@ -200,6 +200,11 @@ spec fn Overview.is_right(self, source: Source) -> Bool {
     }
 }
 
+// Whether it's about that hotel, and as of an earlier day.
+spec fn Overview.is_before(self, day: Day, hotel: Hotel) -> Bool {
+  @hotel == hotel and @as_of.day_number() < day
+}
+
 spec fn Report.is_right(self, source: Source) -> Bool {
   opaque
   nights = questions(source.ahead, source.as_of, source.weeks_back)
@@ -235,6 +240,11 @@ fn Source.report(self) -> Report {
 fn show_pace(manager: Manager, request: http.Request, query: PaceQuery) -> Report {
   claim if succeeds {
     any read_source(_, _, asked, _) returned found { asked == query and result.is_right(found) }
+  }
+
+  // Part of a day is never set against whole ones, unless the caller asks for that.
+  claim if succeeds and query.as_of is none {
+    any hotels.today(hotel) returned today { result.overview.value.is_before(today, hotel) }
   }
 
   source = db.snapshot(tx => read_source(manager, edit tx, query, none))
@@ -282,6 +292,12 @@ fn compare(
   claim if succeeds {
     every item in result.items {
       every other in result.items { item.as_of.day_number() == other.as_of.day_number() }
+    }
+  }
+
+  claim if succeeds and query.as_of is none {
+    every item in result.items {
+      any hotels.today(hotel) returned today { item.is_before(today, hotel) }
     }
   }
 

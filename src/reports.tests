@@ -308,5 +308,11 @@ test "an owner gets her comparison, whatever happens to one of her hotels while 
     items = List.filled_by(replies[0].int_at("items.size"), i => "items.{i}")
     expect items.count(item => replies[0].text_at("{item}.hotel.name") == "ann's inn") == 1
     expect Set.of(items.map(item => replies[0].text_at("{item}.as_of"))).size == 1
+
+    // That day has ended at each of them. It's still February in Hawaii.
+    for item in items {
+      is_in_hawaii = replies[0].text_at("{item}.hotel.time_zone") == "Pacific/Honolulu"
+      expect replies[0].text_at("{item}.as_of") < if is_in_hawaii { date(-1) } else { date(0) }
+    }
   })
 }

@@ -1,7 +1,6 @@
 # Notes
 
 ## Open questions
-- **Should a report be as of today, or as of yesterday?** Taken as today, which sets what's been recorded so far against whole days of the past. A hotel that always has 20 rooms sold by morning, and sells 10 more that day, is told each morning that tonight is lagging and will end at 20. As of yesterday it's on pace for 30, but today's bookings don't show. The default could be yesterday.
 - **Does a role need the account's consent?** Taken as no. So any account can make a stranger the owner of a hotel, and leave. That hotel is then in the stranger's comparison, where its time zone can set the date back a day and its size can make the page fail. As its last owner, they can't leave until they hand it on. A mistyped account id also gives a stranger the hotel's data. The alternative is an invitation that has to be accepted.
 - **How is an event with the wrong date put right?** Taken as not at all, since a stay's past is never rewritten. A wrong booking date can be undone as described below, but only if the stay has no event on a later day. An old cancellation that was entered without `canceled_on` counts as today's for good. The alternative is to let a manager void a stay.
 - **How often may a stay be changed?** Taken as without limit, and even a change that alters nothing adds a version that's kept for good. A pace report needs memory for each version on each of its nights, and gets 507 past 1 GiB, as does its page of a comparison. 100 stays of 650 nights, with 1,000 changes each, did that to the default report, though one of 7 nights still worked. The alternative is a limit on versions, or ignoring a change that alters nothing.
@@ -15,6 +14,7 @@
 4. A forecast is the rooms sold plus what similar nights usually gained. It's never below zero, or above the rooms in service.
 5. No night has more rooms out of service than the hotel has.
 6. Nobody sees or changes a hotel that they don't work for, and clerks don't see its reports. No id, count, order or refusal tells them about its business.
+7. A pace report or comparison without `as_of` is as of a day that has ended at each of its hotels.
 
 ## Other rules
 - A booking doesn't count on the day of its cancellation, so one that's made and canceled on the same day never counts.
@@ -30,11 +30,11 @@
 - If a new time zone takes a hotel back to yesterday, what it recorded today is left out of reports, and those stays can't be changed, until that day comes again.
 - Outages and a hotel's details have no history, so a correction applies to earlier reports too. For a new wing, raise `rooms`, and record the new ones as out of service until they open.
 - Dates are from 1900 to 2999, and a rate has two decimal places and is at most 1,000,000,000. Occupancy and average rate round halves up, and medians round down.
-- A pace report starts no earlier than its `as_of`, which can't be in the future. A past night's final figures are the `latest` of its own report.
+- A pace report starts no earlier than its `as_of`, which can't be in the future. So without `as_of`, `from` may be yesterday. A past night's final figures are the `latest` of its own report.
 - A figure that can't be known is null and not zero: any for a night or a day before `records_from`, a lead time that's still to come, and a summary's forecast if any of its nights has none.
 - Last year's night is 52 weeks earlier, so that a Saturday meets a Saturday.
 - Similar nights are those of the same weekday within three weeks of last year's night, or the latest eight of that weekday for a hotel without enough of those. Four are enough.
 - Each customer type is judged against its own usual rooms. Forecasts are for the whole hotel.
-- A comparison lists hotels by name, up to 20 on a page, as of the latest date that all of them have reached, or an earlier `as_of`. One that its owner loses meanwhile is left out. Currencies aren't converted.
+- A comparison lists hotels by name, up to 20 on a page, and its today is the latest date that all of them have reached. One that its owner loses meanwhile is left out. Currencies aren't converted.
 - An owner may give a role to any account, and anyone but the last owner may leave. The admin has no access to a hotel without a role there, but can issue any account's token.
 - Account ids are handed out in order, and giving a role to one that isn't in use gets 404. So an owner can tell how many accounts there are, but not where anyone works.

@@ -52,6 +52,7 @@ A stay is one room at a nightly `rate`, and its `customer_type` is leisure, busi
 
 ## Reading a report
 - **Lead time** is the number of days before a night. What had been sold at a lead time is what stood at the end of that day.
+- **`as_of`** is yesterday unless it's given, and `from` is then today. Otherwise `from` defaults to `as_of`. Giving today shows today's bookings, but against whole past days, so a night can seem to lag until the day is over. One night's report is always as of today.
 - **`occupancy`** is the rooms sold as a percentage of those in service, and **`average_rate`** is the revenue for each room sold.
 - **`last_year`** is the night 52 weeks earlier, at the same lead time. For a holiday that moves, set `weeks_back`.
 - **`similar_nights`** are the past nights of the same weekday within three weeks of last year's night. If there are fewer than four, they're those of the last eight weeks. A night is left out if the hotel was closed, or if that lead time was before `records_from`.
@@ -70,6 +71,7 @@ src/ledger.stet says what each figure should be, in terms of a hotel's stays and
 - A forecast is the rooms sold plus the usual gain, held between zero and the rooms in service.
 - A pace report has each night that was asked for, in order. A summary adds up those nights, and lists just the lagging ones.
 - The hotels on a page of a comparison are all as of the same day.
+- Without `as_of`, a pace report or a comparison is as of a day before the date that was worked out for each hotel that it shows.
 
 **Also proved:**
 - A change, a cancellation or a reinstatement leaves a stay as it was on every earlier day. None of those, and no new booking, has a stay check out before it was booked. Both rules are proved of a stay's history in memory, before it's saved.

@@ -146,33 +146,45 @@ data PaceQuery is http.Query {
   weeks_back: WeeksBack = 52,
 }
 
-// What a pace report is worked out from.
-data Source { hotel: Hotel, as_of: Day, ahead: Span, weeks_back: WeeksBack, records: List<Records> }
-  where as_of <= ahead.first
+// What a pace report is worked out from. `today` is the hotel's own date.
+data Source {
+  hotel: Hotel,
+  today: Day,
+  as_of: Day,
+  ahead: Span,
+  weeks_back: WeeksBack,
+  records: List<Records>,
+} where as_of <= ahead.first
 
 // `reached` is the day that counts as today, if that isn't to be the hotel's own.
 fn read_source(manager: Manager, edit tx: Tx, query: PaceQuery, reached: Day?) -> Source {
   // It's for the days that were asked for.
   claim if succeeds {
-    (if (query.as_of?.day_number() else reached) is some(day) { result.as_of == day })
-      and result.ahead.first == (query.from?.day_number() else result.as_of)
+    result.as_of == (query.as_of?.day_number() else ((reached else result.today) - 1))
+      and result.ahead.first
+        == (query.from?.day_number() else (result.as_of + Int(query.as_of is none)))
       and result.ahead.last - result.ahead.first + 1 == query.nights
       and result.weeks_back == query.weeks_back
   }
 
+  claim if succeeds {
+    any hotels.today(hotel) returned today { hotel == result.hotel and today == result.today }
+  }
+
   hotel = hotels.find(manager.member, edit tx)
-  today = reached else hotels.today(hotel)
-  as_of = query.as_of?.day_number() else today
+  own_date = hotels.today(hotel)
+  today = reached else own_date
+  as_of: Day = query.as_of?.day_number() else (today - 1)
   if as_of > today { fail calendar.bad_date("as_of", "can't be in the future") }
 
-  first = query.from?.day_number() else as_of
+  first = (query.from else query.as_of)?.day_number() else today
   if first < as_of {
-    fail calendar.bad_date("from", "can't be before as_of, which is today unless it's given")
+    fail calendar.bad_date("from", "can't be before as_of, which is yesterday unless it's given")
   }
 
   ahead = Span { first, last: first + query.nights - 1 }
   records = load(manager, edit tx, pace.spans_needed(ahead, as_of, query.weeks_back))
-  Source { hotel, as_of, ahead, weeks_back: query.weeks_back, records }
+  Source { hotel, today: own_date, as_of, ahead, weeks_back: query.weeks_back, records }
 }
 
 data Overview is Json {
@@ -257,7 +269,7 @@ fn show_pace(manager: Manager, request: http.Request, query: PaceQuery) -> Repor
 
 fn Source.for_comparison(self, request: http.Request) -> Overview {
   claim if succeeds {
-    result.is_right(self) and result.as_of.day_number() == @as_of
+    result.is_right(self) and result.hotel == @hotel and result.as_of.day_number() == @as_of
   }
 
   request.compute(() => @overview(@outlook()))
@@ -310,25 +322,42 @@ fn compare(
   })
 
   // Hotels may be on different dates, so go by the latest one that they've all reached.
-  reached = time_zones.map(name => hotels.today_in(name)).min()
+  var reached = time_zones.map(name => hotels.today_in(name)).min()
     else return Page { items: [], next: none }
 
-  spec as_of = query.as_of?.day_number() else reached
-  var items = List<Overview>()
-  for hotel in page.items {
+  var items = List<Overview>(), done = 0
+  while done < page.items.size {
     invariant every item in items {
       any read_source(_, _, asked, _) returned found { asked == query and item.is_right(found) }
     }
 
-    invariant every item in items { item.as_of.day_number() == as_of }
+    invariant every item in items {
+      item.as_of.day_number() == (query.as_of?.day_number() else (reached - 1))
+    }
 
-    if_owned = db.snapshot(tx => read_if_owned(user, edit tx, hotel, query, reached))
+    invariant if query.as_of is none {
+      every item in items {
+        any hotels.today(hotel) returned today { item.is_before(today, hotel) }
+      }
+    }
+
+    listed = page.items[done]
+    done += 1
+    if_owned = db.snapshot(tx => read_if_owned(user, edit tx, listed, query, reached))
     source = if_owned else continue
     prove any read_source(_, _, asked, _) returned found {
       asked == query and identical(found, source)
     }
 
-    prove source.as_of == as_of
+    // Its time zone has moved west meanwhile, so yesterday hasn't ended there. Start the page
+    // again.
+    if query.as_of is none and source.today < reached {
+      reached = source.today
+      items.clear()
+      done = 0
+      continue
+    }
+
     overview = source.for_comparison(request)
     prove overview.is_right(source)
     prove overview.as_of.day_number() == source.as_of

@@ -76,7 +76,7 @@ fn with_holiday_ahead(owner: Str) -> Inn {
 test "forty days out, a manager sees that half full is behind" {
   with_server(() => {
     inn = with_holiday_ahead("ann")
-    report = inn.owner.get("{inn.path}/pace?from=2027-04-09&nights=3")
+    report = inn.owner.get("{inn.path}/pace?as_of=2027-03-01&from=2027-04-09&nights=3")
     expect report.text_at("as_of") == "2027-03-01" and report.text_at("to") == "2027-04-11"
 
     for (field, expected) in [
@@ -154,7 +154,7 @@ test "weeks_back follows a holiday that moves" {
     _ = book(inn, "EASTER", "2026-04-04", "2026-04-05", "2026-03-09")
     _ = book(inn, "A-DAY-LATER", "2026-04-04", "2026-04-05", "2026-03-10")
 
-    easter = "from=2027-03-27&nights=1"
+    easter = "as_of=2027-03-01&from=2027-03-27&nights=1"
     expect inn.owner.get("{inn.path}/pace?{easter}").int_at("nights.0.last_year.rooms_sold") == 0
 
     report = inn.owner.get("{inn.path}/pace?{easter}&weeks_back=51")
@@ -176,7 +176,7 @@ test "a report as of an earlier day isn't changed by what has happened since" {
   with_server(() => {
     inn = with_holiday_ahead("ann")
     stay = book(inn, "X", "2027-04-10", "2027-04-12", "2027-02-01")
-    before = inn.owner.get("{inn.path}/pace").body
+    before = inn.owner.get("{inn.path}/pace?as_of=2027-03-01").body
 
     wait(48h)
     _ = inn.owner.post("{stay}/changes", `{"check_in":"2027-04-01","rate":5}`)
@@ -189,7 +189,7 @@ test "a report as of an earlier day isn't changed by what has happened since" {
 test "a new hotel is only judged where it has enough past nights" {
   with_server(() => {
     inn = open_hotel("ann", records_from: "2027-02-01")
-    report = inn.owner.get("{inn.path}/pace")
+    report = inn.owner.get("{inn.path}/pace?as_of=2027-03-01")
     expect report.int_at("nights.size") == 90 and report.text_at("nights.7.pace") == "unknown"
     expect report.json_at("nights.7.forecast") == "null"
 
@@ -225,7 +225,10 @@ test "a hotel isn't shown as empty on a day before its records begin" {
 test "a report is about coming nights, however far off" {
   with_server(() => {
     inn = open_hotel("ann")
-    for query in ["as_of=2027-03-02", "from=2027-02-28", "nights=0", "nights=101", "weeks_back=1"] {
+    for query in [
+      "as_of=2027-03-02", "from=2027-02-27", "as_of=2027-03-01&from=2027-02-28", "nights=0",
+      "nights=101", "weeks_back=1",
+    ] {
       expect inn.owner.get("{inn.path}/pace?{query}").status() == 400
     }
 

@@ -37,6 +37,8 @@ pub fn new_account(name: Str) -> Account {
 // A hotel, with the path that its routes are under.
 pub data Inn { path: Text, owner: TestClient, owner_id: Int }
 
+pub fn Inn.id(self) -> Str { @path.trim_prefix("/hotels/") }
+
 pub fn add_hotel(owner: Account, name: Str, rooms: Int, records_from: Str = "2025-01-01") -> Inn {
   body = json.object()
     .put("name", name)
@@ -50,6 +52,10 @@ pub fn add_hotel(owner: Account, name: Str, rooms: Int, records_from: Str = "202
 
 pub fn open_hotel(owner: Str, rooms: Int = 10, records_from: Str = "2025-01-01") -> Inn {
   add_hotel(new_account(owner), "{owner}'s inn", rooms, records_from)
+}
+
+pub fn accept(client: TestClient, inn: Inn) -> Reply {
+  client.post("/offers/{inn.id()}/acceptance", "")
 }
 
 pub fn hire(inn: Inn, name: Str, role: Str) -> Account {

@@ -1,5 +1,6 @@
 import json
 import keys
+import random
 import tasks
 import server/scenarios { TestClient }
 import ./scenes { Inn, accept, hire, new_account, open_hotel, with_server }
@@ -120,5 +121,98 @@ test "an offer ends when it's declined, its maker is demoted or its account is r
     expect give(inn.owner, inn, ed.id, "owner") == 202
     expect inn.owner.delete("{inn.path}/members/{ed.id}").status() == 204
     expect accept(ed.client, inn).status() == 404
+  })
+}
+
+// Who works at a hotel, by NOTES.md and README.md. Only `answer` makes anyone an owner.
+type Staffing {
+  roles: Map<Int, Text>,
+  makers: Map<Int, Int> = Map(),  // Who made each account's offer.
+}
+
+fn Staffing.owners(self) -> List<Int> { @roles.keys().filter(who => @roles[who] == "owner") }
+
+// Each step returns the status that it should get.
+fn Staffing.step_down(edit self, who: Int, role: Str?) -> Int {
+  if @owners() == [who] { return 409 }
+  @makers.retain((_, maker) => maker != who)
+  if role is some(name) {
+    @roles[who] = name
+    return 200
+  }
+
+  _ = @roles.swap_remove(who)
+  204
+}
+
+// No role is a removal.
+fn Staffing.give(edit self, by: Int, who: Int, role: Str?) -> Int {
+  if not @roles.has(by) { return 404 }
+  if not @owners().has(by) { return 403 }
+  if role == "owner" {
+    if @owners().has(who) { return 200 }
+    @makers[who] = by
+    return 202
+  }
+
+  had_offer = @makers.swap_remove(who) is not none
+  if role is none and not had_offer and not @roles.has(who) { return 404 }
+  @step_down(who, role)
+}
+
+fn Staffing.leave(edit self, who: Int) -> Int {
+  if @roles.has(who) { @step_down(who, none) } else { 404 }
+}
+
+fn Staffing.answer(edit self, who: Int, accepts: Bool) -> Int {
+  if @makers.swap_remove(who) is none { return 404 }
+  if not accepts { return 204 }
+  @roles[who] = "owner"
+  200
+}
+
+// Reads a list two at a time, and returns the fields of each item with spaces between them.
+fn listed(client: TestClient, path: Str, fields: [Str]) -> List<Text> {
+  var items = List<Text>(), page = client.get("{path}?limit=2")
+  loop {
+    for i in 0..page.int_at("items.size") {
+      items.push(fields.map(field => page.text_at("items.{i}.{field}")).join(" "))
+    }
+
+    if not page.body.contains(`"next"`) { return items }
+    page = client.get("{path}?limit=2&after={page.text_at("next")}")
+  }
+}
+
+test "whatever anyone does, an account only becomes an owner by accepting an offer that stands" {
+  set_time_limit(5m)
+  var rng = random.new(u64(each(1..=3)))
+  with_server(() => {
+    people = ["ann", "bo", "cy", "di"].map(name => new_account(name))
+    clients = Map.of(people, person => (person.id, person.client))
+    inns = List.filled_by(3, i => scenes.add_hotel(people[i / 2], "inn {i}", rooms: 10))
+    var models = inns.map(inn => Staffing { roles: Map.of_pairs([(inn.owner_id, Text("owner"))]) })
+
+    for _ in 0..200 {
+      (at, who) = (max(rng.below(6) - 3, 0), people[rng.below(4)].id)
+      (inn, owners) = (inns[at], models[at].owners())
+      by = if rng.below(5) == 0 { people[rng.below(4)].id } else { owners[rng.below(owners.size)] }
+      edit model = models[at]
+      match rng.below(10) {
+        0 => expect clients[by].delete("{inn.path}/members/{who}").status()
+          == model.give(by, who, none)
+        1 => expect clients[by].delete("{inn.path}/membership").status() == model.leave(by)
+        2 => expect clients[who].delete("/offers/{inn.id()}").status() == model.answer(who, false)
+        3 | 4 => expect accept(clients[who], inn).status() == model.answer(who, true)
+        else => {
+          role = ["clerk", "manager", "owner", "owner", "owner"][rng.below(5)]
+          expect give(clients[by], inn, who, role) == model.give(by, who, role)
+        }
+      }
+
+      owner = clients[model.owners()[0]]
+      expect listed(owner, "{inn.path}/members", ["account", "role"])
+        == model.roles.map((account, role) => "{account} {role}").sorted()
+    }
   })
 }

@@ -1,7 +1,6 @@
 # Notes
 
 ## Open questions
-- **Does a role need the account's consent?** Taken as no. So any account can make a stranger the owner of a hotel, and leave. That hotel is then in the stranger's comparison, where its time zone can set the date back a day and its size can make the page fail. As its last owner, they can't leave until they hand it on. A mistyped account id also gives a stranger the hotel's data. The alternative is an invitation that has to be accepted.
 - **How is an event with the wrong date put right?** Taken as not at all, since a stay's past is never rewritten. A wrong booking date can be undone as described below, but only if the stay has no event on a later day. An old cancellation that was entered without `canceled_on` counts as today's for good. The alternative is to let a manager void a stay.
 - **How often may a stay be changed?** Taken as without limit, and even a change that alters nothing adds a version that's kept for good. A pace report needs memory for each version on each of its nights, and gets 507 past 1 GiB, as does its page of a comparison. 100 stays of 650 nights, with 1,000 changes each, did that to the default report, though one of 7 nights still worked. The alternative is a limit on versions, or ignoring a change that alters nothing.
 - **Should the service know about holidays?** Taken as no. For one that moves, a report takes `weeks_back`.
@@ -13,8 +12,9 @@
 3. A night is only flagged as lagging against at least four past nights of the same weekday, and a full night is never flagged.
 4. A forecast is the rooms sold plus what similar nights usually gained. It's never below zero, or above the rooms in service.
 5. No night has more rooms out of service than the hotel has.
-6. Nobody sees or changes a hotel that they don't work for, and clerks don't see its reports. No id, count, order or refusal tells them about its business.
+6. Nobody sees or changes a hotel that they don't work for, and clerks don't see its reports. No id, count, order or refusal tells them about its business, and an offer reveals only its id and name.
 7. A pace report or comparison without `as_of` is as of a day that has ended at each of its hotels.
+8. Nobody becomes an owner except by founding the hotel or accepting a standing offer.
 
 ## Other rules
 - A booking doesn't count on the day of its cancellation, so one that's made and canceled on the same day never counts.
@@ -36,5 +36,7 @@
 - Similar nights are those of the same weekday within three weeks of last year's night, or the latest eight of that weekday for a hotel without enough of those. Four are enough.
 - Each customer type is judged against its own usual rooms. Forecasts are for the whole hotel.
 - A comparison lists hotels by name, up to 20 on a page, and its today is the latest date that all of them have reached. One that its owner loses meanwhile is left out. Currencies aren't converted.
-- An owner may give a role to any account, and anyone but the last owner may leave. The admin has no access to a hotel without a role there, but can issue any account's token.
+- An owner may make any account a clerk or a manager at once, or offer it ownership. Anyone but the last owner may leave, and an offer doesn't count as an owner. The admin has no access to a hotel without a role there, but can issue any account's token.
+- An account has at most one offer from a hotel, and a new one replaces it, maker and all. It ends when it's answered, when its maker stops being an owner, or when an owner gives the account a lower role or removes it. It still stands if the account leaves by itself.
+- An account's offers are listed by the hotel's name, and a hotel's by account.
 - Account ids are handed out in order, and giving a role to one that isn't in use gets 404. So an owner can tell how many accounts there are, but not where anyone works.

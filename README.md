@@ -34,6 +34,8 @@ Each takes a bearer token. At a hotel, a manager may do all that a clerk may, an
 | Admin | `POST /accounts/:id/token` | Ends the account's last token |
 | Any account | `POST /hotels`, whose caller becomes its owner | name, rooms (up to 10,000), currency, time_zone, records_from |
 | Any account | `GET /hotels`, which lists the caller's | |
+| Any account | `GET /offers`: the `id` and `name` of each hotel that they've been offered | |
+| Any account | `POST /offers/:hotel/acceptance`, which returns the hotel, or `DELETE /offers/:hotel` to decline | |
 | Clerk | `GET H`, and `DELETE H/membership` to leave | |
 | Clerk | `POST H/stays` | reference, check_in, check_out, customer_type, rate, [booked_on] |
 | Clerk | `GET H/stays`, `GET H/stays/:id` | The list takes [reference] |
@@ -47,8 +49,11 @@ Each takes a bearer token. At a hotel, a manager may do all that a clerk may, an
 | Owner | `GET /comparison`: the summary of each hotel that they own | As for `pace` |
 | Owner | `PATCH H` | Any of the hotel's fields |
 | Owner | `GET H/members`, `PUT` or `DELETE H/members/:account` | role: clerk, manager or owner |
+| Owner | `GET H/offers`: each `account` that has an offer | |
 
 A stay is one room at a nightly `rate`, and its `customer_type` is leisure, business, group or other. An event's day is today at the hotel, unless an earlier one is given. Lists take `limit`, and `after` from the last page's `next`. A write can be retried safely under an `idempotency-key` header. `GET /healthz` needs no token.
+
+Giving the role of owner to an account that isn't one only makes an offer (202), and the account keeps the role that it has until it accepts. To withdraw an offer, give the account a lower role or remove it.
 
 ## Reading a report
 - **Lead time** is the number of days before a night. What had been sold at a lead time is what stood at the end of that day.
@@ -76,6 +81,7 @@ src/ledger.stet says what each figure should be, in terms of a hotel's stays and
 **Also proved:**
 - A change, a cancellation or a reinstatement leaves a stay as it was on every earlier day. None of those, and no new booking, has a stay check out before it was booked. Both rules are proved of a stay's history in memory, before it's saved.
 - Whoever is admitted to a hotel has the role that was looked up for them there. A clerk is never admitted as a manager, or a manager as an owner.
+- Apart from a hotel's founder, an account is only given the role of owner in the transaction in which it answers its own offer from that hotel. That's proved of every call of the one function that saves a role. Finding the offer, and ending it when it should end, are only tested.
 
 **Where the proofs stop:**
 - They begin once a report's rows are loaded. They assume that it has all of the right hotel's rows for its nights, once each and as they were saved, and that those make up valid histories.
@@ -83,12 +89,13 @@ src/ledger.stet says what each figure should be, in terms of a hotel's stays and
 - They're about reports that succeed. One that hadn't loaded a night that it needs would fail with 500, and only tests show that none does.
 - They don't say what today is at a hotel, which hotels a comparison lists, or which role a route asks for.
 
-**Checked by the database on every write:** a stay's versions never overlap and are never rewritten, no reference is used twice at a hotel, no night has more rooms out of service than the hotel has, and a hotel keeps an owner.
+**Checked by the database on every write:** a stay's versions never overlap and are never rewritten, no reference is used twice at a hotel, no night has more rooms out of service than the hotel has, a hotel keeps an owner, and every offer's maker is an owner.
 
 **Only tested:**
 - Recording, saving and loading rows, and the JSON. Whole pace reports, a comparison's items and one night's reports are compared byte for byte with a separate model that replays the clerks' requests (src/replay.tests), for two hotels and four values of `weeks_back`.
 - Time zones, signing in, and who may use each route.
+- Offers. Random changes of staff are compared with a model (src/hotels.tests), and an acceptance is raced against the other ways in which its offer can end.
 - That a comparison still succeeds if one of its hotels changes, or changes hands, while it's being made.
-- That hotels are kept apart. One scene is played with and without another hotel's booking and outage, and an outsider has to be sent the same bytes by the routes for hotels, members, stays and outages. The reports are too slow for that search, so each is compared before and after another hotel's business. Nothing checks how long a reply takes.
+- That hotels are kept apart. One scene is played with and without another hotel's booking and outage, and an outsider has to be sent the same bytes by the routes for hotels, members, offers, stays and outages. The reports are too slow for that search, so each is compared before and after another hotel's business. Nothing checks how long a reply takes.
 
 The largest pace report took 0.1 s for a full hotel of 500 rooms (test/full_hotel.py), and 2 to 4 s and 400 MB for one of 10,000 (slow/largest_hotel.sh). NOTES.md has the open questions and the smaller rules.

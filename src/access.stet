@@ -134,18 +134,110 @@ pub fn found_hotel(edit tx: Tx, user: SignedIn<Text>) -> Owner {
   Owner { member: Member { tenant, account: user.id, role: :owner } }
 }
 
-pub fn Owner.members(self) -> sql.Writable<Members> { Members.writable(@member.tenant) }
+// ## Giving and taking roles
+// Other modules can only read the seats and the offers, so every change to them is here.
 
-// Anyone may give up their own seat, since an owner doesn't need their consent to give them one.
-pub fn Member.resignation(self) -> sql.Statement {
-  "delete from {Members.writable(@tenant)} where who = {@account}"
-}
+pub fn Owner.members(self) -> sql.Rows<Members> { Members.readable(@member.tenant) }
 
 data AccountId is Row { id: Int }
 
 // Ids are handed out in order, so a seat for one that isn't in use would go to a stranger later.
 pub fn Owner.can_hire(self, edit tx: Tx, account: Int) -> Bool {
   tx.find<AccountId>(Accounts.whole().any_owner_read<AccountId>("true"), account) is not none
+}
+
+fn seat(edit tx: Tx, tenant: owned.Tenant, who: Str, role: Role) {
+  tx.execute("""
+    insert into {Members.writable(tenant)} (who, role) values ({who}, {role})
+    on conflict (tenant, who) do update set role = excluded.role
+    """)
+}
+
+// Returns whether they now have the role. Ownership is only offered, to anyone who hasn't got it.
+pub fn Owner.give_role(self, edit tx: Tx, who: Str, role: Role) -> Bool {
+  tenant = @member.tenant
+  if role is not :owner {
+    end_offers_by(edit tx, tenant, who)
+    _ = end_offer_to(edit tx, tenant, who)
+    seat(edit tx, tenant, who, role)
+    return true
+  }
+
+  if tx.one<Role>("select role from {@members()} where who = {who}") is some(:owner) { return true }
+  tx.execute("""
+    insert into {Offers.writable(tenant)} (who, maker) values ({who}, {@member.account})
+    on conflict (hotel_id, who) do update set maker = excluded.maker
+    """)
+  false
+}
+
+// Returns whether they had a seat.
+fn unseat(edit tx: Tx, tenant: owned.Tenant, who: Str) -> Bool {
+  end_offers_by(edit tx, tenant, who)
+  tx.execute_and_count("delete from {Members.writable(tenant)} where who = {who}") > 0
+}
+
+// Returns whether they had a seat or an offer.
+pub fn Owner.remove(self, edit tx: Tx, who: Str) -> Bool {
+  had_offer = end_offer_to(edit tx, @member.tenant, who)
+  unseat(edit tx, @member.tenant, who) or had_offer
+}
+
+// Anyone may give up their own seat, since an owner doesn't need their consent to give them one.
+pub fn Member.resign(self, edit tx: Tx) { _ = unseat(edit tx, @tenant, @account) }
+
+// ## Offers of ownership
+
+pub type Offers {}
+
+Offers is tables.OfTenant {
+  name = "offer"
+  tenant_column = "hotel_id"
+}
+
+pub fn Owner.offers(self) -> sql.Rows<Offers> { Offers.readable(@member.tenant) }
+
+// Returns whether there was one.
+fn end_offer_to(edit tx: Tx, tenant: owned.Tenant, who: Str) -> Bool {
+  tx.execute_and_count("delete from {Offers.writable(tenant)} where who = {who}") > 0
+}
+
+fn end_offers_by(edit tx: Tx, tenant: owned.Tenant, maker: Str) {
+  tx.execute("delete from {Offers.writable(tenant)} where maker = {maker}")
+}
+
+data OfferKey is Row { id: Int, hotel_id: Text }
+
+fn offers_to(user: SignedIn<Text>) -> sql.Rows<OfferKey> {
+  Offers.whole().any_owner_read<OfferKey>("who = {user.id}")
+}
+
+// All that an offer shows of its hotel.
+pub data OfferedHotel is Json, Row { id: Id<Hotels>, name: Text }
+
+pub fn offered_hotels(user: SignedIn<Text>) -> sql.Rows<OfferedHotel> {
+  Hotels.whole().any_owner_read<OfferedHotel>("id in (select hotel_id from {offers_to(user)})")
+}
+
+// Ends the user's offer from that hotel, or fails with 404 if none stands.
+fn answer_offer(user: SignedIn<Text>, hotel: Str, edit tx: Tx) -> owned.Tenant {
+  offer = error.found(tx.one<OfferKey>("select * from {offers_to(user)} where hotel_id = {hotel}"))
+  tenant = error.found(owned.owner_by_row_in(edit tx, Offers.whole(), "id", offer.id))
+
+  // Take turns with the hotel's other writes, one of which may have ended the offer by now.
+  tx.lock(tenant)
+  if not end_offer_to(edit tx, tenant, user.id) { fail error.not_found() }
+  tenant
+}
+
+pub fn accept_offer(user: SignedIn<Text>, hotel: Str, edit tx: Tx) -> Member {
+  tenant = answer_offer(user, hotel, edit tx)
+  seat(edit tx, tenant, user.id, :owner)
+  Member { tenant, account: user.id, role: :owner }
+}
+
+pub fn decline_offer(user: SignedIn<Text>, hotel: Str, edit tx: Tx) {
+  _ = answer_offer(user, hotel, edit tx)
 }
 
 // ## A hotel's tables

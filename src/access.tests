@@ -23,6 +23,14 @@ fn set_up_hotel(name: Str) -> Customer {
   _ = inn.owner.delete("{inn.path}/members/{hire(inn, "{name} temp", "clerk").id}")
   _ = inn.owner.patch(inn.path, `{"rooms":11}`)
 
+  // The owner has made an offer, has declined one, and has one still to answer.
+  heir = scenes.new_account("{name} heir")
+  annex = scenes.add_hotel(heir, "{name} annex", rooms: 10)
+  _ = inn.owner.put("{inn.path}/members/{heir.id}", `{"role":"owner"}`)
+  _ = annex.owner.put("{annex.path}/members/{owner.id}", `{"role":"owner"}`)
+  _ = inn.owner.delete("/offers/{annex.id()}")
+  _ = annex.owner.put("{annex.path}/members/{owner.id}", `{"role":"owner"}`)
+
   stay = scenes.book(inn, "{name}-1", "2027-03-01", "2027-03-03", "2027-02-01")
   _ = inn.owner.post("{stay}/changes", `{"rate":120}`)
   _ = inn.owner.post("{stay}/cancellation", `{}`)
@@ -39,6 +47,7 @@ fn set_up_hotel(name: Str) -> Customer {
     refused: [
       (manager, "PATCH /hotels/:hotel"),
       (manager, "/hotels/:hotel/members/*"),
+      (manager, "/hotels/:hotel/offers"),
       (clerk, "PATCH /hotels/:hotel"),
       // This lists what a clerk may use, so that a new report is covered too.
       (

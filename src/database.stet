@@ -146,5 +146,29 @@ pub Migrations is db.Schema {
       "index_stays_by_entry",
       "create index concurrently if not exists stay_by_entry on stay (hotel_id, entered_at, id)",
     ),
+
+    // `who` has been offered ownership by `maker`. The id is never shown.
+    db.step(
+      "create_offer",
+      """
+        create table offer (
+          id bigserial primary key,
+          hotel_id text not null references hotel,
+          who text not null,
+          maker text not null,
+          unique (hotel_id, who));
+        create index offer_by_maker on offer (hotel_id, maker);
+        create index offer_by_account on offer (who)
+        """,
+    ).block_rollback(),
+    db_rules.always(
+      "offer_is_from_an_owner",
+      "offer",
+      """
+        exists (
+          select 1 from st_seat
+          where st_seat.tenant = offer.hotel_id and st_seat.who = offer.maker and role = 'owner')
+        """,
+    ),
   ]
 }

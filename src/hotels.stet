@@ -10,7 +10,7 @@ import server/owned
 import server/row
 import server/row_ids { Id }
 import server/verbs { Verbs }
-import ./access { Hotels, Member, Owner, Role }
+import ./access { Hotels, Member, OfferedHotel, Owner, Role }
 import ./calendar { Date, Day }
 
 pub fn add_routes(edit router: http.Router<Text>) {
@@ -23,6 +23,11 @@ pub fn add_routes(edit router: http.Router<Text>) {
   router.change("PUT /hotels/:hotel/members/:account", set_role)
   router.change("DELETE /hotels/:hotel/members/:account", remove_member)
   router.change("DELETE /hotels/:hotel/membership", leave)
+
+  router.query("GET /hotels/:hotel/offers", list_offers_made)
+  router.read("GET /offers", list_offers_received)
+  router.change("POST /offers/:hotel/acceptance", accept_offer)
+  router.change("DELETE /offers/:hotel", decline_offer)
 }
 
 // Reads a list's `after` and `limit` from the query string.
@@ -100,20 +105,45 @@ fn list_members(owner: Owner, edit tx: Tx, paging: Paging) -> Page<Seat> {
   tx.page<Seat>(seats, "account", paging.page())
 }
 
-fn set_role(owner: Owner, edit tx: Tx, account: Int, new: NewRole) -> Seat {
+data Assignment is row_ids.Searchable { seat: Seat, is_given: Bool }
+
+Assignment is http.Reply {
+  fn respond(take self) -> http.Response {
+    http.json(if @is_given { 200 } else { 202 }, json.encode(@seat))
+  }
+}
+
+fn set_role(owner: Owner, edit tx: Tx, account: Int, new: NewRole) -> Assignment {
   if not owner.can_hire(edit tx, account) { fail error.not_found("there's no such account") }
 
-  who = "{account}"
-  tx.execute("""
-    insert into {owner.members()} (who, role) values ({who}, {new.role})
-    on conflict (tenant, who) do update set role = excluded.role
-    """)
-  Seat { account, role: new.role }
+  is_given = owner.give_role(edit tx, "{account}", new.role)
+  Assignment { seat: Seat { account, role: new.role }, is_given }
 }
 
 fn remove_member(owner: Owner, edit tx: Tx, account: Int) {
-  who = "{account}"
-  tx.must_change("delete from {owner.members()} where who = {who}")
+  if not owner.remove(edit tx, "{account}") { fail error.not_found() }
 }
 
-fn leave(member: Member, edit tx: Tx) { tx.must_change(member.resignation()) }
+fn leave(member: Member, edit tx: Tx) { member.resign(edit tx) }
+
+// ## Offers of ownership
+
+data Offer is Json, Row { account: Int }
+
+fn list_offers_made(owner: Owner, edit tx: Tx, paging: Paging) -> Page<Offer> {
+  offers: sql.Rows<Offer> = "select who::bigint as account from {owner.offers()}"
+  tx.page<Offer>(offers, "account", paging.page())
+}
+
+fn list_offers_received(user: SignedIn<Text>, paging: Paging) -> Page<OfferedHotel> {
+  db.page<OfferedHotel>(access.offered_hotels(user), "name, id", paging.page())
+}
+
+fn accept_offer(user: SignedIn<Text>, edit tx: Tx, hotel: Str) -> Hotel {
+  member = access.accept_offer(user, hotel, edit tx)
+  find(member, edit tx)
+}
+
+fn decline_offer(user: SignedIn<Text>, edit tx: Tx, hotel: Str) {
+  access.decline_offer(user, hotel, edit tx)
+}

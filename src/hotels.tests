@@ -124,6 +124,61 @@ test "an offer ends when it's declined, its maker is demoted or its account is r
   })
 }
 
+test "an acceptance and whatever ends its offer take turns" {
+  rival = each("declines", "accepts", "is made a clerk", "is removed", "loses its maker")
+  with_server(() => {
+    inn = open_hotel("ann")
+    (bo, cy) = (hire(inn, "bo", "owner"), new_account("cy"))
+    expect give(bo.client, inn, cy.id, "owner") == 202
+
+    statuses = simulate(only: [], () => tasks.map_index(2, i => {
+      if i == 0 or rival == "accepts" { return accept(cy.client, inn).status() }
+      match rival {
+        "declines" => cy.client.delete("/offers/{inn.id()}").status()
+        "is made a clerk" => give(inn.owner, inn, cy.id, "clerk")
+        "is removed" => inn.owner.delete("{inn.path}/members/{cy.id}").status()
+        else => bo.client.delete("{inn.path}/membership").status()
+      }
+    }))
+
+    // The statuses and Cy's role if the acceptance came first, and if it came second.
+    orders: List<(List<Int>, Text)> = match rival {
+      "declines" => [([200, 404], "owner"), ([404, 204], "")]
+      "accepts" => [([200, 404], "owner"), ([404, 200], "owner")]
+      "is made a clerk" => [([200, 200], "clerk"), ([404, 200], "clerk")]
+      "is removed" => [([200, 204], ""), ([404, 204], "")]
+      else => [([200, 204], "owner"), ([404, 204], "")]
+    }
+
+    seats = listed(inn.owner, "{inn.path}/members", ["account", "role"])
+    role = seats.filter_map(seat => seat.strip_prefix("{cy.id} ").map(name => Text(name))).join("")
+    expect orders.has((statuses, role))
+    expect cy.client.get("/offers").json_at("items") == "[]"
+  })
+}
+
+test "an offer or an acceptance that's sent again gets its first reply, and does nothing more" {
+  with_server(() => {
+    (inn, bo) = (open_hotel("ann"), new_account("bo"))
+    ann_again = inn.owner.with_header("idempotency-key", "k")
+    bo_again = bo.client.with_header("idempotency-key", "k")
+    for _ in 0..2 {
+      expect give(ann_again, inn, bo.id, "owner") == 202
+      expect accept(bo_again, inn).text_at("name") == "ann's inn"
+      expect give(inn.owner, inn, bo.id, "clerk") == 200
+    }
+  })
+}
+
+test "the database refuses to let an offer outlast its maker's ownership" {
+  with_server(() => {
+    inn = open_hotel("ann")
+    expect give(hire(inn, "bo", "owner").client, inn, new_account("cy").id, "owner") == 202
+    expect scenes.is_refused("update st_seat set role = 'manager' where who = '3'")
+    expect not scenes.is_refused("update st_seat set role = 'manager' where who = '2'")
+  })
+}
+
 // Who works at a hotel, by NOTES.md and README.md. Only `answer` makes anyone an owner.
 type Staffing {
   roles: Map<Int, Text>,
@@ -213,6 +268,10 @@ test "whatever anyone does, an account only becomes an owner by accepting an off
       owner = clients[model.owners()[0]]
       expect listed(owner, "{inn.path}/members", ["account", "role"])
         == model.roles.map((account, role) => "{account} {role}").sorted()
+      expect listed(owner, "{inn.path}/offers", ["account"])
+        == model.makers.map((account, _) => "{account}").sorted()
+      expect listed(clients[who], "/offers", ["name"])
+        == [0, 1, 2].filter(i => models[i].makers.has(who)).map(i => "inn {i}")
     }
   })
 }

@@ -17,6 +17,13 @@ import ./outages
 import ./reports
 import ./stays
 
+// Apart from its founder, nobody is seated as a hotel's owner but by answering their own offer.
+claim before access.seat(_, tenant, who, role) inside db.change {
+  role is not :owner or any access.answer_offer(user, _, _) returned offered_at {
+    user.id == who and identical(offered_at, tenant)
+  }
+}
+
 fn add_routes(edit router: http.Router<Text>, has_reports: Bool) {
   accounts.add_routes(edit router)
   hotels.add_routes(edit router)

@@ -298,7 +298,8 @@ test "an owner gets her comparison, whatever happens to one of her hotels while 
   with_server(() => {
     (inn, shared) = (open_hotel("ann"), open_hotel("bo"))
     expect inn.owner_id == 2
-    expect shared.owner.put("{shared.path}/members/2", `{"role":"owner"}`).status() == 200
+    expect shared.owner.put("{shared.path}/members/2", `{"role":"owner"}`).status() == 202
+    expect scenes.accept(inn.owner, shared).status() == 200
 
     replies = simulate(only: [], () => tasks.map_index(2, i => {
       if i == 0 { return inn.owner.get("/comparison?nights=1") }

@@ -61,7 +61,9 @@ pub fn accept(client: TestClient, inn: Inn) -> Reply {
 pub fn hire(inn: Inn, name: Str, role: Str) -> Account {
   account = new_account(name)
   body = json.object().put("role", role).finish()
-  expect inn.owner.put("{inn.path}/members/{account.id}", body).status() == 200
+  status = inn.owner.put("{inn.path}/members/{account.id}", body).status()
+  expect status == if role == "owner" { 202 } else { 200 }
+  if role == "owner" { expect accept(account.client, inn).status() == 200 }
   account
 }
 

@@ -1,6 +1,8 @@
+import json
 import keys
 import tasks
 import server/scenarios { wait }
+import ./replay { date }
 import ./scenes { Inn, hire, open_hotel, stay_body, with_server }
 
 with scenarios, Keys, keys.KeyChecks = scenes.server_keys()
@@ -8,6 +10,14 @@ with scenarios, Keys, keys.KeyChecks = scenes.server_keys()
 // Returns the path of a stay that was booked on 2027-02-01.
 fn add_stay(inn: Inn) -> Text {
   scenes.book(inn, "A1", "2027-04-10", "2027-04-12", "2027-02-01")
+}
+
+// At every other lead time, none has to be sold.
+fn leads_with_a_room_sold(inn: Inn, night: Str) -> List<Int> {
+  curve = inn.owner.get("{inn.path}/nights/{night}")
+  sold = List.filled_by(91, lead => curve.int_at("leads.{lead}.this_year.rooms_sold"))
+  expect sold.all(rooms => 0 <= rooms <= 1)
+  List.filled_by(91, lead => lead).filter(lead => sold[lead] == 1)
 }
 
 test "a stay is booked, changed, canceled and reinstated" {
@@ -69,6 +79,42 @@ test "a change can't have a stay check out before it was booked" {
     // As with a new stay, a guest may leave on the day of the booking.
     walk_in = `{"check_in":"2027-01-31","check_out":"2027-02-01"}`
     expect inn.owner.post("{stay}/changes", walk_in).status() == 200
+  })
+}
+
+test "a stay that was canceled on the wrong date is voided, and entered again" {
+  with_server(() => {
+    inn = open_hotel("ann", records_from: date(-800))
+    (clerk, manager) = (hire(inn, "cy", "clerk").client, hire(inn, "mo", "manager").client)
+    (stays, entry) = ("{inn.path}/stays", stay_body("R1", date(-300), date(-299), date(-340)))
+    first = "{stays}/{clerk.post(stays, entry).int_at("id")}"
+    canceled = clerk.post("{first}/cancellation", `{}`)
+    expect leads_with_a_room_sold(inn, date(-300)) == List.filled_by(41, lead => lead)
+
+    expect clerk.post("{first}/void", `{}`).status() == 403
+    voided = manager.post("{first}/void", `{}`)
+    expect voided.status() == 200 and voided.text_at("voided_on") == date(0)
+    expect voided.json_at("history") == canceled.json_at("history")
+    expect leads_with_a_room_sold(inn, date(-300)).is_empty()
+
+    again = clerk.post(stays, entry)
+    expect again.status() == 201 and again.json_at("voided_on") == "null"
+    on_the_day = json.object().put("canceled_on", date(-330)).finish()
+    expect clerk.post("{stays}/{again.int_at("id")}/cancellation", on_the_day).status() == 200
+    expect leads_with_a_room_sold(inn, date(-300)) == List.filled_by(10, i => 31 + i)
+
+    found = clerk.get("{stays}?reference=R1")
+    expect found.int_at("items.size") == 2 and found.json_at("items.0") == voided.body
+    third = clerk.post(stays, entry)
+    expect third.status() == 409 and third.text_at("code") == "reference_taken"
+
+    wait(24h)
+    for event in ["changes", "cancellation", "reinstatement", "void"] {
+      refused = manager.post("{first}/{event}", `{}`)
+      expect refused.status() == 409 and refused.text_at("code") == "voided"
+    }
+
+    expect clerk.get(first).body == voided.body
   })
 }
 

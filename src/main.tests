@@ -72,7 +72,13 @@ fn Twin.add_stay(edit self, edit rng: random.Rng) {
     }
   }
 
-  @model.stays.push(events)
+  // The model is never told of a stay that was entered by mistake, and the next one takes its
+  // reference.
+  if rng.below(6) == 0 {
+    expect @inn.owner.post("{path}/void", `{}`).status() == 200
+  } else {
+    @model.stays.push(events)
+  }
 }
 
 fn Twin.repair(edit self, first_night: Int, back_on: Int, rooms: Int) {
@@ -123,8 +129,8 @@ test "reports agree with a replay of what the clerks sent" {
     ann = scenes.new_account("ann")
     var rng = random.new(u64(-records_from))
     var inn = open_twin(ann, "inn", 12, records_from), lodge = open_twin(ann, "lodge", 3, -400)
-    for _ in 0..300 { inn.add_stay(edit rng) }
-    for _ in 0..50 { lodge.add_stay(edit rng) }
+    for _ in 0..360 { inn.add_stay(edit rng) }
+    for _ in 0..60 { lodge.add_stay(edit rng) }
 
     for (first_night, back_on, rooms) in [(-360, -357, 12), (-10, -8, 12), (-1, 4, 3), (3, 30, 2)] {
       inn.repair(first_night, back_on, rooms)

@@ -1,7 +1,6 @@
 # Notes
 
 ## Open questions
-- **How is an event with the wrong date put right?** Taken as not at all, since a stay's past is never rewritten. A wrong booking date can be undone as described below, but only if the stay has no event on a later day. An old cancellation that was entered without `canceled_on` counts as today's for good. The alternative is to let a manager void a stay.
 - **How often may a stay be changed?** Taken as without limit, and even a change that alters nothing adds a version that's kept for good. A pace report needs memory for each version on each of its nights, and gets 507 past 1 GiB, as does its page of a comparison. 100 stays of 650 nights, with 1,000 changes each, did that to the default report, though one of 7 nights still worked. The alternative is a limit on versions, or ignoring a change that alters nothing.
 - **Should the service know about holidays?** Taken as no. For one that moves, a report takes `weeks_back`.
 - **How far behind is lagging?** Taken as over 20%, and at least two rooms, below what similar nights usually had at the same lead time.
@@ -15,17 +14,19 @@
 6. Nobody sees or changes a hotel that they don't work for, and clerks don't see its reports. No id, count, order or refusal tells them about its business, and an offer reveals only its id and name.
 7. A pace report or comparison without `as_of` is as of a day that has ended at each of its hotels.
 8. Nobody becomes an owner except by founding the hotel or accepting a standing offer.
+9. Every report is as if voided stays had never been entered. Any other stay still counts at the lead times when it stood.
 
 ## Other rules
 - A booking doesn't count on the day of its cancellation, so one that's made and canceled on the same day never counts.
-- A stay's events are recorded in order: none can be dated in the future, or before the last one. To correct a wrong booking date before the stay's next event, cancel the stay as of that date, and enter it under a new reference.
+- A stay's events are recorded in order: none can be dated in the future, or before the last one. To correct a wrong date, void the stay and enter it again.
 - A stay can't be booked after its checkout day, so a past one needs its `booked_on`. Nor can a change or a reinstatement have it check out before it was booked.
 - Any clerk may date an event in the past. That changes the reports from that day on, and the service doesn't keep who did it.
 - A change or a cancellation applies to all of a stay's nights, even those already slept. Record an early departure as a change of `check_out`, and a no-show as a cancellation.
 - A stay has one rate for all of its nights. To keep the old rate for those already slept, end the stay early and enter the rest as another, which then counts as a late booking.
 - There are four customer types: leisure, business, group and other.
 - A new stay or outage gets a random id of up to 15 digits. Stays are listed in the order that they were entered, and outages by `back_on`, latest first, with ties in no particular order.
-- References are kept in capitals, and a canceled stay keeps its own.
+- References are kept in capitals, and a canceled stay keeps its own until it's voided.
+- A void is dated today at the hotel, and can't be undone. It changes earlier reports too.
 - Overbooking is recorded and not refused, so occupancy can pass 100. It's null for a night with no room in service.
 - If a new time zone takes a hotel back to yesterday, what it recorded today is left out of reports, and those stays can't be changed, until that day comes again.
 - Outages and a hotel's details have no history, so a correction applies to earlier reports too. For a new wing, raise `rooms`, and record the new ones as out of service until they open.

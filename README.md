@@ -3,7 +3,7 @@
 An HTTP service on Postgres that compares the rooms sold for each future night with the same lead time last year, and forecasts how full the hotel will be. Clerks record stays and rooms out of service, managers read the reports, and owners compare their hotels.
 
 ## Running it
-Build it with `stet build`. It needs Postgres 14 or later, and creates its own tables.
+Build it with `stet build`. It needs Postgres 14 or later, and creates its own tables. Stop any copy from before offers and voiding first, since it can't work with the new tables.
 
     export ADMIN_TOKEN=$(openssl rand -hex 16)
     sh kit/bin/with-database tmp/main &
@@ -44,6 +44,7 @@ Each takes a bearer token. At a hotel, a manager may do all that a clerk may, an
 | Clerk | `POST H/stays/:id/reinstatement` | [reinstated_on], or just `{}` |
 | Clerk | `POST H/outages` | first_night, back_on, rooms, [reason] |
 | Clerk | `GET H/outages`, `PATCH` or `DELETE H/outages/:id` | |
+| Manager | `POST H/stays/:id/void` | `{}` |
 | Manager | `GET H/pace`: each coming night, and a summary | [as_of, from, nights (90, up to 100), weeks_back (52, from 46 to 58)] |
 | Manager | `GET H/nights/:date`: one night at each lead time | [customer_type, max_lead_days (90, up to 730), weeks_back] |
 | Owner | `GET /comparison`: the summary of each hotel that they own | As for `pace` |
@@ -52,6 +53,8 @@ Each takes a bearer token. At a hotel, a manager may do all that a clerk may, an
 | Owner | `GET H/offers`: each `account` that has an offer | |
 
 A stay is one room at a nightly `rate`, and its `customer_type` is leisure, business, group or other. An event's day is today at the hotel, unless an earlier one is given. Lists take `limit`, and `after` from the last page's `next`. A write can be retried safely under an `idempotency-key` header. `GET /healthz` needs no token.
+
+Voiding marks a stay as entered by mistake. It then counts in no report, at any lead time or `as_of`, and its reference is free for a new stay. It's still shown and listed, with its history and `voided_on`, but any further event gets 409 `voided`.
 
 Giving the role of owner to an account that isn't one only makes an offer (202), and the account keeps the role that it has until it accepts. To withdraw an offer, give the account a lower role or remove it.
 
@@ -84,15 +87,16 @@ src/ledger.stet says what each figure should be, in terms of a hotel's stays and
 - Apart from a hotel's founder, an account is only given the role of owner in the transaction in which it answers its own offer from that hotel. That's proved of every call of the one function that saves a role. Finding the offer, and ending it when it should end, are only tested.
 
 **Where the proofs stop:**
-- They begin once a report's rows are loaded. They assume that it has all of the right hotel's rows for its nights, once each and as they were saved, and that those make up valid histories.
+- They begin once a report's rows are loaded. They assume that it has all of the right hotel's rows for its nights, once each and as they were saved, with none of a voided stay, and that those make up valid histories.
 - They end before the JSON is written, and take the query string as already read.
 - They're about reports that succeed. One that hadn't loaded a night that it needs would fail with 500, and only tests show that none does.
 - They don't say what today is at a hotel, which hotels a comparison lists, or which role a route asks for.
 
-**Checked by the database on every write:** a stay's versions never overlap and are never rewritten, no reference is used twice at a hotel, no night has more rooms out of service than the hotel has, a hotel keeps an owner, and every offer's maker is an owner.
+**Checked by the database on every write:** a stay's versions never overlap and are never rewritten, no two of a hotel's stays share a reference unless one is voided, no night has more rooms out of service than the hotel has, a hotel keeps an owner, and every offer's maker is an owner.
 
 **Only tested:**
 - Recording, saving and loading rows, and the JSON. Whole pace reports, a comparison's items and one night's reports are compared byte for byte with a separate model that replays the clerks' requests (src/replay.tests), for two hotels and four values of `weeks_back`.
+- That voided stays count in no report. The replay voids some of its stays, and never tells the model of them.
 - Time zones, signing in, and who may use each route.
 - Offers. Random changes of staff are compared with a model (src/hotels.tests), and an acceptance is raced against the other ways in which its offer can end.
 - That a comparison still succeeds if one of its hotels changes, or changes hands, while it's being made.

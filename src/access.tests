@@ -35,6 +35,8 @@ fn set_up_hotel(name: Str) -> Customer {
   _ = inn.owner.post("{stay}/changes", `{"rate":120}`)
   _ = inn.owner.post("{stay}/cancellation", `{}`)
   _ = inn.owner.post("{stay}/reinstatement", `{"reinstated_on":"2027-03-01"}`)
+  mistake = scenes.book(inn, "{name}-2", "2027-03-01", "2027-03-03", "2027-02-01")
+  _ = inn.owner.post("{mistake}/void", `{}`)
 
   outage = scenes.take_out(inn, 1, "2027-03-01", "2027-03-05").int_at("id")
   _ = inn.owner.patch("{inn.path}/outages/{outage}", json.object().put("reason", name).finish())
@@ -49,6 +51,7 @@ fn set_up_hotel(name: Str) -> Customer {
       (manager, "/hotels/:hotel/members/*"),
       (manager, "/hotels/:hotel/offers"),
       (clerk, "PATCH /hotels/:hotel"),
+      (clerk, "POST /hotels/:hotel/stays/:id/void"),
       // This lists what a clerk may use, so that a new report is covered too.
       (
         clerk,

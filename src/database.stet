@@ -170,5 +170,24 @@ pub Migrations is db.Schema {
           where st_seat.tenant = offer.hotel_id and st_seat.who = offer.maker and role = 'owner')
         """,
     ),
+
+    // A voided stay gives up its reference. An older build would count it in reports.
+    db.step("add_stay_voided_on", "alter table stay add voided_on date").block_rollback(),
+    db.step(
+      "index_voided_stays",
+      "create index concurrently if not exists stay_voided on stay (hotel_id, id) where voided_on is not null",
+    ),
+    db.step(
+      "index_stays_by_reference",
+      "create index concurrently if not exists stay_by_reference on stay (hotel_id, reference)",
+    ),
+    db.step(
+      "index_references_in_use",
+      """
+        create unique index concurrently if not exists reference_in_use
+        on stay (hotel_id, reference) where voided_on is null
+        """,
+    ),
+    db.step("free_voided_references", "alter table stay drop constraint stay_entered_once"),
   ]
 }

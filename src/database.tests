@@ -42,3 +42,18 @@ test "rows from before ids were random keep theirs, and stays are listed in the 
     }
   })
 }
+
+test "a stay from before voiding counts, and keeps its reference, until it's voided" {
+  test_db.run(main.main, Migrations.steps[..13], inserts: [rows_with_counted_ids], () => {
+    token = scenes.admin().post("/accounts/2/token", "").text_at("token")
+    owner = as_user("ann").with_header("authorization", "Bearer {token}")
+    (stays, night) = ("/hotels/tenant:old/stays", "/hotels/tenant:old/nights/2027-04-10")
+    entry = scenes.stay_body("Z", "2027-05-10", "2027-05-12", "2027-02-01")
+    expect owner.get(night).int_at("latest.rooms_sold") == 2
+    expect owner.post(stays, entry).text_at("code") == "reference_taken"
+
+    expect owner.post("{stays}/1/void", `{}`).text_at("reference") == "Z"
+    expect owner.get(night).int_at("latest.rooms_sold") == 1
+    expect owner.post(stays, entry).status() == 201
+  })
+}

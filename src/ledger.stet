@@ -6,6 +6,7 @@ import ./nights { Customers, Outage }
 import ./pace { WeeksBack }
 import ./sales { SalesView }
 
+// A voided stay isn't one of its `stays`.
 pub spec data Ledger { rooms: Int, records_from: Day, stays: List<History>, outages: List<Outage> }
 
 // The database has a row for each of these.

@@ -39,7 +39,8 @@ fn terms_of(booking: Booking) -> json.Writer {
 
 type Rate = Decimal(2)
 
-fn Twin.add_stay(edit self, edit rng: random.Rng) {
+// Returns the stay's path, and what happened to it.
+fn Twin.enter_stay(self, edit rng: random.Rng) -> (Text, List<Event>) {
   var booking = random_booking(edit rng)
   var day = min(booking.check_in - rng.below(30), 0)
   new = terms_of(booking).put("reference", "{@model.stays.size}").put("booked_on", date(day))
@@ -72,13 +73,18 @@ fn Twin.add_stay(edit self, edit rng: random.Rng) {
     }
   }
 
-  // The model is never told of a stay that was entered by mistake, and the next one takes its
-  // reference.
-  if rng.below(6) == 0 {
+  (path, events)
+}
+
+// The model is never told of a stay that was entered by mistake, and the next takes its reference.
+fn Twin.add_stay(edit self, edit rng: random.Rng, edit mistakes: random.Rng) {
+  while mistakes.below(6) == 0 {
+    (path, _) = @enter_stay(edit mistakes)
     expect @inn.owner.post("{path}/void", `{}`).status() == 200
-  } else {
-    @model.stays.push(events)
   }
+
+  (_, events) = @enter_stay(edit rng)
+  @model.stays.push(events)
 }
 
 fn Twin.repair(edit self, first_night: Int, back_on: Int, rooms: Int) {
@@ -127,10 +133,10 @@ test "reports agree with a replay of what the clerks sent" {
   records_from = each(-500, -366, -45)
   with_server(() => {
     ann = scenes.new_account("ann")
-    var rng = random.new(u64(-records_from))
+    var rng = random.new(u64(-records_from)), mistakes = random.new(u64(1 - records_from))
     var inn = open_twin(ann, "inn", 12, records_from), lodge = open_twin(ann, "lodge", 3, -400)
-    for _ in 0..360 { inn.add_stay(edit rng) }
-    for _ in 0..60 { lodge.add_stay(edit rng) }
+    for _ in 0..300 { inn.add_stay(edit rng, edit mistakes) }
+    for _ in 0..50 { lodge.add_stay(edit rng, edit mistakes) }
 
     for (first_night, back_on, rooms) in [(-360, -357, 12), (-10, -8, 12), (-1, 4, 3), (3, 30, 2)] {
       inn.repair(first_night, back_on, rooms)

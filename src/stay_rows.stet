@@ -56,11 +56,14 @@ pub fn load(member: Member, edit tx: Tx, ids: [Int]) -> List<History> {
 }
 
 // Returns every version, standing or not, that has a night in the span. Reports are made from
-// these, so it takes a manager.
+// these, so it takes a manager. Those of voided stays are left in the database, and take no memory.
 pub fn versions_during(manager: Manager, edit tx: Tx, span: Span) -> List<Version> {
   rows = tx.all<VersionRow>("""
     select * from {manager.member.versions()}
     where check_out > {date_of(span.first)} and check_in <= {date_of(span.last)}
+      and not exists (
+        select 1 from {manager.member.stays()}
+        where stay.id = stay_version.stay_id and stay.voided_on is not null)
     """)
   rows.map(row => row.version())
 }

@@ -7,7 +7,7 @@ import server/db { Page, Tx }
 import server/http { Created }
 import server/row_ids { Id }
 import server/verbs { Verbs }
-import ./access { Member, Stays }
+import ./access { Manager, Member, Stays }
 import ./calendar { Date, Day, date_of }
 import ./history { CustomerType, History, Rate, Refusal, Terms, Version }
 import ./hotels { Paging }
@@ -20,16 +20,22 @@ pub fn add_routes(edit router: http.Router<Text>) {
   router.change("POST /hotels/:hotel/stays/:id/changes", change)
   router.change("POST /hotels/:hotel/stays/:id/cancellation", cancel)
   router.change("POST /hotels/:hotel/stays/:id/reinstatement", reinstate)
+
+  // A stay that has grown too large to change, or to report on, still has to be voided.
+  router.with(http.Options { cpu: 10s, memory: 1 << 30 }, large => {
+    large.change("POST /hotels/:hotel/stays/:id/void", void)
+  })
 }
 
 // ## Showing a stay
 
-// The hotel's confirmation number. It's kept in capitals, and no two of its stays share one.
+// The hotel's confirmation number. It's kept in capitals, and no two of its stays share one,
+// unless they've been voided.
 type Reference = Text
   where 1 <= it.size <= 64 and it.bytes.all(byte => byte is '!'..='~'),
     "must be 1 to 64 ASCII characters, with no spaces"
 
-data Stay is Row { id: Id<Stays>, reference: Text, entered_at: Moment }
+data Stay is Row { id: Id<Stays>, reference: Text, entered_at: Moment, voided_on: Date? }
 
 data TermsView is Json { check_in: Date, check_out: Date, customer_type: CustomerType, rate: Rate }
 
@@ -42,6 +48,7 @@ data StayView {
   terms: format.Flat<TermsView>,
   booked_on: Date,
   canceled_on: Date?,
+  voided_on: Date?,
   history: List<VersionView>,
 }
 
@@ -71,6 +78,7 @@ fn Stay.view(self, history: History) -> StayView {
     terms: view_terms(history.latest().terms),
     booked_on: date_of(history.booked_on()),
     canceled_on: history.canceled_on().map(date_of),
+    voided_on: @voided_on,
     history: history.versions.map(view_version),
   }
 }
@@ -141,7 +149,7 @@ fn book(member: Member, edit tx: Tx, new: NewStay) -> Created<StayView> {
 
   stay = tx.execute_one<Stay>("""
     insert into {member.stays()} (reference) values ({new.reference.upper_ascii()})
-    on conflict (reference) do nothing returning *
+    on conflict (reference) where voided_on is null do nothing returning *
     """)
     else fail error.conflict("the hotel has a stay with that reference", code: "reference_taken")
 
@@ -157,13 +165,19 @@ table conflict(refusal: Refusal) -> error.Error {
   :ends_before_booking => error.conflict("check_out is before booked_on", code: "ends_before_booking")
 }
 
+fn find_to_change(member: Member, edit tx: Tx, id: Int) -> (Stay, History) {
+  (stay, history) = find(member, edit tx, id)
+  if stay.voided_on is not none { fail error.conflict("the stay is voided", code: "voided") }
+  (stay, history)
+}
+
 fn record(
   member: Member,
   edit tx: Tx,
   id: Int,
   event: fn(edit History) fails Refusal | error.Error,
 ) -> StayView {
-  (stay, before) = find(member, edit tx, id)
+  (stay, before) = find_to_change(member, edit tx, id)
   var after = copy before
   event(edit after) catch Refusal(refusal) { fail conflict(refusal) }
   stay_rows.save(member, edit tx, id, before.versions, after)
@@ -205,4 +219,16 @@ data Reinstatement is Json { reinstated_on: Date? = none }
 fn reinstate(member: Member, edit tx: Tx, id: Int, wanted: Reinstatement) -> StayView {
   day = event_day(member, edit tx, "reinstated_on", wanted.reinstated_on)
   record(member, edit tx, id, stay => stay.reinstate(stay.latest().terms, day))
+}
+
+// A void can't be backdated, so its body has no fields.
+data Void is Json {}
+
+// Marks a stay as entered by mistake. Its history is kept as it is, but no report reads it.
+fn void(manager: Manager, edit tx: Tx, id: Int, _body: Void) -> StayView {
+  member = manager.member
+  (before, history) = find_to_change(member, edit tx, id)
+  after = Stay { ..before, voided_on: date_of(hotels.today(hotels.find(member, edit tx))) }
+  tx.save(member.stays(), before, after)
+  after.view(history)
 }

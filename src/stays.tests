@@ -118,12 +118,37 @@ test "a stay that was canceled on the wrong date is voided, and entered again" {
   })
 }
 
+test "nothing happens to a stay once it's voided, even at the same moment" {
+  (event, body) = each(("changes", `{"rate":120}`), ("cancellation", `{}`), ("void", `{}`))
+  with_server(() => {
+    inn = open_hotel("ann")
+    (manager, stay) = (hire(inn, "mo", "manager").client, add_stay(inn))
+    replies = simulate(only: [], () => tasks.map_index(2, i => {
+      if i == 0 {
+        inn.owner.post("{stay}/void", `{}`)
+      } else {
+        manager.post("{stay}/{event}", body)
+      }
+    }))
+
+    // Just one reply has voided it, and shows it as it stays. The other came first, or was refused.
+    shown = inn.owner.get(stay)
+    expect shown.text_at("voided_on") == date(0)
+    expect replies.count(reply => reply.body == shown.body) == 1
+    for reply in replies {
+      expect reply.status() == 200 or reply.text_at("code") == "voided"
+    }
+  })
+}
+
 test "a day ends at the hotel's midnight" {
   with_server(() => {
     inn = open_hotel("ann")
     stay = add_stay(inn)
     expect inn.owner.patch(inn.path, `{"time_zone":"Pacific/Honolulu"}`).status() == 200
     expect inn.owner.post("{stay}/changes", `{"rate":1}`).text_at("history.1.since") == "2027-02-28"
+    mistake = scenes.book(inn, "B2", "2027-04-10", "2027-04-11", "2027-02-01")
+    expect inn.owner.post("{mistake}/void", `{}`).text_at("voided_on") == "2027-02-28"
     wait(1h)
     expect inn.owner.post("{stay}/changes", `{"rate":2}`).text_at("history.2.since") == "2027-03-01"
   })

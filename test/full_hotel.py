@@ -10,6 +10,7 @@ import os
 import subprocess
 import sys
 import time
+import urllib.error
 import urllib.request
 
 ROOMS = int(sys.argv[1]) if len(sys.argv) > 1 else 500
@@ -46,10 +47,14 @@ def wait_until_ready():
     sys.exit("the server didn't start")
 
 
+def run_sql(statements):
+    subprocess.run(["psql", "-q", "-v", "ON_ERROR_STOP=1", os.environ["DATABASE_URL"]], check=True, text=True, input=statements)
+
+
 def fill(hotel):
     """Sells every room on every night, in stays of two nights. Even rooms are booked 120 days
     ahead and repriced later, and odd ones are booked 10 days ahead."""
-    subprocess.run(["psql", "-q", "-v", "ON_ERROR_STOP=1", os.environ["DATABASE_URL"]], check=True, text=True, input=f"""
+    run_sql(f"""
         create temp table planned as
           select row_number() over () as id, room, date '{TODAY}' + start as check_in,
             date '{TODAY}' + start - case room % 2 when 0 then 120 else 10 end as booked_on
@@ -100,6 +105,32 @@ def check_busy_clerks(token, path):
     assert len(timed(token, f"{path}/stays")["items"]) == 100
 
 
+def check_voiding(token, hotel, stays, versions):
+    """Adds stays of 650 nights, with too many versions for a pace report, and voids them."""
+    path, query = f"/hotels/{hotel}", f"as_of={day(0)}&nights=100"
+    before = call(token, "GET", f"{path}/pace?{query}")
+    run_sql(f"""
+        insert into stay (hotel_id, id, reference)
+          select '{hotel}', -n, 'LONG-' || n from generate_series(1, {stays}) n;
+        insert into stay_version
+          select '{hotel}', -n, number, '{day(-600)}',
+            case when number < {versions - 1} then date '{day(-600)}' end,
+            '{day(-500)}', '{day(150)}', 'group', number
+          from generate_series(1, {stays}) n, generate_series(0, {versions - 1}) number;
+        """)
+    try:
+        call(token, "GET", f"{path}/pace?{query}")
+        sys.exit("the report no longer runs out of memory, so this needs more versions")
+    except urllib.error.HTTPError as refusal:
+        assert refusal.code == 507, refusal
+
+    for n in range(1, stays + 1):
+        assert len(call(token, "POST", f"{path}/stays/{-n}/void", {})["history"]) == versions
+
+    assert timed(token, f"{path}/pace?{query}") == before
+    assert timed(token, f"/comparison?{query}")["items"][0]["summary"] == before["summary"]
+
+
 server = subprocess.Popen([os.environ["PROGRAM"]], env={**os.environ, "ADMIN_TOKEN": ADMIN})
 try:
     wait_until_ready()
@@ -113,6 +144,7 @@ try:
     fill(hotel)
     check_reports(token, f"/hotels/{hotel}")
     check_busy_clerks(token, f"/hotels/{hotel}")
+    check_voiding(token, hotel, *((1, 300_000) if ROOMS == 10_000 else (100, 1000)))
 finally:
     server.terminate()
     server.wait()

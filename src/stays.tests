@@ -141,6 +141,32 @@ test "nothing happens to a stay once it's voided, even at the same moment" {
   })
 }
 
+test "a change that alters nothing isn't recorded" {
+  with_server(() => {
+    inn = open_hotel("ann")
+    stay = scenes.book(inn, "A1", date(5), date(6), date(-3), rate: 100)
+    changes = "{stay}/changes"
+    for _ in 0..200 {
+      expect inn.owner.post(changes, `{"rate":100}`).status() == 200
+    }
+
+    expect inn.owner.get(stay).int_at("history.size") == 1
+
+    yesterday = json.object().put("rate", 120).put("changed_on", date(-1)).finish()
+    expect inn.owner.post(changes, yesterday).int_at("history.size") == 2
+
+    // It still has to pass the checks.
+    for (changed_on, status) in [(-2, 409), (1, 400)] {
+      body = json.object().put("changed_on", date(changed_on)).finish()
+      expect inn.owner.post(changes, body).status() == status
+    }
+
+    _ = inn.owner.post("{stay}/cancellation", `{}`)
+    refused = inn.owner.post(changes, `{"rate":120}`)
+    expect refused.status() == 409 and refused.text_at("code") == "canceled"
+  })
+}
+
 test "a day ends at the hotel's midnight" {
   with_server(() => {
     inn = open_hotel("ann")

@@ -140,6 +140,9 @@ pub fn History.change(edit self, terms: Terms, day: Day) {
     }
   }
 
+  // Nothing is recorded unless it makes a difference to some day.
+  claim if (old self).terms_on(day) == [terms] { self == old self }
+
   @check_ends_in_time(terms)  // First, so that a refusal doesn't leave it canceled.
   @cancel(day)
   @reinstate(terms, day)

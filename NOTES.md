@@ -1,7 +1,6 @@
 # Notes
 
 ## Open questions
-- **How often may a stay be changed?** Taken as without limit, and even a change that alters nothing adds a version that's kept for good. A pace report needs memory for each version on each of its nights, and gets 507 past 1 GiB, as does its page of a comparison. 100 stays of 650 nights, with 1,000 changes each, did that to the default report, though one of 7 nights still worked. The alternative is a limit on versions, or ignoring a change that alters nothing.
 - **Should the service know about holidays?** Taken as no. For one that moves, a report takes `weeks_back`.
 - **How far behind is lagging?** Taken as over 20%, and at least two rooms, below what similar nights usually had at the same lead time.
 
@@ -22,6 +21,8 @@
 - A stay can't be booked after its checkout day, so a past one needs its `booked_on`. Nor can a change or a reinstatement have it check out before it was booked.
 - Any clerk may date an event in the past. That changes the reports from that day on, and the service doesn't keep who did it.
 - A change or a cancellation applies to all of a stay's nights, even those already slept. Record an early departure as a change of `check_out`, and a no-show as a cancellation.
+- A change that alters nothing is checked like any other, and then answers 200 and records nothing. So it doesn't count as the stay's last event.
+- A stay may have any number of versions. A pace report needs memory for each on each of its nights, and gets 507 past 1 GiB, as does its page of a comparison. Voiding those stays ends that.
 - A stay has one rate for all of its nights. To keep the old rate for those already slept, end the stay early and enter the rest as another, which then counts as a late booking.
 - There are four customer types: leisure, business, group and other.
 - A new stay or outage gets a random id of up to 15 digits. Stays are listed in the order that they were entered, and outages by `back_on`, latest first, with ties in no particular order.

@@ -83,6 +83,7 @@ src/ledger.stet says what each figure should be, in terms of a hotel's stays and
 
 **Also proved:**
 - A change, a cancellation or a reinstatement leaves a stay as it was on every earlier day. None of those, and no new booking, has a stay check out before it was booked. Both rules are proved of a stay's history in memory, before it's saved.
+- A change to the terms that already stand adds nothing to that history.
 - Whoever is admitted to a hotel has the role that was looked up for them there. A clerk is never admitted as a manager, or a manager as an owner.
 - Apart from a hotel's founder, an account is only given the role of owner in the transaction in which it answers its own offer from that hotel. That's proved of every call of the one function that saves a role. Finding the offer, and ending it when it should end, are only tested.
 

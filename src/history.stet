@@ -108,8 +108,7 @@ pub fn History.cancel(edit self, day: Day) {
     }
   }
 
-  if @canceled_on() is not none { fail Refusal.canceled }
-  if day < @latest().since { fail Refusal.out_of_order }
+  @check_can_end(day)
   @versions[@versions.size - 1].until = day
 }
 
@@ -143,9 +142,17 @@ pub fn History.change(edit self, terms: Terms, day: Day) {
   // Nothing is recorded unless it makes a difference to some day.
   claim if (old self).terms_on(day) == [terms] { self == old self }
 
-  @check_ends_in_time(terms)  // First, so that a refusal doesn't leave it canceled.
+  @check_ends_in_time(terms)
+  @check_can_end(day)
+  if terms == @latest().terms { return }
+
   @cancel(day)
   @reinstate(terms, day)
+}
+
+fn History.check_can_end(self, day: Day) {
+  if @canceled_on() is not none { fail Refusal.canceled }
+  if day < @latest().since { fail Refusal.out_of_order }
 }
 
 fn History.check_ends_in_time(self, terms: Terms) {

@@ -207,6 +207,11 @@ test "a change that's sent again after a lost reply is recorded once" {
     _ = simulate(only: [:lost_reply], () => client.post("{stay}/changes", `{"rate":120}`))
     expect client.post("{stay}/changes", `{"rate":120}`).status() == 200
     expect inn.owner.get(stay).int_at("history.size") == 2
+
+    // Nor does it undo a later one.
+    _ = inn.owner.post("{stay}/changes", `{"rate":130}`)
+    expect client.post("{stay}/changes", `{"rate":120}`).status() == 200
+    expect inn.owner.get(stay).json_at("rate") == "130.00"
   })
 }
 

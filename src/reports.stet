@@ -325,16 +325,15 @@ fn compare(
   var reached = time_zones.map(name => hotels.today_in(name)).min()
     else return Page { items: [], next: none }
 
+  spec var as_of: Int = query.as_of?.day_number() else (reached - 1)
   var items = List<Overview>(), done = 0
   while done < page.items.size {
     invariant every item in items {
       any read_source(_, _, asked, _) returned found { asked == query and item.is_right(found) }
     }
 
-    invariant every item in items {
-      item.as_of.day_number() == (query.as_of?.day_number() else (reached - 1))
-    }
-
+    invariant as_of == (query.as_of?.day_number() else (reached - 1))
+    invariant every item in items { item.as_of.day_number() == as_of }
     invariant if query.as_of is none {
       every item in items {
         any hotels.today(hotel) returned today { item.is_before(today, hotel) }
@@ -349,15 +348,16 @@ fn compare(
       asked == query and identical(found, source)
     }
 
-    // Its time zone has moved west meanwhile, so yesterday hasn't ended there. Start the page
-    // again.
+    // If it has moved west meanwhile, so that yesterday hasn't ended there, start the page again.
     if query.as_of is none and source.today < reached {
       reached = source.today
+      spec as_of = reached - 1
       items.clear()
       done = 0
       continue
     }
 
+    prove source.as_of == as_of
     overview = source.for_comparison(request)
     prove overview.is_right(source)
     prove overview.as_of.day_number() == source.as_of

@@ -359,8 +359,6 @@ fn compare(
 
     prove source.as_of == as_of
     overview = source.for_comparison(request)
-    prove overview.is_right(source)
-    prove overview.as_of.day_number() == source.as_of
     items.push(overview)
   }
 

@@ -60,7 +60,7 @@ Giving the role of owner to an account that isn't one only makes an offer (202),
 
 ## Reading a report
 - **Lead time** is the number of days before a night. What had been sold at a lead time is what stood at the end of that day.
-- **`as_of`** is yesterday unless it's given, and `from` is then today. Otherwise `from` defaults to `as_of`. Giving today shows today's bookings, but against whole past days, so a night can seem to lag until the day is over. One night's report is always as of today.
+- **`as_of`** defaults to yesterday. `from` defaults to `as_of` if that's given, and to today if it isn't. Giving today as `as_of` shows today's bookings, but against whole past days, so a night can seem to lag until the day is over. One night's report is always as of today.
 - **`occupancy`** is the rooms sold as a percentage of those in service, and **`average_rate`** is the revenue for each room sold.
 - **`last_year`** is the night 52 weeks earlier, at the same lead time. For a holiday that moves, set `weeks_back`.
 - **`similar_nights`** are the past nights of the same weekday within three weeks of last year's night. If there are fewer than four, they're those of the last eight weeks. A night is left out if the hotel was closed, or if that lead time was before `records_from`.
@@ -97,7 +97,7 @@ src/ledger.stet says what each figure should be, in terms of a hotel's stays and
 
 **Only tested:**
 - Recording, saving and loading rows, and the JSON. Whole pace reports, a comparison's items and one night's reports are compared byte for byte with a separate model that replays the clerks' requests (src/replay.tests), for two hotels and four values of `weeks_back`.
-- That voided stays count in no report. The replay voids some of its stays, and never tells the model of them.
+- That voided stays count in no report. The replay voids some of its stays, and never tells the model of them. test/full_hotel.py has a report run out of memory, and work again once the stays are voided.
 - Time zones, signing in, and who may use each route.
 - Offers. Random changes of staff are compared with a model (src/hotels.tests), and an acceptance is raced against the other ways in which its offer can end.
 - That a comparison still succeeds if one of its hotels changes, or changes hands, while it's being made.

@@ -105,6 +105,7 @@ fn list_members(owner: Owner, edit tx: Tx, paging: Paging) -> Page<Seat> {
   tx.page<Seat>(seats, "account", paging.page())
 }
 
+// The reply is 202 if the role has only been offered.
 data Assignment is row_ids.Searchable { seat: Seat, is_given: Bool }
 
 Assignment is http.Reply {

@@ -103,4 +103,4 @@ src/ledger.stet says what each figure should be, in terms of a hotel's stays and
 - That a comparison still succeeds if one of its hotels changes, or changes hands, while it's being made.
 - That hotels are kept apart. One scene is played with and without another hotel's booking and outage, and an outsider has to be sent the same bytes by the routes for hotels, members, offers, stays and outages. The reports are too slow for that search, so each is compared before and after another hotel's business. Nothing checks how long a reply takes.
 
-The largest pace report took 0.1 s for a full hotel of 500 rooms (test/full_hotel.py), and 2 to 4 s and 400 MB for one of 10,000 (slow/largest_hotel.sh). NOTES.md has the open questions and the smaller rules.
+The largest pace report took 0.1 s for a full hotel of 500 rooms (test/full_hotel.py), and 2 to 5 s and 400 MB for one of 10,000 (slow/largest_hotel.sh). NOTES.md has the open questions and the smaller rules.

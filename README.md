@@ -64,7 +64,7 @@ Giving the role of owner to an account that isn't one only makes an offer (202),
 - **`occupancy`** is the rooms sold as a percentage of those in service, and **`average_rate`** is the revenue for each room sold.
 - **`last_year`** is the night 52 weeks earlier, at the same lead time. For a holiday that moves, set `weeks_back`.
 - **`similar_nights`** are the past nights of the same weekday within three weeks of last year's night. If there are fewer than four, they're those of the last eight weeks. A night is left out if the hotel was closed, or if that lead time was before `records_from`.
-- **`pace`** is `lagging` if a night is at least two rooms, and over 20%, short of `usual_rooms_sold`, the similar nights' median at that lead time. If it hasn't enough rooms left to reach that, it's measured against what it could reach. With fewer than four similar nights it's `unknown`, and there's no forecast.
+- **`pace`** is `lagging` if a night is at least two rooms, and over 20%, short of `usual_rooms_sold`, the similar nights' median at that lead time, and has sold fewer than every one of them had. If it hasn't enough rooms left to reach that, it's measured against what it could reach. With fewer than four similar nights it's `unknown`, and there's no forecast.
 - **`forecast`** adds the median of what similar nights gained from that lead time on, net of cancellations, and stays between zero and the rooms in service.
 - **A null** for rooms sold or revenue means that the records don't reach that night or that day. It isn't zero.
 
@@ -75,7 +75,7 @@ src/ledger.stet says what each figure should be, in terms of a hotel's stays and
 - Rooms sold and revenue count each stay once on each of its nights, and never on its checkout day, by the terms that stood at the end of the day in question. That holds for the total and each customer type, this year and last, at every lead time and any `weeks_back`.
 - Rooms in service are the hotel's rooms less that night's outages. Occupancy and average rate are rounded to the nearest, with halves up. Those figures are null just when their night or their day is before `records_from`, or that day is still to come.
 - `similar_nights` are exactly those described above. `usual_rooms_sold` and `usual_gain` are their medians: the middle value, or halfway between the middle two, rounded down.
-- A night is lagging exactly by the rule above. So it never is against fewer than four different past nights of its weekday, or if it's full, or if none of those nights had sold more at that lead time.
+- A night is lagging exactly by the rule above. So it never is against fewer than four different past nights of its weekday, or if it's full, or if one of those nights had sold as few at that lead time.
 - A forecast is the rooms sold plus the usual gain, held between zero and the rooms in service.
 - A pace report has each night that was asked for, in order. A summary adds up those nights, and lists just the lagging ones.
 - The hotels on a page of a comparison are all as of the same day.

@@ -130,12 +130,16 @@ pub spec fn Ledger.usually_sold(self, asked: Question, customers: Customers) -> 
   median(@sold_by_then(asked, customers))
 }
 
-// Two rooms and over 20% short of what's usual, or of what the night has room for.
+// Two rooms and over 20% short of what's usual, or of what the night has room for, and behind every
+// similar night.
 pub spec fn Ledger.is_lagging(self, asked: Question, customers: Customers) -> Bool {
   has = @rooms_sold(asked.night, asked.as_of, customers)
   left = @rooms_in_service(asked.night) - @rooms_sold(asked.night, asked.as_of, :everyone)
   target = min(@usually_sold(asked, customers), has + left)
-  @is_judged(asked) and has <= target - 2 and 5 * has < 4 * target
+  @is_judged(asked)
+    and has <= target - 2
+    and 5 * has < 4 * target
+    and every had in @sold_by_then(asked, customers) { has < had }
 }
 
 pub spec fn Ledger.usual_gain(self, asked: Question) -> Int { median(@late_gains(asked)) }

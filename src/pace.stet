@@ -129,7 +129,7 @@ const min_rooms_short = 2
 const tolerated_percent = 20
 
 // A night can't be short of more rooms than it has left to sell.
-fn is_lagging(sold: Int, usually_sold: Int, rooms_left: Int) -> Bool {
+fn is_far_short(sold: Int, usually_sold: Int, rooms_left: Int) -> Bool {
   short = min(usually_sold - sold, rooms_left)
   short >= min_rooms_short and 100 * short > tolerated_percent * (sold + short)
 }
@@ -154,12 +154,17 @@ pub fn judge(books: Books, night: Day, weeks_back: WeeksBack, customers: Custome
     }))
   }
 
-  // It's lagging if it's two rooms and over 20% short of what's usual, or of what it has room for.
+  // It's lagging if it's two rooms and over 20% short of what's usual, or of what it has room for,
+  // and every similar night was ahead of it.
   spec has = sold(books, night, books.as_of, customers)
   spec left = books.night(night).rooms_in_service - sold(books, night, books.as_of, :everyone)
   claim if result.usual_rooms_sold is some(usually) {
     target = min(usually, has + left)
-    (result.pace is :lagging) == (has <= target - 2 and 5 * has < 4 * target)
+    is_last = every past in similar_nights(books, night, weeks_back) {
+      has < books.night(past).rooms_sold(past - (night - books.as_of), customers)
+    }
+
+    (result.pace is :lagging) == (has <= target - 2 and 5 * has < 4 * target and is_last)
   }
 
   // Nobody is told to chase bookings for a night that's full, or that no similar night was ahead
@@ -190,7 +195,9 @@ pub fn judge(books: Books, night: Day, weeks_back: WeeksBack, customers: Custome
 
   usually_sold = usual(sold_by_then)
   rooms_left = books.night(night).rooms_in_service - sold(books, night, books.as_of, :everyone)
-  is_behind = is_lagging(sold(books, night, books.as_of, customers), usually_sold, rooms_left)
+  sold_now = sold(books, night, books.as_of, customers)
+  is_behind =
+    is_far_short(sold_now, usually_sold, rooms_left) and sold_by_then.all(had => sold_now < had)
   Verdict { usual_rooms_sold: usually_sold, pace: if is_behind { :lagging } else { :on_pace } }
 }
 

@@ -106,6 +106,16 @@ test "one customer type can lag, until the others have filled the hotel" {
   expect hotel.pace(:only(:leisure)) == :on_pace
 }
 
+test "a customer type is only lagging below its own rooms on every similar night" {
+  var hotel = with_season(10, 0)
+  for night in season[1..] { hotel.sell(6, night, 40, customer_type: :group) }
+  hotel.sell(6, season[0], 39, customer_type: :group)  // A day too late to count.
+  expect hotel.pace() == :lagging and hotel.pace(:only(:group)) == :on_pace
+
+  hotel.sell(1, season[0], 40, customer_type: :group)
+  expect hotel.pace(:only(:group)) == :lagging
+}
+
 test "a forecast adds the usual gain, up to the rooms in service" {
   var hotel = with_season(10, 5)
   hotel.sell(5, season[2], 1)  // One busy night changes nothing.

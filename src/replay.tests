@@ -69,6 +69,10 @@ fn Model.usually_sold(self, night: Int, query: Query, kind: Str) -> Int? {
 fn Model.pace(self, night: Int, query: Query, kind: Str) -> Str {
   usual = @usually_sold(night, query, kind) else return "unknown"
   has = @sold(night, query.as_of, kind)
+  for past in @similar(night, query) {
+    if @sold(past, past - night + query.as_of, kind) <= has { return "on_pace" }
+  }
+
   could_have = min(usual, has + @in_service(night) - @sold(night, query.as_of))
   if could_have - has >= 2 and 10 * has < 8 * could_have { "lagging" } else { "on_pace" }
 }

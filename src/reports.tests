@@ -54,8 +54,11 @@ fn with_holiday_ahead(owner: Str) -> Inn {
   inn = open_hotel(owner, rooms: 10)
   for (night, next_day, early, late) in [
     ("2026-03-21", "2026-03-22", "2026-02-09", "2026-02-10"),
+    ("2026-03-28", "2026-03-29", "2026-02-16", "2026-02-17"),
     ("2026-04-04", "2026-04-05", "2026-02-23", "2026-02-24"),
     ("2026-04-11", "2026-04-12", "2026-03-02", "2026-03-03"),
+    ("2026-04-18", "2026-04-19", "2026-03-09", "2026-03-10"),
+    ("2026-04-25", "2026-04-26", "2026-03-16", "2026-03-17"),
     ("2026-05-02", "2026-05-03", "2026-03-23", "2026-03-24"),
   ] {
     stays = List.filled_by(8, i => book(inn, "{night}-{i}", night, next_day, early))
@@ -108,6 +111,25 @@ test "forty days out, a manager sees that half full is behind" {
     ] {
       expect report.json_at("summary.{field}") == expected
     }
+  })
+}
+
+test "a night isn't lagging while one of its similar nights had sold as few" {
+  with_server(() => {
+    inn = open_hotel("ann", rooms: 40, records_from: "2022-01-01")
+    _ = scenes.fill(inn, "2025-03-15", 5)
+    for weeks in 1..=6 {
+      _ = scenes.fill(inn, scenes.days_after("2025-03-15", 7 * weeks), 20)
+    }
+
+    stays = scenes.fill(inn, "2026-04-04", 5)
+
+    path = "{inn.path}/pace?as_of=2026-02-23&from=2026-04-04&nights=1"
+    expect inn.owner.get(path).int_at("nights.0.usual_rooms_sold") == 20
+    expect inn.owner.get(path).text_at("nights.0.pace") == "on_pace"
+
+    _ = inn.owner.post("{stays[0]}/cancellation", `{"canceled_on":"2026-02-20"}`)
+    expect inn.owner.get(path).text_at("nights.0.pace") == "lagging"
   })
 }
 

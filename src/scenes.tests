@@ -3,6 +3,7 @@
 import json
 import keys { FakeKeys }
 import sql
+import time
 import server/db { Schema }
 import server/scenarios { Reply, TestClient, as_user }
 import server/test_db
@@ -97,6 +98,19 @@ pub fn book(
 ) -> Text {
   body = stay_body(reference, check_in, check_out, booked_on, customer_type, rate)
   "{inn.path}/stays/{inn.owner.post("{inn.path}/stays", body).int_at("id")}"
+}
+
+pub fn days_after(date: Str, days: Int) -> Text {
+  "{time.Date.parse(date)?.plus_days(days) else panic("a date")}"
+}
+
+// Books `early` stays of one night 60 days before it, and `late` more on the night itself. Returns
+// their paths.
+pub fn fill(inn: Inn, night: Str, early: Size, late: Size = 0) -> List<Text> {
+  List.filled_by(early + late, i => {
+    booked_on = days_after(night, if i < early { -60 } else { 0 })
+    book(inn, "{night}-{i}", night, days_after(night, 1), booked_on)
+  })
 }
 
 pub fn take_out(inn: Inn, rooms: Int, first_night: Str, back_on: Str) -> Reply {

@@ -45,6 +45,8 @@ Each takes a bearer token. At a hotel, a manager may do all that a clerk may, an
 | Clerk | `POST H/outages` | first_night, back_on, rooms, [reason] |
 | Clerk | `GET H/outages`, `PATCH` or `DELETE H/outages/:id` | |
 | Manager | `POST H/stays/:id/void` | `{}` |
+| Manager | `POST H/holidays` | name, first_night, last_night |
+| Manager | `GET H/holidays`, latest first, and `PATCH` or `DELETE H/holidays/:id` | |
 | Manager | `GET H/pace`: each coming night, and a summary | [as_of, from, nights (90, up to 100), weeks_back (52, from 46 to 58)] |
 | Manager | `GET H/nights/:date`: one night at each lead time | [customer_type, max_lead_days (90, up to 730), weeks_back] |
 | Owner | `GET /comparison`: the summary of each hotel that they own | As for `pace` |
@@ -55,6 +57,8 @@ Each takes a bearer token. At a hotel, a manager may do all that a clerk may, an
 A stay is one room at a nightly `rate`, and its `customer_type` is leisure, business, group or other. An event's day is today at the hotel, unless an earlier one is given. Lists take `limit`, and `after` from the last page's `next`. A write can be retried safely under an `idempotency-key` header. `GET /healthz` needs no token.
 
 Voiding marks a stay as entered by mistake. It then counts in no report, at any lead time or `as_of`, and its reference is free for a new stay. It's still shown and listed, with its history and `voided_on`, but any further event gets 409 `voided`.
+
+A holiday has a `name` of 1 to 100 characters, and covers 1 to 31 nights, past or coming. A write that would put a night in two of a hotel's holidays gets 409 `holiday_overlap`.
 
 Giving the role of owner to an account that isn't one only makes an offer (202), and the account keeps the role that it has until it accepts. To withdraw an offer, give the account a lower role or remove it.
 
@@ -93,7 +97,7 @@ src/ledger.stet says what each figure should be, in terms of a hotel's stays and
 - They're about reports that succeed. One that hadn't loaded a night that it needs would fail with 500, and only tests show that none does.
 - They don't say what today is at a hotel, which hotels a comparison lists, or which role a route asks for.
 
-**Checked by the database on every write:** a stay's versions never overlap and are never rewritten, no two of a hotel's stays share a reference unless one is voided, no night has more rooms out of service than the hotel has, a hotel keeps an owner, and every offer's maker is an owner.
+**Checked by the database on every write:** a stay's versions never overlap and are never rewritten, no two of a hotel's stays share a reference unless one is voided, no night has more rooms out of service than the hotel has, no night is in two of its holidays, a hotel keeps an owner, and every offer's maker is an owner.
 
 **Only tested:**
 - Recording, saving and loading rows, and the JSON. Whole pace reports, a comparison's items and one night's reports are compared byte for byte with a separate model that replays the clerks' requests (src/replay.tests), for two hotels and four values of `weeks_back`.
@@ -101,6 +105,6 @@ src/ledger.stet says what each figure should be, in terms of a hotel's stays and
 - Time zones, signing in, and who may use each route.
 - Offers. Random changes of staff are compared with a model (src/hotels.tests), and an acceptance is raced against the other ways in which its offer can end.
 - That a comparison still succeeds if one of its hotels changes, or changes hands, while it's being made.
-- That hotels are kept apart. One scene is played with and without another hotel's booking and outage, and an outsider has to be sent the same bytes by the routes for hotels, members, offers, stays and outages. The reports are too slow for that search, so each is compared before and after another hotel's business. Nothing checks how long a reply takes.
+- That hotels are kept apart. One scene is played with and without another hotel's booking, outage and holiday, and an outsider has to be sent the same bytes by the routes for hotels, members, offers, stays, outages and holidays. The reports are too slow for that search, so each is compared before and after another hotel's business. Nothing checks how long a reply takes.
 
 The largest pace report took 0.1 s for a full hotel of 500 rooms (test/full_hotel.py), and 2 to 5 s and 400 MB for one of 10,000 (slow/largest_hotel.sh). NOTES.md has the open questions and the smaller rules.

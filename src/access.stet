@@ -300,3 +300,17 @@ pub Outages is row_ids.Table {
 }
 
 pub fn Member.outages(self) -> sql.Writable<Outages> { Outages.writable(@tenant) }
+
+pub type Holidays {}
+
+Holidays is tables.OfTenant {
+  name = "holiday"
+  tenant_column = "hotel_id"
+}
+
+pub Holidays is row_ids.Table {
+  Key = Int
+  fn column() -> row_ids.Column { Holidays.whole().ids_in("id") }
+}
+
+pub fn Manager.holidays(self) -> sql.Writable<Holidays> { Holidays.writable(@member.tenant) }

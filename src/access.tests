@@ -39,7 +39,10 @@ fn set_up_hotel(name: Str) -> Customer {
   _ = inn.owner.post("{mistake}/void", `{}`)
 
   outage = scenes.take_out(inn, 1, "2027-03-01", "2027-03-05").int_at("id")
-  _ = inn.owner.patch("{inn.path}/outages/{outage}", json.object().put("reason", name).finish())
+  correction = json.object().put("rooms", 1).put("reason", name)
+  _ = inn.owner.patch("{inn.path}/outages/{outage}", correction.finish())
+  holiday = scenes.record_holiday(inn, "Fair", "2027-03-01", "2027-03-02").int_at("id")
+  _ = inn.owner.patch("{inn.path}/holidays/{holiday}", json.object().put("name", name).finish())
   _ = inn.owner.get("{inn.path}/nights/2027-03-01?max_lead_days=1")
   _ = inn.owner.get("{inn.path}/pace?as_of=2027-03-01&from=2027-03-01&nights=2")
   _ = inn.owner.get("/comparison?as_of=2027-03-01&from=2027-03-01&nights=2")
@@ -87,6 +90,7 @@ test "no sequence of requests makes the server fail" (seed: request_search.Seed)
 
 fn do_business(inn: Inn) -> Reply {
   _ = scenes.book(inn, "A", "2027-03-01", "2027-03-02", "2027-03-01")
+  _ = scenes.record_holiday(inn, "Fair", "2027-03-01", "2027-03-01")
   scenes.take_out(inn, 1, "2027-03-01", "2027-03-02")
 }
 

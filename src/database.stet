@@ -6,6 +6,13 @@ import server/owned
 
 pub type Migrations {}
 
+const holiday_is_apart: Literal = """
+  not exists (
+    select 1 from holiday other
+    where other.hotel_id = new.hotel_id and other.id <> new.id
+      and other.first_night <= new.last_night and other.last_night >= new.first_night)
+  """
+
 // At startup the server runs any of these that it hasn't run before. To change a table, add a step
 // at the end, and never edit one that has run.
 pub Migrations is db.Schema {
@@ -189,5 +196,21 @@ pub Migrations is db.Schema {
         """,
     ),
     db.step("free_voided_references", "alter table stay drop constraint stay_entered_once"),
+    db.step(
+      "create_holiday",
+      """
+        create table holiday (
+          id bigint primary key default ('x' || right(gen_random_uuid()::text, 12))::bit(48)::bigint,
+          hotel_id text not null references hotel,
+          name text not null,
+          first_night date not null,
+          last_night date not null check (last_night - first_night between 0 and 30),
+          unique (hotel_id, first_night))
+        """,
+    ),
+
+    // An exclusion constraint would say this too, but it needs an extension.
+    db_rules.on_insert("new_holiday_is_apart", "holiday", holiday_is_apart),
+    db_rules.on_update("changed_holiday_is_apart", "holiday", holiday_is_apart),
   ]
 }

@@ -12,6 +12,7 @@ import server/http
 import ./access
 import ./accounts
 import ./database
+import ./holidays
 import ./hotels
 import ./outages
 import ./reports
@@ -29,6 +30,7 @@ fn add_routes(edit router: http.Router<Text>, has_reports: Bool) {
   hotels.add_routes(edit router)
   stays.add_routes(edit router)
   outages.add_routes(edit router)
+  holidays.add_routes(edit router)
   if has_reports { reports.add_routes(edit router) }
   router.health("/healthz", () => true)
 }

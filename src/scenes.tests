@@ -118,6 +118,12 @@ pub fn take_out(inn: Inn, rooms: Int, first_night: Str, back_on: Str) -> Reply {
   inn.owner.post("{inn.path}/outages", body.finish())
 }
 
+pub fn record_holiday(inn: Inn, name: Str, first_night: Str, last_night: Str) -> Reply {
+  body =
+    json.object().put("name", name).put("first_night", first_night).put("last_night", last_night)
+  inn.owner.post("{inn.path}/holidays", body.finish())
+}
+
 // Sends a statement straight to the database, as another program might.
 pub fn is_refused(statement: Sql) -> Bool {
   with db.Pool = db.new_pool(), db.Db = test_db.of_scene() {

@@ -1,0 +1,71 @@
+// The routes for a hotel's holidays.
+import error
+import format
+import json { Json }
+import sql { Row }
+import server/db { Page, Tx }
+import server/http { Created }
+import server/row
+import server/row_ids { Id }
+import server/verbs { Verbs }
+import ./access { Holidays, Manager }
+import ./calendar { Date }
+import ./hotels { Paging }
+
+pub fn add_routes(edit router: http.Router<Text>) {
+  router.change("POST /hotels/:hotel/holidays", add_holiday)
+  router.query("GET /hotels/:hotel/holidays", list_holidays)
+  router.change("PATCH /hotels/:hotel/holidays/:id", correct_holiday)
+  router.change("DELETE /hotels/:hotel/holidays/:id", remove_holiday)
+}
+
+type Name = Text where 1 <= it.char_count() <= 100
+
+const max_nights = 31
+
+data Details is Json, Row { name: Name, first_night: Date, last_night: Date }
+data Holiday is Json, Row { id: Id<Holidays>, details: format.Flat<Details> }
+
+// `own_id` is that of the holiday that's being corrected. The database would refuse an overlap too,
+// but not with this code.
+fn Details.check_nights(self, manager: Manager, edit tx: Tx, own_id: Int?) {
+  nights = @last_night.day_number() - @first_night.day_number() + 1
+  if not 1 <= nights <= max_nights {
+    fail calendar.bad_date("last_night", "must be first_night, or up to 30 days after it")
+  }
+
+  overlapping = tx.all<Int>("""
+    select id from {manager.holidays()}
+    where first_night <= {@last_night} and last_night >= {@first_night}
+    """)
+  if overlapping.any(id => id != own_id) {
+    fail error.conflict("one of those nights is in another holiday", code: "holiday_overlap")
+  }
+}
+
+fn add_holiday(manager: Manager, edit tx: Tx, new: Details) -> Created<Holiday> {
+  new.check_nights(manager, edit tx, none)
+  Created(row.required(tx.execute_one<Holiday>("""
+    insert into {manager.holidays()} (name, first_night, last_night)
+    values ({new.name}, {new.first_night}, {new.last_night})
+    returning *
+    """)))
+}
+
+fn list_holidays(manager: Manager, edit tx: Tx, paging: Paging) -> Page<Holiday> {
+  tx.page<Holiday>(manager.holidays(), "first_night desc", paging.page())
+}
+
+fn correct_holiday(manager: Manager, edit tx: Tx, id: Int, patch: http.Patch<Details>) -> Holiday {
+  before = error.found(tx.find<Holiday>(manager.holidays(), id))
+  details = patch.applied_to(before.details.value)
+  details.check_nights(manager, edit tx, id)
+
+  after = Holiday { id: before.id, details: format.Flat(details) }
+  tx.save(manager.holidays(), before, after)
+  after
+}
+
+fn remove_holiday(manager: Manager, edit tx: Tx, id: Int) {
+  tx.must_change("delete from {manager.holidays()} where id = {id}")
+}

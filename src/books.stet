@@ -1,6 +1,7 @@
 // A hotel's nights over the spans of dates that a report needs.
 part proofs/books
 
+import ./almanac { Almanac }
 import ./calendar { Day }
 import ./history { History, Version }
 import ./ledger { Ledger, rate_for }
@@ -28,7 +29,12 @@ pub spec fn are_all_from(ledger: Ledger, rooms: Int, records: [Records]) -> Bool
 }
 
 // Nothing that happened after the day `as_of` is known.
-pub type Books { pub readonly as_of: Day, pub readonly records_from: Day, nights: Map<Day, Night> }
+pub type Books {
+  pub readonly as_of: Day,
+  pub readonly records_from: Day,
+  pub readonly almanac: Almanac,
+  nights: Map<Day, Night>,
+}
 
 pub spec fn is_night_of(ledger: Ledger, day: Day, night: Night) -> Bool {
   night.rooms_in_service == ledger.rooms_in_service(day)
@@ -40,19 +46,29 @@ spec fn are_nights_of(ledger: Ledger, by_day: Map<Day, Night>) -> Bool {
 }
 
 pub spec fn Books.are_from(self, ledger: Ledger) -> Bool {
-  @records_from == ledger.records_from and are_nights_of(ledger, @nights)
+  @records_from == ledger.records_from
+    and @almanac.is_from(ledger)
+    and are_nights_of(ledger, @nights)
 }
 
 pub spec fn Books.has(self, night: Day) -> Bool { @nights.has(night) }
 
-pub fn Books.new(as_of: Day, records_from: Day, rooms: Int, records: [Records]) -> Books {
+pub fn Books.new(
+  as_of: Day,
+  records_from: Day,
+  rooms: Int,
+  almanac: Almanac,
+  records: [Records],
+) -> Books {
   claim result.as_of == as_of
   claim every part in records {
     every night in part.span.first..=part.span.last { result.has(night) }
   }
 
   claim every ledger: Ledger {
-    if ledger.records_from == records_from and are_all_from(ledger, rooms, records) {
+    if ledger.records_from == records_from
+        and almanac.is_from(ledger)
+        and are_all_from(ledger, rooms, records) {
       result.are_from(ledger)
     }
   }
@@ -60,7 +76,7 @@ pub fn Books.new(as_of: Day, records_from: Day, rooms: Int, records: [Records]) 
   var by_day = Map<Day, Night>()
   for part in records { part.add_nights(rooms, edit by_day) }
 
-  Books { as_of, records_from, nights: by_day }
+  Books { as_of, records_from, almanac, nights: by_day }
 }
 
 fn Records.add_nights(self, rooms: Int, edit by_day: Map<Day, Night>) {

@@ -9,6 +9,7 @@ import server/row
 import server/row_ids { Id }
 import server/verbs { Verbs }
 import ./access { Holidays, Manager }
+import ./almanac { Almanac }
 import ./calendar { Date }
 import ./hotels { Paging }
 
@@ -68,4 +69,15 @@ fn correct_holiday(manager: Manager, edit tx: Tx, id: Int, patch: http.Patch<Det
 
 fn remove_holiday(manager: Manager, edit tx: Tx, id: Int) {
   tx.must_change("delete from {manager.holidays()} where id = {id}")
+}
+
+pub fn load(manager: Manager, edit tx: Tx) -> Almanac {
+  rows = tx.all<Details>("select * from {manager.holidays()} order by first_night")
+  Almanac {
+    holidays: rows.map(row => almanac.Holiday {
+      name: row.name,
+      first: row.first_night.day_number(),
+      last: row.last_night.day_number(),
+    }),
+  }
 }

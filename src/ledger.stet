@@ -1,5 +1,6 @@
 // All that a hotel has recorded, and what its figures are by the rules in NOTES.md. The claims on
 // reports are stated in these terms. None of it is built, and it calls none of the reports' code.
+import ./almanac { Holiday }
 import ./calendar { Day }
 import ./history { History, Money, Rate, Version }
 import ./nights { Customers, Outage }
@@ -7,7 +8,13 @@ import ./pace { WeeksBack }
 import ./sales { SalesView }
 
 // A voided stay isn't one of its `stays`.
-pub spec data Ledger { rooms: Int, records_from: Day, stays: List<History>, outages: List<Outage> }
+pub spec data Ledger {
+  rooms: Int,
+  records_from: Day,
+  stays: List<History>,
+  outages: List<Outage>,
+  holidays: List<Holiday>,
+}
 
 // The database has a row for each of these.
 pub spec fn Ledger.versions(self) -> [Version] { @stays.flat_map(stay => stay.versions) }
@@ -61,12 +68,56 @@ pub spec fn Ledger.matches(
     }
 }
 
+// ## Holidays
+
+pub spec fn covers(holiday: Holiday, night: Int) -> Bool { holiday.first <= night <= holiday.last }
+
+pub spec fn Ledger.holiday_on(self, night: Int) -> Holiday? {
+  @holidays.first_where(holiday => covers(holiday, night))
+}
+
+pub spec fn Ledger.is_ordinary(self, night: Int) -> Bool { @holiday_on(night) is none }
+
+// Whether `past` is in the same position as `night`, in an earlier holiday with exactly that name.
+pub spec fn Ledger.is_match(self, past: Int, night: Int) -> Bool {
+  @holiday_on(night) is some(this)
+    and @holiday_on(past) is some(other)
+    and other.first < this.first
+    and other.name == this.name
+    and past - other.first == night - this.first
+}
+
+// ## Last year's night
+
+// The nights are in order, so a tie goes to the earlier.
+pub spec fn nearest_to(target: Int, nights: [Int]) -> Int? {
+  nights.first_where(night => every other in nights {
+    (night - target).abs() <= (other - target).abs()
+  })
+}
+
+pub spec fn Ledger.last_year(self, night: Int, weeks_back: Int) -> Int {
+  opaque
+  matches = range_list(night - 406, night - 322 + 1).filter(past => @is_match(past, night))
+  if nearest_to(night - 364, matches) is some(found) { return found }
+
+  // If that night is ordinary, it's the nearest itself.
+  year_ago = night - 7 * weeks_back
+  same_weekday = range_list(-3, 4).map(weeks => year_ago + 7 * weeks)
+  nearest_to(year_ago, same_weekday.filter(past => @is_ordinary(past))) else year_ago
+}
+
 // ## Similar nights
 
 // What a manager asks about a coming night.
 pub spec data Question { night: Day, as_of: Day, weeks_back: WeeksBack }
 
 pub spec fn Question.lead(self) -> Int { @night - @as_of }
+
+// How many days earlier last year's night is.
+pub spec fn Ledger.days_back(self, asked: Question) -> Int {
+  asked.night - @last_year(asked.night, asked.weeks_back)
+}
 
 // A past night of the same weekday, when the hotel was open, whose records reach back to the same
 // lead time.
@@ -77,7 +128,7 @@ pub spec fn Ledger.is_comparable(self, past: Int, night: Int, as_of: Int) -> Boo
     and @rooms_in_service(past) > 0
 }
 
-// Those within three weeks of last year's night, if there are four, or else of the last eight
+// Those within three weeks of `weeks_back` ago, if there are four, or else of the last eight
 // weeks.
 pub spec fn Ledger.is_similar(self, past: Int, asked: Question) -> Bool {
   year_ago = asked.night - 7 * asked.weeks_back

@@ -3,7 +3,7 @@ import json
 import keys
 import random
 import server/scenarios
-import ./replay { Booking, Event, Model, Query, Repair, date, kinds }
+import ./replay { Booking, Event, Feast, Model, Query, Repair, date, kinds }
 import ./scenes { Account, Inn, take_out, with_server }
 
 with scenarios, Keys, keys.KeyChecks = scenes.server_keys()
@@ -92,6 +92,30 @@ fn Twin.repair(edit self, first_night: Int, back_on: Int, rooms: Int) {
   @model.repairs.push(Repair { first_night, back_on, rooms })
 }
 
+// The model decides whether it overlaps another.
+fn Twin.celebrate(edit self, name: Str, first_night: Int, count: Size) {
+  nights = List.filled_by(count, i => first_night + i)
+  is_taken = @model.feasts.any(feast => feast.nights.any(night => nights.has(night)))
+  reply = scenes.record_holiday(@inn, name, date(first_night), date(first_night + count - 1))
+  expect reply.status() == if is_taken { 409 } else { 201 }
+  if not is_taken { @model.feasts.push(Feast { name, nights }) }
+}
+
+// One holiday moves through the week, one keeps its weekday, and the rest fall anywhere.
+fn Twin.add_holidays(edit self, edit rng: random.Rng) {
+  for (first_night, count) in [(-405, 3), (-361, 2), (3, 4), (362, 3)] {
+    @celebrate("Easter", first_night, count)
+  }
+
+  for weeks in [-62, -60, -59, -56, -50, -47, -45, -43, -41, -9, -6, -2, -1, 0, 1, 2, 52] {
+    @celebrate("Market", 7 * weeks - 2, 2 + rng.below(2))
+  }
+
+  for _ in 0..15 {
+    @celebrate(["Fair", "fair"][rng.below(2)], random_booking(edit rng).check_in, 1 + rng.below(8))
+  }
+}
+
 fn Twin.overview(self, query: Query) -> Text {
   @model.overview(@inn.owner.get(@inn.path).body, query)
 }
@@ -131,6 +155,7 @@ test "reports agree with a replay of what the clerks sent" {
 
   // The records cover all of last year's season, part of it, and none of it.
   records_from = each(-500, -366, -45)
+  has_holidays = each(false, true)
   with_server(() => {
     ann = scenes.new_account("ann")
     var rng = random.new(u64(-records_from)), mistakes = random.new(u64(1 - records_from))
@@ -143,6 +168,10 @@ test "reports agree with a replay of what the clerks sent" {
     }
 
     lodge.repair(1, 3, 3)
+    if has_holidays {
+      inn.add_holidays(edit rng)
+      lodge.add_holidays(edit rng)
+    }
 
     var seen = ""
     for (as_of, from, weeks_back) in [

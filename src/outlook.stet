@@ -24,14 +24,11 @@ fn standing(books: Books, night: Day, weeks_back: WeeksBack, customers: Customer
     }
   }
 
+  last_year = pace.last_year(books.almanac, night, weeks_back)
   Standing {
     night,
     now: books.known_sales(night, books.as_of, customers),
-    last_year: books.known_sales(
-      pace.last_year(night, weeks_back),
-      pace.last_year(books.as_of, weeks_back),
-      customers,
-    ),
+    last_year: books.known_sales(last_year, pace.at_same_lead(books, night, last_year), customers),
     verdict: pace.judge(books, night, weeks_back, customers),
   }
 }
@@ -41,6 +38,7 @@ data Prospect {
   rooms_in_service: Int,
   everyone: Standing,
   by_type: List<Standing>,
+  last_year_night: Day,
   similar_nights: List<Day>,
   forecast: Forecast?,
 } where by_type.size == CustomerType.all.size
@@ -56,19 +54,16 @@ fn prospect(books: Books, night: Day, weeks_back: WeeksBack) -> Prospect {
     rooms_in_service: books.night(night).rooms_in_service,
     everyone: standing(books, night, weeks_back, :everyone),
     by_type: CustomerType.all.map(only => standing(books, night, weeks_back, :only(only))),
+    last_year_night: pace.last_year(books.almanac, night, weeks_back),
     similar_nights: pace.similar_nights(books, night, weeks_back),
     forecast: pace.forecast(books, night, weeks_back),
   }
 }
 
-pub type Outlook {
-  pub readonly as_of: Day,
-  pub readonly weeks_back: WeeksBack,
-  prospects: List<Prospect>,
-}
+pub type Outlook { pub readonly as_of: Day, prospects: List<Prospect> }
 
 pub fn Outlook.new(books: Books, ahead: Span, weeks_back: WeeksBack) -> Outlook {
-  claim result.as_of == books.as_of and result.weeks_back == weeks_back
+  claim result.as_of == books.as_of
   claim every ledger: Ledger {
     if books.are_from(ledger) and books.as_of <= ahead.first {
       result.agrees_with(ledger, questions(ahead, books.as_of, weeks_back))
@@ -78,7 +73,6 @@ pub fn Outlook.new(books: Books, ahead: Span, weeks_back: WeeksBack) -> Outlook 
   count = ahead.last - ahead.first + 1
   Outlook {
     as_of: books.as_of,
-    weeks_back,
     prospects: List.filled_by(count, i => prospect(books, ahead.first + i, weeks_back)),
   }
 }
@@ -139,10 +133,11 @@ pub data NightView {
 
 pub NightView is Json { writes_null = true }
 
-fn Prospect.view(self, as_of: Day, weeks_back: WeeksBack) -> NightView {
+fn Prospect.view(self, as_of: Day) -> NightView {
   claim every ledger: Ledger {
-    asked = Question { night: @everyone.night, as_of, weeks_back }
-    if @agrees_with(ledger, asked) { result.agrees_with(ledger, asked) }
+    every asked: Question {
+      if asked.as_of == as_of and @agrees_with(ledger, asked) { result.agrees_with(ledger, asked) }
+    }
   }
 
   total = @everyone
@@ -152,7 +147,7 @@ fn Prospect.view(self, as_of: Day, weeks_back: WeeksBack) -> NightView {
     rooms_in_service: @rooms_in_service,
     total: Flat(total.figures()),
     forecast: @forecast.map(forecast => view_forecast(forecast, @rooms_in_service)),
-    last_year_night: date_of(pace.last_year(total.night, weeks_back)),
+    last_year_night: date_of(@last_year_night),
     similar_nights: @similar_nights.map(date_of),
     by_customer_type: by_name(@by_type.map(standing => standing.figures())),
   }
@@ -168,7 +163,7 @@ pub fn Outlook.nights(self) -> List<NightView> {
     }
   }
 
-  @prospects.map(prospect => prospect.view(@as_of, @weeks_back))
+  @prospects.map(prospect => prospect.view(@as_of))
 }
 
 // ## The summary
@@ -210,7 +205,7 @@ pub fn Outlook.summary(self) -> Summary {
   claim result.adds_up(@prospects)
   claim every ledger: Ledger {
     every nights: List<Question> {
-      if @agrees_with(ledger, nights) { result.agrees_with(ledger, nights, @weeks_back) }
+      if @agrees_with(ledger, nights) { result.agrees_with(ledger, nights) }
     }
   } by {
     summary_agrees(result, self, ledger, nights)

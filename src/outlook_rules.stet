@@ -14,7 +14,7 @@ pub spec fn questions(ahead: Span, as_of: Day, weeks_back: WeeksBack) -> [Questi
 // ## Each night
 
 spec fn Figures.agree_with(self, ledger: Ledger, asked: Question, customers: Customers) -> Bool {
-  back = 7 * asked.weeks_back
+  back = ledger.days_back(asked)
   ledger.matches(@now.value.unless_blank(), asked.night, asked.as_of, asked.as_of, customers)
     and ledger.matches(@last_year, asked.night - back, asked.as_of - back, asked.as_of, customers)
     and pace.is_verdict(@usual_rooms_sold, @pace, ledger, asked, customers)
@@ -29,7 +29,7 @@ spec fn ForecastView.agrees_with(self, ledger: Ledger, asked: Question) -> Bool 
 pub spec fn NightView.agrees_with(self, ledger: Ledger, asked: Question) -> Bool {
   @night.day_number() == asked.night
     and @lead_days == asked.lead()
-    and @last_year_night.day_number() == asked.night - 7 * asked.weeks_back
+    and @last_year_night.day_number() == ledger.last_year(asked.night, asked.weeks_back)
     and @rooms_in_service == ledger.rooms_in_service(asked.night)
     and @similar_nights.map(date => Int(date.day_number())) == ledger.similar_nights(asked)
     and (@forecast is none) == (@similar_nights.size < 4)
@@ -67,40 +67,44 @@ pub proof fn night_does_no_harm(
 
 // ## The summary
 
-// Whether it adds up the nights, as they stood `back` days earlier, or is none if any isn't known.
+// Whether it adds up the nights, or is none if any isn't known. Each is taken `back` days earlier,
+// at the same lead time.
 spec fn adds_up(
   view: SalesView?,
   ledger: Ledger,
   nights: [Question],
-  back: Int,
+  back: fn(Question) -> Int,
   customers: Customers,
 ) -> Bool {
-  (view is not none)
-      == (every asked in nights { ledger.knows(asked.night - back, asked.as_of - back) })
+  (view is not none) == (every asked in nights {
+    ledger.knows(asked.night - back(asked), asked.as_of - back(asked))
+  })
     and if view is some(shown) {
       shown.shows(
-        nights.sum(asked => ledger.rooms_in_service(asked.night - back)),
-        nights.sum(asked => ledger.rooms_sold(asked.night - back, asked.as_of - back, customers)),
-        nights.sum(asked => ledger.revenue(asked.night - back, asked.as_of - back, customers)),
+        nights.sum(asked => ledger.rooms_in_service(asked.night - back(asked))),
+        nights.sum(
+          asked => ledger.rooms_sold(
+            asked.night - back(asked),
+            asked.as_of - back(asked),
+            customers,
+          )
+        ),
+        nights.sum(
+          asked => ledger.revenue(asked.night - back(asked), asked.as_of - back(asked), customers)
+        ),
       )
     }
 }
 
-spec fn Totals.agree_with(
-  self,
-  ledger: Ledger,
-  nights: [Question],
-  weeks_back: Int,
-  customers: Customers,
-) -> Bool {
-  adds_up(@now.value.unless_blank(), ledger, nights, 0, customers)
-    and adds_up(@last_year, ledger, nights, 7 * weeks_back, customers)
+spec fn Totals.agree_with(self, ledger: Ledger, nights: [Question], customers: Customers) -> Bool {
+  adds_up(@now.value.unless_blank(), ledger, nights, _ => 0, customers)
+    and adds_up(@last_year, ledger, nights, asked => ledger.days_back(asked), customers)
     and @lagging_nights.map(date => date.day_number())
       == nights.filter(asked => ledger.is_lagging(asked, customers)).map(asked => asked.night)
 }
 
 // Whether every figure is the ledger's total for those nights.
-pub spec fn Summary.agrees_with(self, ledger: Ledger, nights: [Question], weeks_back: Int) -> Bool {
+pub spec fn Summary.agrees_with(self, ledger: Ledger, nights: [Question]) -> Bool {
   @rooms_in_service == nights.sum(asked => ledger.rooms_in_service(asked.night))
     and @nights_not_judged == nights.count(asked => not ledger.is_judged(asked))
     and (@forecast is none) == (@nights_not_judged > 0)
@@ -109,10 +113,10 @@ pub spec fn Summary.agrees_with(self, ledger: Ledger, nights: [Question], weeks_
         and whole.rooms == nights.sum(asked => ledger.forecast(asked))
         and sales.is_occupancy(whole.occupancy, whole.rooms, @rooms_in_service)
     })
-    and @total.value.agree_with(ledger, nights, weeks_back, :everyone)
+    and @total.value.agree_with(ledger, nights, :everyone)
     and every only: CustomerType {
       @by_customer_type.get(only.name) is some(totals)
-        and totals.agree_with(ledger, nights, weeks_back, :only(only))
+        and totals.agree_with(ledger, nights, :only(only))
     }
 }
 
@@ -134,7 +138,7 @@ spec fn are_sales_of(
 }
 
 spec fn Standing.agrees_with(self, ledger: Ledger, asked: Question, customers: Customers) -> Bool {
-  back = 7 * asked.weeks_back
+  back = ledger.days_back(asked)
   @night == asked.night
     and are_sales_of(ledger, @now, asked.night, asked.as_of, customers)
     and are_sales_of(ledger, @last_year, asked.night - back, asked.as_of - back, customers)
@@ -145,6 +149,7 @@ spec fn Prospect.agrees_with(self, ledger: Ledger, asked: Question) -> Bool {
   @rooms_in_service == ledger.rooms_in_service(asked.night)
     and @everyone.agrees_with(ledger, asked, :everyone)
     and (every only: CustomerType { @by_type[Int(only)].agrees_with(ledger, asked, :only(only)) })
+    and @last_year_night == ledger.last_year(asked.night, asked.weeks_back)
     and pace.are_similar(@similar_nights, ledger, asked)
     and (@forecast is none) == (@similar_nights.size < 4)
     and if @forecast is some(made) { pace.is_forecast(made.usual_gain, made.rooms, ledger, asked) }
@@ -154,19 +159,15 @@ spec fn all_agree(
   standings: [Standing],
   ledger: Ledger,
   nights: [Question],
-  weeks_back: Int,
   customers: Customers,
 ) -> Bool {
-  standings.size == nights.size and every i, asked in nights {
-    asked.weeks_back == weeks_back and standings[i].agrees_with(ledger, asked, customers)
-  }
+  standings.size == nights.size
+    and every i, asked in nights { standings[i].agrees_with(ledger, asked, customers) }
 }
 
 // Whether it has those nights, in order, as the ledger gives them.
 pub spec fn Outlook.agrees_with(self, ledger: Ledger, nights: [Question]) -> Bool {
   @prospects.size == nights.size and every i, asked in nights {
-    asked.as_of == @as_of
-      and asked.weeks_back == @weeks_back
-      and @prospects[i].agrees_with(ledger, asked)
+    asked.as_of == @as_of and @prospects[i].agrees_with(ledger, asked)
   }
 }

@@ -3,34 +3,84 @@
 part proofs/pace
 
 import json { Json }
+import ./almanac { Almanac }
 import ./books { Books, Span, night_counts_stays }
 import ./calendar { Day }
 import ./ledger { Ledger, Question, has_rank, median, ranked }
 import ./nights { Customers }
 
-// ## Similar nights
+// ## Last year's night
 
-// How far back last year's night is. Whole weeks keep the weekday, and the range can follow Easter.
+// How far back last year's season is. Whole weeks keep the weekday, and the range can follow
+// Easter.
 pub type WeeksBack = Int where 46 <= it <= 58
 
-pub fn last_year(day: Day, weeks_back: WeeksBack) -> Day { day - 7 * weeks_back }
+fn year_ago(night: Day, weeks_back: WeeksBack) -> Day { night - 7 * weeks_back }
 
-const enough_nights = 4
-const season_weeks = 3  // On each side of last year's night.
-const recent_weeks = 8
+const season_weeks = 3  // On each side of a year ago.
 
-// The nights that have to be in the books, to judge those in `ahead`.
-pub fn spans_needed(ahead: Span, as_of: Day, weeks_back: WeeksBack) -> List<Span> {
-  season = Span {
-    first: last_year(ahead.first, weeks_back) - 7 * season_weeks,
-    last: last_year(ahead.last, weeks_back) + 7 * season_weeks,
+// A holiday's match from last year is within this many days of 52 weeks earlier.
+const holiday_drift = 42
+
+// The nights are in order, so a tie goes to the earlier.
+fn nearest(target: Day, nights: [Day]) -> Day? { nights.min_by(night => (night - target).abs()) }
+
+// The same night of last year's holiday, or else the ordinary night that's nearest to a year ago.
+pub fn last_year(almanac: Almanac, night: Day, weeks_back: WeeksBack) -> Day {
+  claim every ledger: Ledger {
+    if almanac.is_from(ledger) { result == ledger.last_year(night, weeks_back) }
   }
 
-  [ahead, season, Span { first: as_of - 7 * recent_weeks, last: as_of - 1 }]
+  expected = year_ago(night, 52)
+  around = List.filled_by(2 * holiday_drift + 1, i => Day(expected - holiday_drift + i))
+  matches = around.filter(past => almanac.is_match(past, night))
+  if nearest(expected, matches) is some(found) { return found }
+
+  middle = year_ago(night, weeks_back)
+  season = List.filled_by(2 * season_weeks + 1, i => Day(middle + 7 * (i - season_weeks)))
+  nearest(middle, season.filter(past => almanac.is_ordinary(past))) else middle
+}
+
+// ## Similar nights
+
+const enough_nights = 4
+const recent_weeks = 8
+
+// The nights that have to be in the books, to judge those in `ahead`. The books that it's given
+// needn't have any yet.
+pub fn spans_needed(books: Books, ahead: Span, weeks_back: WeeksBack) -> List<Span> {
+  season = Span {
+    first: year_ago(ahead.first, weeks_back) - 7 * season_weeks,
+    last: year_ago(ahead.last, weeks_back) + 7 * season_weeks,
+  }
+
+  var for_holidays = List<Day>()
+  for night in ahead.first..=ahead.last {
+    for_holidays.push(last_year(books.almanac, night, weeks_back))
+  }
+
+  recent = Span { first: books.as_of - 7 * recent_weeks, last: books.as_of - 1 }
+  with_nights([ahead, season, recent], for_holidays)
+}
+
+// Adds a span for each run of those nights that isn't in one already.
+fn with_nights(spans: [Span], nights: [Day]) -> List<Span> {
+  var runs = List<Span>()
+  for night in nights.sorted() {
+    if spans.any(span => span.first <= night <= span.last) { continue }
+
+    if runs.last() is some(run) and night <= run.last + 1 {
+      runs[runs.size - 1] = Span { first: run.first, last: night }
+    } else {
+      runs.push(Span { first: night, last: night })
+    }
+  }
+
+  spans + runs
 }
 
 // The day on which `past` had the lead time that `night` has now.
-fn at_same_lead(books: Books, night: Day, past: Day) -> Day { past - (night - books.as_of) }
+pub fn at_same_lead(books: Books, night: Day, past: Day) -> Day { past - (night - books.as_of) }
 
 // Of `count` nights a week apart, returns those that can show how `night` may go.
 fn weekly(books: Books, night: Day, first: Day, count: Size) -> List<Day> {
@@ -80,7 +130,7 @@ pub fn similar_nights(books: Books, night: Day, weeks_back: WeeksBack) -> List<D
     lists_the_similar(result, ledger, Question { night, as_of: books.as_of, weeks_back })
   }
 
-  season_starts = last_year(night, weeks_back) - 7 * season_weeks
+  season_starts = year_ago(night, weeks_back) - 7 * season_weeks
   season = weekly(books, night, season_starts, 2 * season_weeks + 1)
   if season.size >= enough_nights { return season }
 

@@ -1,14 +1,20 @@
+import ./almanac { Holiday }
 import ./books { Records }
 import ./history { CustomerType, Terms, Version }
 import ./nights { Outage }
 
 const today = 1000
-const holiday = 1040
-const year_ago = holiday - 364
-const season: List<Day> = List.filled_by(7, week => year_ago - 21 + 7 * week)
+const coming = 1040
+const a_year_ago = coming - 364
+const season: List<Day> = List.filled_by(7, week => a_year_ago - 21 + 7 * week)
 
 // A hotel of 20 rooms.
-type Hotel { records_from: Day = 0, versions: List<Version> = [], outages: List<Outage> = [] }
+type Hotel {
+  records_from: Day = 0,
+  versions: List<Version> = [],
+  outages: List<Outage> = [],
+  holidays: List<Holiday> = [],
+}
 
 fn Hotel.sell(
   edit self,
@@ -26,14 +32,21 @@ fn Hotel.close(edit self, rooms: Int, night: Day) {
   @outages.push(Outage { first_night: night, back_on: night + 1, rooms })
 }
 
-fn Hotel.books(self, night: Day = holiday) -> Books {
-  spans = spans_needed(Span { first: night, last: night }, today, 52)
+fn Hotel.celebrate(edit self, name: Str, first: Day, nights: Int = 1) {
+  @holidays.push(Holiday { name, first, last: first + nights - 1 })
+}
+
+fn Hotel.almanac(self) -> Almanac { Almanac { holidays: @holidays.sorted_by(one => one.first) } }
+
+fn Hotel.books(self, night: Day = coming) -> Books {
+  empty = Books(today, @records_from, 20, @almanac(), [])
+  spans = spans_needed(empty, Span { first: night, last: night }, 52)
   records = spans.map(span => Records { span, versions: @versions, outages: @outages })
-  Books(today, @records_from, 20, records)
+  Books(today, @records_from, 20, @almanac(), records)
 }
 
 fn Hotel.pace(self, customers: Customers = :everyone) -> Pace {
-  judge(@books(), holiday, 52, customers).pace
+  judge(@books(), coming, 52, customers).pace
 }
 
 // Last season's nights had `early` rooms sold at 40 days, and `late` more came the day after.
@@ -51,10 +64,39 @@ expect usual([9, 1, 200, 3, 4]) == 4
 expect usual([9, 1, 200, 4]) == 6
 expect usual([-1, -1, 0, 0]) == -1
 
+test "last year's night is the match nearest to 364 days earlier, from 322 to 406" {
+  for (days_back, expected) in [
+    ([407, 322], 322),
+    ([406, 321], 406),
+    ([406, 322], 406),
+    ([370, 359], 359),
+    ([407, 321], 7 * 46),
+  ] {
+    var hotel = Hotel { records_from: today }  // So none of them is usable.
+    hotel.celebrate("Fair", coming)
+    for days in days_back { hotel.celebrate("Fair", coming - days) }
+    expect last_year(hotel.almanac(), coming, 46) == coming - expected
+  }
+}
+
+test "otherwise it moves off a holiday, by up to three weeks" {
+  for (first, nights, moves) in [(1, 6, 0), (0, 1, -7), (-7, 8, 7), (-21, 36, 21), (-21, 43, 0)] {
+    var hotel = Hotel {}
+    for night in first..first + nights { hotel.celebrate("Feast", a_year_ago + night) }
+    if each(false, true) { hotel.celebrate("Fair", coming) }
+    expect last_year(hotel.almanac(), coming, 52) == a_year_ago + moves
+  }
+}
+
+test "other nights are loaded once each, in runs" {
+  spans = with_nights([Span { first: 5, last: 6 }], [9, 3, 4, 5, 7, 3, 10, 6])
+  expect spans.map(span => (span.first, span.last)) == [(5, 6), (3, 4), (7, 7), (9, 10)]
+}
+
 test "similar nights are last season's, or else the latest of the weekday" {
-  expect similar_nights(Hotel {}.books(), holiday, 52) == season
-  expect similar_nights(Hotel { records_from: year_ago - 40 }.books(), holiday, 52) == season[3..]
-  expect similar_nights(Hotel { records_from: year_ago - 39 }.books(), holiday, 52)
+  expect similar_nights(Hotel {}.books(), coming, 52) == season
+  expect similar_nights(Hotel { records_from: a_year_ago - 40 }.books(), coming, 52) == season[3..]
+  expect similar_nights(Hotel { records_from: a_year_ago - 39 }.books(), coming, 52)
     == [949, 956, 963, 970, 977, 984, 991, 998]
 }
 
@@ -71,7 +113,7 @@ test "a night on which the hotel was closed isn't similar" {
   var hotel = Hotel {}
   hotel.close(20, season[0])
   hotel.close(19, season[1])
-  expect similar_nights(hotel.books(), holiday, 52) == season[1..]
+  expect similar_nights(hotel.books(), coming, 52) == season[1..]
 }
 
 test "an empty night is lagging against four past nights, but not against three" {
@@ -80,7 +122,7 @@ test "an empty night is lagging against four past nights, but not against three"
   expect hotel.pace() == :lagging
 
   hotel.records_from += 1
-  expect hotel.pace() == :unknown and forecast(hotel.books(), holiday, 52) is none
+  expect hotel.pace() == :unknown and forecast(hotel.books(), coming, 52) is none
 }
 
 test "lagging takes over a fifth, and two rooms" {
@@ -91,18 +133,18 @@ test "lagging takes over a fifth, and two rooms" {
     (2, 0, Pace.lagging),
   ] {
     var hotel = with_season(usually, 5)
-    hotel.sell(now, holiday, 40)
+    hotel.sell(now, coming, 40)
     expect hotel.pace() == pace
   }
 }
 
 test "one customer type can lag, until the others have filled the hotel" {
   var hotel = with_season(10, 0)
-  hotel.sell(10, holiday, 50, customer_type: :group)
+  hotel.sell(10, coming, 50, customer_type: :group)
   expect hotel.pace() == :on_pace and hotel.pace(:only(:group)) == :on_pace
   expect hotel.pace(:only(:leisure)) == :lagging
 
-  hotel.close(10, holiday)
+  hotel.close(10, coming)
   expect hotel.pace(:only(:leisure)) == :on_pace
 }
 
@@ -119,16 +161,16 @@ test "a customer type is only lagging below its own rooms on every similar night
 test "a forecast adds the usual gain, up to the rooms in service" {
   var hotel = with_season(10, 5)
   hotel.sell(5, season[2], 1)  // One busy night changes nothing.
-  hotel.sell(8, holiday, 40)
-  expect forecast(hotel.books(), holiday, 52) == Forecast { usual_gain: 5, rooms: 13 }
+  hotel.sell(8, coming, 40)
+  expect forecast(hotel.books(), coming, 52) == Forecast { usual_gain: 5, rooms: 13 }
 
-  hotel.close(9, holiday)
-  expect forecast(hotel.books(), holiday, 52) == Forecast { usual_gain: 5, rooms: 11 }
+  hotel.close(9, coming)
+  expect forecast(hotel.books(), coming, 52) == Forecast { usual_gain: 5, rooms: 11 }
 }
 
 test "no-shows that were canceled the next morning are a loss" {
   var hotel = Hotel {}
   for night in season { hotel.sell(3, night, 60, canceled_on: night + 1) }
-  hotel.sell(2, holiday, 40)
-  expect forecast(hotel.books(), holiday, 52) == Forecast { usual_gain: -3, rooms: 0 }
+  hotel.sell(2, coming, 40)
+  expect forecast(hotel.books(), coming, 52) == Forecast { usual_gain: -3, rooms: 0 }
 }

@@ -14,12 +14,14 @@ pub data Booking { check_in: Int, check_out: Int, kind: Text, cents: Int }
 // What a stay became on a day. A canceled one is none.
 pub data Event { day: Int, booking: Booking? }
 pub data Repair { first_night: Int, back_on: Int, rooms: Int }
+pub data Feast { name: Text, nights: List<Int> }
 
 pub data Model {
   rooms: Int,
   records_from: Int,
   stays: List<List<Event>> = [],
   repairs: List<Repair> = [],
+  feasts: List<Feast> = [],
 }
 
 pub data Query { as_of: Int, from: Int, nights: Size, weeks_back: Int }
@@ -40,6 +42,32 @@ fn Model.sold(self, night: Int, day: Int, kind: Str = "") -> Int { @rates(night,
 fn Model.in_service(self, night: Int) -> Int {
   out = @repairs.filter(repair => repair.first_night <= night < repair.back_on)
   @rooms - out.sum(repair => repair.rooms)
+}
+
+fn Model.feast(self, night: Int) -> Feast? { @feasts.first_where(feast => feast.nights.has(night)) }
+
+// Oldest first.
+fn Model.matches(self, night: Int) -> List<Int> {
+  own = @feast(night) else return []
+  position = own.nights.count(other => other < night)
+  before = @feasts.filter(feast => feast.name == own.name and feast.nights[0] < own.nights[0])
+  before.filter_map(feast => feast.nights.get(position)).sorted()
+}
+
+fn Model.last_year(self, night: Int, weeks_back: Int) -> Int {
+  matches = @matches(night)
+  for off in 0..=42 {
+    for past in [night - 364 - off, night - 364 + off] {
+      if matches.has(past) { return past }
+    }
+  }
+
+  for weeks in [0, -1, 1, -2, 2, -3, 3] {
+    past = night - 7 * weeks_back + 7 * weeks
+    if @feast(past) is none { return past }
+  }
+
+  night - 7 * weeks_back
 }
 
 fn Model.similar(self, night: Int, query: Query) -> List<Int> {
@@ -98,33 +126,41 @@ fn percent(part: Int, whole: Int) -> Text {
 
 // ## The reports
 
-fn Model.is_known(self, nights: [Int], day: Int) -> Bool {
-  @records_from <= day <= 0 and nights.all(night => night >= @records_from)
+// A night, as it stood at the end of a day.
+data Look { night: Int, day: Int }
+
+fn Model.is_known(self, looks: [Look]) -> Bool {
+  looks.all(look => @records_from <= look.day <= 0 and look.night >= @records_from)
 }
 
-fn Model.sales(self, nights: [Int], day: Int, kind: Str) -> List<Text> {
-  if not @is_known(nights, day) {
+fn Model.sales(self, looks: [Look], kind: Str) -> List<Text> {
+  if not @is_known(looks) {
     return ["rooms_sold", "occupancy", "revenue", "average_rate"].map(name => member(name, "null"))
   }
 
-  rates = nights.flat_map(night => @rates(night, day, kind))
+  rates = looks.flat_map(look => @rates(look.night, look.day, kind))
   average = if rates.is_empty() { Text("null") } else { money(rounded(rates.sum(), rates.size)) }
   [
     member("rooms_sold", "{rates.size}"),
-    member("occupancy", percent(rates.size, nights.sum(night => @in_service(night)))),
+    member("occupancy", percent(rates.size, looks.sum(look => @in_service(look.night)))),
     member("revenue", money(rates.sum())),
     member("average_rate", average),
   ]
 }
 
-fn Model.sales_or_null(self, nights: [Int], day: Int, kind: Str) -> Text {
-  if @is_known(nights, day) { object(@sales(nights, day, kind)) } else { "null" }
+fn Model.sales_or_null(self, looks: [Look], kind: Str) -> Text {
+  if @is_known(looks) { object(@sales(looks, kind)) } else { "null" }
+}
+
+fn Model.look_back(self, night: Int, query: Query) -> Look {
+  past = @last_year(night, query.weeks_back)
+  Look { night: past, day: past - (night - query.as_of) }
 }
 
 fn Model.both_years(self, nights: [Int], query: Query, kind: Str) -> List<Text> {
-  back = 7 * query.weeks_back
-  last_year = @sales_or_null(nights.map(night => night - back), query.as_of - back, kind)
-  @sales(nights, query.as_of, kind) + [member("last_year", last_year)]
+  last_year = @sales_or_null(nights.map(night => @look_back(night, query)), kind)
+  @sales(nights.map(night => Look { night, day: query.as_of }), kind)
+    + [member("last_year", last_year)]
 }
 
 fn Model.forecast(self, nights: [Int], query: Query) -> Text {
@@ -161,7 +197,7 @@ pub fn Model.night(self, night: Int, query: Query) -> Text {
     member("rooms_in_service", "{@in_service(night)}"),
     @figures(night, query, "").join(","),
     member("forecast", @forecast([night], query)),
-    member("last_year_night", quoted(date(night - 7 * query.weeks_back))),
+    member("last_year_night", quoted(date(@last_year(night, query.weeks_back)))),
     member("similar_nights", dates(@similar(night, query))),
     by_kind(kind => @figures(night, query, kind)),
   ])
@@ -194,18 +230,18 @@ pub fn Model.overview(self, hotel: Str, query: Query) -> Text {
 
 // One night at each lead time, as of day 0.
 pub fn Model.curve(self, night: Int, weeks_back: Int, max_lead: Size, kind: Str) -> Text {
-  last_year = night - 7 * weeks_back
+  last_year = @last_year(night, weeks_back)
   leads = List.filled_by(max_lead + 1, lead => object([
     member("lead_days", "{lead}"),
-    member("this_year", @sales_or_null([night], night - lead, kind)),
-    member("last_year", @sales_or_null([last_year], last_year - lead, kind)),
+    member("this_year", @sales_or_null([Look { night, day: night - lead }], kind)),
+    member("last_year", @sales_or_null([Look { night: last_year, day: last_year - lead }], kind)),
   ]))
 
   object([
     member("night", quoted(date(night))),
     member("last_year_night", quoted(date(last_year))),
     member("as_of", quoted(date(0))),
-    member("latest", @sales_or_null([night], 0, kind)),
+    member("latest", @sales_or_null([Look { night, day: 0 }], kind)),
     member("leads", list(leads)),
   ])
 }

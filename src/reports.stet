@@ -8,10 +8,12 @@ import server/http { SignedIn }
 import server/owned
 import server/verbs { Verbs }
 import ./access { Manager }
+import ./almanac { Almanac }
 import ./books { Books, Records, Span }
 import ./calendar { Date, Day, date_of }
 import ./curve { Curve }
 import ./history { CustomerType }
+import ./holidays
 import ./hotels { Hotel }
 import ./ledger { Ledger }
 import ./nights { Customers }
@@ -43,20 +45,21 @@ fn load(manager: Manager, edit tx: Tx, spans: [Span]) -> List<Records> {
 }
 
 // Whether these are the rows that the database has for a hotel with that ledger.
-spec fn are_rows_of(ledger: Ledger, hotel: Hotel, records: [Records]) -> Bool {
+spec fn are_rows_of(ledger: Ledger, hotel: Hotel, almanac: Almanac, records: [Records]) -> Bool {
   details = hotel.details.value
   ledger.records_from == details.records_from.day_number()
+    and almanac.is_from(ledger)
     and books.are_all_from(ledger, details.rooms, records)
 }
 
-fn open_books(hotel: Hotel, as_of: Day, records: [Records]) -> Books {
+fn open_books(hotel: Hotel, as_of: Day, almanac: Almanac, records: [Records]) -> Books {
   claim result.as_of == as_of
   claim every ledger: Ledger {
-    if are_rows_of(ledger, hotel, records) { result.are_from(ledger) }
+    if are_rows_of(ledger, hotel, almanac, records) { result.are_from(ledger) }
   }
 
   details = hotel.details.value
-  Books(as_of, details.records_from.day_number(), details.rooms, records)
+  Books(as_of, details.records_from.day_number(), details.rooms, almanac, records)
 }
 
 // ## One night
@@ -79,14 +82,15 @@ fn NightQuery.customers(self) -> Customers {
 spec fn is_night_report(
   curve: Curve,
   hotel: Hotel,
+  almanac: Almanac,
   records: [Records],
   night: Day,
   query: NightQuery,
 ) -> Bool {
   opaque
-  last_year = night - 7 * query.weeks_back
   curve.leads.size == query.max_lead_days + 1 and every ledger: Ledger {
-    if are_rows_of(ledger, hotel, records) {
+    if are_rows_of(ledger, hotel, almanac, records) {
+      last_year = ledger.last_year(night, query.weeks_back)
       curve.agrees_with(ledger, night, last_year, curve.as_of.day_number(), query.customers())
     }
   }
@@ -94,17 +98,18 @@ spec fn is_night_report(
 
 fn night_report(
   hotel: Hotel,
+  almanac: Almanac,
   records: [Records],
   today: Day,
   night: Day,
   query: NightQuery,
 ) -> Curve {
-  claim is_night_report(result, hotel, records, night, query)
+  claim is_night_report(result, hotel, almanac, records, night, query)
   claim result.as_of.day_number() == today
 
-  last_year = pace.last_year(night, query.weeks_back)
+  last_year = pace.last_year(almanac, night, query.weeks_back)
   curve.of(
-    open_books(hotel, today, records),
+    open_books(hotel, today, almanac, records),
     night,
     last_year,
     query.max_lead_days,
@@ -115,22 +120,27 @@ fn night_report(
 fn show_night(manager: Manager, request: http.Request, night: Date, query: NightQuery) -> Curve {
   claim if succeeds {
     any hotels.find(_, _) returned found {
-      any load(_, _, _) returned rows {
-        is_night_report(result, found, rows, night.day_number(), query)
+      any holidays.load(_, _) returned recorded {
+        any load(_, _, _) returned rows {
+          is_night_report(result, found, recorded, rows, night.day_number(), query)
+        }
       }
     }
   }
 
   this_year = night.day_number()
-  last_year = pace.last_year(this_year, query.weeks_back)
-  spans = [Span { first: this_year, last: this_year }, Span { first: last_year, last: last_year }]
-  (hotel, records) =
-    db.snapshot(tx => (hotels.find(manager.member, edit tx), load(manager, edit tx, spans)))
+  (hotel, almanac, records) = db.snapshot(tx => {
+    recorded = holidays.load(manager, edit tx)
+    last_year = pace.last_year(recorded, this_year, query.weeks_back)
+    spans = [Span { first: this_year, last: this_year }, Span { first: last_year, last: last_year }]
+    (hotels.find(manager.member, edit tx), recorded, load(manager, edit tx, spans))
+  })
+
   prove any hotels.find(_, _) returned found { identical(found, hotel) }
 
   today = hotels.today(hotel)
-  report = request.compute(() => night_report(hotel, records, today, this_year, query))
-  prove is_night_report(report, hotel, records, this_year, query)
+  report = request.compute(() => night_report(hotel, almanac, records, today, this_year, query))
+  prove is_night_report(report, hotel, almanac, records, this_year, query)
   report
 }
 
@@ -153,6 +163,7 @@ data Source {
   as_of: Day,
   ahead: Span,
   weeks_back: WeeksBack,
+  almanac: Almanac,
   records: List<Records>,
 } where as_of <= ahead.first
 
@@ -183,8 +194,10 @@ fn read_source(manager: Manager, edit tx: Tx, query: PaceQuery, reached: Day?) -
   }
 
   ahead = Span { first, last: first + query.nights - 1 }
-  records = load(manager, edit tx, pace.spans_needed(ahead, as_of, query.weeks_back))
-  Source { hotel, today: own_date, as_of, ahead, weeks_back: query.weeks_back, records }
+  almanac = holidays.load(manager, edit tx)
+  spans = pace.spans_needed(open_books(hotel, as_of, almanac, []), ahead, query.weeks_back)
+  records = load(manager, edit tx, spans)
+  Source { hotel, today: own_date, as_of, ahead, weeks_back: query.weeks_back, almanac, records }
 }
 
 data Overview is Json {
@@ -206,8 +219,8 @@ spec fn Overview.is_right(self, source: Source) -> Bool {
     and @from.day_number() == source.ahead.first
     and @to.day_number() == source.ahead.last
     and every ledger: Ledger {
-      if are_rows_of(ledger, source.hotel, source.records) {
-        @summary.agrees_with(ledger, nights, source.weeks_back)
+      if are_rows_of(ledger, source.hotel, source.almanac, source.records) {
+        @summary.agrees_with(ledger, nights)
       }
     }
 }
@@ -221,7 +234,7 @@ spec fn Report.is_right(self, source: Source) -> Bool {
   opaque
   nights = questions(source.ahead, source.as_of, source.weeks_back)
   @overview.value.is_right(source) and every ledger: Ledger {
-    if are_rows_of(ledger, source.hotel, source.records) {
+    if are_rows_of(ledger, source.hotel, source.almanac, source.records) {
       @nights.size == nights.size
         and every i, asked in nights { @nights[i].agrees_with(ledger, asked) }
     }
@@ -229,7 +242,7 @@ spec fn Report.is_right(self, source: Source) -> Bool {
 }
 
 fn Source.outlook(self) -> Outlook {
-  Outlook(open_books(@hotel, @as_of, @records), @ahead, @weeks_back)
+  Outlook(open_books(@hotel, @as_of, @almanac, @records), @ahead, @weeks_back)
 }
 
 fn Source.overview(self, outlook: Outlook) -> Overview {

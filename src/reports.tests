@@ -1,8 +1,8 @@
 import keys
 import tasks
-import server/scenarios { move_clock, wait }
+import server/scenarios { Reply, move_clock, wait }
 import ./replay { date }
-import ./scenes { Inn, book, hire, open_hotel, take_out, with_server }
+import ./scenes { Inn, book, fill, hire, open_hotel, record_holiday, take_out, with_server }
 
 with scenarios, Keys, keys.KeyChecks = scenes.server_keys()
 
@@ -117,12 +117,12 @@ test "forty days out, a manager sees that half full is behind" {
 test "a night isn't lagging while one of its similar nights had sold as few" {
   with_server(() => {
     inn = open_hotel("ann", rooms: 40, records_from: "2022-01-01")
-    _ = scenes.fill(inn, "2025-03-15", 5)
+    _ = fill(inn, "2025-03-15", 5)
     for weeks in 1..=6 {
-      _ = scenes.fill(inn, scenes.days_after("2025-03-15", 7 * weeks), 20)
+      _ = fill(inn, scenes.days_after("2025-03-15", 7 * weeks), 20)
     }
 
-    stays = scenes.fill(inn, "2026-04-04", 5)
+    stays = fill(inn, "2026-04-04", 5)
 
     path = "{inn.path}/pace?as_of=2026-02-23&from=2026-04-04&nights=1"
     expect inn.owner.get(path).int_at("nights.0.usual_rooms_sold") == 20
@@ -340,5 +340,70 @@ test "an owner gets her comparison, whatever happens to one of her hotels while 
       is_in_hawaii = replies[0].text_at("{item}.hotel.time_zone") == "Pacific/Honolulu"
       expect replies[0].text_at("{item}.as_of") < if is_in_hawaii { date(-1) } else { date(0) }
     }
+  })
+}
+
+// ## Holidays
+
+// The pace report from that night, as of 2026-02-23.
+fn pace_from(inn: Inn, night: Str, rest: Str = "nights=1") -> Reply {
+  inn.owner.get("{inn.path}/pace?as_of=2026-02-23&from={night}&{rest}")
+}
+
+fn expect_fields(reply: Reply, under: Str, fields: [(Str, Str)]) {
+  for (field, expected) in fields { expect reply.json_at("{under}.{field}") == expected }
+}
+
+// Easter Saturday was 2025-04-19, and is 2026-04-04. No holidays are recorded yet.
+fn with_easter_ahead() -> Inn {
+  inn = open_hotel("ann", rooms: 40, records_from: "2022-01-01")
+  for weeks in 0..=8 {
+    night = scenes.days_after("2025-03-15", 7 * weeks)
+    _ = if night == "2025-04-19" { fill(inn, night, 30, 8) } else { fill(inn, night, 8, 12) }
+  }
+
+  _ = fill(inn, "2026-04-04", 20)
+  inn
+}
+
+fn record_easter(inn: Inn, friday: Str) {
+  expect record_holiday(inn, "Easter", friday, scenes.days_after(friday, 2)).status() == 201
+}
+
+test "Easter is compared with Easter, and an ordinary Saturday with ordinary ones" {
+  set_time_limit(2m)
+  with_server(() => {
+    inn = with_easter_ahead()
+    expect_fields(pace_from(inn, "2026-04-04"), "nights.0", [
+      ("last_year_night", `"2025-04-05"`),
+      ("usual_rooms_sold", "8"),
+      ("pace", `"on_pace"`),
+      ("forecast.rooms", "32"),
+    ])
+
+    for friday in ["2025-04-18", "2026-04-03"] { record_easter(inn, friday) }
+    expect_fields(pace_from(inn, "2026-04-04"), "nights.0", [
+      ("rooms_sold", "20"),
+      ("revenue", "2000.00"),
+      ("last_year_night", `"2025-04-19"`),
+      ("last_year.rooms_sold", "30"),
+    ])
+
+    curve = inn.owner.get("{inn.path}/nights/2026-04-04")
+    expect curve.text_at("last_year_night") == "2025-04-19"
+    expect curve.int_at("leads.40.last_year.rooms_sold") == 30
+    expect curve.int_at("leads.0.last_year.rooms_sold") == 38
+
+    weekend = pace_from(inn, "2026-04-03", "nights=3")
+    expect_fields(weekend, "summary", [("last_year.rooms_sold", "30")])
+
+    comparison = inn.owner.get("/comparison?as_of=2026-02-23&from=2026-04-03&nights=3")
+    expect comparison.json_at("items.0.summary") == weekend.json_at("summary")
+
+    ordinary = pace_from(inn, "2026-04-18")
+    expect_fields(ordinary, "nights.0", [
+      ("last_year_night", `"2025-04-12"`),
+      ("last_year.rooms_sold", "8"),
+    ])
   })
 }

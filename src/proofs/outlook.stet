@@ -36,21 +36,14 @@ proof fn same_lagging(
   standings: [Standing],
   ledger: Ledger,
   nights: [Question],
-  weeks_back: Int,
   customers: Customers,
 ) {
-  require all_agree(standings, ledger, nights, weeks_back, customers)
+  require all_agree(standings, ledger, nights, customers)
   claim standings.filter(night => night.verdict.pace is :lagging).map(night => night.night)
     == nights.filter(asked => ledger.is_lagging(asked, customers)).map(asked => asked.night)
 
   if nights.size > 0 {
-    same_lagging(
-      standings[..nights.size - 1],
-      ledger,
-      nights[..nights.size - 1],
-      weeks_back,
-      customers,
-    )
+    same_lagging(standings[..nights.size - 1], ledger, nights[..nights.size - 1], customers)
   }
 }
 
@@ -59,12 +52,12 @@ proof fn total_agrees(
   parts: [Sales?],
   ledger: Ledger,
   nights: [Question],
-  back: Int,
+  back: fn(Question) -> Int,
   customers: Customers,
 ) {
   require is_total(view, parts) and parts.size == nights.size
   require every i, asked in nights {
-    are_sales_of(ledger, parts[i], asked.night - back, asked.as_of - back, customers)
+    are_sales_of(ledger, parts[i], asked.night - back(asked), asked.as_of - back(asked), customers)
   }
 
   claim adds_up(view, ledger, nights, back, customers)
@@ -74,11 +67,13 @@ proof fn total_agrees(
   if view is not none {
     // Taking the three sums one at a time keeps the search short.
     prove known.sum(night => night.rooms_in_service)
-      == nights.sum(asked => ledger.rooms_in_service(asked.night - back))
-    prove known.sum(night => night.rooms_sold)
-      == nights.sum(asked => ledger.rooms_sold(asked.night - back, asked.as_of - back, customers))
-    prove known.sum(night => night.revenue)
-      == nights.sum(asked => ledger.revenue(asked.night - back, asked.as_of - back, customers))
+      == nights.sum(asked => ledger.rooms_in_service(asked.night - back(asked)))
+    prove known.sum(night => night.rooms_sold) == nights.sum(
+      asked => ledger.rooms_sold(asked.night - back(asked), asked.as_of - back(asked), customers)
+    )
+    prove known.sum(night => night.revenue) == nights.sum(
+      asked => ledger.revenue(asked.night - back(asked), asked.as_of - back(asked), customers)
+    )
   }
 }
 
@@ -87,19 +82,25 @@ proof fn totals_agree(
   standings: [Standing],
   ledger: Ledger,
   nights: [Question],
-  weeks_back: Int,
   customers: Customers,
 ) {
-  require totals.add_up(standings) and all_agree(standings, ledger, nights, weeks_back, customers)
-  claim totals.agree_with(ledger, nights, weeks_back, customers)
+  require totals.add_up(standings) and all_agree(standings, ledger, nights, customers)
+  claim totals.agree_with(ledger, nights, customers)
 
-  same_lagging(standings, ledger, nights, weeks_back, customers)
+  same_lagging(standings, ledger, nights, customers)
 
   spec now = standings.map(night => night.now)
-  total_agrees(totals.now.value.unless_blank(), now, ledger, nights, 0, customers)
+  total_agrees(totals.now.value.unless_blank(), now, ledger, nights, _ => 0, customers)
 
   spec last_year = standings.map(night => night.last_year)
-  total_agrees(totals.last_year, last_year, ledger, nights, 7 * weeks_back, customers)
+  total_agrees(
+    totals.last_year,
+    last_year,
+    ledger,
+    nights,
+    asked => ledger.days_back(asked),
+    customers,
+  )
 }
 
 spec fn Summary.adds_up(self, nights: [Prospect]) -> Bool {
@@ -121,7 +122,7 @@ spec fn Summary.adds_up(self, nights: [Prospect]) -> Bool {
 
 proof fn summary_agrees(summary: Summary, outlook: Outlook, ledger: Ledger, nights: [Question]) {
   require summary.adds_up(outlook.prospects) and outlook.agrees_with(ledger, nights)
-  claim summary.agrees_with(ledger, nights, outlook.weeks_back)
+  claim summary.agrees_with(ledger, nights)
 
   spec prospects = outlook.prospects
   totals_agree(
@@ -129,12 +130,11 @@ proof fn summary_agrees(summary: Summary, outlook: Outlook, ledger: Ledger, nigh
     prospects.map(night => night.everyone),
     ledger,
     nights,
-    outlook.weeks_back,
     :everyone,
   )
   prove every only: CustomerType {
     if summary.by_customer_type.get(only.name) is some(totals) {
-      totals.agree_with(ledger, nights, outlook.weeks_back, :only(only))
+      totals.agree_with(ledger, nights, :only(only))
     }
   } by {
     if summary.by_customer_type.get(only.name) is some(totals) {
@@ -143,7 +143,6 @@ proof fn summary_agrees(summary: Summary, outlook: Outlook, ledger: Ledger, nigh
         prospects.map(night => night.by_type[Int(only)]),
         ledger,
         nights,
-        outlook.weeks_back,
         :only(only),
       )
     }

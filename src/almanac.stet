@@ -1,0 +1,51 @@
+// Which of a hotel's nights are holidays, and which are the same night of the same holiday.
+import ./calendar { Day }
+import ./ledger { Ledger }
+
+pub data Holiday { name: Text, first: Day, last: Day } where first <= last
+
+// All of a hotel's holidays, in date order.
+pub data Almanac { holidays: List<Holiday> }
+  where every i in 1..holidays.size { holidays[i - 1].last < holidays[i].first }
+
+// What the proofs take on trust of the database.
+pub spec fn Almanac.is_from(self, ledger: Ledger) -> Bool { @holidays == ledger.holidays }
+
+pub fn Almanac.holiday_on(self, night: Day) -> read Holiday? {
+  claim every ledger: Ledger {
+    if @is_from(ledger) { result == ledger.holiday_on(night) }
+  }
+
+  next = try @holidays.get(@holidays.partition_point(holiday => holiday.last < night))
+  if next.first <= night { next } else { none }
+}
+
+pub fn Almanac.is_ordinary(self, night: Day) -> Bool {
+  claim every ledger: Ledger {
+    if @is_from(ledger) { result == ledger.is_ordinary(night) }
+  }
+
+  @holiday_on(night) is none
+}
+
+// The night of `earlier` that's in the same position as `night` is in this holiday.
+fn Holiday.match_in(self, earlier: Holiday, night: Day) -> Day? {
+  require @first <= night <= @last
+
+  past = earlier.first + (night - @first)
+  if earlier.first < @first and past <= earlier.last and earlier.name == @name {
+    past
+  } else {
+    none
+  }
+}
+
+pub fn Almanac.is_match(self, past: Day, night: Day) -> Bool {
+  claim every ledger: Ledger {
+    if @is_from(ledger) { result == ledger.is_match(past, night) }
+  }
+
+  holiday = @holiday_on(night) else return false
+  earlier = @holiday_on(past) else return false
+  holiday.match_in(earlier, night) == past
+}

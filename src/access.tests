@@ -119,8 +119,10 @@ test "an owner's reports don't depend on another hotel, even one where she's a c
     reports = ["{ann.path}/pace?nights=2", "{ann.path}/nights/2027-03-01", "/comparison?nights=2"]
     before = reports.map(path => ann.owner.get(path))
 
-    // Bo sells tonight and last year's night, and moves to where it's still February.
+    // Bo sells tonight and last year's night, makes both holidays, and moves to where it's still
+    // February.
     _ = do_business(bo)
+    _ = scenes.record_holiday(bo, "Fair", "2026-02-20", "2026-03-10")
     _ = scenes.book(bo, "B", "2026-02-01", "2027-02-28", "2026-01-01")
     expect bo.owner.patch(bo.path, `{"time_zone":"Pacific/Honolulu"}`).status() == 200
     for i, path in reports {

@@ -1,15 +1,23 @@
 // Which of a hotel's nights are holidays, and which are the same night of the same holiday.
 import ./calendar { Day }
 import ./ledger { Ledger }
+import ./nights { Outage }
 
 pub data Holiday { name: Text, first: Day, last: Day } where first <= last
 
-// All of a hotel's holidays, in date order.
-pub data Almanac { holidays: List<Holiday> }
+// All of a hotel's holidays, in date order, and the outages that have a night in one. Those show
+// which past holidays it was open for, so that a report only has to load the stays of a few.
+pub data Almanac { holidays: List<Holiday>, outages: List<Outage> = [] }
   where every i in 1..holidays.size { holidays[i - 1].last < holidays[i].first }
 
 // What the proofs take on trust of the database.
-pub spec fn Almanac.is_from(self, ledger: Ledger) -> Bool { @holidays == ledger.holidays }
+pub spec fn Almanac.is_from(self, ledger: Ledger) -> Bool {
+  @holidays == ledger.holidays and is_permutation(@outages, ledger.outages.filter(outage => {
+    any holiday in @holidays {
+      outage.back_on > holiday.first and outage.first_night <= holiday.last
+    }
+  }))
+}
 
 pub fn Almanac.holiday_on(self, night: Day) -> read Holiday? {
   claim every ledger: Ledger {
@@ -29,7 +37,7 @@ pub fn Almanac.is_ordinary(self, night: Day) -> Bool {
 }
 
 // The night of `earlier` that's in the same position as `night` is in this holiday.
-fn Holiday.match_in(self, earlier: Holiday, night: Day) -> Day? {
+pub fn Holiday.match_in(self, earlier: Holiday, night: Day) -> Day? {
   require @first <= night <= @last
 
   past = earlier.first + (night - @first)

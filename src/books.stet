@@ -33,6 +33,7 @@ pub type Books {
   pub readonly as_of: Day,
   pub readonly records_from: Day,
   pub readonly almanac: Almanac,
+  rooms: Int,
   nights: Map<Day, Night>,
 }
 
@@ -47,6 +48,7 @@ spec fn are_nights_of(ledger: Ledger, by_day: Map<Day, Night>) -> Bool {
 
 pub spec fn Books.are_from(self, ledger: Ledger) -> Bool {
   @records_from == ledger.records_from
+    and @rooms == ledger.rooms
     and @almanac.is_from(ledger)
     and are_nights_of(ledger, @nights)
 }
@@ -76,7 +78,7 @@ pub fn Books.new(
   var by_day = Map<Day, Night>()
   for part in records { part.add_nights(rooms, edit by_day) }
 
-  Books { as_of, records_from, almanac, nights: by_day }
+  Books { as_of, records_from, almanac, rooms, nights: by_day }
 }
 
 fn Records.add_nights(self, rooms: Int, edit by_day: Map<Day, Night>) {
@@ -106,6 +108,17 @@ pub fn Books.night(self, night: Day) -> read Night {
   }
 
   @nights.get(night) else panic("a report loads each night that it reads")
+}
+
+// The night needn't have been loaded.
+pub fn Books.is_open_for_holiday(self, night: Day) -> Bool {
+  claim every ledger: Ledger {
+    if @are_from(ledger) and not ledger.is_ordinary(night) {
+      result == (ledger.rooms_in_service(night) > 0)
+    }
+  }
+
+  nights.rooms_out(@almanac.outages, night) < @rooms
 }
 
 // Before the records begin, a count of 0 wouldn't mean that nothing had been booked.

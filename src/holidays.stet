@@ -12,6 +12,7 @@ import ./access { Holidays, Manager }
 import ./almanac { Almanac }
 import ./calendar { Date }
 import ./hotels { Paging }
+import ./outages
 
 pub fn add_routes(edit router: http.Router<Text>) {
   router.change("POST /hotels/:hotel/holidays", add_holiday)
@@ -79,5 +80,6 @@ pub fn load(manager: Manager, edit tx: Tx) -> Almanac {
       first: row.first_night.day_number(),
       last: row.last_night.day_number(),
     }),
+    outages: outages.on_holidays(manager, edit tx),
   }
 }

@@ -119,18 +119,17 @@ pub spec fn Ledger.days_back(self, asked: Question) -> Int {
   asked.night - @last_year(asked.night, asked.weeks_back)
 }
 
-// A past night of the same weekday, when the hotel was open, whose records reach back to the same
-// lead time.
-pub spec fn Ledger.is_comparable(self, past: Int, night: Int, as_of: Int) -> Bool {
-  past < as_of
-    and (night - past) % 7 == 0
-    and past - (night - as_of) >= @records_from
-    and @rooms_in_service(past) > 0
+// A past night when the hotel was open, whose records reach back to the same lead time.
+pub spec fn Ledger.is_usable(self, past: Int, night: Int, as_of: Int) -> Bool {
+  past < as_of and past - (night - as_of) >= @records_from and @rooms_in_service(past) > 0
 }
 
-// Those within three weeks of `weeks_back` ago, if there are four, or else of the last eight
-// weeks.
-pub spec fn Ledger.is_similar(self, past: Int, asked: Question) -> Bool {
+pub spec fn Ledger.is_comparable(self, past: Int, night: Int, as_of: Int) -> Bool {
+  @is_usable(past, night, as_of) and (night - past) % 7 == 0 and @is_ordinary(past)
+}
+
+// Those within three weeks of `weeks_back` ago, if there are four, or else of the last eight weeks.
+pub spec fn Ledger.is_ordinary_peer(self, past: Int, asked: Question) -> Bool {
   year_ago = asked.night - 7 * asked.weeks_back
   in_season =
     range_list(-3, 4).count(weeks => @is_comparable(year_ago + 7 * weeks, asked.night, asked.as_of))
@@ -142,8 +141,21 @@ pub spec fn Ledger.is_similar(self, past: Int, asked: Question) -> Bool {
     }
 }
 
+// The similar nights that it has if it's ordinary.
+pub spec fn Ledger.ordinary_peers(self, asked: Question) -> [Int] {
+  range_list(@records_from, asked.as_of).filter(past => @is_ordinary_peer(past, asked))
+}
+
+// The latest eight usable matches. An ordinary night has none.
+pub spec fn Ledger.earlier(self, night: Int, as_of: Int) -> [Int] {
+  range_list(@records_from, as_of)
+    .filter(past => @is_match(past, night) and @is_usable(past, night, as_of))
+    .last_items(8)
+}
+
 pub spec fn Ledger.similar_nights(self, asked: Question) -> [Int] {
-  range_list(@records_from, asked.as_of).filter(past => @is_similar(past, asked))
+  if @is_ordinary(asked.night) { return @ordinary_peers(asked) }
+  @earlier(asked.night, asked.as_of).filter(past => (asked.night - past) % 7 == 0)
 }
 
 // What each similar night had sold at the same lead time.

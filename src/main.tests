@@ -155,15 +155,22 @@ test "reports agree with a replay of what the clerks sent" {
 
   // The records cover all of last year's season, part of it, and none of it.
   records_from = each(-500, -366, -45)
-  has_holidays = each(false, true)
+
+  // Holidays leave fewer nights to be judged, so that hotel is larger, and has more room to lag.
+  (has_holidays, size) = each((false, 12), (true, 24))
   with_server(() => {
     ann = scenes.new_account("ann")
     var rng = random.new(u64(-records_from)), mistakes = random.new(u64(1 - records_from))
-    var inn = open_twin(ann, "inn", 12, records_from), lodge = open_twin(ann, "lodge", 3, -400)
+    var inn = open_twin(ann, "inn", size, records_from), lodge = open_twin(ann, "lodge", 3, -400)
     for _ in 0..300 { inn.add_stay(edit rng, edit mistakes) }
     for _ in 0..50 { lodge.add_stay(edit rng, edit mistakes) }
 
-    for (first_night, back_on, rooms) in [(-360, -357, 12), (-10, -8, 12), (-1, 4, 3), (3, 30, 2)] {
+    for (first_night, back_on, rooms) in [
+      (-360, -357, size),
+      (-10, -8, size),
+      (-1, 4, 3),
+      (3, 30, 2),
+    ] {
       inn.repair(first_night, back_on, rooms)
     }
 

@@ -64,7 +64,7 @@ pub fn spread(
   nights
 }
 
-fn rooms_out(outages: [Outage], night: Day) -> Int {
+pub fn rooms_out(outages: [Outage], night: Day) -> Int {
   outages.sum(outage => if outage.first_night <= night < outage.back_on { outage.rooms } else { 0 })
 }
 

@@ -9,7 +9,7 @@ import server/http { Created }
 import server/row
 import server/row_ids { Id }
 import server/verbs { Verbs }
-import ./access { Member, Outages }
+import ./access { Manager, Member, Outages }
 import ./books { Span }
 import ./calendar { Date, date_of }
 import ./hotels { Paging, RoomCount }
@@ -74,9 +74,25 @@ pub fn during(member: Member, edit tx: Tx, span: Span) -> List<nights.Outage> {
     where back_on > {date_of(span.first)} and first_night <= {date_of(span.last)}
     """)
 
-  rows.map(row => nights.Outage {
-    first_night: row.first_night.day_number(),
-    back_on: row.back_on.day_number(),
-    rooms: row.rooms,
-  })
+  rows.map(row => row.in_days())
+}
+
+// Returns the outages that have a night in one of the hotel's holidays.
+pub fn on_holidays(manager: Manager, edit tx: Tx) -> List<nights.Outage> {
+  rows = tx.all<Details>("""
+    select * from {manager.member.outages()}
+    where exists (
+      select 1 from {manager.holidays()}
+      where outage.back_on > holiday.first_night and outage.first_night <= holiday.last_night)
+    """)
+
+  rows.map(row => row.in_days())
+}
+
+fn Details.in_days(self) -> nights.Outage {
+  nights.Outage {
+    first_night: @first_night.day_number(),
+    back_on: @back_on.day_number(),
+    rooms: @rooms,
+  }
 }

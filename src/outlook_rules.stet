@@ -41,7 +41,7 @@ pub spec fn NightView.agrees_with(self, ledger: Ledger, asked: Question) -> Bool
     }
 }
 
-// Rules 3 and 4 of NOTES.md, as a manager could check them from the report alone.
+// Rules 3, 4 and 10 of NOTES.md, as a manager could check them from the report and the holidays.
 pub proof fn night_does_no_harm(
   view: NightView,
   ledger: Ledger,
@@ -60,6 +60,11 @@ pub proof fn night_does_no_harm(
     similar.size >= 4
       and view.total.value.now.value.rooms_sold is some(sold)
       and sold < view.rooms_in_service
+  }
+
+  // It's only judged against nights of a holiday with its name, or like itself, of none.
+  claim every past in similar {
+    ledger.holiday_on(past)?.name == ledger.holiday_on(night)?.name
   }
 
   claim if view.forecast is some(made) { 0 <= made.rooms <= max(view.rooms_in_service, 0) }

@@ -45,6 +45,7 @@ pub fn last_year(almanac: Almanac, night: Day, weeks_back: WeeksBack) -> Day {
 
 const enough_nights = 4
 const recent_weeks = 8
+const latest_matches = 8
 
 // The nights that have to be in the books, to judge those in `ahead`. The books that it's given
 // needn't have any yet.
@@ -57,6 +58,7 @@ pub fn spans_needed(books: Books, ahead: Span, weeks_back: WeeksBack) -> List<Sp
   var for_holidays = List<Day>()
   for night in ahead.first..=ahead.last {
     for_holidays.push(last_year(books.almanac, night, weeks_back))
+    for_holidays.append(earlier_nights(books, night))
   }
 
   recent = Span { first: books.as_of - 7 * recent_weeks, last: books.as_of - 1 }
@@ -82,7 +84,12 @@ fn with_nights(spans: [Span], nights: [Day]) -> List<Span> {
 // The day on which `past` had the lead time that `night` has now.
 pub fn at_same_lead(books: Books, night: Day, past: Day) -> Day { past - (night - books.as_of) }
 
-// Of `count` nights a week apart, returns those that can show how `night` may go.
+// Whether `past` is over, and the records reach back to when it had the lead time of `night`.
+fn is_on_record(books: Books, night: Day, past: Day) -> Bool {
+  past < books.as_of and books.knows(at_same_lead(books, night, past))
+}
+
+// Of `count` nights a week apart, returns the ordinary ones that can show how `night` may go.
 fn weekly(books: Books, night: Day, first: Day, count: Size) -> List<Day> {
   require (night - first) % 7 == 0
   claim every ledger: Ledger {
@@ -103,18 +110,16 @@ fn weekly(books: Books, night: Day, first: Day, count: Size) -> List<Day> {
 
   candidates = List.filled_by(count, week => Day(first + 7 * week))
   candidates.filter(past => {
-    past < books.as_of
-      and books.knows(at_same_lead(books, night, past))
+    is_on_record(books, night, past)
+      and books.almanac.is_ordinary(past)
       and books.night(past).rooms_in_service > 0
   })
 }
 
-pub spec fn are_similar(nights: [Day], ledger: Ledger, asked: Question) -> Bool {
-  nights.map(night => Int(night)) == ledger.similar_nights(asked)
-}
+pub spec fn numbers(nights: [Day]) -> [Int] { nights.map(night => Int(night)) }
 
 // Those of the same season last year, or the latest ones if the season has too few.
-pub fn similar_nights(books: Books, night: Day, weeks_back: WeeksBack) -> List<Day> {
+fn ordinary_peers(books: Books, night: Day, weeks_back: WeeksBack) -> List<Day> {
   claim every past in result { past < books.as_of and (night - past) % 7 == 0 }
   claim every i in 1..result.size { result[i - 1] < result[i] }
   claim every past in result {
@@ -124,10 +129,10 @@ pub fn similar_nights(books: Books, night: Day, weeks_back: WeeksBack) -> List<D
   // None is left out.
   claim every ledger: Ledger {
     if books.are_from(ledger) and books.as_of <= night {
-      are_similar(result, ledger, Question { night, as_of: books.as_of, weeks_back })
+      numbers(result) == ledger.ordinary_peers(Question { night, as_of: books.as_of, weeks_back })
     }
   } by {
-    lists_the_similar(result, ledger, Question { night, as_of: books.as_of, weeks_back })
+    lists_the_peers(result, ledger, Question { night, as_of: books.as_of, weeks_back })
   }
 
   season_starts = year_ago(night, weeks_back) - 7 * season_weeks
@@ -136,6 +141,51 @@ pub fn similar_nights(books: Books, night: Day, weeks_back: WeeksBack) -> List<D
 
   recent_starts = books.as_of - 7 * recent_weeks + (night - books.as_of).floor_mod(7)
   weekly(books, night, recent_starts, recent_weeks)
+}
+
+// The latest matches that can show how a holiday night may go, oldest first.
+pub fn earlier_nights(books: Books, night: Day) -> List<Day> {
+  claim every past in result {
+    past < books.as_of and past - (night - books.as_of) >= books.records_from
+  }
+
+  claim every i in 1..result.size { result[i - 1] < result[i] }
+  claim every ledger: Ledger {
+    if books.are_from(ledger) and books.as_of <= night {
+      numbers(result) == ledger.earlier(night, books.as_of)
+    }
+  }
+
+  holiday = books.almanac.holiday_on(night) else return []
+  var found = List<Day>()
+  for other in reverse books.almanac.holidays {
+    if found.size == latest_matches { break }
+
+    past = holiday.match_in(other, night) else continue
+    if is_on_record(books, night, past) and books.is_open_for_holiday(past) {
+      found.insert(0, past)
+    }
+  }
+
+  found
+}
+
+pub spec fn are_similar(nights: [Day], ledger: Ledger, asked: Question) -> Bool {
+  numbers(nights) == ledger.similar_nights(asked)
+}
+
+pub fn similar_nights(books: Books, night: Day, weeks_back: WeeksBack) -> List<Day> {
+  claim every past in result { past < books.as_of and (night - past) % 7 == 0 }
+  claim every i in 1..result.size { result[i - 1] < result[i] }
+  claim every past in result { past - (night - books.as_of) >= books.records_from }
+  claim every ledger: Ledger {
+    if books.are_from(ledger) and books.as_of <= night {
+      are_similar(result, ledger, Question { night, as_of: books.as_of, weeks_back })
+    }
+  }
+
+  if books.almanac.is_ordinary(night) { return ordinary_peers(books, night, weeks_back) }
+  earlier_nights(books, night).filter(past => (night - past) % 7 == 0)
 }
 
 // The median, rounded down, so that one wedding or one storm doesn't set what's expected.

@@ -36,7 +36,9 @@ fn Hotel.celebrate(edit self, name: Str, first: Day, nights: Int = 1) {
   @holidays.push(Holiday { name, first, last: first + nights - 1 })
 }
 
-fn Hotel.almanac(self) -> Almanac { Almanac { holidays: @holidays.sorted_by(one => one.first) } }
+fn Hotel.almanac(self) -> Almanac {
+  Almanac { holidays: @holidays.sorted_by(one => one.first), outages: @outages }
+}
 
 fn Hotel.books(self, night: Day = coming) -> Books {
   empty = Books(today, @records_from, 20, @almanac(), [])
@@ -114,6 +116,25 @@ test "a night on which the hotel was closed isn't similar" {
   hotel.close(20, season[0])
   hotel.close(19, season[1])
   expect similar_nights(hotel.books(), coming, 52) == season[1..]
+}
+
+test "a holiday is judged by those of its latest eight usable matches that share its weekday" {
+  var hotel = Hotel { records_from: 60 }
+  hotel.celebrate("Fair", coming)
+  for first in [99, 102, 200, 301, 403, 501, 600, 704, 802, 900, today] {
+    hotel.celebrate("Fair", first)
+  }
+
+  expect earlier_nights(hotel.books(), coming) == [200, 301, 403, 501, 600, 704, 802, 900]
+  expect similar_nights(hotel.books(), coming, 52) == [200, 403, 501, 704, 802, 900]
+
+  // A closed night gives its place to an older one, as far back as the records go.
+  hotel.close(19, 802)
+  hotel.close(20, 900)
+  expect earlier_nights(hotel.books(), coming) == [102, 200, 301, 403, 501, 600, 704, 802]
+  hotel.close(1, 802)
+  expect earlier_nights(hotel.books(), coming) == [102, 200, 301, 403, 501, 600, 704]
+  expect hotel.pace() == :on_pace
 }
 
 test "an empty night is lagging against four past nights, but not against three" {

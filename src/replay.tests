@@ -70,11 +70,22 @@ fn Model.last_year(self, night: Int, weeks_back: Int) -> Int {
   night - 7 * weeks_back
 }
 
+fn Model.is_usable(self, past: Int, night: Int, query: Query) -> Bool {
+  past < query.as_of and past - (night - query.as_of) >= @records_from and @in_service(past) > 0
+}
+
+fn Model.earlier(self, night: Int, query: Query) -> List<Int> {
+  copy @matches(night).filter(past => @is_usable(past, night, query)).last_items(8)
+}
+
 fn Model.similar(self, night: Int, query: Query) -> List<Int> {
+  if @feast(night) is none { return @similar_if_ordinary(night, query) }
+  @earlier(night, query).filter(past => (night - past) % 7 == 0)
+}
+
+fn Model.similar_if_ordinary(self, night: Int, query: Query) -> List<Int> {
   usable = List.filled_by(500, i => query.as_of - 500 + i).filter(past => {
-    (night - past) % 7 == 0
-      and past - (night - query.as_of) >= @records_from
-      and @in_service(past) > 0
+    (night - past) % 7 == 0 and @is_usable(past, night, query) and @feast(past) is none
   })
 
   season = usable.filter(past => (past - (night - 7 * query.weeks_back)).abs() <= 21)

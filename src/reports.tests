@@ -114,7 +114,7 @@ test "forty days out, a manager sees that half full is behind" {
   })
 }
 
-test "a night isn't lagging while one of its similar nights had sold as few" {
+test "a night only lags behind all of its similar nights, and holidays aren't among them" {
   with_server(() => {
     inn = open_hotel("ann", rooms: 40, records_from: "2022-01-01")
     _ = fill(inn, "2025-03-15", 5)
@@ -129,7 +129,23 @@ test "a night isn't lagging while one of its similar nights had sold as few" {
     expect inn.owner.get(path).text_at("nights.0.pace") == "on_pace"
 
     _ = inn.owner.post("{stays[0]}/cancellation", `{"canceled_on":"2026-02-20"}`)
-    expect inn.owner.get(path).text_at("nights.0.pace") == "lagging"
+    before = inn.owner.get(path)
+    expect before.text_at("nights.0.pace") == "lagging"
+
+    // This leaves three of last year's Saturdays, so it goes by the last eight.
+    festival = record_holiday(inn, "Festival", "2025-03-29", "2025-04-19").int_at("id")
+    expect_fields(inn.owner.get(path), "nights.0", [
+      ("similar_nights.size", "8"),
+      ("similar_nights.0", `"2026-01-03"`),
+      ("similar_nights.7", `"2026-02-21"`),
+      ("usual_rooms_sold", "0"),
+      ("pace", `"on_pace"`),
+      ("last_year_night", `"2025-03-22"`),
+      ("last_year.rooms_sold", "20"),
+    ])
+
+    expect inn.owner.delete("{inn.path}/holidays/{festival}").status() == 204
+    expect inn.owner.get(path).body == before.body
   })
 }
 
@@ -387,6 +403,11 @@ test "Easter is compared with Easter, and an ordinary Saturday with ordinary one
       ("revenue", "2000.00"),
       ("last_year_night", `"2025-04-19"`),
       ("last_year.rooms_sold", "30"),
+      ("similar_nights", `["2025-04-19"]`),
+      ("usual_rooms_sold", "null"),
+      ("pace", `"unknown"`),
+      ("by_customer_type.leisure.usual_rooms_sold", "null"),
+      ("by_customer_type.leisure.pace", `"unknown"`),
     ])
 
     curve = inn.owner.get("{inn.path}/nights/2026-04-04")
@@ -395,7 +416,7 @@ test "Easter is compared with Easter, and an ordinary Saturday with ordinary one
     expect curve.int_at("leads.0.last_year.rooms_sold") == 38
 
     weekend = pace_from(inn, "2026-04-03", "nights=3")
-    expect_fields(weekend, "summary", [("last_year.rooms_sold", "30")])
+    expect_fields(weekend, "summary", [("nights_not_judged", "3"), ("last_year.rooms_sold", "30")])
 
     comparison = inn.owner.get("/comparison?as_of=2026-02-23&from=2026-04-03&nights=3")
     expect comparison.json_at("items.0.summary") == weekend.json_at("summary")
@@ -404,6 +425,38 @@ test "Easter is compared with Easter, and an ordinary Saturday with ordinary one
     expect_fields(ordinary, "nights.0", [
       ("last_year_night", `"2025-04-12"`),
       ("last_year.rooms_sold", "8"),
+      (
+        "similar_nights",
+        `["2025-03-29","2025-04-05","2025-04-12","2025-04-26","2025-05-03","2025-05-10"]`,
+      ),
     ])
+  })
+}
+
+test "four earlier Easters are enough to call one lagging, if the hotel was open for them" {
+  set_time_limit(2m)
+  with_server(() => {
+    inn = with_easter_ahead()
+    for friday in ["2025-04-18", "2026-04-03"] { record_easter(inn, friday) }
+    for (friday, early, late) in [
+      ("2022-04-15", 26, 10),
+      ("2023-04-07", 28, 12),
+      ("2024-03-29", 32, 4),
+    ] {
+      record_easter(inn, friday)
+      _ = fill(inn, scenes.days_after(friday, 1), early, late)
+    }
+
+    expect_fields(pace_from(inn, "2026-04-04"), "nights.0", [
+      ("similar_nights", `["2022-04-16","2023-04-08","2024-03-30","2025-04-19"]`),
+      ("usual_rooms_sold", "29"),
+      ("pace", `"lagging"`),
+      ("by_customer_type.leisure.pace", `"lagging"`),
+      ("forecast.usual_gain", "9"),
+      ("forecast.rooms", "29"),
+    ])
+
+    _ = take_out(inn, 40, "2022-04-16", "2022-04-17")
+    expect_fields(pace_from(inn, "2026-04-04"), "nights.0", [("pace", `"unknown"`)])
   })
 }

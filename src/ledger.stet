@@ -163,9 +163,15 @@ pub spec fn Ledger.sold_by_then(self, asked: Question, customers: Customers) -> 
   @similar_nights(asked).map(past => @rooms_sold(past, past - asked.lead(), customers))
 }
 
-// What each similar night gained after that lead time.
+// The nights that its forecast goes by. It has no forecast if there are none.
+pub spec fn Ledger.forecast_nights(self, asked: Question) -> [Int] {
+  (earlier, peers) = (@earlier(asked.night, asked.as_of), @ordinary_peers(asked))
+  if earlier.size > 0 { earlier } else if peers.size >= 4 { peers } else { [] }
+}
+
+// What each of those gained after that lead time.
 pub spec fn Ledger.late_gains(self, asked: Question) -> [Int] {
-  @similar_nights(asked).map(past => {
+  @forecast_nights(asked).map(past => {
     @rooms_sold(past, asked.as_of, :everyone) - @rooms_sold(past, past - asked.lead(), :everyone)
   })
 }
@@ -204,6 +210,8 @@ pub spec fn Ledger.is_lagging(self, asked: Question, customers: Customers) -> Bo
     and 5 * has < 4 * target
     and every had in @sold_by_then(asked, customers) { has < had }
 }
+
+pub spec fn Ledger.has_forecast(self, asked: Question) -> Bool { @forecast_nights(asked).size > 0 }
 
 pub spec fn Ledger.usual_gain(self, asked: Question) -> Int { median(@late_gains(asked)) }
 

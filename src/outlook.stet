@@ -33,6 +33,28 @@ fn standing(books: Books, night: Day, weeks_back: WeeksBack, customers: Customer
   }
 }
 
+// A night of an earlier holiday, at the same lead time and as it ended up.
+pub data MatchView is Json { night: Date, rooms_sold: Int, final_rooms_sold: Int }
+pub data HolidayView is Json { name: Text, earlier: List<MatchView> }
+
+fn view_holiday(books: Books, night: Day) -> HolidayView? {
+  claim every ledger: Ledger {
+    if books.are_from(ledger) and books.as_of <= night {
+      is_holiday_of(ledger, result, night, books.as_of)
+    }
+  }
+
+  holiday = try books.almanac.holiday_on(night)
+  HolidayView {
+    name: holiday.name,
+    earlier: pace.earlier_nights(books, night).map(past => MatchView {
+      night: date_of(past),
+      rooms_sold: pace.sold(books, past, pace.at_same_lead(books, night, past), :everyone),
+      final_rooms_sold: pace.sold(books, past, books.as_of, :everyone),
+    }),
+  }
+}
+
 // All that's said of one night. `by_type` is in the order of `CustomerType.all`.
 data Prospect {
   rooms_in_service: Int,
@@ -40,6 +62,7 @@ data Prospect {
   by_type: List<Standing>,
   last_year_night: Day,
   similar_nights: List<Day>,
+  holiday: HolidayView?,
   forecast: Forecast?,
 } where by_type.size == CustomerType.all.size
 
@@ -56,6 +79,7 @@ fn prospect(books: Books, night: Day, weeks_back: WeeksBack) -> Prospect {
     by_type: CustomerType.all.map(only => standing(books, night, weeks_back, :only(only))),
     last_year_night: pace.last_year(books.almanac, night, weeks_back),
     similar_nights: pace.similar_nights(books, night, weeks_back),
+    holiday: view_holiday(books, night),
     forecast: pace.forecast(books, night, weeks_back),
   }
 }
@@ -128,6 +152,7 @@ pub data NightView {
   forecast: ForecastView?,
   last_year_night: Date,
   similar_nights: List<Date>,
+  holiday: HolidayView?,
   by_customer_type: Map<Text, Figures>,
 }
 
@@ -149,6 +174,7 @@ fn Prospect.view(self, as_of: Day) -> NightView {
     forecast: @forecast.map(forecast => view_forecast(forecast, @rooms_in_service)),
     last_year_night: date_of(@last_year_night),
     similar_nights: @similar_nights.map(date_of),
+    holiday: @holiday,
     by_customer_type: by_name(@by_type.map(standing => standing.figures())),
   }
 }

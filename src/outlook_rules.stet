@@ -25,6 +25,20 @@ spec fn ForecastView.agrees_with(self, ledger: Ledger, asked: Question) -> Bool 
     and sales.is_occupancy(@occupancy, @rooms, ledger.rooms_in_service(asked.night))
 }
 
+spec fn is_holiday_of(ledger: Ledger, view: HolidayView?, night: Int, as_of: Int) -> Bool {
+  opaque
+  earlier = ledger.earlier(night, as_of)
+  view?.name == ledger.holiday_on(night)?.name
+    and if view is some(shown) {
+      shown.earlier.size == earlier.size and every i, past in earlier {
+        shown.earlier[i].night.day_number() == past
+          and shown.earlier[i].rooms_sold
+            == ledger.rooms_sold(past, past - (night - as_of), :everyone)
+          and shown.earlier[i].final_rooms_sold == ledger.rooms_sold(past, as_of, :everyone)
+      }
+    }
+}
+
 // Whether every date, figure and verdict is what the ledger gives.
 pub spec fn NightView.agrees_with(self, ledger: Ledger, asked: Question) -> Bool {
   @night.day_number() == asked.night
@@ -32,7 +46,8 @@ pub spec fn NightView.agrees_with(self, ledger: Ledger, asked: Question) -> Bool
     and @last_year_night.day_number() == ledger.last_year(asked.night, asked.weeks_back)
     and @rooms_in_service == ledger.rooms_in_service(asked.night)
     and @similar_nights.map(date => Int(date.day_number())) == ledger.similar_nights(asked)
-    and (@forecast is none) == (@similar_nights.size < 4)
+    and is_holiday_of(ledger, @holiday, asked.night, asked.as_of)
+    and (@forecast is none) != ledger.has_forecast(asked)
     and (if @forecast is some(forecast) { forecast.agrees_with(ledger, asked) })
     and @total.value.agree_with(ledger, asked, :everyone)
     and every only: CustomerType {
@@ -67,6 +82,8 @@ pub proof fn night_does_no_harm(
     ledger.holiday_on(past)?.name == ledger.holiday_on(night)?.name
   }
 
+  claim every past in similar { ledger.rooms_in_service(past) > 0 }
+  claim if similar.size >= 4 { view.forecast is not none }
   claim if view.forecast is some(made) { 0 <= made.rooms <= max(view.rooms_in_service, 0) }
 }
 
@@ -112,7 +129,7 @@ spec fn Totals.agree_with(self, ledger: Ledger, nights: [Question], customers: C
 pub spec fn Summary.agrees_with(self, ledger: Ledger, nights: [Question]) -> Bool {
   @rooms_in_service == nights.sum(asked => ledger.rooms_in_service(asked.night))
     and @nights_not_judged == nights.count(asked => not ledger.is_judged(asked))
-    and (@forecast is none) == (@nights_not_judged > 0)
+    and (@forecast is not none) == (every asked in nights { ledger.has_forecast(asked) })
     and (if @forecast is some(whole) {
       whole.usual_gain == nights.sum(asked => ledger.usual_gain(asked))
         and whole.rooms == nights.sum(asked => ledger.forecast(asked))
@@ -156,7 +173,8 @@ spec fn Prospect.agrees_with(self, ledger: Ledger, asked: Question) -> Bool {
     and (every only: CustomerType { @by_type[Int(only)].agrees_with(ledger, asked, :only(only)) })
     and @last_year_night == ledger.last_year(asked.night, asked.weeks_back)
     and pace.are_similar(@similar_nights, ledger, asked)
-    and (@forecast is none) == (@similar_nights.size < 4)
+    and is_holiday_of(ledger, @holiday, asked.night, asked.as_of)
+    and (@forecast is none) != ledger.has_forecast(asked)
     and if @forecast is some(made) { pace.is_forecast(made.usual_gain, made.rooms, ledger, asked) }
 }
 

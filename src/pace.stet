@@ -234,7 +234,7 @@ fn is_far_short(sold: Int, usually_sold: Int, rooms_left: Int) -> Bool {
   short >= min_rooms_short and 100 * short > tolerated_percent * (sold + short)
 }
 
-fn sold(books: Books, night: Day, on: Day, customers: Customers) -> Int {
+pub fn sold(books: Books, night: Day, on: Day, customers: Customers) -> Int {
   claim every ledger: Ledger {
     if books.are_from(ledger) { result == ledger.rooms_sold(night, on, customers) }
   } by {
@@ -310,6 +310,21 @@ pub spec fn is_forecast(usual_gain: Int, rooms: Int, ledger: Ledger, asked: Ques
   usual_gain == ledger.usual_gain(asked) and rooms == ledger.forecast(asked)
 }
 
+// One earlier holiday says more than ordinary nights do, whatever its weekday.
+fn forecast_nights(books: Books, night: Day, weeks_back: WeeksBack) -> List<Day> {
+  claim every ledger: Ledger {
+    if books.are_from(ledger) and books.as_of <= night {
+      numbers(result) == ledger.forecast_nights(Question { night, as_of: books.as_of, weeks_back })
+    }
+  }
+
+  earlier = earlier_nights(books, night)
+  if not earlier.is_empty() { return earlier }
+
+  peers = ordinary_peers(books, night, weeks_back)
+  if peers.size >= enough_nights { peers } else { [] }
+}
+
 fn gain(books: Books, night: Day, past: Day) -> Int {
   sold(books, past, books.as_of, :everyone)
     - sold(books, past, at_same_lead(books, night, past), :everyone)
@@ -317,7 +332,7 @@ fn gain(books: Books, night: Day, past: Day) -> Int {
 
 pub fn forecast(books: Books, night: Day, weeks_back: WeeksBack) -> Forecast? {
   require books.night(night).rooms_in_service >= 0
-  claim (result is none) == (similar_nights(books, night, weeks_back).size < 4)
+  claim (result is none) == forecast_nights(books, night, weeks_back).is_empty()
 
   spec in_service = books.night(night).rooms_in_service
   claim if result is some(made) { 0 <= made.rooms <= in_service }
@@ -328,7 +343,7 @@ pub fn forecast(books: Books, night: Day, weeks_back: WeeksBack) -> Forecast? {
   }
 
   claim if result is some(made) {
-    gains = similar_nights(books, night, weeks_back).map(past => {
+    gains = forecast_nights(books, night, weeks_back).map(past => {
       books.night(past).rooms_sold(books.as_of, :everyone)
         - books.night(past).rooms_sold(past - (night - books.as_of), :everyone)
     })
@@ -339,16 +354,16 @@ pub fn forecast(books: Books, night: Day, weeks_back: WeeksBack) -> Forecast? {
   claim every ledger: Ledger {
     if books.are_from(ledger) and books.as_of <= night {
       asked = Question { night, as_of: books.as_of, weeks_back }
-      (result is none) != ledger.is_judged(asked)
+      (result is none) != ledger.has_forecast(asked)
         and if result is some(made) { is_forecast(made.usual_gain, made.rooms, ledger, asked) }
     }
   }
 
-  similar = similar_nights(books, night, weeks_back)
-  if similar.size < enough_nights { return none }
+  past_nights = forecast_nights(books, night, weeks_back)
+  if past_nights.is_empty() { return none }
 
-  gained = similar.map(past => gain(books, night, past))
-  prove gained == similar.map(past => {
+  gained = past_nights.map(past => gain(books, night, past))
+  prove gained == past_nights.map(past => {
     books.night(past).rooms_sold(books.as_of, :everyone)
       - books.night(past).rooms_sold(past - (night - books.as_of), :everyone)
   })

@@ -92,17 +92,26 @@ fn Model.similar_if_ordinary(self, night: Int, query: Query) -> List<Int> {
   if season.size >= 4 { season } else { usable.filter(past => query.as_of - past <= 56) }
 }
 
-// The median of a figure over the similar nights, if there are enough. The figure is given each of
-// them, and the day on which it had the same lead time.
-fn Model.usual(self, night: Int, query: Query, figure: fn(Int, Int) -> Int) -> Int? {
-  var values = @similar(night, query).map(past => figure(past, past - night + query.as_of)).sorted()
-  if values.size < 4 { return none }
+fn middle(unsorted: [Int]) -> Int {
+  var values = unsorted.sorted()
   while values.size > 2 { values = copy values[1..values.size - 1] }
   values.sum().floor_div(values.size)
 }
 
 fn Model.usually_sold(self, night: Int, query: Query, kind: Str) -> Int? {
-  @usual(night, query, (past, day) => @sold(past, day, kind))
+  similar = @similar(night, query)
+  if similar.size < 4 { return none }
+  middle(similar.map(past => @sold(past, past - night + query.as_of, kind)))
+}
+
+fn Model.usual_gain(self, night: Int, query: Query) -> Int? {
+  var nights = @earlier(night, query)
+  if nights.is_empty() {
+    nights = @similar_if_ordinary(night, query)
+    if nights.size < 4 { return none }
+  }
+
+  middle(nights.map(past => @sold(past, query.as_of) - @sold(past, past - night + query.as_of)))
 }
 
 fn Model.pace(self, night: Int, query: Query, kind: Str) -> Str {
@@ -177,8 +186,7 @@ fn Model.both_years(self, nights: [Int], query: Query, kind: Str) -> List<Text> 
 fn Model.forecast(self, nights: [Int], query: Query) -> Text {
   var gained = 0, rooms = 0
   for night in nights {
-    gain = @usual(night, query, (past, day) => @sold(past, query.as_of) - @sold(past, day))
-      else return "null"
+    gain = @usual_gain(night, query) else return "null"
     gained += gain
     rooms += max(0, min(@sold(night, query.as_of) + gain, @in_service(night)))
   }
@@ -200,6 +208,17 @@ fn by_kind(members: fn(Str) -> List<Text>) -> Text {
   member("by_customer_type", object(kinds.map(kind => member(kind, object(members(kind))))))
 }
 
+fn Model.holiday(self, night: Int, query: Query) -> Text {
+  feast = @feast(night) else return "null"
+  earlier = @earlier(night, query).map(past => object([
+    member("night", quoted(date(past))),
+    member("rooms_sold", "{@sold(past, past - night + query.as_of)}"),
+    member("final_rooms_sold", "{@sold(past, query.as_of)}"),
+  ]))
+
+  object([member("name", quoted(feast.name)), member("earlier", list(earlier))])
+}
+
 // An item of a pace report's `nights`.
 pub fn Model.night(self, night: Int, query: Query) -> Text {
   object([
@@ -210,6 +229,7 @@ pub fn Model.night(self, night: Int, query: Query) -> Text {
     member("forecast", @forecast([night], query)),
     member("last_year_night", quoted(date(@last_year(night, query.weeks_back)))),
     member("similar_nights", dates(@similar(night, query))),
+    member("holiday", @holiday(night, query)),
     by_kind(kind => @figures(night, query, kind)),
   ])
 }

@@ -391,6 +391,7 @@ test "Easter is compared with Easter, and an ordinary Saturday with ordinary one
   with_server(() => {
     inn = with_easter_ahead()
     expect_fields(pace_from(inn, "2026-04-04"), "nights.0", [
+      ("holiday", "null"),
       ("last_year_night", `"2025-04-05"`),
       ("usual_rooms_sold", "8"),
       ("pace", `"on_pace"`),
@@ -408,6 +409,12 @@ test "Easter is compared with Easter, and an ordinary Saturday with ordinary one
       ("pace", `"unknown"`),
       ("by_customer_type.leisure.usual_rooms_sold", "null"),
       ("by_customer_type.leisure.pace", `"unknown"`),
+      (
+        "holiday",
+        `{"name":"Easter","earlier":[{"night":"2025-04-19","rooms_sold":30,"final_rooms_sold":38}]}`,
+      ),
+      ("forecast.usual_gain", "8"),
+      ("forecast.rooms", "28"),
     ])
 
     curve = inn.owner.get("{inn.path}/nights/2026-04-04")
@@ -416,7 +423,11 @@ test "Easter is compared with Easter, and an ordinary Saturday with ordinary one
     expect curve.int_at("leads.0.last_year.rooms_sold") == 38
 
     weekend = pace_from(inn, "2026-04-03", "nights=3")
-    expect_fields(weekend, "summary", [("nights_not_judged", "3"), ("last_year.rooms_sold", "30")])
+    expect_fields(weekend, "summary", [
+      ("nights_not_judged", "3"),
+      ("forecast.rooms", "28"),
+      ("last_year.rooms_sold", "30"),
+    ])
 
     comparison = inn.owner.get("/comparison?as_of=2026-02-23&from=2026-04-03&nights=3")
     expect comparison.json_at("items.0.summary") == weekend.json_at("summary")
@@ -457,6 +468,49 @@ test "four earlier Easters are enough to call one lagging, if the hotel was open
     ])
 
     _ = take_out(inn, 40, "2022-04-16", "2022-04-17")
-    expect_fields(pace_from(inn, "2026-04-04"), "nights.0", [("pace", `"unknown"`)])
+    expect_fields(pace_from(inn, "2026-04-04"), "nights.0", [
+      ("holiday.earlier.size", "3"),
+      ("pace", `"unknown"`),
+      ("forecast.usual_gain", "8"),
+      ("forecast.rooms", "28"),
+    ])
+  })
+}
+
+test "a holiday on another weekday gives a forecast but no verdict, while its name is the same" {
+  with_server(() => {
+    inn = open_hotel("ann", rooms: 40, records_from: "2022-01-01")
+    first = record_holiday(inn, "Fair", "2025-04-01", "2025-04-01").int_at("id")
+    _ = record_holiday(inn, "Fair", "2026-04-01", "2026-04-02")
+    _ = fill(inn, "2025-04-01", 10, 25)
+    _ = fill(inn, "2026-04-01", 18)
+
+    for rest in ["nights=1", "nights=1&weeks_back=50"] {
+      expect_fields(pace_from(inn, "2026-04-01", rest), "nights.0", [
+        ("last_year_night", `"2025-04-01"`),
+        ("last_year.rooms_sold", "10"),
+        ("holiday.earlier.size", "1"),
+        ("similar_nights", "[]"),
+        ("pace", `"unknown"`),
+        ("forecast.usual_gain", "25"),
+        ("forecast.rooms", "40"),
+      ])
+    }
+
+    // Last year's had no second night.
+    expect_fields(pace_from(inn, "2026-04-02"), "nights.0", [
+      ("holiday.earlier", "[]"),
+      ("last_year_night", `"2025-04-03"`),
+      ("pace", `"unknown"`),
+      ("forecast.rooms", "0"),
+    ])
+
+    expect inn.owner.patch("{inn.path}/holidays/{first}", `{"name":"fair"}`).status() == 200
+    expect_fields(pace_from(inn, "2026-04-01"), "nights.0", [
+      ("holiday.earlier", "[]"),
+      ("last_year_night", `"2025-04-02"`),
+      ("pace", `"unknown"`),
+      ("forecast.rooms", "18"),
+    ])
   })
 }

@@ -152,7 +152,7 @@ proof fn summary_agrees(summary: Summary, outlook: Outlook, ledger: Ledger, nigh
   prove summary.rooms_in_service == nights.sum(asked => ledger.rooms_in_service(asked.night))
   prove summary.nights_not_judged == nights.count(asked => not ledger.is_judged(asked))
   keeps_all(prospects, night => night.forecast)
-  prove (summary.forecast is none) == (summary.nights_not_judged > 0)
+  prove (summary.forecast is not none) == every asked in nights { ledger.has_forecast(asked) }
   if summary.forecast is some(whole) {
     prove every i, one in made { prospects[i].forecast == one }
     prove whole.usual_gain == nights.sum(asked => ledger.usual_gain(asked))

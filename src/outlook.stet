@@ -4,10 +4,11 @@ part outlook_rules, proofs/outlook
 import format { Flat }
 import json { Json }
 import time { Date }
+import ./almanac { Holiday }
 import ./books { Books, Span }
 import ./calendar { Day, date_of }
 import ./history { CustomerType }
-import ./ledger { Ledger, Question }
+import ./ledger { Ledger, Question, covers }
 import ./nights { Customers }
 import ./pace { Forecast, Pace, Verdict, WeeksBack }
 import ./sales { Percent, Sales, SalesView }
@@ -84,7 +85,8 @@ fn prospect(books: Books, night: Day, weeks_back: WeeksBack) -> Prospect {
   }
 }
 
-pub type Outlook { pub readonly as_of: Day, prospects: List<Prospect> }
+// `holidays` are those that have one of its nights.
+pub type Outlook { pub readonly as_of: Day, prospects: List<Prospect>, holidays: List<Holiday> }
 
 pub fn Outlook.new(books: Books, ahead: Span, weeks_back: WeeksBack) -> Outlook {
   claim result.as_of == books.as_of
@@ -98,6 +100,9 @@ pub fn Outlook.new(books: Books, ahead: Span, weeks_back: WeeksBack) -> Outlook 
   Outlook {
     as_of: books.as_of,
     prospects: List.filled_by(count, i => prospect(books, ahead.first + i, weeks_back)),
+    holidays: books.almanac.holidays.filter(
+      one => one.last >= ahead.first and one.first <= ahead.last
+    ),
   }
 }
 
@@ -217,11 +222,49 @@ fn totals(nights: [Standing]) -> Totals {
   }
 }
 
+pub data HolidayTotals {
+  name: Text,
+  rooms_sold: Int?,
+  last_year_rooms_sold: Int?,
+  forecast_rooms: Int?,
+}
+
+pub HolidayTotals is Json { writes_null = true }
+
+fn total_during(holiday: Holiday, nights: [Prospect], rooms: fn(Prospect) -> Int?) -> Int? {
+  var total = 0
+  for night in nights {
+    if holiday.first <= night.everyone.night <= holiday.last { total += try rooms(night) }
+  }
+
+  total
+}
+
+fn Outlook.holiday_totals(self, holiday: Holiday) -> HolidayTotals {
+  claim every ledger: Ledger {
+    every nights: List<Question> {
+      if @agrees_with(ledger, nights) { result.agree_with(ledger, nights, holiday) }
+    }
+  }
+
+  HolidayTotals {
+    name: holiday.name,
+    rooms_sold: total_during(holiday, @prospects, night => night.everyone.now?.rooms_sold),
+    last_year_rooms_sold: total_during(
+      holiday,
+      @prospects,
+      night => night.everyone.last_year?.rooms_sold,
+    ),
+    forecast_rooms: total_during(holiday, @prospects, night => night.forecast?.rooms),
+  }
+}
+
 pub data Summary {
   rooms_in_service: Int,
   total: Flat<Totals>,
   nights_not_judged: Int,
   forecast: ForecastView?,
+  holidays: List<HolidayTotals>,
   by_customer_type: Map<Text, Totals>,
 }
 
@@ -259,6 +302,7 @@ pub fn Outlook.summary(self) -> Summary {
     } else {
       none
     },
+    holidays: @holidays.map(holiday => @holiday_totals(holiday)),
     by_customer_type: by_name(by_type),
   }
 }

@@ -125,6 +125,57 @@ spec fn Totals.agree_with(self, ledger: Ledger, nights: [Question], customers: C
       == nights.filter(asked => ledger.is_lagging(asked, customers)).map(asked => asked.night)
 }
 
+// Whether it adds up the holiday's nights, or is none if any of those has no figure.
+spec fn is_total_during(
+  total: Int?,
+  holiday: Holiday,
+  nights: [Question],
+  rooms: fn(Question) -> Int?,
+) -> Bool {
+  (total is none) == (any asked in nights { covers(holiday, asked.night) and rooms(asked) is none })
+    and if total is some(shown) {
+      shown
+        == nights.sum(asked => if covers(holiday, asked.night) { rooms(asked) else 0 } else { 0 })
+    }
+}
+
+spec fn known_rooms(ledger: Ledger, asked: Question, back: Int) -> Int? {
+  (night, on) = (asked.night - back, asked.as_of - back)
+  if ledger.knows(night, on) { ledger.rooms_sold(night, on, :everyone) } else { none }
+}
+
+spec fn HolidayTotals.agree_with(
+  self,
+  ledger: Ledger,
+  nights: [Question],
+  holiday: Holiday,
+) -> Bool {
+  opaque
+  @name == holiday.name
+    and is_total_during(@rooms_sold, holiday, nights, asked => known_rooms(ledger, asked, 0))
+    and is_total_during(
+      @last_year_rooms_sold,
+      holiday,
+      nights,
+      asked => known_rooms(ledger, asked, ledger.days_back(asked)),
+    )
+    and is_total_during(@forecast_rooms, holiday, nights, asked => if ledger.has_forecast(asked) {
+      ledger.forecast(asked)
+    } else {
+      none
+    })
+}
+
+spec fn holidays_among(ledger: Ledger, nights: [Question]) -> [Holiday] {
+  ledger.holidays.filter(holiday => any asked in nights { covers(holiday, asked.night) })
+}
+
+spec fn are_holiday_totals(shown: [HolidayTotals], ledger: Ledger, nights: [Question]) -> Bool {
+  holidays = holidays_among(ledger, nights)
+  shown.size == holidays.size
+    and every i, holiday in holidays { shown[i].agree_with(ledger, nights, holiday) }
+}
+
 // Whether every figure is the ledger's total for those nights.
 pub spec fn Summary.agrees_with(self, ledger: Ledger, nights: [Question]) -> Bool {
   @rooms_in_service == nights.sum(asked => ledger.rooms_in_service(asked.night))
@@ -135,6 +186,7 @@ pub spec fn Summary.agrees_with(self, ledger: Ledger, nights: [Question]) -> Boo
         and whole.rooms == nights.sum(asked => ledger.forecast(asked))
         and sales.is_occupancy(whole.occupancy, whole.rooms, @rooms_in_service)
     })
+    and are_holiday_totals(@holidays, ledger, nights)
     and @total.value.agree_with(ledger, nights, :everyone)
     and every only: CustomerType {
       @by_customer_type.get(only.name) is some(totals)
@@ -190,7 +242,9 @@ spec fn all_agree(
 
 // Whether it has those nights, in order, as the ledger gives them.
 pub spec fn Outlook.agrees_with(self, ledger: Ledger, nights: [Question]) -> Bool {
-  @prospects.size == nights.size and every i, asked in nights {
-    asked.as_of == @as_of and @prospects[i].agrees_with(ledger, asked)
-  }
+  @holidays == holidays_among(ledger, nights)
+    and @prospects.size == nights.size
+    and every i, asked in nights {
+      asked.as_of == @as_of and @prospects[i].agrees_with(ledger, asked)
+    }
 }

@@ -183,12 +183,15 @@ fn Model.both_years(self, nights: [Int], query: Query, kind: Str) -> List<Text> 
     + [member("last_year", last_year)]
 }
 
+fn Model.rooms_forecast(self, night: Int, query: Query) -> Int? {
+  max(0, min(@sold(night, query.as_of) + try @usual_gain(night, query), @in_service(night)))
+}
+
 fn Model.forecast(self, nights: [Int], query: Query) -> Text {
   var gained = 0, rooms = 0
   for night in nights {
-    gain = @usual_gain(night, query) else return "null"
-    gained += gain
-    rooms += max(0, min(@sold(night, query.as_of) + gain, @in_service(night)))
+    gained += @usual_gain(night, query) else return "null"
+    rooms += @rooms_forecast(night, query) else return "null"
   }
 
   object([
@@ -239,6 +242,30 @@ fn Model.totals(self, nights: [Int], query: Query, kind: Str) -> List<Text> {
   @both_years(nights, query, kind) + [member("lagging_nights", dates(lagging))]
 }
 
+fn sum_or_null(parts: [Int?]) -> Text {
+  if parts.any(part => part is none) { "null" } else { "{parts.sum(part => part else 0)}" }
+}
+
+fn Model.sold_if_known(self, look: Look) -> Int? {
+  if @is_known([look]) { @sold(look.night, look.day) } else { none }
+}
+
+fn Model.holidays(self, nights: [Int], query: Query) -> Text {
+  list(@feasts.sorted_by(feast => feast.nights[0]).filter_map(feast => {
+    own = nights.filter(night => feast.nights.has(night))
+    if own.is_empty() { return none }
+
+    now = own.map(night => @sold_if_known(Look { night, day: query.as_of }))
+    last_year = own.map(night => @sold_if_known(@look_back(night, query)))
+    some(object([
+      member("name", quoted(feast.name)),
+      member("rooms_sold", sum_or_null(now)),
+      member("last_year_rooms_sold", sum_or_null(last_year)),
+      member("forecast_rooms", sum_or_null(own.map(night => @rooms_forecast(night, query)))),
+    ]))
+  }))
+}
+
 // An item of a comparison, which is also how a pace report begins.
 pub fn Model.overview(self, hotel: Str, query: Query) -> Text {
   nights = List.filled_by(query.nights, i => query.from + i)
@@ -247,6 +274,7 @@ pub fn Model.overview(self, hotel: Str, query: Query) -> Text {
     @totals(nights, query, "").join(","),
     member("nights_not_judged", "{nights.count(night => @similar(night, query).size < 4)}"),
     member("forecast", @forecast(nights, query)),
+    member("holidays", @holidays(nights, query)),
     by_kind(kind => @totals(nights, query, kind)),
   ])
 

@@ -424,6 +424,10 @@ test "Easter is compared with Easter, and an ordinary Saturday with ordinary one
 
     weekend = pace_from(inn, "2026-04-03", "nights=3")
     expect_fields(weekend, "summary", [
+      (
+        "holidays",
+        `[{"name":"Easter","rooms_sold":20,"last_year_rooms_sold":30,"forecast_rooms":28}]`,
+      ),
       ("nights_not_judged", "3"),
       ("forecast.rooms", "28"),
       ("last_year.rooms_sold", "30"),
@@ -433,6 +437,7 @@ test "Easter is compared with Easter, and an ordinary Saturday with ordinary one
     expect comparison.json_at("items.0.summary") == weekend.json_at("summary")
 
     ordinary = pace_from(inn, "2026-04-18")
+    expect ordinary.json_at("summary.holidays") == "[]"
     expect_fields(ordinary, "nights.0", [
       ("last_year_night", `"2025-04-12"`),
       ("last_year.rooms_sold", "8"),
@@ -511,6 +516,21 @@ test "a holiday on another weekday gives a forecast but no verdict, while its na
       ("last_year_night", `"2025-04-02"`),
       ("pace", `"unknown"`),
       ("forecast.rooms", "18"),
+    ])
+  })
+}
+
+test "a summary adds up each holiday's nights in the report, even if the next has the same name" {
+  with_server(() => {
+    // The records are too short for last year, and for a forecast over six days ahead.
+    inn = open_hotel("ann", records_from: "2026-01-26")
+    _ = record_holiday(inn, "Fair", "2026-03-01", "2026-03-09")
+    _ = record_holiday(inn, "Fair", "2026-02-24", "2026-02-28")
+    _ = book(inn, "A", "2026-02-24", "2026-03-10", "2026-02-01")
+    expect_fields(pace_from(inn, "2026-02-26", "nights=5"), "summary.holidays", [
+      ("size", "2"),
+      ("0", `{"name":"Fair","rooms_sold":3,"last_year_rooms_sold":null,"forecast_rooms":3}`),
+      ("1", `{"name":"Fair","rooms_sold":2,"last_year_rooms_sold":null,"forecast_rooms":null}`),
     ])
   })
 }

@@ -122,6 +122,7 @@ spec fn Summary.adds_up(self, nights: [Prospect]) -> Bool {
 
 proof fn summary_agrees(summary: Summary, outlook: Outlook, ledger: Ledger, nights: [Question]) {
   require summary.adds_up(outlook.prospects) and outlook.agrees_with(ledger, nights)
+  require are_holiday_totals(summary.holidays, ledger, nights)
   claim summary.agrees_with(ledger, nights)
 
   spec prospects = outlook.prospects

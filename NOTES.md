@@ -24,7 +24,7 @@ None.
 - Any clerk may date an event in the past. That changes the reports from that day on, and the service doesn't keep who did it.
 - A change or a cancellation applies to all of a stay's nights, even those already slept. Record an early departure as a change of `check_out`, and a no-show as a cancellation.
 - A change that alters nothing is checked like any other, and then answers 200 and records nothing. So it doesn't count as the stay's last event.
-- A stay may have any number of versions. A pace report needs memory for each on each of its nights, and gets 507 past 1 GiB, as does its page of a comparison. Voiding those stays ends that.
+- A stay may have any number of versions. A pace report needs memory for each on each of its nights, and gets 507 past 2 GiB, as does its page of a comparison. Voiding those stays ends that.
 - A stay has one rate for all of its nights. To keep the old rate for those already slept, end the stay early and enter the rest as another, which then counts as a late booking.
 - There are four customer types: leisure, business, group and other.
 - A new stay, outage or holiday gets a random id of up to 15 digits. Stays are listed in the order that they were entered, and outages by `back_on`, latest first, with ties in no particular order.

@@ -6,11 +6,13 @@ import server/owned
 
 pub type Migrations {}
 
+// No holiday begins over 30 days before its last night, so the index finds the few to check.
 const holiday_is_apart: Literal = """
   not exists (
     select 1 from holiday other
     where other.hotel_id = new.hotel_id and other.id <> new.id
-      and other.first_night <= new.last_night and other.last_night >= new.first_night)
+      and other.first_night between new.first_night - 30 and new.last_night
+      and other.last_night >= new.first_night)
   """
 
 // At startup the server runs any of these that it hasn't run before. To change a table, add a step

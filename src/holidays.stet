@@ -74,6 +74,8 @@ fn remove_holiday(manager: Manager, edit tx: Tx, id: Int) {
 
 pub fn load(manager: Manager, edit tx: Tx) -> Almanac {
   rows = tx.all<Details>("select * from {manager.holidays()} order by first_night")
+
+  // allow(slow-guard): the order is checked once for each report.
   Almanac {
     holidays: rows.map(row => almanac.Holiday {
       name: row.name,

@@ -23,8 +23,9 @@ import ./pace { WeeksBack }
 import ./stay_rows
 
 pub fn add_routes(edit router: http.Router<Text>) {
-  // These are enough for the largest hotel, full on every night (slow/largest_hotel.sh).
-  router.with(http.Options { cpu: 10s, memory: 1 << 30, time_limit: 2m }, reports => {
+  // These are enough for the largest hotel, full on every night, even if each night of a report is
+  // a holiday with eight matches (slow/largest_hotel.sh).
+  router.with(http.Options { cpu: 10s, memory: 2 << 30, time_limit: 2m }, reports => {
     reports.read("GET /hotels/:hotel/nights/:night", show_night)
     reports.read("GET /hotels/:hotel/pace", show_pace)
     reports.read("GET /comparison", compare)

@@ -51,14 +51,14 @@ def run_sql(statements):
     subprocess.run(["psql", "-q", "-v", "ON_ERROR_STOP=1", os.environ["DATABASE_URL"]], check=True, text=True, input=statements)
 
 
-def fill(hotel):
-    """Sells every room on every night, in stays of two nights. Even rooms are booked 120 days
+def fill(hotel, first, last):
+    """Sells every room on those nights, in stays of two nights. Even rooms are booked 120 days
     ahead and repriced later, and odd ones are booked 10 days ahead."""
     run_sql(f"""
         create temp table planned as
-          select row_number() over () as id, room, date '{TODAY}' + start as check_in,
+          select ({first} + 2000) * {ROOMS} + row_number() over () as id, room, date '{TODAY}' + start as check_in,
             date '{TODAY}' + start - case room % 2 when 0 then 120 else 10 end as booked_on
-          from generate_series(-400, 110, 2) start, generate_series(1, {ROOMS}) room;
+          from generate_series({first}, {last}, 2) start, generate_series(1, {ROOMS}) room;
         delete from planned where booked_on > '{TODAY}';
         insert into stay (hotel_id, id, reference) select '{hotel}', id, 'OLD-' || id from planned;
         insert into stay_version
@@ -85,6 +85,36 @@ def check_reports(token, path):
     curve = timed(token, f"{path}/nights/{day(0)}?max_lead_days=730")
     sold = [curve["leads"][lead]["this_year"]["rooms_sold"] for lead in (10, 11, 120, 121)]
     assert sold == [ROOMS, ROOMS // 2, ROOMS // 2, 0], sold
+
+
+def check_holidays(token, hotel):
+    """Makes each night of the report a holiday, with eight matches that it wouldn't otherwise load."""
+    path, query = f"/hotels/{hotel}", f"as_of={day(0)}&nights=100"
+    before = call(token, "GET", f"{path}/pace?{query}")
+    fill(hotel, -1200, -401)
+    for start in [0, *range(-1200, -400, 100)]:
+        for offset in range(0, 100, 25):
+            call(token, "POST", f"{path}/holidays", {
+                "name": f"Fair {offset}", "first_night": day(start + offset),
+                "last_night": day(start + offset + 24),
+            })
+
+    report = timed(token, f"{path}/pace?{query}")
+    assert report["nights"][40]["holiday"] == {"name": "Fair 25", "earlier": [
+        {"night": day(start + 40), "rooms_sold": ROOMS // 2, "final_rooms_sold": ROOMS}
+        for start in range(-1200, -400, 100)
+    ]}, report["nights"][40]
+    for figure in ("rooms_sold", "revenue"):
+        assert [night[figure] for night in report["nights"]] == [night[figure] for night in before["nights"]]
+
+    # A late booking comes 10 days before a stay's first night, and so 11 before its second.
+    for lead, night in enumerate(report["nights"]):
+        gain = 0 if lead <= 11 else ROOMS // 2
+        assert night["forecast"] == {"usual_gain": gain, "rooms": ROOMS, "occupancy": 100}, night
+
+    assert [holiday["forecast_rooms"] for holiday in report["summary"]["holidays"]] == [25 * ROOMS] * 4
+    assert timed(token, f"/comparison?{query}")["items"][0]["summary"] == report["summary"]
+    assert timed(token, f"{path}/nights/{day(99)}?max_lead_days=730")["last_year_night"] == day(99 - 364)
 
 
 def check_busy_clerks(token, path):
@@ -138,13 +168,14 @@ try:
     token = call(ADMIN, "POST", f"/accounts/{account}/token", {})["token"]
     hotel = call(token, "POST", "/hotels", {
         "name": "Grand", "rooms": ROOMS, "currency": "EUR", "time_zone": "UTC",
-        "records_from": day(-800),
+        "records_from": day(-1400),
     })["id"]
 
-    fill(hotel)
+    fill(hotel, -400, 110)
     check_reports(token, f"/hotels/{hotel}")
     check_busy_clerks(token, f"/hotels/{hotel}")
-    check_voiding(token, hotel, *((1, 300_000) if ROOMS == 10_000 else (100, 1000)))
+    check_voiding(token, hotel, *((1, 300_000) if ROOMS == 10_000 else (100, 2000)))
+    check_holidays(token, hotel)
 finally:
     server.terminate()
     server.wait()

@@ -12,11 +12,14 @@ pub data Almanac { holidays: List<Holiday>, outages: List<Outage> = [] }
 
 // What the proofs take on trust of the database.
 pub spec fn Almanac.is_from(self, ledger: Ledger) -> Bool {
-  @holidays == ledger.holidays and is_permutation(@outages, ledger.outages.filter(outage => {
-    any holiday in @holidays {
-      outage.back_on > holiday.first and outage.first_night <= holiday.last
-    }
-  }))
+  @holidays == ledger.holidays
+    and is_permutation(@outages, ledger.outages.filter(outage => @meets(outage)))
+}
+
+pub spec fn Almanac.meets(self, outage: Outage) -> Bool {
+  any holiday in @holidays {
+    outage.back_on > holiday.first and outage.first_night <= holiday.last
+  }
 }
 
 pub fn Almanac.holiday_on(self, night: Day) -> read Holiday? {

@@ -116,6 +116,8 @@ pub fn Books.is_open_for_holiday(self, night: Day) -> Bool {
     if @are_from(ledger) and not ledger.is_ordinary(night) {
       result == (ledger.rooms_in_service(night) > 0)
     }
+  } by {
+    has_all_outages(@almanac, ledger, night)
   }
 
   nights.rooms_out(@almanac.outages, night) < @rooms

@@ -94,6 +94,8 @@ pub fn Outlook.new(books: Books, ahead: Span, weeks_back: WeeksBack) -> Outlook 
     if books.are_from(ledger) and books.as_of <= ahead.first {
       result.agrees_with(ledger, questions(ahead, books.as_of, weeks_back))
     }
+  } by {
+    finds_the_holidays(ledger, ahead, questions(ahead, books.as_of, weeks_back))
   }
 
   count = ahead.last - ahead.first + 1
@@ -232,8 +234,12 @@ pub data HolidayTotals {
 pub HolidayTotals is Json { writes_null = true }
 
 fn total_during(holiday: Holiday, nights: [Prospect], rooms: fn(Prospect) -> Int?) -> Int? {
+  claim is_sum_during(result, holiday, nights, rooms)
+
   var total = 0
-  for night in nights {
+  for at, night in nights {
+    invariant is_sum_during(total, holiday, nights[..at], rooms)
+
     if holiday.first <= night.everyone.night <= holiday.last { total += try rooms(night) }
   }
 
@@ -245,6 +251,8 @@ fn Outlook.holiday_totals(self, holiday: Holiday) -> HolidayTotals {
     every nights: List<Question> {
       if @agrees_with(ledger, nights) { result.agree_with(ledger, nights, holiday) }
     }
+  } by {
+    holiday_agrees(result, holiday, self, ledger, nights)
   }
 
   HolidayTotals {

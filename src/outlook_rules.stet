@@ -85,6 +85,8 @@ pub proof fn night_does_no_harm(
   claim every past in similar { ledger.rooms_in_service(past) > 0 }
   claim if similar.size >= 4 { view.forecast is not none }
   claim if view.forecast is some(made) { 0 <= made.rooms <= max(view.rooms_in_service, 0) }
+
+  pace.similar_nights_are_alike(ledger, asked)
 }
 
 // ## The summary
@@ -144,6 +146,10 @@ spec fn known_rooms(ledger: Ledger, asked: Question, back: Int) -> Int? {
   if ledger.knows(night, on) { ledger.rooms_sold(night, on, :everyone) } else { none }
 }
 
+spec fn forecast_rooms(ledger: Ledger, asked: Question) -> Int? {
+  if ledger.has_forecast(asked) { ledger.forecast(asked) } else { none }
+}
+
 spec fn HolidayTotals.agree_with(
   self,
   ledger: Ledger,
@@ -159,11 +165,7 @@ spec fn HolidayTotals.agree_with(
       nights,
       asked => known_rooms(ledger, asked, ledger.days_back(asked)),
     )
-    and is_total_during(@forecast_rooms, holiday, nights, asked => if ledger.has_forecast(asked) {
-      ledger.forecast(asked)
-    } else {
-      none
-    })
+    and is_total_during(@forecast_rooms, holiday, nights, asked => forecast_rooms(ledger, asked))
 }
 
 spec fn holidays_among(ledger: Ledger, nights: [Question]) -> [Holiday] {

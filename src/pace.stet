@@ -3,10 +3,10 @@
 part proofs/pace
 
 import json { Json }
-import ./almanac { Almanac }
+import ./almanac { Almanac, Holiday }
 import ./books { Books, Span, night_counts_stays }
 import ./calendar { Day }
-import ./ledger { Ledger, Question, has_rank, median, ranked }
+import ./ledger { Ledger, Question, has_rank, median, nearest_to, ranked }
 import ./nights { Customers }
 
 // ## Last year's night
@@ -23,7 +23,12 @@ const season_weeks = 3  // On each side of a year ago.
 const holiday_drift = 42
 
 // The nights are in order, so a tie goes to the earlier.
-fn nearest(target: Day, nights: [Day]) -> Day? { nights.min_by(night => (night - target).abs()) }
+fn nearest(target: Day, nights: [Day]) -> Day? {
+  claim (result is none) == nights.is_empty()
+  claim if result is some(found) { nearest_to(target, numbers(nights)) == Int(found) }
+
+  nights.min_by(night => (night - target).abs())
+}
 
 // The same night of last year's holiday, or else the ordinary night that's nearest to a year ago.
 pub fn last_year(almanac: Almanac, night: Day, weeks_back: WeeksBack) -> Day {
@@ -34,11 +39,40 @@ pub fn last_year(almanac: Almanac, night: Day, weeks_back: WeeksBack) -> Day {
   expected = year_ago(night, 52)
   around = List.filled_by(2 * holiday_drift + 1, i => Day(expected - holiday_drift + i))
   matches = around.filter(past => almanac.is_match(past, night))
+  prove every ledger: Ledger {
+    if almanac.is_from(ledger) {
+      numbers(matches)
+        == range_list(night - 406, night - 322 + 1).filter(past => ledger.is_match(past, night))
+    }
+  } by {
+    filters_agree(
+      around,
+      range_list(night - 406, night - 322 + 1),
+      past => almanac.is_match(past, night),
+      past => ledger.is_match(past, night),
+    )
+  }
+
   if nearest(expected, matches) is some(found) { return found }
 
   middle = year_ago(night, weeks_back)
   season = List.filled_by(2 * season_weeks + 1, i => Day(middle + 7 * (i - season_weeks)))
-  nearest(middle, season.filter(past => almanac.is_ordinary(past))) else middle
+  ordinary = season.filter(past => almanac.is_ordinary(past))
+  spec same_weekday = range_list(-3, 4).map(weeks => night - 7 * weeks_back + 7 * weeks)
+  prove every ledger: Ledger {
+    if almanac.is_from(ledger) {
+      numbers(ordinary) == same_weekday.filter(past => ledger.is_ordinary(past))
+    }
+  } by {
+    filters_agree(
+      season,
+      same_weekday,
+      past => almanac.is_ordinary(past),
+      past => ledger.is_ordinary(past),
+    )
+  }
+
+  nearest(middle, ordinary) else middle
 }
 
 // ## Similar nights
@@ -154,12 +188,41 @@ pub fn earlier_nights(books: Books, night: Day) -> List<Day> {
     if books.are_from(ledger) and books.as_of <= night {
       numbers(result) == ledger.earlier(night, books.as_of)
     }
+  } by {
+    lists_the_latest(result, ledger, night, books.as_of)
   }
 
   holiday = books.almanac.holiday_on(night) else return []
   var found = List<Day>()
-  for other in reverse books.almanac.holidays {
+  holidays = books.almanac.holidays
+  for at, other in reverse holidays {
+    invariant found.size <= latest_matches
+    invariant every past in found { at < holidays.size and holidays[at].first <= past }
+    invariant every i in 1..found.size { found[i - 1] < found[i] }
+    invariant every ledger: Ledger {
+      if books.are_from(ledger) and books.as_of <= night {
+        every past: Day {
+          found.has(past)
+            == (at < holidays.size
+              and holidays[at].first <= past
+              and is_usable_match(ledger, past, night, books.as_of))
+        }
+      }
+    }
+
     if found.size == latest_matches { break }
+
+    prove every ledger: Ledger {
+      every past: Day {
+        if books.are_from(ledger)
+            and other.first <= past
+            and (at + 1 == holidays.size or past < holidays[at + 1].first) {
+          ledger.is_match(past, night) == (holiday.match_in(other, night) == past)
+        }
+      }
+    } by {
+      is_in_no_other(books.almanac, ledger, at, past)
+    }
 
     past = holiday.match_in(other, night) else continue
     if is_on_record(books, night, past) and books.is_open_for_holiday(past) {

@@ -1,4 +1,4 @@
-// Lemmas that lead from a night's versions to the stays that they belong to.
+// Lemmas that lead from what was loaded for a night to the ledger's stays and outages.
 part of books
 
 proof fn one_stay_counts(stay: History, day: Day, on: Day, customers: Customers) {
@@ -37,4 +37,23 @@ pub proof fn night_counts_stays(
   claim night.revenue(on, customers) == ledger.revenue(day, on, customers)
 
   all_stays_count(ledger.stays, day, on, customers)
+}
+
+// An outage that the almanac leaves out takes no room on a holiday night.
+proof fn has_all_outages(almanac: Almanac, ledger: Ledger, night: Day) {
+  require almanac.is_from(ledger) and not ledger.is_ordinary(night)
+  claim ledger.rooms_in_service(night)
+    == ledger.rooms - almanac.outages.sum(outage => rooms_taken(outage, night))
+
+  spec kept = ledger.outages.filter(outage => almanac.meets(outage))
+  prove any holiday in almanac.holidays { holiday.first <= night <= holiday.last }
+  prove every outage in ledger.outages { almanac.meets(outage) or rooms_taken(outage, night) == 0 }
+  filter_sum(ledger.outages, outage => almanac.meets(outage), outage => rooms_taken(outage, night))
+  prove kept.sum(outage => rooms_taken(outage, night))
+    == ledger.outages.sum(outage => rooms_taken(outage, night))
+  permutation_sum(almanac.outages, kept, outage => rooms_taken(outage, night))
+}
+
+spec fn rooms_taken(outage: Outage, night: Int) -> Int {
+  if outage.first_night <= night < outage.back_on { outage.rooms } else { 0 }
 }

@@ -103,6 +103,113 @@ proof fn totals_agree(
   )
 }
 
+proof fn finds_the_holidays(ledger: Ledger, ahead: Span, nights: [Question]) {
+  require nights.size == ahead.last - ahead.first + 1
+  require every i, asked in nights { asked.night == ahead.first + i }
+  claim holidays_among(ledger, nights)
+    == ledger.holidays.filter(one => one.last >= ahead.first and one.first <= ahead.last)
+
+  prove every one in ledger.holidays {
+    if one.last >= ahead.first and one.first <= ahead.last {
+      any asked in nights { covers(one, asked.night) }
+    }
+  } by {
+    prove covers(one, nights[max(one.first - ahead.first, 0)].night)
+  }
+
+  filter_same(
+    ledger.holidays,
+    one => any asked in nights { covers(one, asked.night) },
+    one => one.last >= ahead.first and one.first <= ahead.last,
+  )
+}
+
+spec fn is_sum_during(
+  total: Int?,
+  holiday: Holiday,
+  nights: [Prospect],
+  rooms: fn(Prospect) -> Int?,
+) -> Bool {
+  (total is none) == (any night in nights {
+    covers(holiday, night.everyone.night) and rooms(night) is none
+  })
+    and if total is some(shown) {
+      shown == nights.sum(night => if covers(holiday, night.everyone.night) {
+        rooms(night) else 0
+      } else {
+        0
+      })
+    }
+}
+
+proof fn sum_agrees(
+  total: Int?,
+  holiday: Holiday,
+  prospects: [Prospect],
+  nights: [Question],
+  found: fn(Prospect) -> Int?,
+  wanted: fn(Question) -> Int?,
+) {
+  require is_sum_during(total, holiday, prospects, found) and prospects.size == nights.size
+  require every i, asked in nights {
+    prospects[i].everyone.night == asked.night and found(prospects[i]) == wanted(asked)
+  }
+
+  claim is_total_during(total, holiday, nights, wanted)
+}
+
+proof fn holiday_agrees(
+  totals: HolidayTotals,
+  holiday: Holiday,
+  outlook: Outlook,
+  ledger: Ledger,
+  nights: [Question],
+) {
+  spec prospects = outlook.prospects
+
+  require outlook.agrees_with(ledger, nights) and totals.name == holiday.name
+  require is_sum_during(
+    totals.rooms_sold,
+    holiday,
+    prospects,
+    night => night.everyone.now?.rooms_sold,
+  )
+  require is_sum_during(
+    totals.last_year_rooms_sold,
+    holiday,
+    prospects,
+    night => night.everyone.last_year?.rooms_sold,
+  )
+  require is_sum_during(totals.forecast_rooms, holiday, prospects, night => night.forecast?.rooms)
+
+  claim totals.agree_with(ledger, nights, holiday)
+
+  sum_agrees(
+    totals.rooms_sold,
+    holiday,
+    prospects,
+    nights,
+    night => night.everyone.now?.rooms_sold,
+    asked => known_rooms(ledger, asked, 0),
+  )
+  sum_agrees(
+    totals.last_year_rooms_sold,
+    holiday,
+    prospects,
+    nights,
+    night => night.everyone.last_year?.rooms_sold,
+    asked => known_rooms(ledger, asked, ledger.days_back(asked)),
+  )
+  sum_agrees(
+    totals.forecast_rooms,
+    holiday,
+    prospects,
+    nights,
+    night => night.forecast?.rooms,
+    asked => forecast_rooms(ledger, asked),
+  )
+}
+
 spec fn Summary.adds_up(self, nights: [Prospect]) -> Bool {
   made = nights.filter_map(night => night.forecast)
   @rooms_in_service == nights.sum(night => night.rooms_in_service)

@@ -16,22 +16,117 @@ proof fn lists_the_peers(nights: [Day], ledger: Ledger, asked: Question) {
   require every past: Day { nights.has(past) == ledger.is_ordinary_peer(past, asked) }
   claim numbers(nights) == ledger.ordinary_peers(asked)
 
-  spec found = nights.map(night => Int(night))
-  spec all = ledger.ordinary_peers(asked)
-  prove every past in nights { all.has(past) } by {
-    prove range_list(ledger.records_from, asked.as_of)[past - ledger.records_from] == past
-  }
-
-  prove every past in all { found.has(past) } by {
-    prove ledger.records_from <= past < asked.as_of and ledger.is_ordinary_peer(past, asked)
-    prove nights.has(Day(past))
-  }
-
-  same_members_sorted(found, all, (a, b) => a < b)
+  lists_all(nights, ledger.records_from, asked.as_of, past => ledger.is_ordinary_peer(past, asked))
 }
 
 // Only one value has each rank.
 proof fn is_ranked(value: Int, rank: Int, values: [Int]) {
   require values.has(value) and has_rank(value, rank, values)
   claim ranked(values, rank) == value
+}
+
+proof fn filters_agree(nights: [Day], all: [Int], f: fn(Day) -> Bool, g: fn(Int) -> Bool) {
+  require nights.size == all.size
+  require every i, night in nights { night == all[i] and f(night) == g(all[i]) }
+  claim numbers(nights.filter(f)) == all.filter(g)
+
+  if nights.size > 0 {
+    filters_agree(nights[..nights.size - 1], all[..all.size - 1], f, g)
+  }
+}
+
+// From when one holiday begins until the next does, a night is in that one or in none.
+proof fn is_in_no_other(almanac: Almanac, ledger: Ledger, at: Int, night: Int) {
+  spec holidays = almanac.holidays
+
+  require holidays == ledger.holidays and 0 <= at < holidays.size
+  require holidays[at].first <= night
+    and (at + 1 == holidays.size or night < holidays[at + 1].first)
+
+  claim if night <= holidays[at].last {
+    ledger.holiday_on(night) == holidays[at]
+  } else {
+    ledger.is_ordinary(night)
+  }
+
+  prove every i in 0..at { holidays[i].last < night } by { are_in_order(almanac, i, at) }
+  prove every i in at + 2..holidays.size { night < holidays[i].first } by {
+    are_in_order(almanac, at + 1, i)
+  }
+}
+
+proof fn are_in_order(almanac: Almanac, i: Int, j: Int) {
+  require 0 <= i < j < almanac.holidays.size
+  decreases j
+  claim almanac.holidays[i].last < almanac.holidays[j].first
+
+  if i < j - 1 { are_in_order(almanac, i, j - 1) }
+}
+
+spec fn is_usable_match(ledger: Ledger, past: Int, night: Int, as_of: Int) -> Bool {
+  ledger.is_match(past, night) and ledger.is_usable(past, night, as_of)
+}
+
+proof fn lists_all(nights: [Day], from: Day, to: Day, is_wanted: fn(Int) -> Bool) {
+  require every i in 1..nights.size { nights[i - 1] < nights[i] }
+  require every past: Day { nights.has(past) == (from <= past < to and is_wanted(past)) }
+  claim numbers(nights) == range_list(from, to).filter(is_wanted)
+
+  spec found = nights.map(night => Int(night))
+  spec all = range_list(from, to).filter(is_wanted)
+  prove every past in nights { all.has(past) } by {
+    prove range_list(from, to)[past - from] == past
+  }
+
+  prove every past in all { found.has(past) } by {
+    prove from <= past < to and is_wanted(past)
+    prove nights.has(Day(past))
+  }
+
+  same_members_sorted(found, all, (a, b) => a < b)
+}
+
+// A usable match may only be left out if it's before eight others.
+proof fn lists_the_latest(nights: [Day], ledger: Ledger, night: Day, as_of: Day) {
+  require as_of <= night and nights.size <= 8
+  require every i in 1..nights.size { nights[i - 1] < nights[i] }
+  require every past: Day {
+    nights.has(past)
+      == (is_usable_match(ledger, past, night, as_of) and (nights.size < 8 or nights[0] <= past))
+  }
+
+  claim numbers(nights) == ledger.earlier(night, as_of)
+
+  if nights.size < 8 {
+    lists_all(
+      nights,
+      ledger.records_from,
+      as_of,
+      past => is_usable_match(ledger, past, night, as_of),
+    )
+  } else {
+    prove nights.has(nights[0])
+    lists_all(nights, nights[0], as_of, past => is_usable_match(ledger, past, night, as_of))
+    spec older = range_list(ledger.records_from, nights[0])
+    spec latest = range_list(nights[0], as_of)
+    prove range_list(ledger.records_from, as_of) == older + latest
+    filter_join(older, latest, past => is_usable_match(ledger, past, night, as_of))
+  }
+}
+
+pub proof fn similar_nights_are_alike(ledger: Ledger, asked: Question) {
+  spec similar = ledger.similar_nights(asked)
+  claim every i in 1..similar.size { similar[i - 1] < similar[i] }
+  claim every past in similar {
+    ledger.is_usable(past, asked.night, asked.as_of)
+      and (asked.night - past) % 7 == 0
+      and ledger.holiday_on(past)?.name == ledger.holiday_on(asked.night)?.name
+  }
+
+  spec all = range_list(ledger.records_from, asked.as_of)
+    .filter(past => is_usable_match(ledger, past, asked.night, asked.as_of))
+  spec earlier = ledger.earlier(asked.night, asked.as_of)
+  prove all.strictly_sorted((a, b) => a < b)
+  prove earlier.strictly_sorted((a, b) => a < b)
+  prove every past in earlier { is_usable_match(ledger, past, asked.night, asked.as_of) }
 }

@@ -237,9 +237,7 @@ fn total_during(holiday: Holiday, nights: [Prospect], rooms: fn(Prospect) -> Int
   claim is_sum_during(result, holiday, nights, rooms)
 
   var total = 0
-  for at, night in nights {
-    invariant is_sum_during(total, holiday, nights[..at], rooms)
-
+  for night in nights {
     if holiday.first <= night.everyone.night <= holiday.last { total += try rooms(night) }
   }
 

@@ -46,9 +46,6 @@ proof fn has_all_outages(almanac: Almanac, ledger: Ledger, night: Day) {
     == ledger.rooms - almanac.outages.sum(outage => rooms_taken(outage, night))
 
   spec kept = ledger.outages.filter(outage => almanac.meets(outage))
-  prove any holiday in almanac.holidays { holiday.first <= night <= holiday.last }
-  prove every outage in ledger.outages { almanac.meets(outage) or rooms_taken(outage, night) == 0 }
-  filter_sum(ledger.outages, outage => almanac.meets(outage), outage => rooms_taken(outage, night))
   prove kept.sum(outage => rooms_taken(outage, night))
     == ledger.outages.sum(outage => rooms_taken(outage, night))
   permutation_sum(almanac.outages, kept, outage => rooms_taken(outage, night))

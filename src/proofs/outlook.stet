@@ -116,12 +116,6 @@ proof fn finds_the_holidays(ledger: Ledger, ahead: Span, nights: [Question]) {
   } by {
     prove covers(one, nights[max(one.first - ahead.first, 0)].night)
   }
-
-  filter_same(
-    ledger.holidays,
-    one => any asked in nights { covers(one, asked.night) },
-    one => one.last >= ahead.first and one.first <= ahead.last,
-  )
 }
 
 spec fn is_sum_during(

@@ -48,19 +48,6 @@ proof fn is_in_no_other(almanac: Almanac, ledger: Ledger, at: Int, night: Int) {
   } else {
     ledger.is_ordinary(night)
   }
-
-  prove every i in 0..at { holidays[i].last < night } by { are_in_order(almanac, i, at) }
-  prove every i in at + 2..holidays.size { night < holidays[i].first } by {
-    are_in_order(almanac, at + 1, i)
-  }
-}
-
-proof fn are_in_order(almanac: Almanac, i: Int, j: Int) {
-  require 0 <= i < j < almanac.holidays.size
-  decreases j
-  claim almanac.holidays[i].last < almanac.holidays[j].first
-
-  if i < j - 1 { are_in_order(almanac, i, j - 1) }
 }
 
 spec fn is_usable_match(ledger: Ledger, past: Int, night: Int, as_of: Int) -> Bool {
@@ -78,10 +65,7 @@ proof fn lists_all(nights: [Day], from: Day, to: Day, is_wanted: fn(Int) -> Bool
     prove range_list(from, to)[past - from] == past
   }
 
-  prove every past in all { found.has(past) } by {
-    prove from <= past < to and is_wanted(past)
-    prove nights.has(Day(past))
-  }
+  prove every past in all { found.has(past) }
 
   same_members_sorted(found, all, (a, b) => a < b)
 }

@@ -1,6 +1,6 @@
 # Hotel Booking Pace
 
-An HTTP service on Postgres that compares the rooms sold for each future night with the same lead time last year, and forecasts how full the hotel will be. Clerks record stays and rooms out of service, managers read the reports, and owners compare their hotels.
+An HTTP service on Postgres that compares the rooms sold for each future night with the same lead time last year, and forecasts how full the hotel will be. Clerks record stays and rooms out of service, managers record holidays and read the reports, and owners compare their hotels.
 
 ## Running it
 Build it with `stet build`. It needs Postgres 14 or later, and creates its own tables. Stop any copy from before offers and voiding first, since it can't work with the new tables.
@@ -66,22 +66,43 @@ Giving the role of owner to an account that isn't one only makes an offer (202),
 - **Lead time** is the number of days before a night. What had been sold at a lead time is what stood at the end of that day.
 - **`as_of`** defaults to yesterday. `from` defaults to `as_of` if that's given, and to today if it isn't. Giving today as `as_of` shows today's bookings, but against whole past days, so a night can seem to lag until the day is over. One night's report is always as of today.
 - **`occupancy`** is the rooms sold as a percentage of those in service, and **`average_rate`** is the revenue for each room sold.
-- **`last_year`** is the night 52 weeks earlier, at the same lead time. For a holiday that moves, set `weeks_back`.
-- **`similar_nights`** are the past nights of the same weekday within three weeks of last year's night. If there are fewer than four, they're those of the last eight weeks. A night is left out if the hotel was closed, or if that lead time was before `records_from`.
-- **`pace`** is `lagging` if a night is at least two rooms, and over 20%, short of `usual_rooms_sold`, the similar nights' median at that lead time, and has sold fewer than every one of them had. If it hasn't enough rooms left to reach that, it's measured against what it could reach. With fewer than four similar nights it's `unknown`, and there's no forecast.
+- **`last_year`** is the night 52 weeks earlier, or `weeks_back`, at the same lead time. Holidays can move it, as described below, so `last_year_night` says which it is.
+- **`similar_nights`** are, for an ordinary night, the past nights of the same weekday within three weeks of `weeks_back` earlier. If there are fewer than four, they're those of the last eight weeks. A night is left out, before they're counted, if it was a holiday, if the hotel was closed, or if that lead time was before `records_from`.
+- **`pace`** is `lagging` if a night is at least two rooms, and over 20%, short of `usual_rooms_sold`, the similar nights' median at that lead time, and has sold fewer than every one of them had. If it hasn't enough rooms left to reach that, it's measured against what it could reach. With fewer than four similar nights it's `unknown`, and an ordinary night has no forecast. A summary's `nights_not_judged` counts the `unknown` nights, even those with a forecast.
 - **`forecast`** adds the median of what similar nights gained from that lead time on, net of cancellations, and stays between zero and the rooms in service.
 - **A null** for rooms sold or revenue means that the records don't reach that night or that day. It isn't zero.
 
+## Holidays
+Record each year's holiday under exactly the same name. Going on from the example above:
+
+    api $HOTEL/holidays --json '{"name": "Easter", "first_night": "2026-04-03", "last_night": "2026-04-05"}'
+    api $HOTEL/holidays --json '{"name": "Easter", "first_night": "2027-03-26", "last_night": "2027-03-28"}'
+    api $HOTEL/stays --json '{"reference": "A7", "check_in": "2026-04-04", "check_out": "2026-04-05",
+      "customer_type": "leisure", "rate": 100, "booked_on": "2026-03-01"}'
+    api "$HOTEL/pace?as_of=2027-01-04&from=2027-03-27&nights=1"
+
+That night is now compared with last Easter's second night, whose one room was sold later than this:
+
+    "holiday": {"name": "Easter", "earlier": [{"night": "2026-04-04", "rooms_sold": 0, "final_rooms_sold": 1}]}
+
+A night in no holiday is *ordinary*, and its `holiday` is null. A holiday night's *matches* are the nights in the same position in the hotel's earlier holidays of that name.
+- **`earlier`** has its latest eight usable matches, oldest first, with their rooms at the same lead time and as of `as_of`. A match is usable if it's before `as_of`, the hotel was open, and that lead time wasn't before `records_from`.
+- **`similar_nights`** are those of `earlier` that share its weekday. It still takes four to judge its `pace`.
+- **`forecast`** adds the median gain of all of `earlier`, whatever their weekday, even if there's only one. With none, it's forecast as an ordinary night would be.
+- **`last_year_night`** is its match from 322 to 406 days earlier, usable or not, that's nearest to 364, whatever `weeks_back` is. Any other night goes back by `weeks_back`, and if that's a holiday, moves to the nearest ordinary night of that weekday within three weeks, if there is one. A tie goes to the earlier night.
+- **`holidays`,** in a summary or a comparison, lists each holiday with a night in the report, in date order. Its `rooms_sold`, `last_year_rooms_sold` and `forecast_rooms` add up those nights, and each is null if any of its parts is.
+
 ## What's checked
-src/ledger.stet says what each figure should be, in terms of a hotel's stays and outages.
+src/ledger.stet says what each figure should be, in terms of a hotel's stays, outages and holidays.
 
 **Proved,** of what the pace report, the comparison and one night's report return, provided that the database gave them the right rows:
-- Rooms sold and revenue count each stay once on each of its nights, and never on its checkout day, by the terms that stood at the end of the day in question. That holds for the total and each customer type, this year and last, at every lead time and any `weeks_back`.
+- Rooms sold and revenue count each stay once on each of its nights, and never on its checkout day, by the terms that stood at the end of the day in question. That holds for the total and each customer type, this year and last, at every lead time and any `weeks_back`. Holidays play no part in a night's own figures.
 - Rooms in service are the hotel's rooms less that night's outages. Occupancy and average rate are rounded to the nearest, with halves up. Those figures are null just when their night or their day is before `records_from`, or that day is still to come.
-- `similar_nights` are exactly those described above. `usual_rooms_sold` and `usual_gain` are their medians: the middle value, or halfway between the middle two, rounded down.
+- `last_year_night`, `holiday` and `similar_nights` are exactly those described above. So a holiday night is only judged against holidays of its name, and an ordinary night only against ordinary ones.
+- `usual_rooms_sold` is the similar nights' median, and `usual_gain` is that of the nights that the forecast goes by: the middle value, or halfway between the middle two, rounded down.
 - A night is lagging exactly by the rule above. So it never is against fewer than four different past nights of its weekday, or if it's full, or if one of those nights had sold as few at that lead time.
 - A forecast is the rooms sold plus the usual gain, held between zero and the rooms in service.
-- A pace report has each night that was asked for, in order. A summary adds up those nights, and lists just the lagging ones.
+- A pace report has each night that was asked for, in order. A summary adds up those nights, in all and for each holiday, and lists just the lagging ones.
 - The hotels on a page of a comparison are all as of the same day.
 - Without `as_of`, a pace report or a comparison is as of a day before the date that was worked out for each hotel that it shows.
 
@@ -92,7 +113,7 @@ src/ledger.stet says what each figure should be, in terms of a hotel's stays and
 - Apart from a hotel's founder, an account is only given the role of owner in the transaction in which it answers its own offer from that hotel. That's proved of every call of the one function that saves a role. Finding the offer, and ending it when it should end, are only tested.
 
 **Where the proofs stop:**
-- They begin once a report's rows are loaded. They assume that it has all of the right hotel's rows for its nights, once each and as they were saved, with none of a voided stay, and that those make up valid histories.
+- They begin once a report's rows are loaded. They assume that it has all of the right hotel's holidays, the outages during those and the rows for its nights, once each and as they were saved, with none of a voided stay, and that those make up valid histories.
 - They end before the JSON is written, and take the query string as already read.
 - They're about reports that succeed. One that hadn't loaded a night that it needs would fail with 500, and only tests show that none does.
 - They don't say what today is at a hotel, which hotels a comparison lists, or which role a route asks for.
@@ -100,11 +121,11 @@ src/ledger.stet says what each figure should be, in terms of a hotel's stays and
 **Checked by the database on every write:** a stay's versions never overlap and are never rewritten, no two of a hotel's stays share a reference unless one is voided, no night has more rooms out of service than the hotel has, no night is in two of its holidays, a hotel keeps an owner, and every offer's maker is an owner.
 
 **Only tested:**
-- Recording, saving and loading rows, and the JSON. Whole pace reports, a comparison's items and one night's reports are compared byte for byte with a separate model that replays the clerks' requests (src/replay.tests), for two hotels and four values of `weeks_back`.
+- Recording, saving and loading rows, and the JSON. Whole pace reports, a comparison's items and one night's reports are compared byte for byte with a separate model that replays the clerks' requests (src/replay.tests), for two hotels and four values of `weeks_back`, with and without holidays.
 - That voided stays count in no report. The replay voids some of its stays, and never tells the model of them. test/full_hotel.py has a report run out of memory, and work again once the stays are voided.
 - Time zones, signing in, and who may use each route.
 - Offers. Random changes of staff are compared with a model (src/hotels.tests), and an acceptance is raced against the other ways in which its offer can end.
 - That a comparison still succeeds if one of its hotels changes, or changes hands, while it's being made.
 - That hotels are kept apart. One scene is played with and without another hotel's booking, outage and holiday, and an outsider has to be sent the same bytes by the routes for hotels, members, offers, stays, outages and holidays. The reports are too slow for that search, so each is compared before and after another hotel's business. Nothing checks how long a reply takes.
 
-The largest pace report took 0.1 s for a full hotel of 500 rooms (test/full_hotel.py), and 2 to 5 s and 400 MB for one of 10,000 (slow/largest_hotel.sh). NOTES.md has the open questions and the smaller rules.
+The largest pace report took 0.2 s for a full hotel of 500 rooms (test/full_hotel.py), and 4 s and 400 MB for one of 10,000 (slow/largest_hotel.sh). If every night is a holiday with eight matches, those become 0.9 s, and 12 s and about 2 GB. Each run of matches takes its own query, so 100 one-night holidays with scattered matches took 5 s at 500 rooms. NOTES.md has the open questions and the smaller rules.

@@ -258,6 +258,9 @@ proof fn summary_agrees(summary: Summary, outlook: Outlook, ledger: Ledger, nigh
   if summary.forecast is some(whole) {
     prove every i, one in made { prospects[i].forecast == one }
     prove whole.usual_gain == nights.sum(asked => ledger.usual_gain(asked))
+
+    // Without this, the sum of the rooms needs a long search.
+    prove every i, asked in nights { made[i].rooms == ledger.forecast(asked) }
     prove whole.rooms == nights.sum(asked => ledger.forecast(asked))
   }
 }

@@ -51,7 +51,7 @@ def run_sql(statements):
     subprocess.run(["psql", "-q", "-v", "ON_ERROR_STOP=1", os.environ["DATABASE_URL"]], check=True, text=True, input=statements)
 
 
-def fill(hotel, first, last):
+def fill_part(hotel, first, last):
     """Sells every room on those nights, in stays of two nights. Even rooms are booked 120 days
     ahead and repriced later, and odd ones are booked 10 days ahead."""
     run_sql(f"""
@@ -67,8 +67,14 @@ def fill(hotel, first, last):
         insert into stay_version
           select '{hotel}', id, 1, booked_on + 5, null, check_in, check_in + 2, 'leisure', 100
           from planned where room % 2 = 0;
-        analyze stay, stay_version;
         """)
+
+
+def fill(hotel, first, last):
+    """The database checks each row, which is slow, so this fills several parts at once."""
+    with concurrent.futures.ThreadPoolExecutor(4) as pool:
+        list(pool.map(lambda start: fill_part(hotel, start, min(start + 49, last)), range(first, last + 1, 50)))
+    run_sql("analyze stay, stay_version")
 
 
 def check_reports(token, path):

@@ -99,13 +99,17 @@ pub fn spans_needed(books: Books, ahead: Span, weeks_back: WeeksBack) -> List<Sp
   with_nights([ahead, season, recent], for_holidays)
 }
 
+// A span's rows are read at once, and the database only waits 3 s for its next statement. At the
+// largest hotel, that isn't enough for all 800 nights that a report's matches can cover.
+const longest_run = 100
+
 // Adds a span for each run of those nights that isn't in one already.
 fn with_nights(spans: [Span], nights: [Day]) -> List<Span> {
   var runs = List<Span>()
   for night in nights.sorted() {
     if spans.any(span => span.first <= night <= span.last) { continue }
 
-    if runs.last() is some(run) and night <= run.last + 1 {
+    if runs.last() is some(run) and night <= run.last + 1 and night - run.first < longest_run {
       runs[runs.size - 1] = Span { first: run.first, last: night }
     } else {
       runs.push(Span { first: night, last: night })

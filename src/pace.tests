@@ -95,6 +95,12 @@ test "other nights are loaded once each, in runs" {
   expect spans.map(span => (span.first, span.last)) == [(5, 6), (3, 4), (7, 7), (9, 10)]
 }
 
+test "a long run is loaded in parts" {
+  nights = List.filled_by(201, night => Day(night))
+  spans = with_nights([], nights + nights)
+  expect spans.map(span => (span.first, span.last)) == [(0, 99), (100, 199), (200, 200)]
+}
+
 test "similar nights are last season's, or else the latest of the weekday" {
   expect similar_nights(Hotel {}.books(), coming, 52) == season
   expect similar_nights(Hotel { records_from: a_year_ago - 40 }.books(), coming, 52) == season[3..]

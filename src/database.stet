@@ -214,5 +214,12 @@ pub Migrations is db.Schema {
     // An exclusion constraint would say this too, but it needs an extension.
     db_rules.on_insert("new_holiday_is_apart", "holiday", holiday_is_apart),
     db_rules.on_update("changed_holiday_is_apart", "holiday", holiday_is_apart),
+    db.step(
+      "index_versions_by_length",
+      """
+        create index concurrently if not exists version_by_length
+        on stay_version (hotel_id, (check_out - check_in))
+        """,
+    ),
   ]
 }

@@ -534,3 +534,17 @@ test "a summary adds up each holiday's nights in the report, even if the next ha
     ])
   })
 }
+
+test "a match counts the hotel's longest stay, which began that night until it was changed" {
+  with_server(() => {
+    inn = open_hotel("ann", records_from: "2022-01-01")
+    for night in ["2023-04-01", "2026-04-01"] { _ = record_holiday(inn, "Fair", night, night) }
+    _ = fill(inn, "2023-04-01", 1)
+    long = book(inn, "A", "2023-04-01", "2999-12-31", "2023-01-01")
+    shorter = `{"check_in":"2023-04-02","check_out":"2023-04-03","changed_on":"2023-03-31"}`
+    expect inn.owner.post("{long}/changes", shorter).status() == 200
+
+    expect pace_from(inn, "2026-04-01").json_at("nights.0.holiday.earlier")
+      == `[{"night":"2023-04-01","rooms_sold":2,"final_rooms_sold":1}]`
+  })
+}

@@ -58,9 +58,13 @@ pub fn load(member: Member, edit tx: Tx, ids: [Int]) -> List<History> {
 // Returns every version, standing or not, that has a night in the span. Reports are made from
 // these, so it takes a manager. Those of voided stays are left in the database, and take no memory.
 pub fn versions_during(manager: Manager, edit tx: Tx, span: Span) -> List<Version> {
+  // The upper limit on check_out leaves no row out. Without it, each of a report's many spans would
+  // search all the later rows.
   rows = tx.all<VersionRow>("""
     select * from {manager.member.versions()}
     where check_out > {date_of(span.first)} and check_in <= {date_of(span.last)}
+      and check_out <= {date_of(span.last)}::date + (
+        select max(check_out - check_in) from {manager.member.versions()})
       and not exists (
         select 1 from {manager.member.stays()}
         where stay.id = stay_version.stay_id and stay.voided_on is not null)

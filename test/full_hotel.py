@@ -123,6 +123,22 @@ def check_holidays(token, hotel):
     assert timed(token, f"{path}/nights/{day(99)}?max_lead_days=730")["last_year_night"] == day(99 - 364)
 
 
+def check_scattered_holidays(token, hotel):
+    """Has 400 matches of which no two are on consecutive nights, so that each takes its own query."""
+    path, years = f"/hotels/{hotel}", range(-1200, -400, 100)
+    run_sql("delete from holiday")
+    for lead in range(50):
+        for night in [day(lead), *(day(start + 2 * lead) for start in years)]:
+            call(token, "POST", f"{path}/holidays", {"name": f"Feast {lead}", "first_night": night, "last_night": night})
+
+    report = timed(token, f"{path}/pace?as_of={day(0)}&nights=50")
+    for lead, night in enumerate(report["nights"]):
+        sold = ROOMS if lead <= 10 else ROOMS // 2
+        assert night["holiday"]["earlier"] == [
+            {"night": day(start + 2 * lead), "rooms_sold": sold, "final_rooms_sold": ROOMS} for start in years
+        ], night
+
+
 def check_busy_clerks(token, path):
     def book_and_change(number):
         stay = call(token, "POST", f"{path}/stays", {
@@ -182,6 +198,7 @@ try:
     check_busy_clerks(token, f"/hotels/{hotel}")
     check_voiding(token, hotel, *((1, 300_000) if ROOMS == 10_000 else (100, 2000)))
     check_holidays(token, hotel)
+    check_scattered_holidays(token, hotel)
 finally:
     server.terminate()
     server.wait()

@@ -59,15 +59,16 @@ pub fn load(member: Member, edit tx: Tx, ids: [Int]) -> List<History> {
 // these, so it takes a manager. Those of voided stays are left in the database, and take no memory.
 pub fn versions_during(manager: Manager, edit tx: Tx, span: Span) -> List<Version> {
   // The upper limit on check_out leaves no row out. Without it, each of a report's many spans would
-  // search all the later rows.
+  // search all the later rows. It makes Postgres expect too few, so with `not exists` it might
+  // compare each with every voided stay. With `is false` it looks them up.
   rows = tx.all<VersionRow>("""
     select * from {manager.member.versions()}
     where check_out > {date_of(span.first)} and check_in <= {date_of(span.last)}
       and check_out <= {date_of(span.last)}::date + (
         select max(check_out - check_in) from {manager.member.versions()})
-      and not exists (
+      and exists (
         select 1 from {manager.member.stays()}
-        where stay.id = stay_version.stay_id and stay.voided_on is not null)
+        where stay.id = stay_version.stay_id and stay.voided_on is not null) is false
     """)
   rows.map(row => row.version())
 }

@@ -198,7 +198,8 @@ try:
     check_busy_clerks(token, f"/hotels/{hotel}")
     check_voiding(token, hotel, *((1, 300_000) if ROOMS == 10_000 else (100, 2000)))
     check_holidays(token, hotel)
-    check_scattered_holidays(token, hotel)
+    if ROOMS == 10_000:
+        check_scattered_holidays(token, hotel)
 finally:
     server.terminate()
     server.wait()

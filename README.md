@@ -128,4 +128,4 @@ src/ledger.stet says what each figure should be, in terms of a hotel's stays, ou
 - That a comparison still succeeds if one of its hotels changes, or changes hands, while it's being made.
 - That hotels are kept apart. One scene is played with and without another hotel's booking, outage and holiday, and an outsider has to be sent the same bytes by the routes for hotels, members, offers, stays, outages and holidays. The reports are too slow for that search, so each is compared before and after another hotel's business. Nothing checks how long a reply takes.
 
-The largest pace report took 0.2 s for a full hotel of 500 rooms (test/full_hotel.py), and 4 s and 400 MB for one of 10,000 (slow/largest_hotel.sh). If every night is a holiday with eight matches, those become 0.9 s, and 12 s and about 2 GB. Each run of matches takes its own query, so 100 one-night holidays with scattered matches took 5 s at 500 rooms. NOTES.md has the open questions and the smaller rules.
+The largest pace report took 0.2 s for a full hotel of 500 rooms (test/full_hotel.py), and 4 s and 400 MB for one of 10,000 (slow/largest_hotel.sh). If every night is a holiday with eight matches, those become 1 s, and 14 s and 1.2 GB. Each run of matches takes its own query, so 50 one-night holidays with 400 scattered matches took 35 s at 10,000 rooms. NOTES.md has the open questions and the smaller rules.

@@ -1,7 +1,7 @@
 # Notes
 
 ## Open questions
-None.
+- Should a copy make the other owners of `from` owners at `H`? The ticket gives everyone the same role, but rule 8 lets nobody become an owner without accepting. So each is offered ownership by the caller, has no role at `H` until they accept, and isn't counted in `members_added`.
 
 ## What must always hold
 1. A stay counts once for each of its nights, and never for its checkout day, however often it was changed.
@@ -16,6 +16,8 @@ None.
 10. A holiday night is only called lagging or on pace against the same holiday, and an ordinary night only against ordinary nights.
 11. Holidays never change a night's own rooms sold or revenue, or anything at another hotel.
 12. No night is in two of a hotel's holidays.
+13. A copy changes nothing at `from`, and never alters or removes anything that `H` already had.
+14. A copy happens whole or not at all, and repeating it adds nothing.
 
 ## Other rules
 - A booking doesn't count on the day of its cancellation, so one that's made and canceled on the same day never counts.
@@ -47,4 +49,7 @@ None.
 - An owner may make any account a clerk or a manager at once, or offer it ownership. Anyone but the last owner may leave, and an offer doesn't count as an owner. The admin has no access to a hotel without a role there, but can issue any account's token.
 - An account has at most one offer from a hotel, and a new one replaces it, maker and all. It ends when it's answered, when its maker stops being an owner, or when an owner gives the account a lower role or removes it. It still stands if the account leaves by itself.
 - An account's offers are listed by the hotel's name, and a hotel's by account.
+- A copy takes both hotels as they are at one moment, so other writes at either wait for it.
+- Copies aren't remembered. A later one brings back a holiday or a member that `H` has since removed, and makes a declined offer again.
+- A copy's 400 for its body comes after `H` is checked, and before `from` is.
 - Account ids are handed out in order, and giving a role to one that isn't in use gets 404. So an owner can tell how many accounts there are, but not where anyone works.

@@ -66,18 +66,24 @@ type Members = tables.Seats<Membership>
 
 pub data AtHotel { hotel: Text }
 
-// Fails with 404 if they have no role there. In a change, it also locks the hotel until the commit.
-fn look_up(user: SignedIn<Text>, hotel: Str, edit tx: Tx) -> Member {
-  (tenant, membership) = Members.admit_in(edit tx, user.owner(), hotel)
+// Fails with 404 if they have no role there. In a change, `lock` holds the hotel until the commit.
+fn look_up(user: SignedIn<Text>, hotel: Str, edit tx: Tx, lock: Bool) -> Member {
+  (tenant, membership) = Members.admit_in(edit tx, user.owner(), hotel, lock)
   Member { tenant, account: user.id, role: membership.role }
 }
 
-fn admit_as(least: Role, user: SignedIn<Text>, hotel: Str, edit tx: Tx) -> Member {
-  claim before look_up(who, at, _) { who.id == user.id and at == hotel }
+fn admit_as(
+  least: Role,
+  user: SignedIn<Text>,
+  hotel: Str,
+  edit tx: Tx,
+  lock: Bool = true,
+) -> Member {
+  claim before look_up(who, at, _, _) { who.id == user.id and at == hotel }
   claim if succeeds { last look_up returned found and identical(found, result) }
 
   // Only a role that's too low is refused.
-  claim every look_up(_, _, _) returned found {
+  claim every look_up(_, _, _, _) returned found {
     succeeds == match found.role {
       :clerk => least is :clerk
       :manager => least is not :owner
@@ -85,7 +91,7 @@ fn admit_as(least: Role, user: SignedIn<Text>, hotel: Str, edit tx: Tx) -> Membe
     }
   }
 
-  member = look_up(user, hotel, edit tx)
+  member = look_up(user, hotel, edit tx, lock)
   if Int(member.role) < Int(least) { fail error.forbidden() }
   member
 }
@@ -119,6 +125,26 @@ pub Owner is verbs.Caller<Text> {
 
     Owner { member: admit_as(:owner, by, given.hotel, edit tx) }
   }
+}
+
+// For a change that involves a second hotel. Neither can be locked until both are known, so this
+// reaches no rows until `lock_with` has admitted them again.
+pub check UnlockedOwner { user: SignedIn<Text>, pub readonly hotel: Text }
+
+pub UnlockedOwner is verbs.Caller<Text> {
+  checks = ["member", "manager", "owner"]
+  fn admit(take by: SignedIn<Text>, given: AtHotel, edit tx: Tx) -> UnlockedOwner {
+    _ = admit_as(:owner, by, given.hotel, edit tx, lock: false)
+    UnlockedOwner { user: by, hotel: given.hotel }
+  }
+}
+
+// Admits them as an owner of the path's hotel and of the other, and returns those in that order.
+pub fn UnlockedOwner.lock_with(self, edit tx: Tx, other: Str) -> (Owner, Owner) {
+  // The lower id is locked first, so that changes in opposite directions can't deadlock.
+  if other < @hotel { _ = admit_as(:owner, @user, other, edit tx) }
+  here = Owner { member: admit_as(:owner, @user, @hotel, edit tx) }
+  (here, Owner { member: admit_as(:owner, @user, other, edit tx) })
 }
 
 // For a route whose path names no hotel.
@@ -314,3 +340,4 @@ pub Holidays is row_ids.Table {
 }
 
 pub fn Manager.holidays(self) -> sql.Writable<Holidays> { Holidays.writable(@member.tenant) }
+pub fn Owner.holidays(self) -> sql.Writable<Holidays> { Holidays.writable(@member.tenant) }

@@ -43,6 +43,9 @@ fn set_up_hotel(name: Str) -> Customer {
   _ = inn.owner.patch("{inn.path}/outages/{outage}", correction.finish())
   holiday = scenes.record_holiday(inn, "Fair", "2027-03-01", "2027-03-02").int_at("id")
   _ = inn.owner.patch("{inn.path}/holidays/{holiday}", json.object().put("name", name).finish())
+  spare = scenes.add_hotel(owner, "{name} spare", rooms: 10)
+  _ = scenes.record_holiday(spare, "{name} feast", "2027-04-01", "2027-04-01")
+  _ = inn.owner.post("{inn.path}/copy", json.object().put("from", spare.id()).finish())
   _ = inn.owner.get("{inn.path}/nights/2027-03-01?max_lead_days=1")
   _ = inn.owner.get("{inn.path}/pace?as_of=2027-03-01&from=2027-03-01&nights=2")
   _ = inn.owner.get("/comparison?as_of=2027-03-01&from=2027-03-01&nights=2")
@@ -53,6 +56,7 @@ fn set_up_hotel(name: Str) -> Customer {
       (manager, "PATCH /hotels/:hotel"),
       (manager, "/hotels/:hotel/members/*"),
       (manager, "/hotels/:hotel/offers"),
+      (manager, "/hotels/:hotel/copy"),
       (clerk, "PATCH /hotels/:hotel"),
       (clerk, "POST /hotels/:hotel/stays/:id/void"),
       // This lists what a clerk may use, so that a new report is covered too.

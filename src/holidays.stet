@@ -8,7 +8,7 @@ import server/http { Created }
 import server/row
 import server/row_ids { Id }
 import server/verbs { Verbs }
-import ./access { Holidays, Manager }
+import ./access { Holidays, Manager, Owner }
 import ./almanac { Almanac }
 import ./calendar { Date }
 import ./hotels { Paging }
@@ -70,6 +70,21 @@ fn correct_holiday(manager: Manager, edit tx: Tx, id: Int, patch: http.Patch<Det
 
 fn remove_holiday(manager: Manager, edit tx: Tx, id: Int) {
   tx.must_change("delete from {manager.holidays()} where id = {id}")
+}
+
+// Adds the source's holidays to the target, but for those that share a night with one of its own.
+// Returns how many were added, and how many skipped.
+pub fn add_from(source: Owner, target: Owner, edit tx: Tx) -> (Int, Int) {
+  // No holiday begins over 30 days before its last night, so the index finds the few to check.
+  added = tx.execute_and_count("""
+    insert into {target.holidays()} (name, first_night, last_night)
+    select new.name, new.first_night, new.last_night from {source.holidays()} new
+    where not exists (
+      select 1 from {target.holidays()} own
+      where own.first_night between new.first_night - 30 and new.last_night
+        and own.last_night >= new.first_night)
+    """)
+  (added, row.required(tx.one<Int>("select count(*) from {source.holidays()}")) - added)
 }
 
 pub fn load(manager: Manager, edit tx: Tx) -> Almanac {

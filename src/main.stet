@@ -11,6 +11,7 @@ import server/db { Db, Tx }
 import server/http
 import ./access
 import ./accounts
+import ./copies
 import ./database
 import ./holidays
 import ./hotels
@@ -31,6 +32,7 @@ fn add_routes(edit router: http.Router<Text>, has_reports: Bool) {
   stays.add_routes(edit router)
   outages.add_routes(edit router)
   holidays.add_routes(edit router)
+  copies.add_routes(edit router)
   if has_reports { reports.add_routes(edit router) }
   router.health("/healthz", () => true)
 }

@@ -1,0 +1,25 @@
+// The route that sets a hotel up from another of its owner's.
+import error
+import json { Json }
+import server/db { Tx }
+import server/http
+import server/verbs { Verbs }
+import ./access { UnlockedOwner }
+import ./holidays
+
+pub fn add_routes(edit router: http.Router<Text>) {
+  router.change("POST /hotels/:hotel/copy", copy_hotel)
+}
+
+data Source is Json { from: Text }
+data Counts is Json { holidays_added: Int, holidays_skipped: Int }
+
+fn copy_hotel(caller: UnlockedOwner, edit tx: Tx, body: Source) -> Counts {
+  if body.from == caller.hotel {
+    fail error.with_field(error.bad_request("must be another hotel"), "from")
+  }
+
+  (target, source) = caller.lock_with(edit tx, body.from)
+  (holidays_added, holidays_skipped) = holidays.add_from(source, target, edit tx)
+  Counts { holidays_added, holidays_skipped }
+}

@@ -197,6 +197,25 @@ pub fn Owner.give_role(self, edit tx: Tx, who: Str, role: Role) -> Bool {
   false
 }
 
+data Newcomer is Row { who: Text, role: Role }
+
+// Gives the source's staff their roles here too, unless they have a role or an offer already.
+// Returns how many were seated, which leaves out its owners, since they only get an offer.
+pub fn Owner.hire_from(self, edit tx: Tx, source: Owner) -> Int {
+  newcomers = tx.all<Newcomer>("""
+    select who, role from {source.members()} staff
+    where not exists (select 1 from {@members()} seated where seated.who = staff.who)
+      and not exists (select 1 from {@offers()} offered where offered.who = staff.who)
+    """)
+
+  var seated = 0
+  for newcomer in newcomers {
+    if @give_role(edit tx, newcomer.who, newcomer.role) { seated += 1 }
+  }
+
+  seated
+}
+
 // Returns whether they had a seat.
 fn unseat(edit tx: Tx, tenant: owned.Tenant, who: Str) -> Bool {
   end_offers_by(edit tx, tenant, who)

@@ -12,7 +12,7 @@ pub fn add_routes(edit router: http.Router<Text>) {
 }
 
 data Source is Json { from: Text }
-data Counts is Json { holidays_added: Int, holidays_skipped: Int }
+data Counts is Json { holidays_added: Int, holidays_skipped: Int, members_added: Int }
 
 fn copy_hotel(caller: UnlockedOwner, edit tx: Tx, body: Source) -> Counts {
   if body.from == caller.hotel {
@@ -21,5 +21,5 @@ fn copy_hotel(caller: UnlockedOwner, edit tx: Tx, body: Source) -> Counts {
 
   (target, source) = caller.lock_with(edit tx, body.from)
   (holidays_added, holidays_skipped) = holidays.add_from(source, target, edit tx)
-  Counts { holidays_added, holidays_skipped }
+  Counts { holidays_added, holidays_skipped, members_added: target.hire_from(edit tx, source) }
 }

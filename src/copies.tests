@@ -26,7 +26,7 @@ fn ask_copy(by: TestClient, from: Str, to: Inn) -> Reply {
 
 fn counts(reply: Reply) -> List<Int> {
   expect reply.status() == 200
-  ["holidays_added", "holidays_skipped"].map(name => reply.int_at(name))
+  ["holidays_added", "holidays_skipped", "members_added"].map(name => reply.int_at(name))
 }
 
 fn Chain.copy_to_lodge(self) -> List<Int> { counts(ask_copy(@ann.client, @harbor.id(), @lodge)) }
@@ -41,6 +41,12 @@ fn items(inn: Inn, list: Str, fields: [Str]) -> List<Text> {
 
 fn holidays_of(inn: Inn) -> List<Text> {
   items(inn, "holidays", ["name", "first_night", "last_night"])
+}
+
+fn members_of(inn: Inn) -> List<Text> { items(inn, "members", ["account", "role"]) }
+
+fn give(by: TestClient, inn: Inn, account: Account, role: Str) -> Int {
+  by.put("{inn.path}/members/{account.id}", json.object().put("role", role).finish()).status()
 }
 
 // All that an owner can list of a hotel.
@@ -61,7 +67,7 @@ test "a copy adds what it should, and leaves its source alone" {
     chain = open_chain()
     (harbor, lodge) = (chain.harbor, chain.lodge)
     before = contents(harbor)
-    expect chain.copy_to_lodge() == [3, 0]
+    expect chain.copy_to_lodge() == [3, 0, 2]
     expect holidays_of(lodge) == [
       "Fair 2026-07-01 2026-07-03",
       "Easter 2026-04-03 2026-04-05",
@@ -70,6 +76,12 @@ test "a copy adds what it should, and leaves its source alone" {
     harbor_ids = items(harbor, "holidays", ["id"])
     expect not items(lodge, "holidays", ["id"]).any(id => harbor_ids.has(id))
     for list in ["stays", "outages"] { expect items(lodge, list, ["id"]).is_empty() }
+
+    expect members_of(lodge) == members_of(harbor)
+    expect chain.bo.client.get("{lodge.path}/pace").status() == 200
+    stay = scenes.stay_body("B", "2027-04-01", "2027-04-02", "2027-03-01")
+    expect chain.cy.client.post("{lodge.path}/stays", stay).status() == 201
+    expect chain.cy.client.get("{lodge.path}/pace").status() == 403
     expect contents(harbor) == before
   })
 }
@@ -96,10 +108,11 @@ test "a second copy adds nothing, and the hotels aren't linked" {
     harbor = chain.harbor
     _ = chain.copy_to_lodge()
     copied = contents(chain.lodge)
-    expect chain.copy_to_lodge() == [0, 3]
+    expect chain.copy_to_lodge() == [0, 3, 0]
 
     fair = items(harbor, "holidays", ["id"])[0]
     expect harbor.owner.delete("{harbor.path}/holidays/{fair}").status() == 204
+    expect harbor.owner.delete("{harbor.path}/members/{chain.cy.id}").status() == 204
     expect contents(chain.lodge) == copied
   })
 }
@@ -109,10 +122,12 @@ test "what the hotel already has is left as it is" {
   with_server(() => {
     chain = open_chain()
     lodge = chain.lodge
+    expect give(lodge.owner, lodge, chain.bo, "clerk") == 200
     regatta = record_holiday(lodge, "Regatta", first_night, "2026-07-05")
-    expect chain.copy_to_lodge() == [added, 3 - added]
+    expect chain.copy_to_lodge() == [added, 3 - added, 1]
     expect lodge.owner.get("{lodge.path}/holidays").json_at("items.0") == regatta.body
     expect (night_at(lodge, "2026-07-01").json_at("nights.0.holiday") == "null") == (added == 2)
+    expect members_of(lodge)[1..] == ["{chain.bo.id} clerk", "{chain.cy.id} clerk"]
   })
 }
 
@@ -130,8 +145,8 @@ test "a holiday is skipped just if it shares a night, even with the far end of t
     ] {
       target = add_hotel(ann, "target", 10)
       expect record_holiday(target, "July", first_night, last_night).status() == 201
-      expect counts(ask_copy(ann.client, source.id(), target))[..2]
-        == if is_shared { [0, 1] } else { [1, 0] }
+      expect counts(ask_copy(ann.client, source.id(), target))
+        == if is_shared { [0, 1, 0] } else { [1, 0, 0] }
     }
   })
 }
@@ -170,5 +185,82 @@ test "only an owner of both hotels may copy, and a refusal changes nothing" {
     }
 
     expect [harbor, lodge, villa, hut].map(inn => contents(inn)) == before
+  })
+}
+
+// ## Owners and offers
+
+test "another owner of the source is only offered the hotel, by whoever made the copy" {
+  is_accepted = each(true, false)
+  with_server(() => {
+    chain = open_chain()
+    (di, lodge) = (hire(chain.harbor, "di", "owner"), chain.lodge)
+    expect chain.copy_to_lodge() == [3, 0, 2]
+    expect di.client.get(lodge.path).status() == 404
+    expect items(lodge, "offers", ["account"]) == ["{di.id}"]
+
+    copied = contents(lodge)
+    expect chain.copy_to_lodge() == [0, 3, 0] and contents(lodge) == copied
+
+    if is_accepted {
+      expect scenes.accept(di.client, lodge).status() == 200
+      expect members_of(lodge) == members_of(chain.harbor)
+    } else {
+      _ = hire(lodge, "ed", "owner")
+      expect chain.ann.client.delete("{lodge.path}/membership").status() == 204
+      expect scenes.accept(di.client, lodge).status() == 404
+    }
+  })
+}
+
+test "a copy only gives a role to someone who works at the source, and has nothing at the hotel" {
+  // An offer is of ownership, and leaves the account with the role that it had.
+  standings: List<(Text?, Bool)> = [
+    (none, false),
+    (none, true),
+    ("clerk", false),
+    ("clerk", true),
+    ("manager", false),
+    ("owner", false),
+  ]
+  with_server(() => {
+    ann = new_account("ann")
+    (source, target) = (add_hotel(ann, "source", 10), add_hotel(ann, "target", 10))
+
+    // Bo makes the offers, so that it shows if Ann's copy replaces one.
+    bo = hire(target, "bo", "owner")
+    var members = members_of(target), offers = List<Text>(), new_offers = List<Text>()
+    for there in standings {
+      for here in standings {
+        account = new_account("staff")
+        for (inn, by, (role, has_offer)) in [
+          (source, ann.client, there),
+          (target, bo.client, here),
+        ] {
+          if role is some(name) { expect give(by, inn, account, name) < 300 }
+          if role == "owner" { expect scenes.accept(account.client, inn).status() == 200 }
+          if has_offer { expect give(by, inn, account, "owner") == 202 }
+        }
+
+        is_new = here.0 is none and not here.1
+        if here.0 is some(role) { members.push("{account.id} {role}") }
+        if here.1 { offers.push("{account.id}") }
+        if is_new and there.0 is some(role) {
+          if role == "owner" {
+            new_offers.push("{account.id}")
+          } else {
+            members.push("{account.id} {role}")
+          }
+        }
+      }
+    }
+
+    before = contents(source)
+    expect counts(ask_copy(ann.client, source.id(), target)) == [0, 0, 3]
+    expect members_of(target) == members and contents(source) == before
+    expect items(target, "offers", ["account"]).sorted() == (offers + new_offers).sorted()
+
+    expect bo.client.delete("{target.path}/membership").status() == 204
+    expect items(target, "offers", ["account"]) == new_offers
   })
 }

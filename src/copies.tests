@@ -1,5 +1,6 @@
 import json
 import keys
+import tasks
 import server/scenarios { Reply, TestClient }
 import ./scenes { Account, Inn, add_hotel, hire, new_account, record_holiday, with_server }
 
@@ -262,5 +263,83 @@ test "a copy only gives a role to someone who works at the source, and has nothi
 
     expect bo.client.delete("{target.path}/membership").status() == 204
     expect items(target, "offers", ["account"]) == new_offers
+  })
+}
+
+// ## Races and failures
+
+test "eight copies at once add everything once" {
+  with_server(() => {
+    chain = open_chain()
+    all = simulate(only: [], () => tasks.map_index(8, _ => chain.copy_to_lodge()))
+    expect all.sum(one => one[0]) == 3 and all.sum(one => one[2]) == 2
+    expect holidays_of(chain.lodge) == holidays_of(chain.harbor)
+    expect members_of(chain.lodge) == members_of(chain.harbor)
+  })
+}
+
+test "copies in opposite directions take turns" {
+  with_server(() => {
+    chain = open_chain()
+    inns = [chain.harbor, chain.lodge]
+    _ = record_holiday(chain.lodge, "Regatta", "2026-08-01", "2026-08-02")
+    both = simulate(only: [], () => tasks.map_index(2, i => {
+      counts(ask_copy(chain.ann.client, inns[i].id(), inns[1 - i]))
+    }))
+
+    // Whichever comes second skips what the first one added.
+    expect both == [[3, 0, 2], [1, 3, 0]] or both == [[3, 1, 2], [1, 0, 0]]
+    expect holidays_of(chain.lodge) == holidays_of(chain.harbor)
+  })
+}
+
+test "a copy takes turns with the loss of either hotel" {
+  loses_source = each(true, false)
+  with_server(() => {
+    chain = open_chain()
+    (ann, harbor, lodge) = (chain.ann, chain.harbor, chain.lodge)
+    lost = if loses_source { harbor } else { lodge }
+    di = hire(lost, "di", "owner")
+    statuses = simulate(only: [], () => tasks.map_index(2, i => {
+      if i == 0 { return ask_copy(ann.client, harbor.id(), lodge).status() }
+      give(di.client, lost, ann, "manager")
+    }))
+
+    expect statuses == [200, 200] or statuses == [403, 200]
+    expect holidays_of(lodge).size == if statuses[0] == 200 { 3 } else { 0 }
+  })
+}
+
+test "a copy takes turns with a new holiday and a new offer at the hotel" {
+  with_server(() => {
+    chain = open_chain()
+    lodge = chain.lodge
+    replies = simulate(only: [], () => tasks.map_index(3, i => match i {
+      0 => ask_copy(lodge.owner, chain.harbor.id(), lodge)
+      1 => record_holiday(lodge, "Regatta", "2026-07-03", "2026-07-05")
+      else => lodge.owner.put("{lodge.path}/members/{chain.bo.id}", `{"role":"owner"}`)
+    }))
+
+    added = counts(replies[0])
+    expect (added[0], replies[1].status()) is (3, 409) | (2, 201)
+    expect holidays_of(lodge).size == 3 and members_of(lodge).size == 1 + added[2]
+    expect items(lodge, "offers", ["account"]) == ["{chain.bo.id}"]
+  })
+}
+
+test "whatever fails, a copy happens whole or not at all" {
+  set_time_limit(5m)
+  with_server(() => {
+    chain = open_chain()
+    (harbor, lodge) = (chain.harbor, chain.lodge)
+    _ = hire(harbor, "di", "owner")
+    before = contents(harbor)
+    reply = simulate(() => ask_copy(lodge.owner, harbor.id(), lodge))
+
+    sizes = ["holidays", "members", "offers"].map(list => items(lodge, list, []).size)
+    is_done = sizes == [3, 3, 1]
+    expect is_done or (sizes == [0, 1, 0] and reply.end is not :status(200))
+    expect chain.copy_to_lodge() == if is_done { [0, 3, 0] } else { [3, 0, 2] }
+    expect contents(harbor) == before
   })
 }

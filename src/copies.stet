@@ -8,7 +8,10 @@ import ./access { UnlockedOwner }
 import ./holidays
 
 pub fn add_routes(edit router: http.Router<Text>) {
-  router.change("POST /hotels/:hotel/copy", copy_hotel)
+  // This is enough for a holiday on every date that's allowed (slow/largest_hotel.sh).
+  router.with(http.Options { time_limit: 2m }, group => {
+    group.change("POST /hotels/:hotel/copy", copy_hotel)
+  })
 }
 
 data Source is Json { from: Text }

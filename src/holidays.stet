@@ -76,13 +76,15 @@ fn remove_holiday(manager: Manager, edit tx: Tx, id: Int) {
 // Returns how many were added, and how many skipped.
 pub fn add_from(source: Owner, target: Owner, edit tx: Tx) -> (Int, Int) {
   // No holiday begins over 30 days before its last night, so the index finds the few to check.
+  // `offset 0` makes Postgres use it. With stale statistics, it would compare every pair.
   added = tx.execute_and_count("""
     insert into {target.holidays()} (name, first_night, last_night)
     select new.name, new.first_night, new.last_night from {source.holidays()} new
     where not exists (
       select 1 from {target.holidays()} own
       where own.first_night between new.first_night - 30 and new.last_night
-        and own.last_night >= new.first_night)
+        and own.last_night >= new.first_night
+      offset 0)
     """)
   (added, row.required(tx.one<Int>("select count(*) from {source.holidays()}")) - added)
 }

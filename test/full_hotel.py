@@ -1,5 +1,6 @@
 #!/usr/bin/env python3
-"""Runs the built server on a hotel that's always full, with busy clerks and the largest reports.
+"""Runs the built server on a hotel that's always full, with busy clerks and the largest reports,
+and then copies a hotel with many holidays and staff.
 
 Takes the hotel's number of rooms, and needs PROGRAM, PORT and an empty database in DATABASE_URL.
 """
@@ -31,9 +32,9 @@ def call(token, method, path, body=None):
         return json.load(reply)
 
 
-def timed(token, path):
+def timed(token, path, body=None):
     started = time.monotonic()
-    reply = call(token, "GET", path)
+    reply = call(token, "GET" if body is None else "POST", path, body)
     print(f"{time.monotonic() - started:.2f} s for {path}")
     return reply
 
@@ -183,6 +184,40 @@ def check_voiding(token, hotel, stays, versions):
     assert timed(token, f"/comparison?{query}")["items"][0]["summary"] == before["summary"]
 
 
+def found_inn(token):
+    return call(token, "POST", "/hotels", {
+        "name": "Inn", "rooms": 1, "currency": "EUR", "time_zone": "UTC", "records_from": day(0),
+    })["id"]
+
+
+def check_large_copy(token, holidays, staff):
+    """Copies holidays of one night each, and staff of whom a tenth are owners."""
+    source, target = found_inn(token), found_inn(token)
+    run_sql(f"""
+        insert into holiday (hotel_id, name, first_night, last_night)
+          select '{source}', repeat('é', 100), date '1900-01-01' + n, date '1900-01-01' + n
+          from generate_series(0, {holidays - 1}) n;
+        with hired as (insert into account (name) select 'staff' from generate_series(1, {staff}) returning id)
+        insert into st_seat (tenant, who, role)
+          select '{source}', id, case id % 10 when 0 then 'owner' else 'clerk' end from hired;
+        """)
+    assert timed(token, f"/hotels/{target}/copy", {"from": source}) == {
+        "holidays_added": holidays, "holidays_skipped": 0, "members_added": staff * 9 // 10,
+    }
+    assert timed(token, f"/hotels/{target}/copy", {"from": source}) == {
+        "holidays_added": 0, "holidays_skipped": holidays, "members_added": 0,
+    }
+
+
+def check_opposite_copies(token):
+    """A deadlock would only delay a copy, so this asks the database whether there was one."""
+    inns = [found_inn(token), found_inn(token)]
+    with concurrent.futures.ThreadPoolExecutor(8) as owners:
+        list(owners.map(
+            lambda n: call(token, "POST", f"/hotels/{inns[n % 2]}/copy", {"from": inns[1 - n % 2]}), range(100)))
+    run_sql("do $$ begin assert (select deadlocks from pg_stat_database where datname = current_database()) = 0; end $$")
+
+
 server = subprocess.Popen([os.environ["PROGRAM"]], env={**os.environ, "ADMIN_TOKEN": ADMIN})
 try:
     wait_until_ready()
@@ -200,6 +235,10 @@ try:
     check_holidays(token, hotel)
     if ROOMS == 10_000:
         check_scattered_holidays(token, hotel)
+    check_opposite_copies(token)
+
+    # The largest has a holiday on every date that's allowed.
+    check_large_copy(token, *((401_767, 10_000) if ROOMS == 10_000 else (5000, 500)))
 finally:
     server.terminate()
     server.wait()

@@ -79,7 +79,7 @@ fn admit_as(
   edit tx: Tx,
   lock: Bool = true,
 ) -> Member {
-  claim before look_up(who, at, _, _) { who.id == user.id and at == hotel }
+  claim before look_up(who, at, _, locks) { who.id == user.id and at == hotel and locks == lock }
   claim if succeeds { last look_up returned found and identical(found, result) }
 
   // Only a role that's too low is refused.
@@ -141,6 +141,24 @@ pub UnlockedOwner is verbs.Caller<Text> {
 
 // Admits them as an owner of the path's hotel and of the other, and returns those in that order.
 pub fn UnlockedOwner.lock_with(self, edit tx: Tx, other: Str) -> (Owner, Owner) {
+  claim if succeeds {
+    result.0.member.role is :owner and result.1.member.role is :owner
+  }
+
+  // Each is what was found for this user at the right hotel, under its lock.
+  claim before admit_as(_, who, _, _, lock) { who.id == @user.id and lock }
+  claim if succeeds {
+    any admit_as(_, _, at, _, _) returned found {
+      at == @hotel and identical(found, result.0.member)
+    }
+  }
+
+  claim if succeeds {
+    any admit_as(_, _, at, _, _) returned found {
+      at == other and identical(found, result.1.member)
+    }
+  }
+
   // The lower id is locked first, so that changes in opposite directions can't deadlock.
   if other < @hotel { _ = admit_as(:owner, @user, other, edit tx) }
   here = Owner { member: admit_as(:owner, @user, @hotel, edit tx) }

@@ -49,7 +49,7 @@
 - An owner may make any account a clerk or a manager at once, or offer it ownership. Anyone but the last owner may leave, and an offer doesn't count as an owner. The admin has no access to a hotel without a role there, but can issue any account's token.
 - An account has at most one offer from a hotel, and a new one replaces it, maker and all. It ends when it's answered, when its maker stops being an owner, or when an owner gives the account a lower role or removes it. It still stands if the account leaves by itself.
 - An account's offers are listed by the hotel's name, and a hotel's by account.
-- A copy takes both hotels as they are at one moment, so other writes at either wait for it.
+- A copy takes both hotels as they are at one moment, so other writes at either wait for it. It may take up to two minutes.
 - Copies aren't remembered. A later one brings back a holiday or a member that `H` has since removed, and makes a declined offer again.
 - A copy's 400 for its body comes after `H` is checked, and before `from` is.
 - Account ids are handed out in order, and giving a role to one that isn't in use gets 404. So an owner can tell how many accounts there are, but not where anyone works.

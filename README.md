@@ -53,6 +53,7 @@ Each takes a bearer token. At a hotel, a manager may do all that a clerk may, an
 | Owner | `PATCH H` | Any of the hotel's fields |
 | Owner | `GET H/members`, `PUT` or `DELETE H/members/:account` | role: clerk, manager or owner |
 | Owner | `GET H/offers`: each `account` that has an offer | |
+| Owner of both | `POST H/copy`, which adds another hotel's holidays and staff | from: that hotel's id |
 
 A stay is one room at a nightly `rate`, and its `customer_type` is leisure, business, group or other. An event's day is today at the hotel, unless an earlier one is given. Lists take `limit`, and `after` from the last page's `next`. A write can be retried safely under an `idempotency-key` header. `GET /healthz` needs no token.
 
@@ -61,6 +62,13 @@ Voiding marks a stay as entered by mistake. It then counts in no report, at any 
 A holiday has a `name` of 1 to 100 characters, and covers 1 to 31 nights, past or coming. A write that would put a night in two of a hotel's holidays gets 409 `holiday_overlap`.
 
 Giving the role of owner to an account that isn't one only makes an offer (202), and the account keeps the role that it has until it accepts. To withdraw an offer, give the account a lower role or remove it.
+
+## Setting a hotel up from another
+`POST H/copy` adds the holidays and staff of the hotel `from` to `H`, all at once or not at all. Nothing else is copied, and the hotels aren't linked afterwards.
+- **Each holiday** is added with the same name and nights, and an id of its own. One that shares a night with a holiday of `H` is skipped whole.
+- **Each clerk and manager** gets the same role, and **each other owner** gets an offer of ownership from the caller. An account that already has a role or an offer at `H` is left as it is.
+
+It answers 200 with the counts `holidays_added`, `holidays_skipped` and `members_added`, which leaves out the offers. `H` is checked first, and then `from`: 404 if the caller has no role there, and 403 if they aren't an owner. It's 400 if `from` is missing, or is `H`.
 
 ## Reading a report
 - **Lead time** is the number of days before a night. What had been sold at a lead time is what stood at the end of that day.
@@ -110,6 +118,7 @@ src/ledger.stet says what each figure should be, in terms of a hotel's stays, ou
 - A change, a cancellation or a reinstatement leaves a stay as it was on every earlier day. None of those, and no new booking, has a stay check out before it was booked. Both rules are proved of a stay's history in memory, before it's saved.
 - A change to the terms that already stand adds nothing to that history.
 - Whoever is admitted to a hotel has the role that was looked up for them there. A clerk is never admitted as a manager, or a manager as an owner.
+- A copy's caller is admitted as an owner of each of its two hotels. What's then copied, and in which direction, is only tested.
 - Apart from a hotel's founder, an account is only given the role of owner in the transaction in which it answers its own offer from that hotel. That's proved of every call of the one function that saves a role. Finding the offer, and ending it when it should end, are only tested.
 
 **Where the proofs stop:**
@@ -125,7 +134,8 @@ src/ledger.stet says what each figure should be, in terms of a hotel's stays, ou
 - That voided stays count in no report. The replay voids some of its stays, and never tells the model of them. test/full_hotel.py has a report run out of memory, and work again once the stays are voided.
 - Time zones, signing in, and who may use each route.
 - Offers. Random changes of staff are compared with a model (src/hotels.tests), and an acceptance is raced against the other ways in which its offer can end.
+- Copies (src/copies.tests). Roles and offers at one hotel are tried against those at the other. A copy is raced against other copies and writes, and has to be whole or absent after simulated crashes and lost replies. test/full_hotel.py checks that copies in opposite directions don't deadlock.
 - That a comparison still succeeds if one of its hotels changes, or changes hands, while it's being made.
 - That hotels are kept apart. One scene is played with and without another hotel's booking, outage and holiday, and an outsider has to be sent the same bytes by the routes for hotels, members, offers, stays, outages and holidays. The reports are too slow for that search, so each is compared before and after another hotel's business. Nothing checks how long a reply takes.
 
-The largest pace report took 0.2 s for a full hotel of 500 rooms (test/full_hotel.py), and 4 s and 400 MB for one of 10,000 (slow/largest_hotel.sh). If every night is a holiday with eight matches, those become 1 s, and 14 s and 1.2 GB. Each run of matches takes its own query, so 50 one-night holidays with 400 scattered matches took 35 s at 10,000 rooms. NOTES.md has the open questions and the smaller rules.
+The largest pace report took 0.2 s for a full hotel of 500 rooms (test/full_hotel.py), and 4 s and 400 MB for one of 10,000 (slow/largest_hotel.sh). If every night is a holiday with eight matches, those become 1 s, and 14 s and 1.2 GB. Each run of matches takes its own query, so 50 one-night holidays with 400 scattered matches took 35 s at 10,000 rooms. A copy of 10,000 staff and a holiday on every date (401,767) took 48 s. NOTES.md has the open questions and the smaller rules.

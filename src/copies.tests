@@ -336,6 +336,8 @@ test "whatever fails, a copy happens whole or not at all" {
     before = contents(harbor)
     reply = simulate(() => ask_copy(lodge.owner, harbor.id(), lodge))
 
+    // A copy whose client was cut off goes on, for up to its time limit.
+    scenarios.wait(2m)
     sizes = ["holidays", "members", "offers"].map(list => items(lodge, list, []).size)
     is_done = sizes == [3, 3, 1]
     expect is_done or (sizes == [0, 1, 0] and reply.end is not :status(200))

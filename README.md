@@ -105,27 +105,31 @@ src/ledger.stet says what each figure should be, in terms of a hotel's stays, ou
 
 **Proved,** of what the pace report, the comparison and one night's report return, provided that the database gave them the right rows:
 - Rooms sold and revenue count each stay once on each of its nights, and never on its checkout day, by the terms that stood at the end of the day in question. That holds for the total and each customer type, this year and last, at every lead time and any `weeks_back`. Holidays play no part in a night's own figures.
-- Rooms in service are the hotel's rooms less that night's outages. Occupancy and average rate are rounded to the nearest, with halves up. Those figures are null just when their night or their day is before `records_from`, or that day is still to come.
-- `last_year_night`, `holiday` and `similar_nights` are exactly those described above. So a holiday night is only judged against holidays of its name, and an ordinary night only against ordinary ones.
-- `usual_rooms_sold` is the similar nights' median, and `usual_gain` is that of the nights that the forecast goes by: the middle value, or halfway between the middle two, rounded down.
+- Rooms in service are the hotel's rooms less that night's outages. Occupancy and average rate are rounded to the nearest, with halves up.
+- Rooms sold and revenue are null just when their night or their day is before `records_from`, or that day is still to come. Occupancy and average rate are null then too. Otherwise occupancy is only null with no room in service, and average rate with none sold.
+- `last_year_night`, `holiday` and `similar_nights` are exactly those described above. So a holiday night's `pace` is only judged against holidays of its name, and an ordinary night's only against ordinary nights.
+- A night's `usual_rooms_sold` is the median of what its similar nights had sold, and its `usual_gain` is the median gain of the nights that its forecast goes by. A median is the middle value, or halfway between the middle two, rounded down.
 - A night is lagging exactly by the rule above. So it never is against fewer than four different past nights of its weekday, or if it's full, or if one of those nights had sold as few at that lead time.
 - A forecast is the rooms sold plus the usual gain, held between zero and the rooms in service.
 - A pace report has each night that was asked for, in order. A summary adds up those nights, in all and for each holiday, and lists just the lagging ones.
 - The hotels on a page of a comparison are all as of the same day.
-- Without `as_of`, a pace report or a comparison is as of a day before the date that was worked out for each hotel that it shows.
+- Without `as_of`, a pace report or a comparison is as of a day that has ended at each hotel that it shows.
 
 **Also proved:**
-- A change, a cancellation or a reinstatement leaves a stay as it was on every earlier day. None of those, and no new booking, has a stay check out before it was booked. Both rules are proved of a stay's history in memory, before it's saved.
-- A change to the terms that already stand adds nothing to that history.
-- Whoever is admitted to a hotel has the role that was looked up for them there. A clerk is never admitted as a manager, or a manager as an owner.
-- A copy's caller is admitted as an owner of each of its two hotels. What's then copied, and in which direction, is only tested.
-- Apart from a hotel's founder, an account is only given the role of owner in the transaction in which it answers its own offer from that hotel. That's proved of every call of the one function that saves a role. Finding the offer, and ending it when it should end, are only tested.
+- A change, a cancellation or a reinstatement leaves a stay as it was on every day before the event's date. A clerk may give an earlier date than today, so past reports can still change.
+- No booking, change or reinstatement has a stay check out before it was booked.
+- A change that alters nothing adds nothing to a stay's history.
+- The check of a caller's role passes just if the role that it looked up for them is high enough. So a clerk never passes as a manager, or a manager as an owner.
+- A copy's caller has passed that check as an owner of each of its two hotels. What's then copied, and in which direction, is only tested.
+- Apart from a hotel's founder, an account only becomes an owner as it answers its own offer from that hotel. It's only tested that the answer has to be an acceptance, and that the offer has to be one that still stands.
 
-**Where the proofs stop:**
-- They begin once a report's rows are loaded. They assume that it has all of the right hotel's holidays, the outages during those and the rows for its nights, once each and as they were saved, with none of a voided stay, and that those make up valid histories.
+**Where the proofs stop.** The rest of each job is only tested.
+- The proofs of reports begin once the rows are loaded. They assume that those are the right hotel's details, holidays, outages and stays, as they were saved. None that the report needs may be missing or repeated, and no stay may be a voided one.
 - They end before the JSON is written, and take the query string as already read.
-- They're about reports that succeed. One that hadn't loaded a night that it needs would fail with 500, and only tests show that none does.
-- They don't say what today is at a hotel, which hotels a comparison lists, or which role a route asks for.
+- They're about reports that succeed. One that hadn't loaded a night that it needs would fail with 500.
+- They don't say what today is at a hotel, that one night's report is as of today, or which hotels a comparison lists.
+- The rules for a stay's history are proved before it's saved, and don't cover reading the request.
+- The rules for roles don't cover looking a role up in the database, or which hotel and role each route asks for.
 
 **Checked by the database on every write:** a stay's versions never overlap and are never rewritten, no two of a hotel's stays share a reference unless one is voided, no night has more rooms out of service than the hotel has, no night is in two of its holidays, a hotel keeps an owner, and every offer's maker is an owner.
 

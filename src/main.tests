@@ -174,7 +174,21 @@ test "reports agree with a replay of what the clerks sent" {
       inn.repair(first_night, back_on, rooms)
     }
 
+    // Works leave half of the rooms and just under, both on past nights and on coming ones.
+    for (first_night, back_on, left) in [
+      (-380, -374, size / 2),
+      (-352, -343, size / 2 - 1),
+      (-44, -40, size / 2 - 1),
+      (-17, -13, 2),
+      (362, 364, 4),
+    ] {
+      inn.repair(first_night, back_on, size - left)
+    }
+
+    inn.repair(5, 7, size - 6)
+    lodge.repair(-366, -352, 2)
     lodge.repair(1, 3, 3)
+    lodge.repair(3, 6, 1)
     if has_holidays {
       inn.add_holidays(edit rng)
       lodge.add_holidays(edit rng)

@@ -89,6 +89,26 @@ pub proof fn night_does_no_harm(
   pace.similar_nights_are_alike(ledger, asked)
 }
 
+// Rule 15 of NOTES.md. No past night that's shown, or that a verdict or a forecast goes by, had
+// under half of the rooms that the report says are in service.
+pub proof fn goes_by_no_renovation(view: NightView, ledger: Ledger, asked: Question) {
+  require view.agrees_with(ledger, asked)
+
+  claim every past in view.similar_nights {
+    2 * ledger.rooms_in_service(past.day_number()) >= view.rooms_in_service
+  }
+
+  claim if view.holiday is some(holiday) {
+    every past in holiday.earlier {
+      2 * ledger.rooms_in_service(past.night.day_number()) >= view.rooms_in_service
+    }
+  }
+
+  claim every past in ledger.forecast_nights(asked) {
+    2 * ledger.rooms_in_service(past) >= view.rooms_in_service
+  }
+}
+
 // ## The summary
 
 // Whether it adds up the nights, or is none if any isn't known. Each is taken `back` days earlier,

@@ -71,7 +71,8 @@ fn Model.last_year(self, night: Int, weeks_back: Int) -> Int {
 }
 
 fn Model.is_usable(self, past: Int, night: Int, query: Query) -> Bool {
-  past < query.as_of and past - (night - query.as_of) >= @records_from and @in_service(past) > 0
+  if @in_service(past) == 0 or @in_service(past) < (@in_service(night) + 1) / 2 { return false }
+  past < query.as_of and past - (night - query.as_of) >= @records_from
 }
 
 fn Model.earlier(self, night: Int, query: Query) -> List<Int> {

@@ -75,7 +75,7 @@ It answers 200 with the counts `holidays_added`, `holidays_skipped` and `members
 - **`as_of`** defaults to yesterday. `from` defaults to `as_of` if that's given, and to today if it isn't. Giving today as `as_of` shows today's bookings, but against whole past days, so a night can seem to lag until the day is over. One night's report is always as of today.
 - **`occupancy`** is the rooms sold as a percentage of those in service, and **`average_rate`** is the revenue for each room sold.
 - **`last_year`** is the night 52 weeks earlier, or `weeks_back`, at the same lead time. Holidays can move it, as described below, so `last_year_night` says which it is.
-- **`similar_nights`** are, for an ordinary night, the past nights of the same weekday within three weeks of `weeks_back` earlier. If there are fewer than four, they're those of the last eight weeks. A night is left out, before they're counted, if it was a holiday, if the hotel was closed, or if that lead time was before `records_from`.
+- **`similar_nights`** are, for an ordinary night, the past nights of the same weekday within three weeks of `weeks_back` earlier. If there are fewer than four, they're those of the last eight weeks. A night is left out, before they're counted, if it was a holiday, if the hotel was closed or had fewer than half as many rooms in service as on the night being judged, or if that lead time was before `records_from`. Smaller outages can still lower the usual figures.
 - **`pace`** is `lagging` if a night is at least two rooms, and over 20%, short of `usual_rooms_sold`, the similar nights' median at that lead time, and has sold fewer than every one of them had. If it hasn't enough rooms left to reach that, it's measured against what it could reach. With fewer than four similar nights it's `unknown`, and an ordinary night has no forecast. A summary's `nights_not_judged` counts the `unknown` nights, even those with a forecast.
 - **`forecast`** adds the median of what similar nights gained from that lead time on, net of cancellations, and stays between zero and the rooms in service.
 - **A null** for rooms sold or revenue means that the records don't reach that night or that day. It isn't zero.
@@ -94,7 +94,7 @@ That night is now compared with last Easter's second night, whose one room was s
     "holiday": {"name": "Easter", "earlier": [{"night": "2026-04-04", "rooms_sold": 0, "final_rooms_sold": 1}]}
 
 A night in no holiday is *ordinary*, and its `holiday` is null. A holiday night's *matches* are the nights in the same position in the hotel's earlier holidays of that name.
-- **`earlier`** has its latest eight usable matches, oldest first, with their rooms at the same lead time and as of `as_of`. A match is usable if it's before `as_of`, the hotel was open, and that lead time wasn't before `records_from`.
+- **`earlier`** has its latest eight usable matches, oldest first, with their rooms at the same lead time and as of `as_of`. A match is usable if it's before `as_of`, the hotel was open with at least half as many rooms in service, and that lead time wasn't before `records_from`.
 - **`similar_nights`** are those of `earlier` that share its weekday. It still takes four to judge its `pace`.
 - **`forecast`** adds the median gain of all of `earlier`, whatever their weekday, even if there's only one. With none, it's forecast as an ordinary night would be.
 - **`last_year_night`** is its match from 322 to 406 days earlier, usable or not, that's nearest to 364, whatever `weeks_back` is. Any other night goes back by `weeks_back`, and if that's a holiday, moves to the nearest ordinary night of that weekday within three weeks, if there is one. A tie goes to the earlier night.
@@ -108,6 +108,7 @@ src/ledger.stet says what each figure should be, in terms of a hotel's stays, ou
 - Rooms in service are the hotel's rooms less that night's outages. Occupancy and average rate are rounded to the nearest, with halves up.
 - Rooms sold and revenue are null just when their night or their day is before `records_from`, or that day is still to come. Occupancy and average rate are null then too. Otherwise occupancy is only null with no room in service, and average rate with none sold.
 - `last_year_night`, `holiday` and `similar_nights` are exactly those described above. So a holiday night's `pace` is only judged against holidays of its name, and an ordinary night's only against ordinary nights.
+- No night is judged or forecast by a past night that had fewer than half as many rooms in service, and `earlier` has none.
 - A night's `usual_rooms_sold` is the median of what its similar nights had sold, and its `usual_gain` is the median gain of the nights that its forecast goes by. A median is the middle value, or halfway between the middle two, rounded down.
 - A night is lagging exactly by the rule above. So it never is against fewer than four different past nights of its weekday, or if it's full, or if one of those nights had sold as few at that lead time.
 - A forecast is the rooms sold plus the usual gain, held between zero and the rooms in service.

@@ -6,7 +6,7 @@ import ./nights { Outage }
 pub data Holiday { name: Text, first: Day, last: Day } where first <= last
 
 // All of a hotel's holidays, in date order, and the outages that have a night in one. Those show
-// which past holidays it was open for, so that a report only has to load the stays of a few.
+// which past holidays had enough rooms, so that a report only has to load the stays of a few.
 pub data Almanac { holidays: List<Holiday>, outages: List<Outage> = [] }
   where every i in 1..holidays.size { holidays[i - 1].last < holidays[i].first }
 

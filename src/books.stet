@@ -110,17 +110,17 @@ pub fn Books.night(self, night: Day) -> read Night {
   @nights.get(night) else panic("a report loads each night that it reads")
 }
 
-// The night needn't have been loaded.
-pub fn Books.is_open_for_holiday(self, night: Day) -> Bool {
+// A holiday night's rooms in service. It needn't have been loaded.
+pub fn Books.rooms_for_holiday(self, night: Day) -> Int {
   claim every ledger: Ledger {
     if @are_from(ledger) and not ledger.is_ordinary(night) {
-      result == (ledger.rooms_in_service(night) > 0)
+      result == ledger.rooms_in_service(night)
     }
   } by {
     has_all_outages(@almanac, ledger, night)
   }
 
-  nights.rooms_out(@almanac.outages, night) < @rooms
+  @rooms - nights.rooms_out(@almanac.outages, night)
 }
 
 // Before the records begin, a count of 0 wouldn't mean that nothing had been booked.

@@ -119,9 +119,13 @@ pub spec fn Ledger.days_back(self, asked: Question) -> Int {
   asked.night - @last_year(asked.night, asked.weeks_back)
 }
 
-// A past night when the hotel was open, whose records reach back to the same lead time.
+// A past night when the hotel was open, with at least half as many rooms in service, and whose
+// records reach back to the same lead time.
 pub spec fn Ledger.is_usable(self, past: Int, night: Int, as_of: Int) -> Bool {
-  past < as_of and past - (night - as_of) >= @records_from and @rooms_in_service(past) > 0
+  past < as_of
+    and past - (night - as_of) >= @records_from
+    and @rooms_in_service(past) > 0
+    and 2 * @rooms_in_service(past) >= @rooms_in_service(night)
 }
 
 pub spec fn Ledger.is_comparable(self, past: Int, night: Int, as_of: Int) -> Bool {

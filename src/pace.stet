@@ -127,6 +127,11 @@ fn is_on_record(books: Books, night: Day, past: Day) -> Bool {
   past < books.as_of and books.knows(at_same_lead(books, night, past))
 }
 
+// A night that was closed, or mostly so, shows what the hotel could sell and not what was wanted.
+fn had_enough_rooms(in_service_then: Int, in_service_now: Int) -> Bool {
+  in_service_then > 0 and 2 * in_service_then >= in_service_now
+}
+
 // Of `count` nights a week apart, returns the ordinary ones that can show how `night` may go.
 fn weekly(books: Books, night: Day, first: Day, count: Size) -> List<Day> {
   require (night - first) % 7 == 0
@@ -150,7 +155,7 @@ fn weekly(books: Books, night: Day, first: Day, count: Size) -> List<Day> {
   candidates.filter(past => {
     is_on_record(books, night, past)
       and books.almanac.is_ordinary(past)
-      and books.night(past).rooms_in_service > 0
+      and had_enough_rooms(books.night(past).rooms_in_service, books.night(night).rooms_in_service)
   })
 }
 
@@ -197,6 +202,7 @@ pub fn earlier_nights(books: Books, night: Day) -> List<Day> {
   }
 
   holiday = books.almanac.holiday_on(night) else return []
+  in_service = books.rooms_for_holiday(night)
   var found = List<Day>()
   holidays = books.almanac.holidays
   for at, other in reverse holidays {
@@ -229,7 +235,8 @@ pub fn earlier_nights(books: Books, night: Day) -> List<Day> {
     }
 
     past = holiday.match_in(other, night) else continue
-    if is_on_record(books, night, past) and books.is_open_for_holiday(past) {
+    if is_on_record(books, night, past)
+        and had_enough_rooms(books.rooms_for_holiday(past), in_service) {
       found.insert(0, past)
     }
   }

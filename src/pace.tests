@@ -117,11 +117,20 @@ test "tonight isn't a past night, and nor is last year's if that's still to come
   expect similar_nights(Hotel {}.books(today + 363), today + 363, 52).last() == today - 1
 }
 
-test "a night on which the hotel was closed isn't similar" {
+test "a night isn't similar if the hotel was closed, or had under half as many rooms in service" {
   var hotel = Hotel {}
   hotel.close(20, season[0])
   hotel.close(19, season[1])
-  expect similar_nights(hotel.books(), coming, 52) == season[1..]
+  hotel.close(10, season[2])
+  expect similar_nights(hotel.books(), coming, 52) == season[2..]
+
+  // The coming night is left with three rooms, and then two, one and none.
+  hotel.close(17, coming)
+  expect similar_nights(hotel.books(), coming, 52) == season[2..]
+  for _ in 0..3 {
+    hotel.close(1, coming)
+    expect similar_nights(hotel.books(), coming, 52) == season[1..]
+  }
 }
 
 test "a holiday is judged by those of its latest eight usable matches that share its weekday" {
@@ -134,13 +143,16 @@ test "a holiday is judged by those of its latest eight usable matches that share
   expect earlier_nights(hotel.books(), coming) == [200, 301, 403, 501, 600, 704, 802, 900]
   expect similar_nights(hotel.books(), coming, 52) == [200, 403, 501, 704, 802, 900]
 
-  // A closed night gives its place to an older one, as far back as the records go.
-  hotel.close(19, 802)
+  // One with too few rooms gives its place to an older one, as far back as the records go.
+  hotel.close(10, 802)
   hotel.close(20, 900)
   expect earlier_nights(hotel.books(), coming) == [102, 200, 301, 403, 501, 600, 704, 802]
   hotel.close(1, 802)
   expect earlier_nights(hotel.books(), coming) == [102, 200, 301, 403, 501, 600, 704]
   expect hotel.pace() == :on_pace
+
+  hotel.close(2, coming)
+  expect earlier_nights(hotel.books(), coming) == [102, 200, 301, 403, 501, 600, 704, 802]
 }
 
 test "an empty night is lagging against four past nights, but not against three" {

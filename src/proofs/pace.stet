@@ -114,3 +114,13 @@ pub proof fn similar_nights_are_alike(ledger: Ledger, asked: Question) {
   prove earlier.strictly_sorted((a, b) => a < b)
   prove every past in earlier { is_usable_match(ledger, past, asked.night, asked.as_of) }
 }
+
+pub proof fn past_nights_are_usable(ledger: Ledger, asked: Question) {
+  claim every past in ledger.earlier(asked.night, asked.as_of) {
+    ledger.is_usable(past, asked.night, asked.as_of)
+  }
+
+  claim every past in ledger.forecast_nights(asked) {
+    ledger.is_usable(past, asked.night, asked.as_of)
+  }
+}

@@ -266,6 +266,40 @@ test "a copy only gives a role to someone who works at the source, and has nothi
   })
 }
 
+// ## Those who have gone
+
+test "a second copy brings back nobody who has left or been removed, though an owner still can" {
+  with_server(() => {
+    chain = open_chain()
+    (ann, bo, cy, lodge) = (chain.ann, chain.bo, chain.cy, chain.lodge)
+    di = hire(chain.harbor, "di", "owner")
+    expect chain.copy_to_lodge()[2] == 2 and items(lodge, "offers", ["account"]) == ["{di.id}"]
+
+    for gone in [bo, di] {
+      expect ann.client.delete("{lodge.path}/members/{gone.id}").status() == 204
+    }
+
+    expect cy.client.delete("{lodge.path}/membership").status() == 204
+    for _ in 0..2 {
+      expect chain.copy_to_lodge()[2] == 0 and items(lodge, "offers", ["account"]).is_empty()
+      for gone in [bo, cy] { expect gone.client.get(lodge.path).status() == 404 }
+      scenarios.kill()
+      scenarios.start([])
+    }
+
+    expect give(ann.client, lodge, bo, "manager") == 200
+    expect bo.client.get("{lodge.path}/pace").status() == 200
+
+    // They haven't left this hotel, and declining an offer isn't leaving.
+    villa = add_hotel(ann, "Villa", 40)
+    for added in [2, 0] {
+      expect counts(ask_copy(ann.client, chain.harbor.id(), villa))[2] == added
+      expect items(villa, "offers", ["account"]) == ["{di.id}"]
+      expect di.client.delete("/offers/{villa.id()}").status() == 204
+    }
+  })
+}
+
 // ## Races and failures
 
 test "eight copies at once add everything once" {

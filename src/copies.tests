@@ -361,6 +361,23 @@ test "a copy takes turns with a new holiday and a new offer at the hotel" {
   })
 }
 
+test "someone who goes while a copy is being made stays gone" {
+  is_removed = each(true, false)
+  with_server(() => {
+    chain = open_chain()
+    (bo, lodge) = (chain.bo, chain.lodge)
+    expect give(lodge.owner, lodge, bo, "clerk") == 200
+    replies = simulate(only: [], () => tasks.map_index(2, i => match i {
+      0 => ask_copy(lodge.owner, chain.harbor.id(), lodge)
+      _ if is_removed => lodge.owner.delete("{lodge.path}/members/{bo.id}")
+      else => bo.client.delete("{lodge.path}/membership")
+    }))
+
+    expect counts(replies[0]) == [3, 0, 1] and replies[1].status() == 204
+    expect bo.client.get(lodge.path).status() == 404
+  })
+}
+
 test "whatever fails, a copy happens whole or not at all" {
   set_time_limit(5m)
   with_server(() => {

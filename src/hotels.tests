@@ -183,6 +183,7 @@ test "the database refuses to let an offer outlast its maker's ownership" {
 type Staffing {
   roles: Map<Int, Text>,
   makers: Map<Int, Int> = Map(),  // Who made each account's offer.
+  gone: Set<Int> = Set(),         // Who has ever left or been removed.
 }
 
 fn Staffing.owners(self) -> List<Int> { @roles.keys().filter(who => @roles[who] == "owner") }
@@ -197,6 +198,7 @@ fn Staffing.step_down(edit self, who: Int, role: Str?) -> Int {
   }
 
   _ = @roles.swap_remove(who)
+  @gone.add(who)
   204
 }
 
@@ -226,6 +228,17 @@ fn Staffing.answer(edit self, who: Int, accepts: Bool) -> Int {
   200
 }
 
+// `staff` are those of another hotel that `by` owns.
+fn Staffing.copy_in(edit self, by: Int, staff: Map<Int, Text>) -> Int {
+  if not @roles.has(by) { return 404 }
+  if not @owners().has(by) { return 403 }
+  for who, role in staff {
+    if not (@roles.has(who) or @makers.has(who) or @gone.has(who)) { _ = @give(by, who, role) }
+  }
+
+  200
+}
+
 // Reads a list two at a time, and returns the fields of each item with spaces between them.
 fn listed(client: TestClient, path: Str, fields: [Str]) -> List<Text> {
   var items = List<Text>(), page = client.get("{path}?limit=2")
@@ -237,6 +250,35 @@ fn listed(client: TestClient, path: Str, fields: [Str]) -> List<Text> {
     if not page.body.contains(`"next"`) { return items }
     page = client.get("{path}?limit=2&after={page.text_at("next")}")
   }
+}
+
+// Has `by` or `who` do something at the hotel, and in the model.
+fn Staffing.take_a_step(
+  edit self,
+  inn: Inn,
+  clients: Map<Int, TestClient>,
+  by: Int,
+  who: Int,
+  edit rng: random.Rng,
+) {
+  match rng.below(10) {
+    0 => expect clients[by].delete("{inn.path}/members/{who}").status() == @give(by, who, none)
+    1 => expect clients[by].delete("{inn.path}/membership").status() == @leave(by)
+    2 => expect clients[who].delete("/offers/{inn.id()}").status() == @answer(who, false)
+    3 | 4 => expect accept(clients[who], inn).status() == @answer(who, true)
+    else => {
+      role = ["clerk", "manager", "owner", "owner", "owner"][rng.below(5)]
+      expect give(clients[by], inn, who, role) == @give(by, who, role)
+    }
+  }
+}
+
+fn Staffing.expect_lists(self, inn: Inn, clients: Map<Int, TestClient>) {
+  owner = clients[@owners()[0]]
+  expect listed(owner, "{inn.path}/members", ["account", "role"])
+    == @roles.map((account, role) => "{account} {role}").sorted()
+  expect listed(owner, "{inn.path}/offers", ["account"])
+    == @makers.map((account, _) => "{account}").sorted()
 }
 
 test "whatever anyone does, an account only becomes an owner by accepting an offer that stands" {
@@ -253,25 +295,44 @@ test "whatever anyone does, an account only becomes an owner by accepting an off
       (inn, owners) = (inns[at], models[at].owners())
       by = if rng.below(5) == 0 { people[rng.below(4)].id } else { owners[rng.below(owners.size)] }
       edit model = models[at]
-      match rng.below(10) {
-        0 => expect clients[by].delete("{inn.path}/members/{who}").status()
-          == model.give(by, who, none)
-        1 => expect clients[by].delete("{inn.path}/membership").status() == model.leave(by)
-        2 => expect clients[who].delete("/offers/{inn.id()}").status() == model.answer(who, false)
-        3 | 4 => expect accept(clients[who], inn).status() == model.answer(who, true)
-        else => {
-          role = ["clerk", "manager", "owner", "owner", "owner"][rng.below(5)]
-          expect give(clients[by], inn, who, role) == model.give(by, who, role)
-        }
-      }
-
-      owner = clients[model.owners()[0]]
-      expect listed(owner, "{inn.path}/members", ["account", "role"])
-        == model.roles.map((account, role) => "{account} {role}").sorted()
-      expect listed(owner, "{inn.path}/offers", ["account"])
-        == model.makers.map((account, _) => "{account}").sorted()
+      model.take_a_step(inn, clients, by, who, edit rng)
+      model.expect_lists(inn, clients)
       expect listed(clients[who], "/offers", ["name"])
         == [0, 1, 2].filter(i => models[i].makers.has(who)).map(i => "inn {i}")
+    }
+  })
+}
+
+test "whatever anyone does, a copy adds just those who have nothing at the hotel and never left it" {
+  set_time_limit(5m)
+  var rng = random.new(u64(each(1..=3)))
+  with_server(() => {
+    ann = new_account("ann")
+    source = scenes.add_hotel(ann, "source", rooms: 10)
+    var clients = Map.of_pairs([(ann.id, ann.client)])
+    var staff = Map.of_pairs([(ann.id, Text("owner"))])
+    for role in ["owner", "manager", "clerk"] {
+      account = hire(source, role, role)
+      clients[account.id] = account.client
+      staff[account.id] = role
+    }
+
+    // Everyone has left a hotel before long, so this keeps founding another.
+    ids = staff.keys()
+    for _ in 0..15 {
+      inn = scenes.add_hotel(ann, "inn", rooms: 10)
+      var model = Staffing { roles: Map.of_pairs([(ann.id, Text("owner"))]) }
+      for _ in 0..5 {
+        for _ in 0..rng.below(10) {
+          by = if rng.below(3) == 0 { ids[rng.below(4)] } else { model.owners()[0] }
+          model.take_a_step(inn, clients, by, ids[rng.below(4)], edit rng)
+        }
+
+        by = ids[rng.below(2)]
+        reply = clients[by].post("{inn.path}/copy", json.object().put("from", source.id()).finish())
+        expect reply.status() == model.copy_in(by, staff)
+        model.expect_lists(inn, clients)
+      }
     }
   })
 }

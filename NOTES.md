@@ -1,7 +1,7 @@
 # Notes
 
 ## Open questions
-- Should a copy make the other owners of `from` owners at `H`? The ticket gives everyone the same role, but rule 8 lets nobody become an owner without accepting. So each is offered ownership by the caller, has no role at `H` until they accept, and isn't counted in `members_added`.
+None.
 
 ## What must always hold
 1. A stay counts once for each of its nights, and never for its checkout day, however often it was changed.
@@ -52,6 +52,7 @@
 - An account has at most one offer from a hotel, and a new one replaces it, maker and all. It ends when it's answered, when its maker stops being an owner, or when an owner gives the account a lower role or removes it. It still stands if the account leaves by itself.
 - An account's offers are listed by the hotel's name, and a hotel's by account.
 - A copy takes both hotels as they are at one moment, so other writes at either wait for it. It may take up to two minutes.
-- Copies aren't remembered. A later one brings back a holiday or a member that `H` has since removed, and makes a declined offer again.
+- Copies aren't remembered. A later one brings back a holiday that `H` has since removed, and makes an offer again that was declined, or that ended with its maker's ownership.
+- That an account left a hotel, or was removed, is kept for good. So if an owner then offers it the hotel and it declines, a copy still passes it over. A removal that gets 404 doesn't count.
 - A copy's 400 for its body comes after `H` is checked, and before `from` is.
 - Account ids are handed out in order, and giving a role to one that isn't in use gets 404. So an owner can tell how many accounts there are, but not where anyone works.

@@ -3,7 +3,7 @@
 An HTTP service on Postgres that compares the rooms sold for each future night with the same lead time last year, and forecasts how full the hotel will be. Clerks record stays and rooms out of service, managers record holidays and read the reports, and owners compare their hotels.
 
 ## Running it
-Build it with `stet build`. It needs Postgres 14 or later, and creates its own tables. Stop any copy from before offers and voiding first, since it can't work with the new tables.
+Build it with `stet build`. It needs Postgres 14 or later, and creates its own tables. Stop any older build that doesn't record who has left a hotel first, since it can't work with the new tables.
 
     export ADMIN_TOKEN=$(openssl rand -hex 16)
     sh kit/bin/with-database tmp/main &
@@ -67,6 +67,7 @@ Giving the role of owner to an account that isn't one only makes an offer (202),
 `POST H/copy` adds the holidays and staff of the hotel `from` to `H`, all at once or not at all. Nothing else is copied, and the hotels aren't linked afterwards.
 - **Each holiday** is added with the same name and nights, and an id of its own. One that shares a night with a holiday of `H` is skipped whole.
 - **Each clerk and manager** gets the same role, and **each other owner** gets an offer of ownership from the caller. An account that already has a role or an offer at `H` is left as it is.
+- **Anyone who has left `H`,** or whom an owner has removed there, gets no role or offer, even if they only had an offer. An owner can still give them either by `PUT`. Declining an offer isn't leaving. Earlier builds didn't record who left or was removed, so removals from before this rule aren't known, and a copy can still bring those accounts back.
 
 It answers 200 with the counts `holidays_added`, `holidays_skipped` and `members_added`, which leaves out the offers. `H` is checked first, and then `from`: 404 if the caller has no role there, and 403 if they aren't an owner. It's 400 if `from` is missing, or is `H`.
 
@@ -139,8 +140,8 @@ src/ledger.stet says what each figure should be, in terms of a hotel's stays, ou
 - That voided stays count in no report. The replay voids some of its stays, and never tells the model of them. test/full_hotel.py has a report run out of memory, and work again once the stays are voided.
 - Time zones, signing in, and who may use each route.
 - Offers. Random changes of staff are compared with a model (src/hotels.tests), and an acceptance is raced against the other ways in which its offer can end.
-- Copies (src/copies.tests). Roles and offers at one hotel are tried against those at the other. A copy is raced against other copies and writes, and has to be whole or absent after simulated crashes and lost replies. test/full_hotel.py checks that copies in opposite directions don't deadlock.
+- Copies (src/copies.tests). Roles and offers at one hotel are tried against those at the other, and copies among random changes of staff are compared with a model that remembers who has gone (src/hotels.tests). A copy is raced against other copies and writes, and has to be whole or absent after simulated crashes and lost replies. test/full_hotel.py checks that copies in opposite directions don't deadlock.
 - That a comparison still succeeds if one of its hotels changes, or changes hands, while it's being made.
 - That hotels are kept apart. One scene is played with and without another hotel's booking, outage and holiday, and an outsider has to be sent the same bytes by the routes for hotels, members, offers, stays, outages and holidays. The reports are too slow for that search, so each is compared before and after another hotel's business. Nothing checks how long a reply takes.
 
-The largest pace report took 0.2 s for a full hotel of 500 rooms (test/full_hotel.py), and 4 s and 400 MB for one of 10,000 (slow/largest_hotel.sh). If every night is a holiday with eight matches, those become 1 s, and 14 s and 1.2 GB. Each run of matches takes its own query, so 50 one-night holidays with 400 scattered matches took 35 s at 10,000 rooms. A copy of 10,000 staff and a holiday on every date (401,767) took 48 s. NOTES.md has the open questions and the smaller rules.
+The largest pace report took 0.2 s for a full hotel of 500 rooms (test/full_hotel.py), and 4 s and 400 MB for one of 10,000 (slow/largest_hotel.sh). If every night is a holiday with eight matches, those become 1 s, and 14 s and 1.2 GB. Each run of matches takes its own query, so 50 one-night holidays with 400 scattered matches took 35 s at 10,000 rooms. A copy of 10,000 staff and a holiday on every date (401,767) took 48 s. NOTES.md has the smaller rules.

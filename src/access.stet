@@ -215,15 +215,26 @@ pub fn Owner.give_role(self, edit tx: Tx, who: Str, role: Role) -> Bool {
   false
 }
 
+// Everyone who has ever left a hotel or been removed from it, even if they've since come back.
+type Departures {}
+
+Departures is tables.OfTenant {
+  name = "departure"
+  tenant_column = "hotel_id"
+}
+
 data Newcomer is Row { who: Text, role: Role }
 
-// Gives the source's staff their roles here too, unless they have a role or an offer already.
-// Returns how many were seated, which leaves out its owners, since they only get an offer.
+// Gives the source's staff their roles here too, unless they have a role or an offer already, or
+// have departed. Returns how many were seated, which leaves out its owners, who only get an offer.
 pub fn Owner.hire_from(self, edit tx: Tx, source: Owner) -> Int {
+  // With stale statistics and no `offset 0`, Postgres might compare each with every departure.
   newcomers = tx.all<Newcomer>("""
     select who, role from {source.members()} staff
     where not exists (select 1 from {@members()} seated where seated.who = staff.who)
       and not exists (select 1 from {@offers()} offered where offered.who = staff.who)
+      and not exists (
+        select 1 from {Departures.readable(@member.tenant)} gone where gone.who = staff.who offset 0)
     """)
 
   var seated = 0
@@ -240,14 +251,25 @@ fn unseat(edit tx: Tx, tenant: owned.Tenant, who: Str) -> Bool {
   tx.execute_and_count("delete from {Members.writable(tenant)} where who = {who}") > 0
 }
 
+fn record_departure(edit tx: Tx, tenant: owned.Tenant, who: Str) {
+  tx.execute("""
+    insert into {Departures.writable(tenant)} (who) values ({who}) on conflict (who) do nothing
+    """)
+}
+
 // Returns whether they had a seat or an offer.
 pub fn Owner.remove(self, edit tx: Tx, who: Str) -> Bool {
   had_offer = end_offer_to(edit tx, @member.tenant, who)
-  unseat(edit tx, @member.tenant, who) or had_offer
+  is_removed = unseat(edit tx, @member.tenant, who) or had_offer
+  if is_removed { record_departure(edit tx, @member.tenant, who) }
+  is_removed
 }
 
 // Anyone may give up their own seat, since an owner doesn't need their consent to give them one.
-pub fn Member.resign(self, edit tx: Tx) { _ = unseat(edit tx, @tenant, @account) }
+pub fn Member.resign(self, edit tx: Tx) {
+  _ = unseat(edit tx, @tenant, @account)
+  record_departure(edit tx, @tenant, @account)
+}
 
 // ## Offers of ownership
 

@@ -221,5 +221,16 @@ pub Migrations is db.Schema {
         on stay_version (hotel_id, (check_out - check_in))
         """,
     ),
+
+    // `who` has left the hotel or been removed, at some time. An older build would copy them back.
+    db.step(
+      "create_departure",
+      """
+        create table departure (
+          hotel_id text not null references hotel,
+          who text not null,
+          primary key (hotel_id, who))
+        """,
+    ).block_rollback(),
   ]
 }

@@ -208,6 +208,14 @@ def check_large_copy(token, holidays, staff):
         "holidays_added": 0, "holidays_skipped": holidays, "members_added": 0,
     }
 
+    # All of them have left this one.
+    deserted = found_inn(token)
+    run_sql(f"""
+        delete from holiday where hotel_id = '{source}';
+        insert into departure select '{deserted}', who from st_seat where tenant = '{source}';
+        """)
+    assert timed(token, f"/hotels/{deserted}/copy", {"from": source})["members_added"] == 0
+
 
 def check_opposite_copies(token):
     """A deadlock would only delay a copy, so this asks the database whether there was one."""

@@ -20,6 +20,7 @@ None.
 14. A copy happens whole or not at all, and repeating it adds nothing.
 15. A night is never judged or forecast by a past night that had fewer than half as many rooms in service.
 16. A copy never brings back someone who has left the hotel or been removed from it.
+17. A report or a list never answers 200 to a query name that it doesn't take.
 
 ## Other rules
 - A booking doesn't count on the day of its cancellation, so one that's made and canceled on the same day never counts.

@@ -9,6 +9,7 @@ import system
 import server/config
 import server/db { Db, Tx }
 import server/http
+import server/owned
 import ./access
 import ./accounts
 import ./copies
@@ -16,7 +17,9 @@ import ./database
 import ./holidays
 import ./hotels
 import ./outages
+import ./queries
 import ./reports
+import ./stay_rows
 import ./stays
 
 // Apart from its founder, nobody is seated as a hotel's owner but by answering their own offer.
@@ -24,6 +27,12 @@ claim before access.seat(_, tenant, who, role) inside db.change {
   role is not :owner or any access.answer_offer(user, _, _) returned offered_at {
     user.id == who and identical(offered_at, tenant)
   }
+}
+
+// No request reads a page of a list, or a report's rows, until its query's names have been checked.
+claim before owned.Wanted.page(_) inside http.run_route { queries.take_only(_, _) returned _ }
+claim before stay_rows.versions_during(_, _, _) inside http.run_route {
+  queries.take_only(_, _) returned _
 }
 
 fn add_routes(edit router: http.Router<Text>, has_reports: Bool) {

@@ -55,5 +55,6 @@ None.
 - A copy takes both hotels as they are at one moment, so other writes at either wait for it. It may take up to two minutes.
 - Copies aren't remembered. A later one brings back a holiday that `H` has since removed, and makes an offer again that was declined, or that ended with its maker's ownership.
 - That an account left a hotel, or was removed, is kept for good. So if an owner then offers it the hotel and it declines, a copy still passes it over. A removal that gets 404 doesn't count.
+- A query with both a bad value and an unknown name may be refused for either. A route that's neither a report nor a list ignores its query.
 - A copy's 400 for its body comes after `H` is checked, and before `from` is.
 - Account ids are handed out in order, and giving a role to one that isn't in use gets 404. So an owner can tell how many accounts there are, but not where anyone works.

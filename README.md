@@ -55,7 +55,7 @@ Each takes a bearer token. At a hotel, a manager may do all that a clerk may, an
 | Owner | `GET H/offers`: each `account` that has an offer | |
 | Owner of both | `POST H/copy`, which adds another hotel's holidays and staff | from: that hotel's id |
 
-A stay is one room at a nightly `rate`, and its `customer_type` is leisure, business, group or other. An event's day is today at the hotel, unless an earlier one is given. Lists take `limit`, and `after` from the last page's `next`. A write can be retried safely under an `idempotency-key` header. `GET /healthz` needs no token.
+A stay is one room at a nightly `rate`, and its `customer_type` is leisure, business, group or other. An event's day is today at the hotel, unless an earlier one is given. Lists take `limit`, and `after` from the last page's `next`. A report or a list refuses any other query name with 400, the `code` `unknown_name` and that name as `field`, once the token and the role have been checked. A write can be retried safely under an `idempotency-key` header. `GET /healthz` needs no token.
 
 Voiding marks a stay as entered by mistake. It then counts in no report, at any lead time or `as_of`, and its reference is free for a new stay. It's still shown and listed, with its history and `voided_on`, but any further event gets 409 `voided`.
 
@@ -124,6 +124,7 @@ src/ledger.stet says what each figure should be, in terms of a hotel's stays, ou
 - The check of a caller's role passes just if the role that it looked up for them is high enough. So a clerk never passes as a manager, or a manager as an owner.
 - A copy's caller has passed that check as an owner of each of its two hotels. What's then copied, and in which direction, is only tested.
 - Apart from a hotel's founder, an account only becomes an owner as it answers its own offer from that hotel. It's only tested that the answer has to be an acceptance, and that the offer has to be one that still stands.
+- No list reads a page, and no report reads a stay, until the request has passed the check for unknown query names. What that refuses, and which names each route takes, is only tested (src/queries.tests).
 
 **Where the proofs stop.** The rest of each job is only tested.
 - The proofs of reports begin once the rows are loaded. They assume that those are the right hotel's details, holidays, outages and stays, as they were saved. None that the report needs may be missing or repeated, and no stay may be a voided one.

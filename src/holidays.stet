@@ -13,6 +13,7 @@ import ./almanac { Almanac }
 import ./calendar { Date }
 import ./hotels { Paging }
 import ./outages
+import ./queries
 
 pub fn add_routes(edit router: http.Router<Text>) {
   router.change("POST /hotels/:hotel/holidays", add_holiday)
@@ -54,7 +55,13 @@ fn add_holiday(manager: Manager, edit tx: Tx, new: Details) -> Created<Holiday> 
     """)))
 }
 
-fn list_holidays(manager: Manager, edit tx: Tx, paging: Paging) -> Page<Holiday> {
+fn list_holidays(
+  manager: Manager,
+  edit tx: Tx,
+  request: http.Request,
+  paging: Paging,
+) -> Page<Holiday> {
+  queries.take_only(request, queries.names<Paging>)
   tx.page<Holiday>(manager.holidays(), "first_night desc", paging.page())
 }
 

@@ -12,6 +12,7 @@ import server/row_ids { Id }
 import server/verbs { Verbs }
 import ./access { Hotels, Member, OfferedHotel, Owner, Role }
 import ./calendar { Date, Day }
+import ./queries
 
 pub fn add_routes(edit router: http.Router<Text>) {
   router.change("POST /hotels", add_hotel)
@@ -79,7 +80,8 @@ fn add_hotel(user: SignedIn<Text>, edit tx: Tx, new: Details) -> Created<Hotel> 
     """)))
 }
 
-fn list_hotels(user: SignedIn<Text>, paging: Paging) -> Page<Hotel> {
+fn list_hotels(user: SignedIn<Text>, request: http.Request, paging: Paging) -> Page<Hotel> {
+  queries.take_only(request, queries.names<Paging>)
   db.page<Hotel>(access.workplaces(user), "name, id", paging.page())
 }
 
@@ -100,7 +102,8 @@ fn correct_hotel(owner: Owner, edit tx: Tx, patch: http.Patch<Details>) -> Hotel
 data Seat is Json, Row { account: Int, role: Role }
 data NewRole is Json { role: Role }
 
-fn list_members(owner: Owner, edit tx: Tx, paging: Paging) -> Page<Seat> {
+fn list_members(owner: Owner, edit tx: Tx, request: http.Request, paging: Paging) -> Page<Seat> {
+  queries.take_only(request, queries.names<Paging>)
   seats: sql.Rows<Seat> = "select who::bigint as account, role from {owner.members()}"
   tx.page<Seat>(seats, "account", paging.page())
 }
@@ -131,12 +134,23 @@ fn leave(member: Member, edit tx: Tx) { member.resign(edit tx) }
 
 data Offer is Json, Row { account: Int }
 
-fn list_offers_made(owner: Owner, edit tx: Tx, paging: Paging) -> Page<Offer> {
+fn list_offers_made(
+  owner: Owner,
+  edit tx: Tx,
+  request: http.Request,
+  paging: Paging,
+) -> Page<Offer> {
+  queries.take_only(request, queries.names<Paging>)
   offers: sql.Rows<Offer> = "select who::bigint as account from {owner.offers()}"
   tx.page<Offer>(offers, "account", paging.page())
 }
 
-fn list_offers_received(user: SignedIn<Text>, paging: Paging) -> Page<OfferedHotel> {
+fn list_offers_received(
+  user: SignedIn<Text>,
+  request: http.Request,
+  paging: Paging,
+) -> Page<OfferedHotel> {
+  queries.take_only(request, queries.names<Paging>)
   db.page<OfferedHotel>(access.offered_hotels(user), "name, id", paging.page())
 }
 

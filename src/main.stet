@@ -31,6 +31,7 @@ claim before access.seat(_, tenant, who, role) inside db.change {
 
 // No request reads a page of a list, or a report's rows, until its query's names have been checked.
 claim before owned.Wanted.page(_) inside http.run_route { queries.take_only(_, _) returned _ }
+
 claim before stay_rows.versions_during(_, _, _) inside http.run_route {
   queries.take_only(_, _) returned _
 }

@@ -14,6 +14,7 @@ import ./books { Span }
 import ./calendar { Date, date_of }
 import ./hotels { Paging, RoomCount }
 import ./nights
+import ./queries
 
 pub fn add_routes(edit router: http.Router<Text>) {
   router.change("POST /hotels/:hotel/outages", add_outage)
@@ -49,7 +50,13 @@ fn add_outage(member: Member, edit tx: Tx, new: Details) -> Created<Outage> {
     """)))
 }
 
-fn list_outages(member: Member, edit tx: Tx, paging: Paging) -> Page<Outage> {
+fn list_outages(
+  member: Member,
+  edit tx: Tx,
+  request: http.Request,
+  paging: Paging,
+) -> Page<Outage> {
+  queries.take_only(request, queries.names<Paging>)
   tx.page<Outage>(member.outages(), "back_on desc, id desc", paging.page())
 }
 

@@ -20,6 +20,7 @@ import ./nights { Customers }
 import ./outages
 import ./outlook { NightView, Outlook, Summary, questions }
 import ./pace { WeeksBack }
+import ./queries
 import ./stay_rows
 
 pub fn add_routes(edit router: http.Router<Text>) {
@@ -129,6 +130,7 @@ fn show_night(manager: Manager, request: http.Request, night: Date, query: Night
     }
   }
 
+  queries.take_only(request, queries.names<NightQuery>)
   this_year = night.day_number()
   (hotel, almanac, records) = db.snapshot(tx => {
     recorded = holidays.load(manager, edit tx)
@@ -273,6 +275,7 @@ fn show_pace(manager: Manager, request: http.Request, query: PaceQuery) -> Repor
     any hotels.today(hotel) returned today { result.overview.value.is_before(today, hotel) }
   }
 
+  queries.take_only(request, queries.names<PaceQuery>)
   source = db.snapshot(tx => read_source(manager, edit tx, query, none))
   report = request.compute(() => source.report())
   prove report.is_right(source)
@@ -280,6 +283,8 @@ fn show_pace(manager: Manager, request: http.Request, query: PaceQuery) -> Repor
 }
 
 // ## Comparing hotels
+
+type HotelPaging = owned.Wanted<20>
 
 fn Source.for_comparison(self, request: http.Request) -> Overview {
   claim if succeeds {
@@ -307,7 +312,7 @@ fn compare(
   user: SignedIn<Text>,
   request: http.Request,
   query: PaceQuery,
-  paging: owned.Wanted<20>,
+  paging: HotelPaging,
 ) -> Page<Overview> {
   claim if succeeds {
     every item in result.items {
@@ -327,6 +332,7 @@ fn compare(
     }
   }
 
+  queries.take_only(request, queries.names<PaceQuery> + queries.names<HotelPaging>)
   (page, time_zones) = db.snapshot(tx => {
     mine = access.owned_hotels(user)
     (

@@ -11,6 +11,7 @@ import ./access { Manager, Member, Stays }
 import ./calendar { Date, Day, date_of }
 import ./history { CustomerType, History, Rate, Refusal, Terms, Version }
 import ./hotels { Paging }
+import ./queries
 import ./stay_rows
 
 pub fn add_routes(edit router: http.Router<Text>) {
@@ -95,7 +96,14 @@ fn show_stay(member: Member, edit tx: Tx, id: Int) -> StayView {
 
 data Search is http.Query { reference: Reference? = none }
 
-fn list_stays(member: Member, edit tx: Tx, search: Search, paging: Paging) -> Page<StayView> {
+fn list_stays(
+  member: Member,
+  edit tx: Tx,
+  request: http.Request,
+  search: Search,
+  paging: Paging,
+) -> Page<StayView> {
+  queries.take_only(request, queries.names<Search> + queries.names<Paging>)
   var stays = member.stays()
   if search.reference is some(reference) {
     stays = stays.where("reference = {reference.upper_ascii()}")

@@ -5,51 +5,13 @@ and then copies a hotel with many holidays and staff.
 Takes the hotel's number of rooms, and needs PROGRAM, PORT and an empty database in DATABASE_URL.
 """
 import concurrent.futures
-import datetime
-import json
-import os
-import subprocess
 import sys
 import time
 import urllib.error
-import urllib.request
+
+from harness import TODAY, call, day, run_sql, serving, sign_up, timed
 
 ROOMS = int(sys.argv[1]) if len(sys.argv) > 1 else 500
-ADMIN = "the admin's token for scripts"
-URL = f"http://127.0.0.1:{os.environ['PORT']}"
-TODAY = datetime.datetime.now(datetime.timezone.utc).date()
-
-
-def day(offset):
-    return str(TODAY + datetime.timedelta(days=offset))
-
-
-def call(token, method, path, body=None):
-    headers = {"authorization": f"Bearer {token}", "content-type": "application/json"}
-    data = None if body is None else json.dumps(body).encode()
-    request = urllib.request.Request(URL + path, data, headers, method=method)
-    with urllib.request.urlopen(request, timeout=300) as reply:
-        return json.load(reply)
-
-
-def timed(token, path, body=None):
-    started = time.monotonic()
-    reply = call(token, "GET" if body is None else "POST", path, body)
-    print(f"{time.monotonic() - started:.2f} s for {path}")
-    return reply
-
-
-def wait_until_ready():
-    for _ in range(600):
-        try:
-            return urllib.request.urlopen(URL + "/healthz").close()
-        except OSError:
-            time.sleep(0.1)
-    sys.exit("the server didn't start")
-
-
-def run_sql(statements):
-    subprocess.run(["psql", "-q", "-v", "ON_ERROR_STOP=1", os.environ["DATABASE_URL"]], check=True, text=True, input=statements)
 
 
 def fill_part(hotel, first, last):
@@ -226,11 +188,8 @@ def check_opposite_copies(token):
     run_sql("do $$ begin assert (select deadlocks from pg_stat_database where datname = current_database()) = 0; end $$")
 
 
-server = subprocess.Popen([os.environ["PROGRAM"]], env={**os.environ, "ADMIN_TOKEN": ADMIN})
-try:
-    wait_until_ready()
-    account = call(ADMIN, "POST", "/accounts", {"name": "ann"})["id"]
-    token = call(ADMIN, "POST", f"/accounts/{account}/token", {})["token"]
+with serving():
+    token = sign_up("ann")
     hotel = call(token, "POST", "/hotels", {
         "name": "Grand", "rooms": ROOMS, "currency": "EUR", "time_zone": "UTC",
         "records_from": day(-1400),
@@ -247,6 +206,3 @@ try:
 
     # The largest has a holiday on every date that's allowed.
     check_large_copy(token, *((401_767, 10_000) if ROOMS == 10_000 else (5000, 500)))
-finally:
-    server.terminate()
-    server.wait()

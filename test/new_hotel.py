@@ -37,7 +37,9 @@ def add_hotels(name, count, stays):
 def rows_read():
     """A connection may only report what it has read as it ends, so stop the server first."""
     others = "select 1 from pg_stat_activity where datname = current_database() and usename = user and pid <> pg_backend_pid()"
+    deadline = time.monotonic() + 60
     while run_sql(others):
+        assert time.monotonic() < deadline, "the server's connections haven't ended"
         time.sleep(0.1)
     time.sleep(0.5)  # Postgres 14 passes the counts through another process.
     return int(run_sql("""
@@ -46,17 +48,26 @@ def rows_read():
         """))
 
 
-def requests_about(stay):
+def requests_about(stay, reference):
+    """One for each route that's about a single stay. The void frees its reference to be booked again."""
     return [
+        ("GET", f"/{stay}", None),
+        ("GET", f"?reference={reference}", None),
+        ("GET", "?limit=1", None),
         ("POST", f"/{stay}/changes", {"rate": 90}),
         ("POST", f"/{stay}/cancellation", {}),
+        ("POST", f"/{stay}/reinstatement", {}),
         ("POST", f"/{stay}/void", {}),
+        ("POST", "", {"reference": reference, "check_in": day(1), "check_out": day(2), "customer_type": "group", "rate": 1}),
     ]
 
 
 def check_stays(token, hotel, which):
-    stays = run_sql(f"select id from stay where hotel_id = '{hotel}' and voided_on is null limit {ROUNDS}").split()
-    requests = [request for stay in stays for request in requests_about(stay)]
+    stays = run_sql(f"""
+        select id, reference from stay where hotel_id = '{hotel}' and voided_on is null
+        order by entered_at desc limit {ROUNDS}
+        """)
+    requests = [request for stay in stays.split() for request in requests_about(*stay.split("|"))]
     before = rows_read()
     with serving():
         started = time.monotonic()
@@ -73,8 +84,12 @@ with serving():
     token = sign_up("ann")
 
 run_sql("alter table stay set (autovacuum_enabled = off); alter table stay_version set (autovacuum_enabled = off)")
-old = add_hotels("old", 15, STAYS)
-run_sql("analyze stay, stay_version")
-new = add_hotels("new", 1, STAYS)
-check_stays(token, old, "an old hotel")
-check_stays(token, new, "a new hotel beside 15 old ones")
+check_stays(token, add_hotels("first", 1, STAYS), "the first hotel, with no statistics")
+
+# Each adds some hotels to those that the statistics have, and then one that they lack.
+for name, count, stays in [("a large one", 1, STAYS), ("15 more", 15, STAYS), ("many tiny ones", STAYS // 2, 2)]:
+    old = add_hotels(f"known beside {name}", 1, STAYS)
+    add_hotels(name, count, stays)
+    run_sql("analyze stay, stay_version")
+    check_stays(token, old, f"an old hotel beside {name}")
+    check_stays(token, add_hotels(f"new beside {name}", 1, STAYS), f"a new hotel beside {name}")

@@ -629,3 +629,34 @@ test "a holiday that fell in a renovation isn't one of `earlier`, but is still l
     ])
   })
 }
+
+// ## Holidays' names
+
+test "a holiday keeps its earlier years under a name that looks the same, and is shown as entered" {
+  set_time_limit(2m)
+  with_server(() => {
+    inn = with_quiet_last_season()
+    _ = record_holiday(inn, "P\u{e1}scoa", "2026-02-04", "2026-02-04")
+    for (name, is_same) in [
+      ("P\u{e1}scoa ", true),
+      (" P\u{c1}SCOA", true),
+      ("Pa\u{301}scoa", true),
+      ("Pascoa", false),
+      ("P\u{e1}s coa", false),
+    ] {
+      added = record_holiday(inn, name, "2027-01-27", "2027-01-27")
+      report = late_january(inn)
+      earlier = `[{"night":"2026-02-04","rooms_sold":2,"final_rooms_sold":2}]`
+      expect_fields(report, "nights.0", [
+        ("holiday.earlier", if is_same { earlier } else { "[]" }),
+        ("last_year_night", if is_same { `"2026-02-04"` } else { `"2026-01-28"` }),
+      ])
+
+      expect added.text_at("name") == name and report.text_at("nights.0.holiday.name") == name
+      expect report.text_at("summary.holidays.0.name") == name
+      expect inn.owner.get("{inn.path}/nights/2027-01-27").text_at("last_year_night")
+        == report.text_at("nights.0.last_year_night")
+      expect inn.owner.delete("{inn.path}/holidays/{added.int_at("id")}").status() == 204
+    }
+  })
+}

@@ -82,7 +82,7 @@ It answers 200 with the counts `holidays_added`, `holidays_skipped` and `members
 - **A null** for rooms sold or revenue means that the records don't reach that night or that day. It isn't zero.
 
 ## Holidays
-Record each year's holiday under exactly the same name. Going on from the example above:
+Record each year's holiday under the same name. Names match if they differ only in capitals, in white space at either end, or in how an accented letter is encoded. Any other difference makes another holiday. Each name is kept and shown as it was entered. Going on from the example above:
 
     api $HOTEL/holidays --json '{"name": "Easter", "first_night": "2026-04-03", "last_night": "2026-04-05"}'
     api $HOTEL/holidays --json '{"name": "Easter", "first_night": "2027-03-26", "last_night": "2027-03-28"}'
@@ -94,7 +94,7 @@ That night is now compared with last Easter's second night, whose one room was s
 
     "holiday": {"name": "Easter", "earlier": [{"night": "2026-04-04", "rooms_sold": 0, "final_rooms_sold": 1}]}
 
-A night in no holiday is *ordinary*, and its `holiday` is null. A holiday night's *matches* are the nights in the same position in the hotel's earlier holidays of that name.
+A night in no holiday is *ordinary*, and its `holiday` is null. A holiday night's *matches* are the nights in the same position in the hotel's earlier holidays with a matching name.
 - **`earlier`** has its latest eight usable matches, oldest first, with their rooms at the same lead time and as of `as_of`. A match is usable if it's before `as_of`, the hotel was open with at least half as many rooms in service, and that lead time wasn't before `records_from`.
 - **`similar_nights`** are those of `earlier` that share its weekday. It still takes four to judge its `pace`.
 - **`forecast`** adds the median gain of all of `earlier`, whatever their weekday, even if there's only one. With none, it's forecast as an ordinary night would be.
@@ -108,7 +108,7 @@ src/ledger.stet says what each figure should be, in terms of a hotel's stays, ou
 - Rooms sold and revenue count each stay once on each of its nights, and never on its checkout day, by the terms that stood at the end of the day in question. That holds for the total and each customer type, this year and last, at every lead time and any `weeks_back`. Holidays play no part in a night's own figures.
 - Rooms in service are the hotel's rooms less that night's outages. Occupancy and average rate are rounded to the nearest, with halves up.
 - Rooms sold and revenue are null just when their night or their day is before `records_from`, or that day is still to come. Occupancy and average rate are null then too. Otherwise occupancy is only null with no room in service, and average rate with none sold.
-- `last_year_night`, `holiday` and `similar_nights` are exactly those described above. So a holiday night's `pace` is only judged against holidays of its name, and an ordinary night's only against ordinary nights.
+- `last_year_night`, `holiday` and `similar_nights` are exactly those described above. So a holiday night's `pace` is only judged against holidays with a matching name, and an ordinary night's only against ordinary nights. Which names match is left to Stet's Unicode library, and is only tested.
 - No night is judged or forecast by a past night that had fewer than half as many rooms in service, and `earlier` has none.
 - A night's `usual_rooms_sold` is the median of what its similar nights had sold, and its `usual_gain` is the median gain of the nights that its forecast goes by. A median is the middle value, or halfway between the middle two, rounded down.
 - A night is lagging exactly by the rule above. So it never is against fewer than four different past nights of its weekday, or if it's full, or if one of those nights had sold as few at that lead time.

@@ -1,9 +1,22 @@
 // Which of a hotel's nights are holidays, and which are the same night of the same holiday.
+import unicode
 import ./calendar { Day }
 import ./ledger { Ledger }
 import ./nights { Outage }
 
-pub data Holiday { name: Text, first: Day, last: Day } where first <= last
+// `name` is as it was entered. Holidays are compared by `key`, which is the same for names that
+// differ only in capitals, in white space at either end, or in how an accent is encoded.
+pub type Holiday {
+  pub readonly name: Text,
+  pub readonly key: Text,
+  pub readonly first: Day,
+  pub readonly last: Day,
+} where first <= last
+  claim @key == unicode.name_key(@name)
+
+pub fn Holiday.new(name: Str, first: Day, last: Day) -> Holiday {
+  Holiday { name, key: unicode.name_key(name), first, last }
+}
 
 // All of a hotel's holidays, in date order, and the outages that have a night in one. Those show
 // which past holidays had enough rooms, so that a report only has to load the stays of a few.
@@ -44,11 +57,7 @@ pub fn Holiday.match_in(self, earlier: Holiday, night: Day) -> Day? {
   require @first <= night <= @last
 
   past = earlier.first + (night - @first)
-  if earlier.first < @first and past <= earlier.last and earlier.name == @name {
-    past
-  } else {
-    none
-  }
+  if earlier.first < @first and past <= earlier.last and earlier.key == @key { past } else { none }
 }
 
 pub fn Almanac.is_match(self, past: Day, night: Day) -> Bool {

@@ -101,10 +101,8 @@ pub fn load(manager: Manager, edit tx: Tx) -> Almanac {
 
   // allow(slow-guard): the order is checked once for each report.
   Almanac {
-    holidays: rows.map(row => almanac.Holiday {
-      name: row.name,
-      first: row.first_night.day_number(),
-      last: row.last_night.day_number(),
+    holidays: rows.map(row => {
+      almanac.Holiday(row.name, row.first_night.day_number(), row.last_night.day_number())
     }),
     outages: outages.on_holidays(manager, edit tx),
   }

@@ -78,12 +78,12 @@ pub spec fn Ledger.holiday_on(self, night: Int) -> Holiday? {
 
 pub spec fn Ledger.is_ordinary(self, night: Int) -> Bool { @holiday_on(night) is none }
 
-// Whether `past` is in the same position as `night`, in an earlier holiday with exactly that name.
+// Whether `past` is in the same position as `night`, in an earlier holiday with a matching name.
 pub spec fn Ledger.is_match(self, past: Int, night: Int) -> Bool {
   @holiday_on(night) is some(this)
     and @holiday_on(past) is some(other)
     and other.first < this.first
-    and other.name == this.name
+    and other.key == this.key
     and past - other.first == night - this.first
 }
 

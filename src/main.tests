@@ -92,13 +92,20 @@ fn Twin.repair(edit self, first_night: Int, back_on: Int, rooms: Int) {
   @model.repairs.push(Repair { first_night, back_on, rooms })
 }
 
-// The model decides whether it overlaps another.
-fn Twin.celebrate(edit self, name: Str, first_night: Int, count: Size) {
+// The name is typed in one way after another. The model decides whether it overlaps another.
+fn Twin.celebrate(edit self, meant: Str, first_night: Int, count: Size) {
+  spellings: List<Text> = [
+    meant,
+    "{meant} ",
+    " {meant.upper_ascii().replace("\u{ea}", "\u{ca}")}",
+    meant.replace("\u{ea}", "e\u{302}"),
+  ]
+  name = spellings[@model.feasts.size % spellings.size]
   nights = List.filled_by(count, i => first_night + i)
   is_taken = @model.feasts.any(feast => feast.nights.any(night => nights.has(night)))
   reply = scenes.record_holiday(@inn, name, date(first_night), date(first_night + count - 1))
   expect reply.status() == if is_taken { 409 } else { 201 }
-  if not is_taken { @model.feasts.push(Feast { name, nights }) }
+  if not is_taken { @model.feasts.push(Feast { name, meant, nights }) }
 }
 
 // One holiday moves through the week, one keeps its weekday, and the rest fall anywhere.
@@ -112,7 +119,11 @@ fn Twin.add_holidays(edit self, edit rng: random.Rng) {
   }
 
   for _ in 0..15 {
-    @celebrate(["Fair", "fair"][rng.below(2)], random_booking(edit rng).check_in, 1 + rng.below(8))
+    @celebrate(
+      ["F\u{ea}te", "Fete"][rng.below(2)],
+      random_booking(edit rng).check_in,
+      1 + rng.below(8),
+    )
   }
 }
 

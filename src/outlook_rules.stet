@@ -77,9 +77,9 @@ pub proof fn night_does_no_harm(
       and sold < view.rooms_in_service
   }
 
-  // It's only judged against nights of a holiday with its name, or like itself, of none.
+  // It's only judged against nights of a holiday with a matching name, or like itself, of none.
   claim every past in similar {
-    ledger.holiday_on(past)?.name == ledger.holiday_on(night)?.name
+    ledger.holiday_on(past)?.key == ledger.holiday_on(night)?.key
   }
 
   claim every past in similar { ledger.rooms_in_service(past) > 0 }

@@ -33,7 +33,7 @@ fn Hotel.close(edit self, rooms: Int, night: Day) {
 }
 
 fn Hotel.celebrate(edit self, name: Str, first: Day, nights: Int = 1) {
-  @holidays.push(Holiday { name, first, last: first + nights - 1 })
+  @holidays.push(Holiday(name, first, first + nights - 1))
 }
 
 fn Hotel.almanac(self) -> Almanac {

@@ -14,7 +14,9 @@ pub data Booking { check_in: Int, check_out: Int, kind: Text, cents: Int }
 // What a stay became on a day. A canceled one is none.
 pub data Event { day: Int, booking: Booking? }
 pub data Repair { first_night: Int, back_on: Int, rooms: Int }
-pub data Feast { name: Text, nights: List<Int> }
+
+// `name` is how it was typed, and `meant` is the same for all of one holiday's years.
+pub data Feast { name: Text, meant: Text, nights: List<Int> }
 
 pub data Model {
   rooms: Int,
@@ -50,7 +52,7 @@ fn Model.feast(self, night: Int) -> Feast? { @feasts.first_where(feast => feast.
 fn Model.matches(self, night: Int) -> List<Int> {
   own = @feast(night) else return []
   position = own.nights.count(other => other < night)
-  before = @feasts.filter(feast => feast.name == own.name and feast.nights[0] < own.nights[0])
+  before = @feasts.filter(feast => feast.meant == own.meant and feast.nights[0] < own.nights[0])
   before.filter_map(feast => feast.nights.get(position)).sorted()
 }
 

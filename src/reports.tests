@@ -510,7 +510,7 @@ test "a holiday on another weekday gives a forecast but no verdict, while its na
       ("forecast.rooms", "0"),
     ])
 
-    expect inn.owner.patch("{inn.path}/holidays/{first}", `{"name":"fair"}`).status() == 200
+    expect inn.owner.patch("{inn.path}/holidays/{first}", `{"name":"Fairs"}`).status() == 200
     expect_fields(pace_from(inn, "2026-04-01"), "nights.0", [
       ("holiday.earlier", "[]"),
       ("last_year_night", `"2025-04-02"`),

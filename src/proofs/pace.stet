@@ -104,7 +104,7 @@ pub proof fn similar_nights_are_alike(ledger: Ledger, asked: Question) {
   claim every past in similar {
     ledger.is_usable(past, asked.night, asked.as_of)
       and (asked.night - past) % 7 == 0
-      and ledger.holiday_on(past)?.name == ledger.holiday_on(asked.night)?.name
+      and ledger.holiday_on(past)?.key == ledger.holiday_on(asked.night)?.key
   }
 
   spec all = range_list(ledger.records_from, asked.as_of)

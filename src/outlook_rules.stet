@@ -110,15 +110,6 @@ pub proof fn goes_by_no_renovation(view: NightView, ledger: Ledger, asked: Quest
 
   pace.past_nights_are_usable(ledger, asked)
   pace.similar_nights_are_alike(ledger, asked)
-  prove every i, past in view.similar_nights {
-    past.day_number() == ledger.similar_nights(asked)[i]
-  }
-
-  if view.holiday is some(holiday) {
-    prove every i, past in holiday.earlier {
-      past.night.day_number() == ledger.earlier(asked.night, asked.as_of)[i]
-    }
-  }
 }
 
 // ## The summary

@@ -256,6 +256,14 @@ pub fn similar_nights(books: Books, night: Day, weeks_back: WeeksBack) -> List<D
     if books.are_from(ledger) and books.as_of <= night {
       are_similar(result, ledger, Question { night, as_of: books.as_of, weeks_back })
     }
+  } by {
+    // Without this, a holiday night's needs a long search.
+    filters_agree(
+      earlier_nights(books, night),
+      ledger.earlier(night, books.as_of),
+      past => (night - past) % 7 == 0,
+      past => (night - past) % 7 == 0,
+    )
   }
 
   if books.almanac.is_ordinary(night) { return ordinary_peers(books, night, weeks_back) }

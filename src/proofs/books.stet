@@ -45,6 +45,7 @@ proof fn has_all_outages(almanac: Almanac, ledger: Ledger, night: Day) {
   claim ledger.rooms_in_service(night)
     == ledger.rooms - almanac.outages.sum(outage => rooms_taken(outage, night))
 
+  // Those that it keeps take the same rooms as all of them do, in whatever order.
   spec kept = ledger.outages.filter(outage => almanac.meets(outage))
   prove kept.sum(outage => rooms_taken(outage, night))
     == ledger.outages.sum(outage => rooms_taken(outage, night))

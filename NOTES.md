@@ -42,7 +42,7 @@ None.
 - A pace report starts no earlier than its `as_of`, which can't be in the future. So without `as_of`, `from` may be yesterday. A past night's final figures are the `latest` of its own report.
 - A figure that can't be known is null and not zero: any for a night or a day before `records_from`, a lead time that's still to come, and a summary's forecast if any of its nights has none.
 - A holiday covers 1 to 31 nights, and its `last_night` is one of them. A holiday night's matches are the nights in the same position in earlier holidays with a matching name.
-- Capitals in a holiday's name follow Unicode's rules for all languages. So ß matches SS, but the Turkish ı and İ don't match I and i.
+- Capitals in a holiday's name follow Unicode's default rules. So ß matches SS, but the Turkish ı and İ don't match I and i.
 - Last year's night is a holiday night's match from 322 to 406 days earlier, the nearest to 364, if it has one. Otherwise it's 52 weeks earlier, so that a Saturday meets a Saturday, and moves up to three weeks to avoid a holiday. Ties go to the earlier night.
 - Two nights can have the same last year's night, and a summary then counts it for each.
 - An ordinary night's similar nights are the ordinary ones of its weekday within three weeks of 52 weeks earlier, or in the last eight weeks for a hotel without enough of those. A holiday night's are those of its weekday among its latest eight usable matches. Four are enough.

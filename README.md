@@ -3,7 +3,7 @@
 An HTTP service on Postgres that compares the rooms sold for each future night with the same lead time last year, and forecasts how full the hotel will be. Clerks record stays and rooms out of service, managers record holidays and read the reports, and owners compare their hotels.
 
 ## Running it
-Build it with `stet build`. It needs Postgres 14 or later, and creates its own tables. Stop any older build that doesn't record who has left a hotel first, since it can't work with the new tables.
+Build it with `stet build`. It needs Postgres 14 or later, and creates its own tables. First stop any build from before it recorded who has left a hotel, since that can't work with the new tables.
 
     export ADMIN_TOKEN=$(openssl rand -hex 16)
     sh kit/bin/with-database tmp/main &
@@ -55,7 +55,7 @@ Each takes a bearer token. At a hotel, a manager may do all that a clerk may, an
 | Owner | `GET H/offers`: each `account` that has an offer | |
 | Owner of both | `POST H/copy`, which adds another hotel's holidays and staff | from: that hotel's id |
 
-A stay is one room at a nightly `rate`, and its `customer_type` is leisure, business, group or other. An event's day is today at the hotel, unless an earlier one is given. Lists take `limit`, and `after` from the last page's `next`. A report or a list refuses any other query name with 400, the `code` `unknown_name` and that name as `field`, once the token and the role have been checked. A write can be retried safely under an `idempotency-key` header. `GET /healthz` needs no token.
+A stay is one room at a nightly `rate`, and its `customer_type` is leisure, business, group or other. An event's day is today at the hotel, unless an earlier one is given. Lists take `limit`, and `after` from the last page's `next`. A report or a list refuses a query name that it doesn't take with 400, the `code` `unknown_name` and that name as `field`, once the token and the role have been checked. A write can be retried safely under an `idempotency-key` header. `GET /healthz` needs no token.
 
 Voiding marks a stay as entered by mistake. It then counts in no report, at any lead time or `as_of`, and its reference is free for a new stay. It's still shown and listed, with its history and `voided_on`, but any further event gets 409 `voided`.
 
@@ -146,4 +146,4 @@ src/ledger.stet says what each figure should be, in terms of a hotel's stays, ou
 - That booking, showing, finding, changing, canceling, reinstating or voiding a stay reads only a few rows, however many its hotel has, and even if Postgres hasn't analyzed it (test/new_hotel.py, and slow/new_hotel.sh for hotels of 100,000).
 - That hotels are kept apart. One scene is played with and without another hotel's booking, outage and holiday, and an outsider has to be sent the same bytes by the routes for hotels, members, offers, stays, outages and holidays. The reports are too slow for that search, so each is compared before and after another hotel's business. Nothing checks how long a reply takes.
 
-The largest pace report took 0.2 s for a full hotel of 500 rooms (test/full_hotel.py), and 4 s and 400 MB for one of 10,000 (slow/largest_hotel.sh). If every night is a holiday with eight matches, those become 1 s, and 14 s and 1.2 GB. Each run of matches takes its own query, so 50 one-night holidays with 400 scattered matches took 35 s at 10,000 rooms. A copy of 10,000 staff and a holiday on every date (401,767) took 48 s. NOTES.md has the smaller rules.
+The largest pace report took 0.2 s for a full hotel of 500 rooms (test/full_hotel.py), and 4 s and 400 MB for one of 10,000 (slow/largest_hotel.sh). If every night is a holiday with eight matches, those become 1 s, and 14 s and 1.2 GB. Each run of matches takes its own query, so 50 one-night holidays with 400 scattered matches took 35 s at 10,000 rooms. A copy of 10,000 staff and a holiday on every date (401,767) took 48 s. A report at a hotel with that many holidays took up to 5 s, with the longest accented names. NOTES.md has the smaller rules.

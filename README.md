@@ -55,7 +55,7 @@ Each takes a bearer token. At a hotel, a manager may do all that a clerk may, an
 | Owner | `GET H/offers`: each `account` that has an offer | |
 | Owner of both | `POST H/copy`, which adds another hotel's holidays and staff | from: that hotel's id |
 
-A stay is one room at a nightly `rate`, and its `customer_type` is leisure, business, group or other. An event's day is today at the hotel, unless an earlier one is given. Lists take `limit`, and `after` from the last page's `next`. A report or a list refuses a query name that it doesn't take with 400, the `code` `unknown_name` and that name as `field`, once the token and the role have been checked. A write can be retried safely under an `idempotency-key` header. `GET /healthz` needs no token.
+A stay is one room at a nightly `rate`, and its `customer_type` is leisure, business, group or other. An event's day is today at the hotel, unless an earlier one is given. Lists take `limit`, and `after` from the last page's `next`. A report or a list refuses a query name that it doesn't take with 400, the `code` `unknown_name` and that name as `field`, once the token and the role have been checked. Other routes ignore their query. A write can be retried safely under an `idempotency-key` header. `GET /healthz` needs no token.
 
 Voiding marks a stay as entered by mistake. It then counts in no report, at any lead time or `as_of`, and its reference is free for a new stay. It's still shown and listed, with its history and `voided_on`, but any further event gets 409 `voided`.
 

@@ -56,7 +56,7 @@ pub spec fn NightView.agrees_with(self, ledger: Ledger, asked: Question) -> Bool
     }
 }
 
-// Rules 3, 4 and 10 of NOTES.md, as a manager could check them from the report and the holidays.
+// Rules 3 and 4 of NOTES.md, as a manager could check them from the report and the holidays.
 pub proof fn night_does_no_harm(
   view: NightView,
   ledger: Ledger,
@@ -89,7 +89,7 @@ pub proof fn night_does_no_harm(
   pace.similar_nights_are_alike(ledger, asked)
 }
 
-// Rule 15 of NOTES.md. No past night that's shown, or that a verdict or a forecast goes by, had
+// The rest of rule 3. No past night that's shown, or that a verdict or a forecast goes by, had
 // under half of the rooms that the report says are in service.
 pub proof fn goes_by_no_renovation(view: NightView, ledger: Ledger, asked: Question) {
   require view.agrees_with(ledger, asked)

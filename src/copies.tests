@@ -300,6 +300,27 @@ test "a second copy brings back nobody who has left or been removed, though an o
   })
 }
 
+test "a refused removal isn't remembered, but a real one outlasts an offer that's declined" {
+  with_server(() => {
+    ann = new_account("ann")
+    (harbor, lodge) = (add_hotel(ann, "Harbor", 10), add_hotel(ann, "Lodge", 10))
+    _ = record_holiday(harbor, "Fair", "2026-07-01", "2026-07-01")
+    bo = hire(harbor, "bo", "manager")
+    seat = "{lodge.path}/members/{bo.id}"
+    expect ann.client.delete(seat).status() == 404
+    expect counts(ask_copy(ann.client, harbor.id(), lodge)) == [1, 0, 1]
+
+    fair = items(lodge, "holidays", ["id"])[0]
+    expect ann.client.delete("{lodge.path}/holidays/{fair}").status() == 204
+    expect ann.client.delete(seat).status() == 204
+    expect give(ann.client, lodge, bo, "owner") == 202
+    expect bo.client.delete("/offers/{lodge.id()}").status() == 204
+
+    expect counts(ask_copy(ann.client, harbor.id(), lodge)) == [1, 0, 0]
+    expect bo.client.get(lodge.path).status() == 404
+  })
+}
+
 // ## Races and failures
 
 test "eight copies at once add everything once" {

@@ -101,3 +101,13 @@ test "each report and each list takes just the names that README.md gives it" {
     expect_unknown(new_account("bo").client.get("/comparison?x=1"), "x")
   })
 }
+
+test "a route that's neither a report nor a list ignores its query" {
+  with_server(() => {
+    inn = open_hotel("ann")
+    for path in [inn.path, scenes.book(inn, "A", "2027-04-10", "2027-04-11", "2027-02-01")] {
+      reply = inn.owner.get("{path}?x=1")
+      expect reply.status() == 200 and reply.body == inn.owner.get(path).body
+    }
+  })
+}

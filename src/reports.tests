@@ -32,6 +32,24 @@ test "a booking that was canceled later still counts at the lead times when it s
   })
 }
 
+test "a later rate is only in `latest`, and a stay that's canceled as it's booked never counts" {
+  with_server(() => {
+    inn = open_hotel("ann", records_from: "2022-01-01")
+    stay = book(inn, "A", "2026-12-10", "2026-12-13", "2026-12-01")
+    expect inn.owner.post("{stay}/changes", `{"rate":50,"changed_on":"2026-12-12"}`).status() == 200
+    brief = book(inn, "B", "2026-12-10", "2026-12-11", "2026-12-05")
+    expect inn.owner.post("{brief}/cancellation", `{"canceled_on":"2026-12-05"}`).status() == 200
+
+    curve = inn.owner.get("{inn.path}/nights/2026-12-10")
+    for lead in 0..=10 {
+      expect curve.int_at("leads.{lead}.this_year.rooms_sold") == Int(lead <= 9)
+    }
+
+    expect curve.json_at("leads.0.this_year.revenue") == "100.00"
+    expect curve.json_at("latest.revenue") == "50.00"
+  })
+}
+
 test "a manager sees a future night up to today's lead time, and a clerk doesn't see it" {
   with_server(() => {
     inn = open_hotel("ann")
@@ -224,6 +242,29 @@ test "a report as of an earlier day isn't changed by what has happened since" {
   })
 }
 
+test "a hotel can be overbooked, and new rooms or a new currency apply to an earlier report" {
+  with_server(() => {
+    inn = open_hotel("ann", rooms: 2, records_from: "2022-01-01")
+    for i in 0..3 {
+      _ = book(inn, "A{i}", "2027-02-10", "2027-02-11", "2027-01-01")
+    }
+
+    for (correction, occupancy, forecast) in [
+      (`{}`, "150.0", "2"),
+      (`{"rooms":4,"currency":"JPY"}`, "75.0", "3"),
+    ] {
+      expect inn.owner.patch(inn.path, correction).status() == 200
+      report = inn.owner.get("{inn.path}/pace?as_of=2027-01-06&from=2027-02-10&nights=1")
+      expect_fields(report, "nights.0", [
+        ("rooms_sold", "3"),
+        ("occupancy", occupancy),
+        ("revenue", "300.00"),
+        ("forecast.rooms", forecast),
+      ])
+    }
+  })
+}
+
 test "a new hotel is only judged where it has enough past nights" {
   with_server(() => {
     inn = open_hotel("ann", records_from: "2027-02-01")
@@ -300,6 +341,21 @@ test "an owner compares their own hotels, over the same nights" {
     second = ann.client.get("/comparison?limit=1&after={first.text_at("next")}")
     expect second.text_at("items.0.hotel.name") == "beach lodge"
     for page in [first, second] { expect page.text_at("items.0.from") == "2027-02-28" }
+  })
+}
+
+test "a comparison has up to 20 hotels on a page" {
+  with_server(() => {
+    ann = scenes.new_account("ann")
+    for i in 0..=20 {
+      _ = scenes.add_hotel(ann, "Inn {i.zero_pad(2)}", 10, "2022-01-01")
+    }
+
+    first = ann.client.get("/comparison?nights=1")
+    second = ann.client.get("/comparison?nights=1&after={first.text_at("next")}")
+    expect first.int_at("items.size") == 20 and second.int_at("items.size") == 1
+    expect second.text_at("items.0.hotel.name") == "Inn 20"
+    expect ann.client.get("/comparison?limit=21").status() == 400
   })
 }
 
@@ -535,6 +591,21 @@ test "a summary adds up each holiday's nights in the report, even if the next ha
   })
 }
 
+test "two nights can have the same last year's night, and the summary counts it for each" {
+  with_server(() => {
+    inn = open_hotel("ann", records_from: "2022-01-01")
+    _ = record_holiday(inn, "Fair", "2026-02-11", "2026-02-11")
+    _ = book(inn, "A", "2026-02-04", "2026-02-05", "2025-11-01")
+
+    report = inn.owner.get("{inn.path}/pace?as_of=2027-01-06&from=2027-02-03&nights=8")
+    for at in [0, 7] {
+      expect report.text_at("nights.{at}.last_year_night") == "2026-02-04"
+    }
+
+    expect report.int_at("summary.last_year.rooms_sold") == 2
+  })
+}
+
 test "a match counts the hotel's longest stay, which began that night until it was changed" {
   with_server(() => {
     inn = open_hotel("ann", records_from: "2022-01-01")
@@ -658,5 +729,19 @@ test "a holiday keeps its earlier years under a name that looks the same, and is
         == report.text_at("nights.0.last_year_night")
       expect inn.owner.delete("{inn.path}/holidays/{added.int_at("id")}").status() == 204
     }
+  })
+}
+
+test "capitals in a holiday's name follow Unicode's default rules, and not Turkish ones" {
+  (last_years, this_years, earlier) = each(
+    ("Straße", "STRASSE", `[{"night":"2026-02-04","rooms_sold":0,"final_rooms_sold":0}]`),
+    ("Bayramı", "BAYRAMI", "[]"),
+  )
+
+  with_server(() => {
+    inn = open_hotel("ann", records_from: "2022-01-01")
+    _ = record_holiday(inn, last_years, "2026-02-04", "2026-02-04")
+    _ = record_holiday(inn, this_years, "2027-01-27", "2027-01-27")
+    expect late_january(inn).json_at("nights.0.holiday.earlier") == earlier
   })
 }

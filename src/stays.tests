@@ -67,6 +67,25 @@ test "dates that can't be right are refused" {
   })
 }
 
+test "a reference has up to 64 characters and no space, and a rate is whole cents up to a billion" {
+  with_server(() => {
+    inn = open_hotel("ann")
+    stays = "{inn.path}/stays"
+    body = stay_body("R".repeat(64), "2027-04-10", "2027-04-11", "2027-02-01", rate: 1_000_000_000)
+    expect inn.owner.post(stays, body).status() == 201
+
+    for (wrong, field) in [
+      (body.replace("R".repeat(64), "R".repeat(65)), "reference"),
+      (body.replace("R".repeat(64), "A B"), "reference"),
+      (body.replace("1000000000", "1000000000.01"), "rate"),
+      (body.replace("1000000000", "1.005"), "rate"),
+    ] {
+      refusal = inn.owner.post(stays, wrong)
+      expect refusal.status() == 400 and refusal.text_at("field") == field
+    }
+  })
+}
+
 test "a change can't have a stay check out before it was booked" {
   with_server(() => {
     // It's last year's stay, but the year was mistyped, so it was taken as booked this February.

@@ -5,7 +5,7 @@ import ./almanac { Almanac }
 import ./calendar { Day }
 import ./history { History, Version }
 import ./ledger { Ledger, rate_for }
-import ./nights { Customers, Night, Outage, holds_room, is_for }
+import ./nights { Customers, Night, Outage, is_for }
 import ./sales { Sales }
 
 pub data Span { first: Day, last: Day } where first <= last

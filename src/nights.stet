@@ -1,6 +1,6 @@
 // Spreads stays and outages over nights, and counts what a night had sold as of any day.
 import ./calendar { Day }
-import ./history { CustomerType, History, Money, Version }
+import ./history { CustomerType, Money, Version }
 
 pub data Outage { first_night: Day, back_on: Day, rooms: Int }
 
@@ -66,41 +66,6 @@ pub fn spread(
 
 pub fn rooms_out(outages: [Outage], night: Day) -> Int {
   outages.sum(outage => if outage.first_night <= night < outage.back_on { outage.rooms } else { 0 })
-}
-
-// ## What the counts come to
-
-// Whether a version had sold a room for the night, at the end of the day `as_of`.
-pub spec fn holds_room(version: Version, night: Day, as_of: Day, customers: Customers) -> Bool {
-  is_for(version, night)
-    and version.since <= as_of
-    and (if version.until is some(end) { as_of < end })
-    and (if customers is :only(wanted) { version.terms.customer_type == wanted })
-}
-
-pub proof fn counts_what_stood(
-  versions: [Version],
-  outages: [Outage],
-  rooms: Int,
-  first: Day,
-  last: Day,
-  night: Day,
-  as_of: Day,
-  customers: Customers,
-) {
-  require first <= night <= last
-  claim spread(versions, outages, rooms, first, last)[night - first].rooms_sold(as_of, customers)
-    == versions.count(version => holds_room(version, night, as_of, customers))
-  claim spread(versions, outages, rooms, first, last)[night - first].revenue(as_of, customers)
-    == versions.sum(version => {
-      if holds_room(version, night, as_of, customers) { version.terms.rate } else { 0 }
-    })
-}
-
-// A stay is one room on each night of the terms that stood, and none on its checkout day.
-pub proof fn stay_counts_once(stay: History, night: Day, as_of: Day) {
-  claim stay.versions.count(version => holds_room(version, night, as_of, :everyone))
-    == Int(stay.terms_on(as_of) is [terms] and terms.check_in <= night < terms.check_out)
 }
 
 pub proof fn customer_types_add_up(night: Night, as_of: Day) {

@@ -1,4 +1,4 @@
-import ./history { Terms }
+import ./history { History, Terms }
 
 fn terms(check_in: Day, check_out: Day) -> Terms {
   Terms { check_in, check_out, customer_type: :group, rate: 80.50 }

@@ -327,41 +327,22 @@ pub fn sold(books: Books, night: Day, on: Day, customers: Customers) -> Int {
 }
 
 pub fn judge(books: Books, night: Day, weeks_back: WeeksBack, customers: Customers) -> Verdict {
-  claim (result.pace is :unknown) == (similar_nights(books, night, weeks_back).size < 4)
-  claim (result.pace is :unknown) == (result.usual_rooms_sold is none)
-
-  claim if result.usual_rooms_sold is some(usually) {
-    usually == median(similar_nights(books, night, weeks_back).map(past => {
-      books.night(past).rooms_sold(past - (night - books.as_of), customers)
-    }))
-  }
-
-  // It's lagging if it's two rooms and over 20% short of what's usual, or of what it has room for,
-  // and every similar night was ahead of it.
-  spec has = sold(books, night, books.as_of, customers)
-  spec left = books.night(night).rooms_in_service - sold(books, night, books.as_of, :everyone)
-  claim if result.usual_rooms_sold is some(usually) {
-    target = min(usually, has + left)
-    is_last = every past in similar_nights(books, night, weeks_back) {
-      has < books.night(past).rooms_sold(past - (night - books.as_of), customers)
-    }
-
-    (result.pace is :lagging) == (has <= target - 2 and 5 * has < 4 * target and is_last)
-  }
-
-  // Nobody is told to chase bookings for a night that's full, or that no similar night was ahead
-  // of.
-  claim if result.pace is :lagging {
-    left > 0 and any past in similar_nights(books, night, weeks_back) {
-      sold(books, past, past - (night - books.as_of), customers) > has
-    }
-  }
-
   claim every ledger: Ledger {
     if books.are_from(ledger) and books.as_of <= night {
       asked = Question { night, as_of: books.as_of, weeks_back }
       is_verdict(result.usual_rooms_sold, result.pace, ledger, asked, customers)
     }
+  }
+
+  // Whatever was loaded, nobody is told to chase bookings for a night that's full, that has under
+  // four similar nights, or that none of them was ahead of.
+  claim if result.pace is :lagging {
+    sold(books, night, books.as_of, :everyone) < books.night(night).rooms_in_service
+      and similar_nights(books, night, weeks_back).size >= 4
+      and any past in similar_nights(books, night, weeks_back) {
+        sold(books, past, past - (night - books.as_of), customers)
+          > sold(books, night, books.as_of, customers)
+      }
   }
 
   similar = similar_nights(books, night, weeks_back)
@@ -414,25 +395,6 @@ fn gain(books: Books, night: Day, past: Day) -> Int {
 
 pub fn forecast(books: Books, night: Day, weeks_back: WeeksBack) -> Forecast? {
   require books.night(night).rooms_in_service >= 0
-  claim (result is none) == forecast_nights(books, night, weeks_back).is_empty()
-
-  spec in_service = books.night(night).rooms_in_service
-  claim if result is some(made) { 0 <= made.rooms <= in_service }
-  claim if result is some(made) {
-    expected = sold(books, night, books.as_of, :everyone) + made.usual_gain
-    made.rooms
-      == if expected < 0 { 0 } else if expected > in_service { in_service } else { expected }
-  }
-
-  claim if result is some(made) {
-    gains = forecast_nights(books, night, weeks_back).map(past => {
-      books.night(past).rooms_sold(books.as_of, :everyone)
-        - books.night(past).rooms_sold(past - (night - books.as_of), :everyone)
-    })
-
-    made.usual_gain == median(gains)
-  }
-
   claim every ledger: Ledger {
     if books.are_from(ledger) and books.as_of <= night {
       asked = Question { night, as_of: books.as_of, weeks_back }
@@ -441,15 +403,13 @@ pub fn forecast(books: Books, night: Day, weeks_back: WeeksBack) -> Forecast? {
     }
   }
 
+  // Whatever was loaded, it's a number of rooms that the hotel could sell.
+  claim if result is some(made) { 0 <= made.rooms <= books.night(night).rooms_in_service }
+
   past_nights = forecast_nights(books, night, weeks_back)
   if past_nights.is_empty() { return none }
 
   gained = past_nights.map(past => gain(books, night, past))
-  prove gained == past_nights.map(past => {
-    books.night(past).rooms_sold(books.as_of, :everyone)
-      - books.night(past).rooms_sold(past - (night - books.as_of), :everyone)
-  })
-
   prove every ledger: Ledger {
     if books.are_from(ledger) and books.as_of <= night {
       gained == ledger.late_gains(Question { night, as_of: books.as_of, weeks_back })

@@ -1,6 +1,14 @@
 // Lemmas that lead from what was loaded for a night to the ledger's stays and outages.
 part of books
 
+// Whether a version had sold a room for the night, at the end of the day `as_of`.
+spec fn holds_room(version: Version, night: Day, as_of: Day, customers: Customers) -> Bool {
+  is_for(version, night)
+    and version.since <= as_of
+    and (if version.until is some(end) { as_of < end })
+    and (if customers is :only(wanted) { version.terms.customer_type == wanted })
+}
+
 proof fn one_stay_counts(stay: History, day: Day, on: Day, customers: Customers) {
   claim stay.versions.count(version => holds_room(version, day, on, customers))
     == Int(rate_for(stay, day, on, customers) is not none)

@@ -1,11 +1,11 @@
 // A hotel's nights over the spans of dates that a report needs.
 part proofs/books
 
-import ./almanac { Almanac }
 import ./calendar { Day }
 import ./history { History, Version }
 import ./ledger { Ledger, rate_for }
 import ./nights { Customers, Night, Outage, is_for }
+import ./outline { Outline }
 import ./sales { Sales }
 
 pub data Span { first: Day, last: Day } where first <= last
@@ -24,18 +24,14 @@ pub spec fn Records.are_from(self, ledger: Ledger) -> Bool {
     }))
 }
 
-pub spec fn are_all_from(ledger: Ledger, rooms: Int, records: [Records]) -> Bool {
-  ledger.rooms == rooms and every part in records { part.are_from(ledger) }
+pub spec fn are_all_from(ledger: Ledger, records: [Records]) -> Bool {
+  every part in records { part.are_from(ledger) }
 }
 
-// Nothing that happened after the day `as_of` is known.
-pub type Books {
-  pub readonly as_of: Day,
-  pub readonly records_from: Day,
-  pub readonly almanac: Almanac,
-  rooms: Int,
-  nights: Map<Day, Night>,
-}
+// An outline, and the nights that it called for.
+pub type Books { pub readonly outline: Outline, nights: Map<Day, Night> }
+
+pub fn Books.as_of(self) -> Day { @outline.as_of }
 
 pub spec fn is_night_of(ledger: Ledger, day: Day, night: Night) -> Bool {
   night.rooms_in_service == ledger.rooms_in_service(day)
@@ -47,38 +43,25 @@ spec fn are_nights_of(ledger: Ledger, by_day: Map<Day, Night>) -> Bool {
 }
 
 pub spec fn Books.are_from(self, ledger: Ledger) -> Bool {
-  @records_from == ledger.records_from
-    and @rooms == ledger.rooms
-    and @almanac.is_from(ledger)
-    and are_nights_of(ledger, @nights)
+  @outline.is_from(ledger) and are_nights_of(ledger, @nights)
 }
 
 pub spec fn Books.has(self, night: Day) -> Bool { @nights.has(night) }
 
-pub fn Books.new(
-  as_of: Day,
-  records_from: Day,
-  rooms: Int,
-  almanac: Almanac,
-  records: [Records],
-) -> Books {
-  claim result.as_of == as_of
+pub fn Books.new(take outline: Outline, records: [Records]) -> Books {
+  claim result.as_of() == (old outline).as_of
   claim every part in records {
     every night in part.span.first..=part.span.last { result.has(night) }
   }
 
   claim every ledger: Ledger {
-    if ledger.records_from == records_from
-        and almanac.is_from(ledger)
-        and are_all_from(ledger, rooms, records) {
-      result.are_from(ledger)
-    }
+    if (old outline).is_from(ledger) and are_all_from(ledger, records) { result.are_from(ledger) }
   }
 
   var by_day = Map<Day, Night>()
-  for part in records { part.add_nights(rooms, edit by_day) }
+  for part in records { part.add_nights(outline.rooms, edit by_day) }
 
-  Books { as_of, records_from, almanac, rooms, nights: by_day }
+  Books { outline, nights: by_day }
 }
 
 fn Records.add_nights(self, rooms: Int, edit by_day: Map<Day, Night>) {
@@ -110,22 +93,6 @@ pub fn Books.night(self, night: Day) -> read Night {
   @nights.get(night) else panic("a report loads each night that it reads")
 }
 
-// A holiday night's rooms in service. It needn't have been loaded.
-pub fn Books.rooms_for_holiday(self, night: Day) -> Int {
-  claim every ledger: Ledger {
-    if @are_from(ledger) and not ledger.is_ordinary(night) {
-      result == ledger.rooms_in_service(night)
-    }
-  } by {
-    has_all_outages(@almanac, ledger, night)
-  }
-
-  @rooms - nights.rooms_out(@almanac.outages, night)
-}
-
-// Before the records begin, a count of 0 wouldn't mean that nothing had been booked.
-pub fn Books.knows(self, day: Day) -> Bool { @records_from <= day <= @as_of }
-
 fn Books.sales(self, night: Day, on: Day, customers: Customers) -> Sales {
   claim every ledger: Ledger {
     if @are_from(ledger) {
@@ -145,5 +112,6 @@ fn Books.sales(self, night: Day, on: Day, customers: Customers) -> Sales {
 }
 
 pub fn Books.known_sales(self, night: Day, on: Day, customers: Customers) -> Sales? {
-  if @knows(on) and night >= @records_from { @sales(night, on, customers) } else { none }
+  is_known = @outline.knows(on) and night >= @outline.records_from
+  if is_known { @sales(night, on, customers) } else { none }
 }

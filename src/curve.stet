@@ -46,15 +46,15 @@ pub fn of(books: Books, night: Day, last_year: Day, max_lead: Size, customers: C
   claim result.leads.size == max_lead + 1
   claim every ledger: Ledger {
     if books.are_from(ledger) {
-      result.agrees_with(ledger, night, last_year, books.as_of, customers)
+      result.agrees_with(ledger, night, last_year, books.as_of(), customers)
     }
   }
 
   Curve {
     night: date_of(night),
     last_year_night: date_of(last_year),
-    as_of: date_of(books.as_of),
-    latest: books.known_sales(night, books.as_of, customers)?.view(),
+    as_of: date_of(books.as_of()),
+    latest: books.known_sales(night, books.as_of(), customers)?.view(),
     leads: List.filled_by(max_lead + 1, lead_days => Point {
       lead_days,
       this_year: books.known_sales(night, night - lead_days, customers)?.view(),

@@ -20,16 +20,20 @@ data Standing { night: Day, now: Sales?, last_year: Sales?, verdict: Verdict }
 
 fn standing(books: Books, night: Day, weeks_back: WeeksBack, customers: Customers) -> Standing {
   claim every ledger: Ledger {
-    if books.are_from(ledger) and books.as_of <= night {
-      result.agrees_with(ledger, Question { night, as_of: books.as_of, weeks_back }, customers)
+    if books.are_from(ledger) and books.as_of() <= night {
+      result.agrees_with(ledger, Question { night, as_of: books.as_of(), weeks_back }, customers)
     }
   }
 
-  last_year = pace.last_year(books.almanac, night, weeks_back)
+  last_year = pace.last_year(books.outline.almanac, night, weeks_back)
   Standing {
     night,
-    now: books.known_sales(night, books.as_of, customers),
-    last_year: books.known_sales(last_year, pace.at_same_lead(books, night, last_year), customers),
+    now: books.known_sales(night, books.as_of(), customers),
+    last_year: books.known_sales(
+      last_year,
+      books.outline.at_same_lead(night, last_year),
+      customers,
+    ),
     verdict: pace.judge(books, night, weeks_back, customers),
   }
 }
@@ -40,18 +44,18 @@ pub data HolidayView is Json { name: Text, earlier: List<MatchView> }
 
 fn view_holiday(books: Books, night: Day) -> HolidayView? {
   claim every ledger: Ledger {
-    if books.are_from(ledger) and books.as_of <= night {
-      is_holiday_of(ledger, result, night, books.as_of)
+    if books.are_from(ledger) and books.as_of() <= night {
+      is_holiday_of(ledger, result, night, books.as_of())
     }
   }
 
-  holiday = try books.almanac.holiday_on(night)
+  holiday = try books.outline.almanac.holiday_on(night)
   HolidayView {
     name: holiday.name,
-    earlier: pace.earlier_nights(books, night).map(past => MatchView {
+    earlier: pace.earlier_nights(books.outline, night).map(past => MatchView {
       night: date_of(past),
-      rooms_sold: pace.sold(books, past, pace.at_same_lead(books, night, past), :everyone),
-      final_rooms_sold: pace.sold(books, past, books.as_of, :everyone),
+      rooms_sold: pace.sold(books, past, books.outline.at_same_lead(night, past), :everyone),
+      final_rooms_sold: pace.sold(books, past, books.as_of(), :everyone),
     }),
   }
 }
@@ -69,8 +73,8 @@ data Prospect {
 
 fn prospect(books: Books, night: Day, weeks_back: WeeksBack) -> Prospect {
   claim every ledger: Ledger {
-    if books.are_from(ledger) and books.as_of <= night {
-      result.agrees_with(ledger, Question { night, as_of: books.as_of, weeks_back })
+    if books.are_from(ledger) and books.as_of() <= night {
+      result.agrees_with(ledger, Question { night, as_of: books.as_of(), weeks_back })
     }
   }
 
@@ -78,7 +82,7 @@ fn prospect(books: Books, night: Day, weeks_back: WeeksBack) -> Prospect {
     rooms_in_service: books.night(night).rooms_in_service,
     everyone: standing(books, night, weeks_back, :everyone),
     by_type: CustomerType.all.map(only => standing(books, night, weeks_back, :only(only))),
-    last_year_night: pace.last_year(books.almanac, night, weeks_back),
+    last_year_night: pace.last_year(books.outline.almanac, night, weeks_back),
     similar_nights: pace.similar_nights(books, night, weeks_back),
     holiday: view_holiday(books, night),
     forecast: pace.forecast(books, night, weeks_back),
@@ -89,20 +93,20 @@ fn prospect(books: Books, night: Day, weeks_back: WeeksBack) -> Prospect {
 pub type Outlook { pub readonly as_of: Day, prospects: List<Prospect>, holidays: List<Holiday> }
 
 pub fn Outlook.new(books: Books, ahead: Span, weeks_back: WeeksBack) -> Outlook {
-  claim result.as_of == books.as_of
+  claim result.as_of == books.as_of()
   claim every ledger: Ledger {
-    if books.are_from(ledger) and books.as_of <= ahead.first {
-      result.agrees_with(ledger, questions(ahead, books.as_of, weeks_back))
+    if books.are_from(ledger) and books.as_of() <= ahead.first {
+      result.agrees_with(ledger, questions(ahead, books.as_of(), weeks_back))
     }
   } by {
-    finds_the_holidays(ledger, ahead, questions(ahead, books.as_of, weeks_back))
+    finds_the_holidays(ledger, ahead, questions(ahead, books.as_of(), weeks_back))
   }
 
   count = ahead.last - ahead.first + 1
   Outlook {
-    as_of: books.as_of,
+    as_of: books.as_of(),
     prospects: List.filled_by(count, i => prospect(books, ahead.first + i, weeks_back)),
-    holidays: books.almanac.holidays.filter(
+    holidays: books.outline.almanac.holidays.filter(
       one => one.last >= ahead.first and one.first <= ahead.last
     ),
   }

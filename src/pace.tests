@@ -40,11 +40,14 @@ fn Hotel.almanac(self) -> Almanac {
   Almanac { holidays: @holidays.sorted_by(one => one.first), outages: @outages }
 }
 
+fn Hotel.outline(self) -> Outline {
+  Outline { as_of: today, records_from: @records_from, rooms: 20, almanac: @almanac() }
+}
+
 fn Hotel.books(self, night: Day = coming) -> Books {
-  empty = Books(today, @records_from, 20, @almanac(), [])
-  spans = spans_needed(empty, Span { first: night, last: night }, 52)
+  spans = spans_needed(@outline(), Span { first: night, last: night }, 52)
   records = spans.map(span => Records { span, versions: @versions, outages: @outages })
-  Books(today, @records_from, 20, @almanac(), records)
+  Books(@outline(), records)
 }
 
 fn Hotel.pace(self, customers: Customers = :everyone) -> Pace {
@@ -140,19 +143,19 @@ test "a holiday is judged by those of its latest eight usable matches that share
     hotel.celebrate("Fair", first)
   }
 
-  expect earlier_nights(hotel.books(), coming) == [200, 301, 403, 501, 600, 704, 802, 900]
+  expect earlier_nights(hotel.outline(), coming) == [200, 301, 403, 501, 600, 704, 802, 900]
   expect similar_nights(hotel.books(), coming, 52) == [200, 403, 501, 704, 802, 900]
 
   // One with too few rooms gives its place to an older one, as far back as the records go.
   hotel.close(10, 802)
   hotel.close(20, 900)
-  expect earlier_nights(hotel.books(), coming) == [102, 200, 301, 403, 501, 600, 704, 802]
+  expect earlier_nights(hotel.outline(), coming) == [102, 200, 301, 403, 501, 600, 704, 802]
   hotel.close(1, 802)
-  expect earlier_nights(hotel.books(), coming) == [102, 200, 301, 403, 501, 600, 704]
+  expect earlier_nights(hotel.outline(), coming) == [102, 200, 301, 403, 501, 600, 704]
   expect hotel.pace() == :on_pace
 
   hotel.close(2, coming)
-  expect earlier_nights(hotel.books(), coming) == [102, 200, 301, 403, 501, 600, 704, 802]
+  expect earlier_nights(hotel.outline(), coming) == [102, 200, 301, 403, 501, 600, 704, 802]
 }
 
 test "an empty night is lagging against four past nights, but not against three" {

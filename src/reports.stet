@@ -18,6 +18,7 @@ import ./hotels { Hotel }
 import ./ledger { Ledger }
 import ./nights { Customers }
 import ./outages
+import ./outline { Outline }
 import ./outlook { NightView, Outlook, Summary, questions }
 import ./pace { WeeksBack }
 import ./queries
@@ -50,18 +51,23 @@ fn load(manager: Manager, edit tx: Tx, spans: [Span]) -> List<Records> {
 spec fn are_rows_of(ledger: Ledger, hotel: Hotel, almanac: Almanac, records: [Records]) -> Bool {
   details = hotel.details.value
   ledger.records_from == details.records_from.day_number()
+    and ledger.rooms == details.rooms
     and almanac.is_from(ledger)
-    and books.are_all_from(ledger, details.rooms, records)
+    and books.are_all_from(ledger, records)
+}
+
+fn outline_of(hotel: Hotel, as_of: Day, almanac: Almanac) -> Outline {
+  details = hotel.details.value
+  Outline { as_of, records_from: details.records_from.day_number(), rooms: details.rooms, almanac }
 }
 
 fn open_books(hotel: Hotel, as_of: Day, almanac: Almanac, records: [Records]) -> Books {
-  claim result.as_of == as_of
+  claim result.as_of() == as_of
   claim every ledger: Ledger {
     if are_rows_of(ledger, hotel, almanac, records) { result.are_from(ledger) }
   }
 
-  details = hotel.details.value
-  Books(as_of, details.records_from.day_number(), details.rooms, almanac, records)
+  Books(outline_of(hotel, as_of, almanac), records)
 }
 
 // ## One night
@@ -198,7 +204,7 @@ fn read_source(manager: Manager, edit tx: Tx, query: PaceQuery, reached: Day?) -
 
   ahead = Span { first, last: first + query.nights - 1 }
   almanac = holidays.load(manager, edit tx)
-  spans = pace.spans_needed(open_books(hotel, as_of, almanac, []), ahead, query.weeks_back)
+  spans = pace.spans_needed(outline_of(hotel, as_of, almanac), ahead, query.weeks_back)
   records = load(manager, edit tx, spans)
   Source { hotel, today: own_date, as_of, ahead, weeks_back: query.weeks_back, almanac, records }
 }

@@ -1,4 +1,4 @@
-// Lemmas that lead from what was loaded for a night to the ledger's stays and outages.
+// Lemmas that lead from what was loaded for a night to the ledger's stays.
 part of books
 
 // Whether a version had sold a room for the night, at the end of the day `as_of`.
@@ -45,21 +45,4 @@ pub proof fn night_counts_stays(
   claim night.revenue(on, customers) == ledger.revenue(day, on, customers)
 
   all_stays_count(ledger.stays, day, on, customers)
-}
-
-// An outage that the almanac leaves out takes no room on a holiday night.
-proof fn has_all_outages(almanac: Almanac, ledger: Ledger, night: Day) {
-  require almanac.is_from(ledger) and not ledger.is_ordinary(night)
-  claim ledger.rooms_in_service(night)
-    == ledger.rooms - almanac.outages.sum(outage => rooms_taken(outage, night))
-
-  // Those that it keeps take the same rooms as all of them do, in whatever order.
-  spec kept = ledger.outages.filter(outage => almanac.meets(outage))
-  prove kept.sum(outage => rooms_taken(outage, night))
-    == ledger.outages.sum(outage => rooms_taken(outage, night))
-  permutation_sum(almanac.outages, kept, outage => rooms_taken(outage, night))
-}
-
-spec fn rooms_taken(outage: Outage, night: Int) -> Int {
-  if outage.first_night <= night < outage.back_on { outage.rooms } else { 0 }
 }

@@ -4,8 +4,8 @@ import ./almanac { Holiday }
 import ./calendar { Day }
 import ./history { History, Money, Rate, Version }
 import ./nights { Customers, Outage }
-import ./pace { WeeksBack }
 import ./sales { SalesView }
+import ./seasons { WeeksBack }
 
 // A voided stay isn't one of its `stays`.
 pub spec data Ledger {

@@ -10,8 +10,9 @@ import ./calendar { Day, date_of }
 import ./history { CustomerType }
 import ./ledger { Ledger, Question, covers }
 import ./nights { Customers }
-import ./pace { Forecast, Pace, Verdict, WeeksBack }
+import ./pace { Forecast, Pace, Verdict }
 import ./sales { Percent, Sales, SalesView }
+import ./seasons { WeeksBack }
 
 // ## Working it out
 
@@ -25,7 +26,7 @@ fn standing(books: Books, night: Day, weeks_back: WeeksBack, customers: Customer
     }
   }
 
-  last_year = pace.last_year(books.outline.almanac, night, weeks_back)
+  last_year = seasons.last_year(books.outline.almanac, night, weeks_back)
   Standing {
     night,
     now: books.known_sales(night, books.as_of(), customers),
@@ -82,7 +83,7 @@ fn prospect(books: Books, night: Day, weeks_back: WeeksBack) -> Prospect {
     rooms_in_service: books.night(night).rooms_in_service,
     everyone: standing(books, night, weeks_back, :everyone),
     by_type: CustomerType.all.map(only => standing(books, night, weeks_back, :only(only))),
-    last_year_night: pace.last_year(books.outline.almanac, night, weeks_back),
+    last_year_night: seasons.last_year(books.outline.almanac, night, weeks_back),
     similar_nights: pace.similar_nights(books, night, weeks_back),
     holiday: view_holiday(books, night),
     forecast: pace.forecast(books, night, weeks_back),

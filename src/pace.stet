@@ -6,75 +6,12 @@ import json { Json }
 import ./almanac { Almanac, Holiday }
 import ./books { Books, Span, night_counts_stays }
 import ./calendar { Day }
-import ./ledger { Ledger, Question, has_rank, median, nearest_to, ranked }
+import ./ledger { Ledger, Question }
+import ./medians
 import ./nights { Customers }
 import ./outline { Outline }
-
-// ## Last year's night
-
-// How far back last year's season is. Whole weeks keep the weekday, and the range can follow
-// Easter.
-pub type WeeksBack = Int where 46 <= it <= 58
-
-fn year_ago(night: Day, weeks_back: WeeksBack) -> Day { night - 7 * weeks_back }
-
-const season_weeks = 3  // On each side of a year ago.
-
-// A holiday's match from last year is within this many days of 52 weeks earlier.
-const holiday_drift = 42
-
-// The nights are in order, so a tie goes to the earlier.
-fn nearest(target: Day, nights: [Day]) -> Day? {
-  claim (result is none) == nights.is_empty()
-  claim if result is some(found) { nearest_to(target, numbers(nights)) == Int(found) }
-
-  nights.min_by(night => (night - target).abs())
-}
-
-// The same night of last year's holiday, or else the ordinary night that's nearest to a year ago.
-pub fn last_year(almanac: Almanac, night: Day, weeks_back: WeeksBack) -> Day {
-  claim every ledger: Ledger {
-    if almanac.is_from(ledger) { result == ledger.last_year(night, weeks_back) }
-  }
-
-  expected = year_ago(night, 52)
-  around = List.filled_by(2 * holiday_drift + 1, i => Day(expected - holiday_drift + i))
-  matches = around.filter(past => almanac.is_match(past, night))
-  prove every ledger: Ledger {
-    if almanac.is_from(ledger) {
-      numbers(matches)
-        == range_list(night - 406, night - 322 + 1).filter(past => ledger.is_match(past, night))
-    }
-  } by {
-    filters_agree(
-      around,
-      range_list(night - 406, night - 322 + 1),
-      past => almanac.is_match(past, night),
-      past => ledger.is_match(past, night),
-    )
-  }
-
-  if nearest(expected, matches) is some(found) { return found }
-
-  middle = year_ago(night, weeks_back)
-  season = List.filled_by(2 * season_weeks + 1, i => Day(middle + 7 * (i - season_weeks)))
-  ordinary = season.filter(past => almanac.is_ordinary(past))
-  spec same_weekday = range_list(-3, 4).map(weeks => night - 7 * weeks_back + 7 * weeks)
-  prove every ledger: Ledger {
-    if almanac.is_from(ledger) {
-      numbers(ordinary) == same_weekday.filter(past => ledger.is_ordinary(past))
-    }
-  } by {
-    filters_agree(
-      season,
-      same_weekday,
-      past => almanac.is_ordinary(past),
-      past => ledger.is_ordinary(past),
-    )
-  }
-
-  nearest(middle, ordinary) else middle
-}
+import ./proofs/lists { filters_agree, lists_all, numbers }
+import ./seasons { WeeksBack, season_weeks, year_ago }
 
 // ## Similar nights
 
@@ -91,7 +28,7 @@ pub fn spans_needed(outline: Outline, ahead: Span, weeks_back: WeeksBack) -> Lis
 
   var for_holidays = List<Day>()
   for night in ahead.first..=ahead.last {
-    for_holidays.push(last_year(outline.almanac, night, weeks_back))
+    for_holidays.push(seasons.last_year(outline.almanac, night, weeks_back))
     for_holidays.append(earlier_nights(outline, night))
   }
 
@@ -151,8 +88,6 @@ fn weekly(books: Books, night: Day, first: Day, count: Size) -> List<Day> {
       and had_enough_rooms(books.night(past).rooms_in_service, books.night(night).rooms_in_service)
   })
 }
-
-pub spec fn numbers(nights: [Day]) -> [Int] { nights.map(night => Int(night)) }
 
 // Those of the same season last year, or the latest ones if the season has too few.
 fn ordinary_peers(books: Books, night: Day, weeks_back: WeeksBack) -> List<Day> {
@@ -264,23 +199,6 @@ pub fn similar_nights(books: Books, night: Day, weeks_back: WeeksBack) -> List<D
   earlier_nights(books.outline, night).filter(past => (night - past) % 7 == 0)
 }
 
-// The median, rounded down, so that one wedding or one storm doesn't set what's expected.
-fn usual(values: [Int]) -> Int {
-  require not values.is_empty()
-  claim result == median(values)
-  claim 2 * values.count(value => value <= result) >= values.size
-  claim 2 * values.count(value => value >= result) >= values.size
-
-  sorted = values.sorted()
-  (low, high) = ((sorted.size - 1) / 2, sorted.size / 2)
-  prove has_rank(sorted[low], low, values) by { sorting_ranks(sorted, low) }
-  prove has_rank(sorted[high], high, values) by { sorting_ranks(sorted, high) }
-  prove values.has(sorted[low]) and values.has(sorted[high])
-  proof is_ranked(sorted[low], low, values)
-  proof is_ranked(sorted[high], high, values)
-  (sorted[low] + sorted[high]).floor_div(2)
-}
-
 // ## Lagging
 
 pub type Pace = unknown | on_pace | lagging
@@ -351,7 +269,7 @@ pub fn judge(books: Books, night: Day, weeks_back: WeeksBack, customers: Custome
     }
   }
 
-  usually_sold = usual(sold_by_then)
+  usually_sold = medians.usual(sold_by_then)
   rooms_left = books.night(night).rooms_in_service - sold(books, night, books.as_of(), :everyone)
   sold_now = sold(books, night, books.as_of(), customers)
   is_behind =
@@ -412,7 +330,7 @@ pub fn forecast(books: Books, night: Day, weeks_back: WeeksBack) -> Forecast? {
     }
   }
 
-  usual_gain = usual(gained)
+  usual_gain = medians.usual(gained)
   expected = sold(books, night, books.as_of(), :everyone) + usual_gain
   Forecast { usual_gain, rooms: expected.clamp(0, books.night(night).rooms_in_service) }
 }

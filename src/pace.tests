@@ -1,96 +1,7 @@
-import ./almanac { Holiday }
-import ./books { Records }
-import ./history { CustomerType, Terms, Version }
-import ./nights { Outage }
+import ./sample { SampleHotel, a_year_ago, coming, season, today, with_season }
 
-const today = 1000
-const coming = 1040
-const a_year_ago = coming - 364
-const season: List<Day> = List.filled_by(7, week => a_year_ago - 21 + 7 * week)
-
-// A hotel of 20 rooms.
-type Hotel {
-  records_from: Day = 0,
-  versions: List<Version> = [],
-  outages: List<Outage> = [],
-  holidays: List<Holiday> = [],
-}
-
-fn Hotel.sell(
-  edit self,
-  rooms: Size,
-  night: Day,
-  lead: Int,
-  canceled_on: Day? = none,
-  customer_type: CustomerType = :leisure,
-) {
-  terms = Terms { check_in: night, check_out: night + 1, customer_type, rate: 100 }
-  @versions.grow_by(rooms, Version { terms, since: night - lead, until: canceled_on })
-}
-
-fn Hotel.close(edit self, rooms: Int, night: Day) {
-  @outages.push(Outage { first_night: night, back_on: night + 1, rooms })
-}
-
-fn Hotel.celebrate(edit self, name: Str, first: Day, nights: Int = 1) {
-  @holidays.push(Holiday(name, first, first + nights - 1))
-}
-
-fn Hotel.almanac(self) -> Almanac {
-  Almanac { holidays: @holidays.sorted_by(one => one.first), outages: @outages }
-}
-
-fn Hotel.outline(self) -> Outline {
-  Outline { as_of: today, records_from: @records_from, rooms: 20, almanac: @almanac() }
-}
-
-fn Hotel.books(self, night: Day = coming) -> Books {
-  spans = spans_needed(@outline(), Span { first: night, last: night }, 52)
-  records = spans.map(span => Records { span, versions: @versions, outages: @outages })
-  Books(@outline(), records)
-}
-
-fn Hotel.pace(self, customers: Customers = :everyone) -> Pace {
+fn SampleHotel.pace(self, customers: Customers = :everyone) -> Pace {
   judge(@books(), coming, 52, customers).pace
-}
-
-// Last season's nights had `early` rooms sold at 40 days, and `late` more came the day after.
-fn with_season(early: Size, late: Size) -> Hotel {
-  var hotel = Hotel {}
-  for night in season {
-    hotel.sell(early, night, 40)
-    hotel.sell(late, night, 39)
-  }
-
-  hotel
-}
-
-expect usual([9, 1, 200, 3, 4]) == 4
-expect usual([9, 1, 200, 4]) == 6
-expect usual([-1, -1, 0, 0]) == -1
-
-test "last year's night is the match nearest to 364 days earlier, from 322 to 406" {
-  for (days_back, expected) in [
-    ([407, 322], 322),
-    ([406, 321], 406),
-    ([406, 322], 406),
-    ([370, 359], 359),
-    ([407, 321], 7 * 46),
-  ] {
-    var hotel = Hotel { records_from: today }  // So none of them is usable.
-    hotel.celebrate("Fair", coming)
-    for days in days_back { hotel.celebrate("Fair", coming - days) }
-    expect last_year(hotel.almanac(), coming, 46) == coming - expected
-  }
-}
-
-test "otherwise it moves off a holiday, by up to three weeks" {
-  for (first, nights, moves) in [(1, 6, 0), (0, 1, -7), (-7, 8, 7), (-21, 36, 21), (-21, 43, 0)] {
-    var hotel = Hotel {}
-    for night in first..first + nights { hotel.celebrate("Feast", a_year_ago + night) }
-    if each(false, true) { hotel.celebrate("Fair", coming) }
-    expect last_year(hotel.almanac(), coming, 52) == a_year_ago + moves
-  }
 }
 
 test "other nights are loaded once each, in runs" {
@@ -105,23 +16,24 @@ test "a long run is loaded in parts" {
 }
 
 test "similar nights are last season's, or else the latest of the weekday" {
-  expect similar_nights(Hotel {}.books(), coming, 52) == season
-  expect similar_nights(Hotel { records_from: a_year_ago - 40 }.books(), coming, 52) == season[3..]
-  expect similar_nights(Hotel { records_from: a_year_ago - 39 }.books(), coming, 52)
+  expect similar_nights(SampleHotel {}.books(), coming, 52) == season
+  expect similar_nights(SampleHotel { records_from: a_year_ago - 40 }.books(), coming, 52)
+    == season[3..]
+  expect similar_nights(SampleHotel { records_from: a_year_ago - 39 }.books(), coming, 52)
     == [949, 956, 963, 970, 977, 984, 991, 998]
 }
 
 test "tonight isn't a past night, and nor is last year's if that's still to come" {
   for night in [today, today + 7, today + 700] {
-    expect similar_nights(Hotel {}.books(night), night, 52).all(past => past < today)
+    expect similar_nights(SampleHotel {}.books(night), night, 52).all(past => past < today)
   }
 
-  expect similar_nights(Hotel {}.books(today + 364), today + 364, 52).last() == today - 7
-  expect similar_nights(Hotel {}.books(today + 363), today + 363, 52).last() == today - 1
+  expect similar_nights(SampleHotel {}.books(today + 364), today + 364, 52).last() == today - 7
+  expect similar_nights(SampleHotel {}.books(today + 363), today + 363, 52).last() == today - 1
 }
 
 test "a night isn't similar if the hotel was closed, or had under half as many rooms in service" {
-  var hotel = Hotel {}
+  var hotel = SampleHotel {}
   hotel.close(20, season[0])
   hotel.close(19, season[1])
   hotel.close(10, season[2])
@@ -137,7 +49,7 @@ test "a night isn't similar if the hotel was closed, or had under half as many r
 }
 
 test "a holiday is judged by those of its latest eight usable matches that share its weekday" {
-  var hotel = Hotel { records_from: 60 }
+  var hotel = SampleHotel { records_from: 60 }
   hotel.celebrate("Fair", coming)
   for first in [99, 102, 200, 301, 403, 501, 600, 704, 802, 900, today] {
     hotel.celebrate("Fair", first)
@@ -159,7 +71,7 @@ test "a holiday is judged by those of its latest eight usable matches that share
 }
 
 test "an empty night is lagging against four past nights, but not against three" {
-  var hotel = Hotel { records_from: 977 - 40 }
+  var hotel = SampleHotel { records_from: 977 - 40 }
   for night in [977, 984, 991, 998] { hotel.sell(10, night, 40) }
   expect hotel.pace() == :lagging
 
@@ -211,7 +123,7 @@ test "a forecast adds the usual gain, up to the rooms in service" {
 }
 
 test "no-shows that were canceled the next morning are a loss" {
-  var hotel = Hotel {}
+  var hotel = SampleHotel {}
   for night in season { hotel.sell(3, night, 60, canceled_on: night + 1) }
   hotel.sell(2, coming, 40)
   expect forecast(hotel.books(), coming, 52) == Forecast { usual_gain: -3, rooms: 0 }

@@ -20,8 +20,9 @@ import ./nights { Customers }
 import ./outages
 import ./outline { Outline }
 import ./outlook { NightView, Outlook, Summary, questions }
-import ./pace { WeeksBack }
+import ./pace
 import ./queries
+import ./seasons { WeeksBack }
 import ./stay_rows
 
 pub fn add_routes(edit router: http.Router<Text>) {
@@ -115,7 +116,7 @@ fn night_report(
   claim is_night_report(result, hotel, almanac, records, night, query)
   claim result.as_of.day_number() == today
 
-  last_year = pace.last_year(almanac, night, query.weeks_back)
+  last_year = seasons.last_year(almanac, night, query.weeks_back)
   curve.of(
     open_books(hotel, today, almanac, records),
     night,
@@ -140,7 +141,7 @@ fn show_night(manager: Manager, request: http.Request, night: Date, query: Night
   this_year = night.day_number()
   (hotel, almanac, records) = db.snapshot(tx => {
     recorded = holidays.load(manager, edit tx)
-    last_year = pace.last_year(recorded, this_year, query.weeks_back)
+    last_year = seasons.last_year(recorded, this_year, query.weeks_back)
     spans = [Span { first: this_year, last: this_year }, Span { first: last_year, last: last_year }]
     (hotels.find(manager.member, edit tx), recorded, load(manager, edit tx, spans))
   })

@@ -1,14 +1,5 @@
-// Lemmas on lists in order.
+// Lemmas and rules for similar nights.
 part of pace
-
-proof fn sorting_ranks(sorted: [Int], rank: Int) {
-  require 0 <= rank < sorted.size
-  require every i in 0..sorted.size {
-    every j in i..sorted.size { sorted[i] <= sorted[j] }
-  }
-
-  claim has_rank(sorted[rank], rank, sorted)
-}
 
 proof fn lists_the_peers(nights: [Day], ledger: Ledger, asked: Question) {
   require asked.as_of <= asked.night
@@ -17,22 +8,6 @@ proof fn lists_the_peers(nights: [Day], ledger: Ledger, asked: Question) {
   claim numbers(nights) == ledger.ordinary_peers(asked)
 
   lists_all(nights, ledger.records_from, asked.as_of, past => ledger.is_ordinary_peer(past, asked))
-}
-
-// Only one value has each rank.
-proof fn is_ranked(value: Int, rank: Int, values: [Int]) {
-  require values.has(value) and has_rank(value, rank, values)
-  claim ranked(values, rank) == value
-}
-
-proof fn filters_agree(nights: [Day], all: [Int], f: fn(Day) -> Bool, g: fn(Int) -> Bool) {
-  require nights.size == all.size
-  require every i, night in nights { night == all[i] and f(night) == g(all[i]) }
-  claim numbers(nights.filter(f)) == all.filter(g)
-
-  if nights.size > 0 {
-    filters_agree(nights[..nights.size - 1], all[..all.size - 1], f, g)
-  }
 }
 
 // From when one holiday begins until the next does, a night is in that one or in none.
@@ -52,22 +27,6 @@ proof fn is_in_no_other(almanac: Almanac, ledger: Ledger, at: Int, night: Int) {
 
 spec fn is_usable_match(ledger: Ledger, past: Int, night: Int, as_of: Int) -> Bool {
   ledger.is_match(past, night) and ledger.is_usable(past, night, as_of)
-}
-
-proof fn lists_all(nights: [Day], from: Day, to: Day, is_wanted: fn(Int) -> Bool) {
-  require every i in 1..nights.size { nights[i - 1] < nights[i] }
-  require every past: Day { nights.has(past) == (from <= past < to and is_wanted(past)) }
-  claim numbers(nights) == range_list(from, to).filter(is_wanted)
-
-  spec found = nights.map(night => Int(night))
-  spec all = range_list(from, to).filter(is_wanted)
-  prove every past in nights { all.has(past) } by {
-    prove range_list(from, to)[past - from] == past
-  }
-
-  prove every past in all { found.has(past) }
-
-  same_members_sorted(found, all, (a, b) => a < b)
 }
 
 // A usable match may only be left out if it's before eight others.

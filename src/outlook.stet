@@ -13,6 +13,7 @@ import ./nights { Customers }
 import ./pace { Forecast, Pace, Verdict }
 import ./sales { Percent, Sales, SalesView }
 import ./seasons { WeeksBack }
+import ./similar
 
 // ## Working it out
 
@@ -53,7 +54,7 @@ fn view_holiday(books: Books, night: Day) -> HolidayView? {
   holiday = try books.outline.almanac.holiday_on(night)
   HolidayView {
     name: holiday.name,
-    earlier: pace.earlier_nights(books.outline, night).map(past => MatchView {
+    earlier: similar.earlier_nights(books.outline, night).map(past => MatchView {
       night: date_of(past),
       rooms_sold: pace.sold(books, past, books.outline.at_same_lead(night, past), :everyone),
       final_rooms_sold: pace.sold(books, past, books.as_of(), :everyone),
@@ -84,7 +85,7 @@ fn prospect(books: Books, night: Day, weeks_back: WeeksBack) -> Prospect {
     everyone: standing(books, night, weeks_back, :everyone),
     by_type: CustomerType.all.map(only => standing(books, night, weeks_back, :only(only))),
     last_year_night: seasons.last_year(books.outline.almanac, night, weeks_back),
-    similar_nights: pace.similar_nights(books, night, weeks_back),
+    similar_nights: similar.similar_nights(books, night, weeks_back),
     holiday: view_holiday(books, night),
     forecast: pace.forecast(books, night, weeks_back),
   }

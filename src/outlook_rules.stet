@@ -68,25 +68,25 @@ pub proof fn night_does_no_harm(
     or any only: CustomerType { view.by_customer_type.get(only.name) == figures }
 
   spec night = view.night.day_number()
-  spec similar = view.similar_nights.map(date => Int(date.day_number()))
-  claim every past in similar { past < night - view.lead_days and (night - past) % 7 == 0 }
-  claim every i in 1..similar.size { similar[i - 1] < similar[i] }
+  spec listed = view.similar_nights.map(date => Int(date.day_number()))
+  claim every past in listed { past < night - view.lead_days and (night - past) % 7 == 0 }
+  claim every i in 1..listed.size { listed[i - 1] < listed[i] }
   claim if figures.pace is :lagging {
-    similar.size >= 4
+    listed.size >= 4
       and view.total.value.now.value.rooms_sold is some(sold)
       and sold < view.rooms_in_service
   }
 
   // It's only judged against nights of a holiday with a matching name, or like itself, of none.
-  claim every past in similar {
+  claim every past in listed {
     ledger.holiday_on(past)?.key == ledger.holiday_on(night)?.key
   }
 
-  claim every past in similar { ledger.rooms_in_service(past) > 0 }
-  claim if similar.size >= 4 { view.forecast is not none }
+  claim every past in listed { ledger.rooms_in_service(past) > 0 }
+  claim if listed.size >= 4 { view.forecast is not none }
   claim if view.forecast is some(made) { 0 <= made.rooms <= max(view.rooms_in_service, 0) }
 
-  pace.similar_nights_are_alike(ledger, asked)
+  similar.similar_nights_are_alike(ledger, asked)
 }
 
 // The rest of rule 3. No past night that's shown, or that a verdict or a forecast goes by, had
@@ -108,8 +108,8 @@ pub proof fn goes_by_no_renovation(view: NightView, ledger: Ledger, asked: Quest
     2 * ledger.rooms_in_service(past) >= view.rooms_in_service
   }
 
-  pace.past_nights_are_usable(ledger, asked)
-  pace.similar_nights_are_alike(ledger, asked)
+  similar.past_nights_are_usable(ledger, asked)
+  similar.similar_nights_are_alike(ledger, asked)
 }
 
 // ## The summary
@@ -249,7 +249,7 @@ spec fn Prospect.agrees_with(self, ledger: Ledger, asked: Question) -> Bool {
     and @everyone.agrees_with(ledger, asked, :everyone)
     and (every only: CustomerType { @by_type[Int(only)].agrees_with(ledger, asked, :only(only)) })
     and @last_year_night == ledger.last_year(asked.night, asked.weeks_back)
-    and pace.are_similar(@similar_nights, ledger, asked)
+    and similar.are_similar(@similar_nights, ledger, asked)
     and is_holiday_of(ledger, @holiday, asked.night, asked.as_of)
     and (@forecast is none) != ledger.has_forecast(asked)
     and if @forecast is some(made) { pace.is_forecast(made.usual_gain, made.rooms, ledger, asked) }

@@ -16,11 +16,11 @@ import ./history { CustomerType }
 import ./holidays
 import ./hotels { Hotel }
 import ./ledger { Ledger }
+import ./loading
 import ./nights { Customers }
 import ./outages
 import ./outline { Outline }
 import ./outlook { NightView, Outlook, Summary, questions }
-import ./pace
 import ./queries
 import ./seasons { WeeksBack }
 import ./stay_rows
@@ -205,7 +205,7 @@ fn read_source(manager: Manager, edit tx: Tx, query: PaceQuery, reached: Day?) -
 
   ahead = Span { first, last: first + query.nights - 1 }
   almanac = holidays.load(manager, edit tx)
-  spans = pace.spans_needed(outline_of(hotel, as_of, almanac), ahead, query.weeks_back)
+  spans = loading.spans_needed(outline_of(hotel, as_of, almanac), ahead, query.weeks_back)
   records = load(manager, edit tx, spans)
   Source { hotel, today: own_date, as_of, ahead, weeks_back: query.weeks_back, almanac, records }
 }

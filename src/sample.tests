@@ -3,9 +3,9 @@ import ./almanac { Almanac, Holiday }
 import ./books { Books, Records, Span }
 import ./calendar { Day }
 import ./history { CustomerType, Terms, Version }
+import ./loading
 import ./nights { Outage }
 import ./outline { Outline }
-import ./pace
 
 pub const today = 1000
 pub const coming = 1040
@@ -49,7 +49,7 @@ pub fn SampleHotel.outline(self) -> Outline {
 }
 
 pub fn SampleHotel.books(self, night: Day = coming) -> Books {
-  spans = pace.spans_needed(@outline(), Span { first: night, last: night }, 52)
+  spans = loading.spans_needed(@outline(), Span { first: night, last: night }, 52)
   records = spans.map(span => Records { span, versions: @versions, outages: @outages })
   Books(@outline(), records)
 }

@@ -1,5 +1,5 @@
-// Lemmas and rules for similar nights.
-part of pace
+// Lemmas that lead from the nights that the code finds to those that the ledger lists.
+part of similar
 
 proof fn lists_the_peers(nights: [Day], ledger: Ledger, asked: Question) {
   require asked.as_of <= asked.night
@@ -54,32 +54,5 @@ proof fn lists_the_latest(nights: [Day], ledger: Ledger, night: Day, as_of: Day)
     spec latest = range_list(nights[0], as_of)
     prove range_list(ledger.records_from, as_of) == older + latest
     filter_join(older, latest, past => is_usable_match(ledger, past, night, as_of))
-  }
-}
-
-pub proof fn similar_nights_are_alike(ledger: Ledger, asked: Question) {
-  spec similar = ledger.similar_nights(asked)
-  claim every i in 1..similar.size { similar[i - 1] < similar[i] }
-  claim every past in similar {
-    ledger.is_usable(past, asked.night, asked.as_of)
-      and (asked.night - past) % 7 == 0
-      and ledger.holiday_on(past)?.key == ledger.holiday_on(asked.night)?.key
-  }
-
-  spec all = range_list(ledger.records_from, asked.as_of)
-    .filter(past => is_usable_match(ledger, past, asked.night, asked.as_of))
-  spec earlier = ledger.earlier(asked.night, asked.as_of)
-  prove all.strictly_sorted((a, b) => a < b)
-  prove earlier.strictly_sorted((a, b) => a < b)
-  prove every past in earlier { is_usable_match(ledger, past, asked.night, asked.as_of) }
-}
-
-pub proof fn past_nights_are_usable(ledger: Ledger, asked: Question) {
-  claim every past in ledger.earlier(asked.night, asked.as_of) {
-    ledger.is_usable(past, asked.night, asked.as_of)
-  }
-
-  claim every past in ledger.forecast_nights(asked) {
-    ledger.is_usable(past, asked.night, asked.as_of)
   }
 }

@@ -93,6 +93,16 @@ pub fn Books.night(self, night: Day) -> read Night {
   @nights.get(night) else panic("a report loads each night that it reads")
 }
 
+pub fn Books.rooms_sold(self, night: Day, on: Day, customers: Customers) -> Int {
+  claim every ledger: Ledger {
+    if @are_from(ledger) { result == ledger.rooms_sold(night, on, customers) }
+  } by {
+    night_counts_stays(ledger, night, @night(night), on, customers)
+  }
+
+  @night(night).rooms_sold(on, customers)
+}
+
 fn Books.sales(self, night: Day, on: Day, customers: Customers) -> Sales {
   claim every ledger: Ledger {
     if @are_from(ledger) {

@@ -7,10 +7,11 @@ import time { Date }
 import ./almanac { Holiday }
 import ./books { Books, Span }
 import ./calendar { Day, date_of }
+import ./forecasts { Forecast }
 import ./history { CustomerType }
 import ./ledger { Ledger, Question, covers }
 import ./nights { Customers }
-import ./pace { Forecast, Pace, Verdict }
+import ./pace { Pace, Verdict }
 import ./sales { Percent, Sales, SalesView }
 import ./seasons { WeeksBack }
 import ./similar
@@ -56,8 +57,8 @@ fn view_holiday(books: Books, night: Day) -> HolidayView? {
     name: holiday.name,
     earlier: similar.earlier_nights(books.outline, night).map(past => MatchView {
       night: date_of(past),
-      rooms_sold: pace.sold(books, past, books.outline.at_same_lead(night, past), :everyone),
-      final_rooms_sold: pace.sold(books, past, books.as_of(), :everyone),
+      rooms_sold: books.rooms_sold(past, books.outline.at_same_lead(night, past), :everyone),
+      final_rooms_sold: books.rooms_sold(past, books.as_of(), :everyone),
     }),
   }
 }
@@ -87,7 +88,7 @@ fn prospect(books: Books, night: Day, weeks_back: WeeksBack) -> Prospect {
     last_year_night: seasons.last_year(books.outline.almanac, night, weeks_back),
     similar_nights: similar.similar_nights(books, night, weeks_back),
     holiday: view_holiday(books, night),
-    forecast: pace.forecast(books, night, weeks_back),
+    forecast: forecasts.forecast(books, night, weeks_back),
   }
 }
 

@@ -21,7 +21,7 @@ spec fn Figures.agree_with(self, ledger: Ledger, asked: Question, customers: Cus
 }
 
 spec fn ForecastView.agrees_with(self, ledger: Ledger, asked: Question) -> Bool {
-  pace.is_forecast(@usual_gain, @rooms, ledger, asked)
+  forecasts.is_forecast(@usual_gain, @rooms, ledger, asked)
     and sales.is_occupancy(@occupancy, @rooms, ledger.rooms_in_service(asked.night))
 }
 
@@ -252,7 +252,9 @@ spec fn Prospect.agrees_with(self, ledger: Ledger, asked: Question) -> Bool {
     and similar.are_similar(@similar_nights, ledger, asked)
     and is_holiday_of(ledger, @holiday, asked.night, asked.as_of)
     and (@forecast is none) != ledger.has_forecast(asked)
-    and if @forecast is some(made) { pace.is_forecast(made.usual_gain, made.rooms, ledger, asked) }
+    and if @forecast is some(made) {
+      forecasts.is_forecast(made.usual_gain, made.rooms, ledger, asked)
+    }
 }
 
 spec fn all_agree(

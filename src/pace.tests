@@ -1,4 +1,5 @@
-import ./sample { SampleHotel, a_year_ago, coming, season, today, with_season }
+import ./forecasts
+import ./sample { SampleHotel, coming, season, with_season }
 
 fn SampleHotel.pace(self, customers: Customers = :everyone) -> Pace {
   judge(@books(), coming, 52, customers).pace
@@ -10,7 +11,7 @@ test "an empty night is lagging against four past nights, but not against three"
   expect hotel.pace() == :lagging
 
   hotel.records_from += 1
-  expect hotel.pace() == :unknown and forecast(hotel.books(), coming, 52) is none
+  expect hotel.pace() == :unknown and forecasts.forecast(hotel.books(), coming, 52) is none
 }
 
 test "lagging takes over a fifth, and two rooms" {
@@ -44,21 +45,4 @@ test "a customer type is only lagging below its own rooms on every similar night
 
   hotel.sell(1, season[0], 40, customer_type: :group)
   expect hotel.pace(:only(:group)) == :lagging
-}
-
-test "a forecast adds the usual gain, up to the rooms in service" {
-  var hotel = with_season(10, 5)
-  hotel.sell(5, season[2], 1)  // One busy night changes nothing.
-  hotel.sell(8, coming, 40)
-  expect forecast(hotel.books(), coming, 52) == Forecast { usual_gain: 5, rooms: 13 }
-
-  hotel.close(9, coming)
-  expect forecast(hotel.books(), coming, 52) == Forecast { usual_gain: 5, rooms: 11 }
-}
-
-test "no-shows that were canceled the next morning are a loss" {
-  var hotel = SampleHotel {}
-  for night in season { hotel.sell(3, night, 60, canceled_on: night + 1) }
-  hotel.sell(2, coming, 40)
-  expect forecast(hotel.books(), coming, 52) == Forecast { usual_gain: -3, rooms: 0 }
 }

@@ -33,13 +33,7 @@ proof fn all_stays_count(stays: [History], day: Day, on: Day, customers: Custome
   }
 }
 
-pub proof fn night_counts_stays(
-  ledger: Ledger,
-  day: Day,
-  night: Night,
-  on: Day,
-  customers: Customers,
-) {
+proof fn night_counts_stays(ledger: Ledger, day: Day, night: Night, on: Day, customers: Customers) {
   require is_night_of(ledger, day, night)
   claim night.rooms_sold(on, customers) == ledger.rooms_sold(day, on, customers)
   claim night.revenue(on, customers) == ledger.revenue(day, on, customers)

@@ -6,7 +6,7 @@ import server/test_db
 import server/two_worlds
 import ./database
 import ./main
-import ./scenes { Inn, hire, open_hotel, with_server }
+import ./scenes { Inn, give, hire, open_hotel, with_server }
 
 with scenarios, Keys, keys.KeyChecks = scenes.server_keys()
 
@@ -26,10 +26,10 @@ fn set_up_hotel(name: Str) -> Customer {
   // The owner has made an offer, has declined one, and has one still to answer.
   heir = scenes.new_account("{name} heir")
   annex = scenes.add_hotel(heir, "{name} annex", rooms: 10)
-  _ = inn.owner.put("{inn.path}/members/{heir.id}", `{"role":"owner"}`)
-  _ = annex.owner.put("{annex.path}/members/{owner.id}", `{"role":"owner"}`)
+  _ = give(inn.owner, inn, heir.id, "owner")
+  _ = give(annex.owner, annex, owner.id, "owner")
   _ = inn.owner.delete("/offers/{annex.id()}")
-  _ = annex.owner.put("{annex.path}/members/{owner.id}", `{"role":"owner"}`)
+  _ = give(annex.owner, annex, owner.id, "owner")
 
   stay = scenes.book(inn, "{name}-1", "2027-03-01", "2027-03-03", "2027-02-01")
   _ = inn.owner.post("{stay}/changes", `{"rate":120}`)
@@ -45,7 +45,7 @@ fn set_up_hotel(name: Str) -> Customer {
   _ = inn.owner.patch("{inn.path}/holidays/{holiday}", json.object().put("name", name).finish())
   spare = scenes.add_hotel(owner, "{name} spare", rooms: 10)
   _ = scenes.record_holiday(spare, "{name} feast", "2027-04-01", "2027-04-01")
-  _ = inn.owner.post("{inn.path}/copy", json.object().put("from", spare.id()).finish())
+  _ = scenes.ask_copy(inn.owner, spare.id(), inn)
   _ = inn.owner.get("{inn.path}/nights/2027-03-01?max_lead_days=1")
   _ = inn.owner.get("{inn.path}/pace?as_of=2027-03-01&from=2027-03-01&nights=2")
   _ = inn.owner.get("/comparison?as_of=2027-03-01&from=2027-03-01&nights=2")
@@ -118,7 +118,7 @@ test "an owner can't tell that another hotel has sold a room" {
 test "an owner's reports don't depend on another hotel, even one where she's a clerk" {
   with_server(() => {
     (ann, bo) = (open_hotel("ann"), open_hotel("bo"))
-    expect bo.owner.put("{bo.path}/members/{ann.owner_id}", `{"role":"clerk"}`).status() == 200
+    expect give(bo.owner, bo, ann.owner_id, "clerk").status() == 200
     _ = do_business(ann)
     reports = ["{ann.path}/pace?nights=2", "{ann.path}/nights/2027-03-01", "/comparison?nights=2"]
     before = reports.map(path => ann.owner.get(path))

@@ -1,12 +1,15 @@
-import json
 import keys
 import tasks
-import server/scenarios { Reply, TestClient }
-import ./scenes { Account, Inn, add_hotel, hire, new_account, record_holiday, with_server }
+import server/scenarios { Reply }
+import ./scenes {
+  Account, Inn, add_hotel, ask_copy, give, hire, listed, new_account, pace_from, record_holiday,
+  with_server,
+}
 
 with scenarios, Keys, keys.KeyChecks = scenes.server_keys()
 
-// The hotels that each of the ticket's cases starts with.
+// Ann owns Harbor and an empty Lodge. Harbor has three holidays, a stay, an outage, the manager Bo
+// and the clerk Cy.
 data Chain { ann: Account, bo: Account, cy: Account, harbor: Inn, lodge: Inn }
 
 fn open_chain() -> Chain {
@@ -21,10 +24,6 @@ fn open_chain() -> Chain {
   Chain { lodge: add_hotel(ann, "Lodge", 40, "2022-01-01"), ann, bo, cy, harbor }
 }
 
-fn ask_copy(by: TestClient, from: Str, to: Inn) -> Reply {
-  by.post("{to.path}/copy", json.object().put("from", from).finish())
-}
-
 fn counts(reply: Reply) -> List<Int> {
   expect reply.status() == 200
   ["holidays_added", "holidays_skipped", "members_added"].map(name => reply.int_at(name))
@@ -32,23 +31,17 @@ fn counts(reply: Reply) -> List<Int> {
 
 fn Chain.copy_to_lodge(self) -> List<Int> { counts(ask_copy(@ann.client, @harbor.id(), @lodge)) }
 
-// Each item of one of the hotel's lists, as those fields with spaces between them.
-fn items(inn: Inn, list: Str, fields: [Str]) -> List<Text> {
-  page = inn.owner.get("{inn.path}/{list}")
-  List.filled_by(Size(page.int_at("items.size")), i => {
-    fields.map(field => page.text_at("items.{i}.{field}")).join(" ")
-  })
-}
-
 fn holidays_of(inn: Inn) -> List<Text> {
-  items(inn, "holidays", ["name", "first_night", "last_night"])
+  listed(inn.owner, "{inn.path}/holidays", ["name", "first_night", "last_night"])
 }
 
-fn members_of(inn: Inn) -> List<Text> { items(inn, "members", ["account", "role"]) }
+fn holiday_ids(inn: Inn) -> List<Text> { listed(inn.owner, "{inn.path}/holidays", ["id"]) }
 
-fn give(by: TestClient, inn: Inn, account: Account, role: Str) -> Int {
-  by.put("{inn.path}/members/{account.id}", json.object().put("role", role).finish()).status()
+fn members_of(inn: Inn) -> List<Text> {
+  listed(inn.owner, "{inn.path}/members", ["account", "role"])
 }
+
+fn offers_of(inn: Inn) -> List<Text> { listed(inn.owner, "{inn.path}/offers", ["account"]) }
 
 // All that an owner can list of a hotel.
 fn contents(inn: Inn) -> List<Text> {
@@ -57,10 +50,6 @@ fn contents(inn: Inn) -> List<Text> {
     expect reply.status() == 200
     reply.body
   })
-}
-
-fn night_at(inn: Inn, night: Str) -> Reply {
-  inn.owner.get("{inn.path}/pace?as_of=2026-02-23&from={night}&nights=1")
 }
 
 test "a copy adds what it should, and leaves its source alone" {
@@ -74,9 +63,11 @@ test "a copy adds what it should, and leaves its source alone" {
       "Easter 2026-04-03 2026-04-05",
       "Easter 2025-04-18 2025-04-20",
     ]
-    harbor_ids = items(harbor, "holidays", ["id"])
-    expect not items(lodge, "holidays", ["id"]).any(id => harbor_ids.has(id))
-    for list in ["stays", "outages"] { expect items(lodge, list, ["id"]).is_empty() }
+    harbor_ids = holiday_ids(harbor)
+    expect not holiday_ids(lodge).any(id => harbor_ids.has(id))
+    for list in ["stays", "outages"] {
+      expect listed(lodge.owner, "{lodge.path}/{list}", ["id"]).is_empty()
+    }
 
     expect members_of(lodge) == members_of(harbor)
     expect chain.bo.client.get("{lodge.path}/pace").status() == 200
@@ -91,12 +82,12 @@ test "a copied holiday is compared with its earlier years, by the hotel's own st
   with_server(() => {
     chain = open_chain()
     _ = scenes.book(chain.lodge, "A", "2025-04-19", "2025-04-20", "2025-02-01")
-    before = night_at(chain.lodge, "2026-04-04")
+    before = pace_from(chain.lodge, "2026-04-04", as_of: "2026-02-23")
     expect before.text_at("nights.0.last_year_night") == "2025-04-05"
     expect before.int_at("nights.0.last_year.rooms_sold") == 0
 
     _ = chain.copy_to_lodge()
-    after = night_at(chain.lodge, "2026-04-04")
+    after = pace_from(chain.lodge, "2026-04-04", as_of: "2026-02-23")
     expect after.text_at("nights.0.holiday.name") == "Easter"
     expect after.text_at("nights.0.last_year_night") == "2025-04-19"
     expect after.int_at("nights.0.last_year.rooms_sold") == 1
@@ -111,7 +102,7 @@ test "a second copy adds nothing, and the hotels aren't linked" {
     copied = contents(chain.lodge)
     expect chain.copy_to_lodge() == [0, 3, 0]
 
-    fair = items(harbor, "holidays", ["id"])[0]
+    fair = holiday_ids(harbor)[0]
     expect harbor.owner.delete("{harbor.path}/holidays/{fair}").status() == 204
     expect harbor.owner.delete("{harbor.path}/members/{chain.cy.id}").status() == 204
     expect contents(chain.lodge) == copied
@@ -123,11 +114,12 @@ test "what the hotel already has is left as it is" {
   with_server(() => {
     chain = open_chain()
     lodge = chain.lodge
-    expect give(lodge.owner, lodge, chain.bo, "clerk") == 200
+    expect give(lodge.owner, lodge, chain.bo.id, "clerk").status() == 200
     regatta = record_holiday(lodge, "Regatta", first_night, "2026-07-05")
     expect chain.copy_to_lodge() == [added, 3 - added, 1]
     expect lodge.owner.get("{lodge.path}/holidays").json_at("items.0") == regatta.body
-    expect (night_at(lodge, "2026-07-01").json_at("nights.0.holiday") == "null") == (added == 2)
+    report = pace_from(lodge, "2026-07-01", as_of: "2026-02-23")
+    expect (report.json_at("nights.0.holiday") == "null") == (added == 2)
     expect members_of(lodge)[1..] == ["{chain.bo.id} clerk", "{chain.cy.id} clerk"]
   })
 }
@@ -198,7 +190,7 @@ test "another owner of the source is only offered the hotel, by whoever made the
     (di, lodge) = (hire(chain.harbor, "di", "owner"), chain.lodge)
     expect chain.copy_to_lodge() == [3, 0, 2]
     expect di.client.get(lodge.path).status() == 404
-    expect items(lodge, "offers", ["account"]) == ["{di.id}"]
+    expect offers_of(lodge) == ["{di.id}"]
 
     copied = contents(lodge)
     expect chain.copy_to_lodge() == [0, 3, 0] and contents(lodge) == copied
@@ -238,9 +230,9 @@ test "a copy only gives a role to someone who works at the source, and has nothi
           (source, ann.client, there),
           (target, bo.client, here),
         ] {
-          if role is some(name) { expect give(by, inn, account, name) < 300 }
+          if role is some(name) { expect give(by, inn, account.id, name).status() < 300 }
           if role == "owner" { expect scenes.accept(account.client, inn).status() == 200 }
-          if has_offer { expect give(by, inn, account, "owner") == 202 }
+          if has_offer { expect give(by, inn, account.id, "owner").status() == 202 }
         }
 
         is_new = here.0 is none and not here.1
@@ -259,10 +251,10 @@ test "a copy only gives a role to someone who works at the source, and has nothi
     before = contents(source)
     expect counts(ask_copy(ann.client, source.id(), target)) == [0, 0, 3]
     expect members_of(target) == members and contents(source) == before
-    expect items(target, "offers", ["account"]).sorted() == (offers + new_offers).sorted()
+    expect offers_of(target).sorted() == (offers + new_offers).sorted()
 
     expect bo.client.delete("{target.path}/membership").status() == 204
-    expect items(target, "offers", ["account"]) == new_offers
+    expect offers_of(target) == new_offers
   })
 }
 
@@ -273,7 +265,7 @@ test "a second copy brings back nobody who has left or been removed, though an o
     chain = open_chain()
     (ann, bo, cy, lodge) = (chain.ann, chain.bo, chain.cy, chain.lodge)
     di = hire(chain.harbor, "di", "owner")
-    expect chain.copy_to_lodge()[2] == 2 and items(lodge, "offers", ["account"]) == ["{di.id}"]
+    expect chain.copy_to_lodge()[2] == 2 and offers_of(lodge) == ["{di.id}"]
 
     for gone in [bo, di] {
       expect ann.client.delete("{lodge.path}/members/{gone.id}").status() == 204
@@ -281,20 +273,20 @@ test "a second copy brings back nobody who has left or been removed, though an o
 
     expect cy.client.delete("{lodge.path}/membership").status() == 204
     for _ in 0..2 {
-      expect chain.copy_to_lodge()[2] == 0 and items(lodge, "offers", ["account"]).is_empty()
+      expect chain.copy_to_lodge()[2] == 0 and offers_of(lodge).is_empty()
       for gone in [bo, cy] { expect gone.client.get(lodge.path).status() == 404 }
       scenarios.kill()
       scenarios.start([])
     }
 
-    expect give(ann.client, lodge, bo, "manager") == 200
+    expect give(ann.client, lodge, bo.id, "manager").status() == 200
     expect bo.client.get("{lodge.path}/pace").status() == 200
 
     // They haven't left this hotel, and declining an offer isn't leaving.
     villa = add_hotel(ann, "Villa", 40)
     for added in [2, 0] {
       expect counts(ask_copy(ann.client, chain.harbor.id(), villa))[2] == added
-      expect items(villa, "offers", ["account"]) == ["{di.id}"]
+      expect offers_of(villa) == ["{di.id}"]
       expect di.client.delete("/offers/{villa.id()}").status() == 204
     }
   })
@@ -310,10 +302,10 @@ test "a refused removal isn't remembered, but a real one outlasts an offer that'
     expect ann.client.delete(seat).status() == 404
     expect counts(ask_copy(ann.client, harbor.id(), lodge)) == [1, 0, 1]
 
-    fair = items(lodge, "holidays", ["id"])[0]
+    fair = holiday_ids(lodge)[0]
     expect ann.client.delete("{lodge.path}/holidays/{fair}").status() == 204
     expect ann.client.delete(seat).status() == 204
-    expect give(ann.client, lodge, bo, "owner") == 202
+    expect give(ann.client, lodge, bo.id, "owner").status() == 202
     expect bo.client.delete("/offers/{lodge.id()}").status() == 204
 
     expect counts(ask_copy(ann.client, harbor.id(), lodge)) == [1, 0, 0]
@@ -357,7 +349,7 @@ test "a copy takes turns with the loss of either hotel" {
     di = hire(lost, "di", "owner")
     statuses = simulate(only: [], () => tasks.map_index(2, i => {
       if i == 0 { return ask_copy(ann.client, harbor.id(), lodge).status() }
-      give(di.client, lost, ann, "manager")
+      give(di.client, lost, ann.id, "manager").status()
     }))
 
     expect statuses == [200, 200] or statuses == [403, 200]
@@ -372,13 +364,13 @@ test "a copy takes turns with a new holiday and a new offer at the hotel" {
     replies = simulate(only: [], () => tasks.map_index(3, i => match i {
       0 => ask_copy(lodge.owner, chain.harbor.id(), lodge)
       1 => record_holiday(lodge, "Regatta", "2026-07-03", "2026-07-05")
-      else => lodge.owner.put("{lodge.path}/members/{chain.bo.id}", `{"role":"owner"}`)
+      else => give(lodge.owner, lodge, chain.bo.id, "owner")
     }))
 
     added = counts(replies[0])
     expect (added[0], replies[1].status()) is (3, 409) | (2, 201)
     expect holidays_of(lodge).size == 3 and members_of(lodge).size == 1 + added[2]
-    expect items(lodge, "offers", ["account"]) == ["{chain.bo.id}"]
+    expect offers_of(lodge) == ["{chain.bo.id}"]
   })
 }
 
@@ -387,7 +379,7 @@ test "someone who goes while a copy is being made stays gone" {
   with_server(() => {
     chain = open_chain()
     (bo, lodge) = (chain.bo, chain.lodge)
-    expect give(lodge.owner, lodge, bo, "clerk") == 200
+    expect give(lodge.owner, lodge, bo.id, "clerk").status() == 200
     replies = simulate(only: [], () => tasks.map_index(2, i => match i {
       0 => ask_copy(lodge.owner, chain.harbor.id(), lodge)
       _ if is_removed => lodge.owner.delete("{lodge.path}/members/{bo.id}")
@@ -410,7 +402,9 @@ test "whatever fails, a copy happens whole or not at all" {
 
     // A copy whose client was cut off goes on, for up to its time limit.
     scenarios.wait(2m)
-    sizes = ["holidays", "members", "offers"].map(list => items(lodge, list, []).size)
+    sizes = ["holidays", "members", "offers"].map(
+      list => listed(lodge.owner, "{lodge.path}/{list}", []).size
+    )
     is_done = sizes == [3, 3, 1]
     expect is_done or (sizes == [0, 1, 0] and reply.end is not :status(200))
     expect chain.copy_to_lodge() == if is_done { [0, 3, 0] } else { [3, 0, 2] }

@@ -1,6 +1,6 @@
 import keys
 import sql
-import server/scenarios { as_user }
+import server/scenarios
 import server/test_db
 import ./main
 import ./scenes { Inn }
@@ -18,12 +18,17 @@ const rows_with_counted_ids: Sql = """
     values ('tenant:old', '2027-04-01', '2027-04-02', 1, '')
   """
 
+// Starts today's server on the first release's tables, with those rows.
+fn with_upgraded_hotel(scene: fn(Inn)) {
+  test_db.run(main.main, Migrations.steps[..13], inserts: [rows_with_counted_ids], () => {
+    ann = scenes.sign_in("ann", 2)
+    scene(Inn { path: "/hotels/tenant:old", owner: ann.client, owner_id: ann.id })
+  })
+}
+
 test "rows from before ids were random keep theirs, and stays are listed in the order of entry" {
-  first_release = Migrations.steps[..13]
-  test_db.run(main.main, first_release, inserts: [rows_with_counted_ids], () => {
-    token = scenes.admin().post("/accounts/2/token", "").text_at("token")
-    owner = as_user("ann").with_header("authorization", "Bearer {token}")
-    inn = Inn { path: "/hotels/tenant:old", owner, owner_id: 2 }
+  with_upgraded_hotel(inn => {
+    owner = inn.owner
     expect owner.post("{inn.path}/stays/2/changes", `{"rate":1}`).text_at("reference") == "Y"
     expect owner.delete("{inn.path}/outages/1").status() == 204
 
@@ -44,10 +49,8 @@ test "rows from before ids were random keep theirs, and stays are listed in the 
 }
 
 test "a stay from before voiding counts, and keeps its reference, until it's voided" {
-  test_db.run(main.main, Migrations.steps[..13], inserts: [rows_with_counted_ids], () => {
-    token = scenes.admin().post("/accounts/2/token", "").text_at("token")
-    owner = as_user("ann").with_header("authorization", "Bearer {token}")
-    (stays, night) = ("/hotels/tenant:old/stays", "/hotels/tenant:old/nights/2027-04-10")
+  with_upgraded_hotel(inn => {
+    (owner, stays, night) = (inn.owner, "{inn.path}/stays", "{inn.path}/nights/2027-04-10")
     entry = scenes.stay_body("Z", "2027-05-10", "2027-05-12", "2027-02-01")
     expect owner.get(night).int_at("latest.rooms_sold") == 2
     expect owner.post(stays, entry).text_at("code") == "reference_taken"

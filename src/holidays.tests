@@ -1,7 +1,7 @@
 import keys
 import tasks
 import server/scenarios
-import ./scenes { Inn, record_holiday, hire, open_hotel, with_server }
+import ./scenes { hire, open_hotel, record_holiday, with_server }
 
 with scenarios, Keys, keys.KeyChecks = scenes.server_keys()
 

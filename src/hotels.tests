@@ -3,7 +3,7 @@ import keys
 import random
 import tasks
 import server/scenarios { TestClient }
-import ./scenes { Inn, accept, hire, new_account, open_hotel, with_server }
+import ./scenes { Inn, accept, ask_copy, give, hire, listed, new_account, open_hotel, with_server }
 
 with scenarios, Keys, keys.KeyChecks = scenes.server_keys()
 
@@ -28,18 +28,17 @@ test "an owner adds a hotel and corrects it" {
 test "only a member sees a hotel, and only an owner changes it" {
   with_server(() => {
     (inn, bo) = (open_hotel("ann"), new_account("bo"))
-    seat = "{inn.path}/members/{bo.id}"
     expect bo.client.get(inn.path).status() == 404
     expect bo.client.delete("{inn.path}/membership").status() == 404
     expect bo.client.get("/hotels").int_at("items.size") == 0
 
-    expect inn.owner.put(seat, `{"role":"manager"}`).status() == 200
+    expect give(inn.owner, inn, bo.id, "manager").status() == 200
     expect inn.owner.get("{inn.path}/members").text_at("items.1.role") == "manager"
     expect bo.client.get(inn.path).status() == 200
     expect bo.client.patch(inn.path, `{"rooms":1}`).status() == 403
-    expect bo.client.put(seat, `{"role":"owner"}`).status() == 403
+    expect give(bo.client, inn, bo.id, "owner").status() == 403
 
-    expect inn.owner.delete(seat).status() == 204
+    expect inn.owner.delete("{inn.path}/members/{bo.id}").status() == 204
     expect bo.client.get(inn.path).status() == 404
   })
 }
@@ -47,7 +46,7 @@ test "only a member sees a hotel, and only an owner changes it" {
 test "an account that doesn't exist yet can't be given a role" {
   with_server(() => {
     inn = open_hotel("ann")
-    expect inn.owner.put("{inn.path}/members/3", `{"role":"owner"}`).status() == 404
+    expect give(inn.owner, inn, 3, "owner").status() == 404
   })
 }
 
@@ -55,7 +54,7 @@ test "a hotel keeps an owner, even if two remove each other at once" {
   with_server(() => {
     inn = open_hotel("ann")
     expect inn.owner.delete("{inn.path}/membership").status() == 409
-    expect inn.owner.put("{inn.path}/members/{inn.owner_id}", `{"role":"clerk"}`).status() == 409
+    expect give(inn.owner, inn, inn.owner_id, "clerk").status() == 409
 
     bo = hire(inn, "bo", "owner")
     (clients, others) = ([inn.owner, bo.client], [bo.id, inn.owner_id])
@@ -68,7 +67,7 @@ test "anyone may leave a hotel, and an owner may step down" {
   with_server(() => {
     inn = open_hotel("ann")
     bo = hire(inn, "bo", "owner")
-    expect inn.owner.put("{inn.path}/members/{inn.owner_id}", `{"role":"clerk"}`).status() == 200
+    expect give(inn.owner, inn, inn.owner_id, "clerk").status() == 200
     expect inn.owner.delete("{inn.path}/membership").status() == 204
     expect inn.owner.get(inn.path).status() == 404
     expect bo.client.get("{inn.path}/members").int_at("items.size") == 1
@@ -77,14 +76,10 @@ test "anyone may leave a hotel, and an owner may step down" {
 
 // ## Offers of ownership
 
-fn give(by: TestClient, inn: Inn, account: Int, role: Str) -> Int {
-  by.put("{inn.path}/members/{account}", json.object().put("role", role).finish()).status()
-}
-
 test "a hotel can't be forced on a stranger" {
   with_server(() => {
     (inn, ann) = (open_hotel("bo"), new_account("ann"))
-    expect give(inn.owner, inn, ann.id, "owner") == 202
+    expect give(inn.owner, inn, ann.id, "owner").status() == 202
     offered = json.object().put("id", inn.id()).put("name", "bo's inn").finish()
     expect ann.client.get("/offers").json_at("items") == "[{offered}]"
     expect inn.owner.get("{inn.path}/offers").json_at("items") == "[\{\"account\":{ann.id}}]"
@@ -107,18 +102,19 @@ test "an offer ends when it's declined, its maker is demoted or its account is r
   with_server(() => {
     inn = open_hotel("ann")
     (bo, cy, ed) = (hire(inn, "bo", "owner"), hire(inn, "cy", "clerk"), new_account("ed"))
-    expect give(bo.client, inn, cy.id, "owner") == 202
+    expect give(bo.client, inn, cy.id, "owner").status() == 202
     expect cy.client.get("{inn.path}/pace").status() == 403
     expect cy.client.delete("/offers/{inn.id()}").status() == 204
     expect inn.owner.get("{inn.path}/members").text_at("items.2.role") == "clerk"
 
-    expect give(bo.client, inn, cy.id, "owner") == 202
-    expect give(inn.owner, inn, bo.id, "manager") == 200
+    expect give(bo.client, inn, cy.id, "owner").status() == 202
+    expect give(inn.owner, inn, bo.id, "manager").status() == 200
     expect accept(cy.client, inn).status() == 404
-    expect give(inn.owner, inn, bo.id, "owner") == 202 and accept(bo.client, inn).status() == 200
+    expect give(inn.owner, inn, bo.id, "owner").status() == 202
+    expect accept(bo.client, inn).status() == 200
     expect accept(cy.client, inn).status() == 404
 
-    expect give(inn.owner, inn, ed.id, "owner") == 202
+    expect give(inn.owner, inn, ed.id, "owner").status() == 202
     expect inn.owner.delete("{inn.path}/members/{ed.id}").status() == 204
     expect accept(ed.client, inn).status() == 404
   })
@@ -129,13 +125,13 @@ test "an acceptance and whatever ends its offer take turns" {
   with_server(() => {
     inn = open_hotel("ann")
     (bo, cy) = (hire(inn, "bo", "owner"), new_account("cy"))
-    expect give(bo.client, inn, cy.id, "owner") == 202
+    expect give(bo.client, inn, cy.id, "owner").status() == 202
 
     statuses = simulate(only: [], () => tasks.map_index(2, i => {
       if i == 0 or rival == "accepts" { return accept(cy.client, inn).status() }
       match rival {
         "declines" => cy.client.delete("/offers/{inn.id()}").status()
-        "is made a clerk" => give(inn.owner, inn, cy.id, "clerk")
+        "is made a clerk" => give(inn.owner, inn, cy.id, "clerk").status()
         "is removed" => inn.owner.delete("{inn.path}/members/{cy.id}").status()
         else => bo.client.delete("{inn.path}/membership").status()
       }
@@ -163,9 +159,9 @@ test "an offer or an acceptance that's sent again gets its first reply, and does
     ann_again = inn.owner.with_header("idempotency-key", "k")
     bo_again = bo.client.with_header("idempotency-key", "k")
     for _ in 0..2 {
-      expect give(ann_again, inn, bo.id, "owner") == 202
+      expect give(ann_again, inn, bo.id, "owner").status() == 202
       expect accept(bo_again, inn).text_at("name") == "ann's inn"
-      expect give(inn.owner, inn, bo.id, "clerk") == 200
+      expect give(inn.owner, inn, bo.id, "clerk").status() == 200
     }
   })
 }
@@ -173,7 +169,8 @@ test "an offer or an acceptance that's sent again gets its first reply, and does
 test "the database refuses to let an offer outlast its maker's ownership" {
   with_server(() => {
     inn = open_hotel("ann")
-    expect give(hire(inn, "bo", "owner").client, inn, new_account("cy").id, "owner") == 202
+    (bo, cy) = (hire(inn, "bo", "owner"), new_account("cy"))
+    expect give(bo.client, inn, cy.id, "owner").status() == 202
     expect scenes.is_refused("update st_seat set role = 'manager' where who = '3'")
     expect not scenes.is_refused("update st_seat set role = 'manager' where who = '2'")
   })
@@ -239,19 +236,6 @@ fn Staffing.copy_in(edit self, by: Int, staff: Map<Int, Text>) -> Int {
   200
 }
 
-// Reads a list two at a time, and returns the fields of each item with spaces between them.
-fn listed(client: TestClient, path: Str, fields: [Str]) -> List<Text> {
-  var items = List<Text>(), page = client.get("{path}?limit=2")
-  loop {
-    for i in 0..page.int_at("items.size") {
-      items.push(fields.map(field => page.text_at("items.{i}.{field}")).join(" "))
-    }
-
-    if not page.body.contains(`"next"`) { return items }
-    page = client.get("{path}?limit=2&after={page.text_at("next")}")
-  }
-}
-
 // Has `by` or `who` do something at the hotel, and in the model.
 fn Staffing.take_a_step(
   edit self,
@@ -268,7 +252,7 @@ fn Staffing.take_a_step(
     3 | 4 => expect accept(clients[who], inn).status() == @answer(who, true)
     else => {
       role = ["clerk", "manager", "owner", "owner", "owner"][rng.below(5)]
-      expect give(clients[by], inn, who, role) == @give(by, who, role)
+      expect give(clients[by], inn, who, role).status() == @give(by, who, role)
     }
   }
 }
@@ -329,7 +313,7 @@ test "whatever anyone does, a copy adds just those who have nothing at the hotel
         }
 
         by = ids[rng.below(2)]
-        reply = clients[by].post("{inn.path}/copy", json.object().put("from", source.id()).finish())
+        reply = ask_copy(clients[by], source.id(), inn)
         expect reply.status() == model.copy_in(by, staff)
         model.expect_lists(inn, clients)
       }

@@ -1,8 +1,11 @@
 import keys
 import tasks
-import server/scenarios { Reply, move_clock, wait }
+import server/scenarios { move_clock, wait }
 import ./replay { date }
-import ./scenes { Inn, book, fill, hire, open_hotel, record_holiday, take_out, with_server }
+import ./scenes {
+  Inn, book, expect_fields, fill, hire, open_hotel, pace_from, record_holiday, take_out,
+  with_server,
+}
 
 with scenarios, Keys, keys.KeyChecks = scenes.server_keys()
 
@@ -68,7 +71,7 @@ test "a manager sees a future night up to today's lead time, and a clerk doesn't
 
 // Saturday 2027-04-10 is 40 days away, and half full. On each Saturday of last year's season, eight
 // rooms were sold by then, one of those was canceled, and two more came late.
-fn with_holiday_ahead(owner: Str) -> Inn {
+fn with_half_full_saturday(owner: Str) -> Inn {
   inn = open_hotel(owner, rooms: 10)
   for (night, next_day, early, late) in [
     ("2026-03-21", "2026-03-22", "2026-02-09", "2026-02-10"),
@@ -96,11 +99,11 @@ fn with_holiday_ahead(owner: Str) -> Inn {
 
 test "forty days out, a manager sees that half full is behind" {
   with_server(() => {
-    inn = with_holiday_ahead("ann")
-    report = inn.owner.get("{inn.path}/pace?as_of=2027-03-01&from=2027-04-09&nights=3")
+    inn = with_half_full_saturday("ann")
+    report = pace_from(inn, "2027-04-09", as_of: "2027-03-01", rest: "nights=3")
     expect report.text_at("as_of") == "2027-03-01" and report.text_at("to") == "2027-04-11"
 
-    for (field, expected) in [
+    expect_fields(report, "nights.1", [
       ("lead_days", "40"),
       ("rooms_sold", "5"),
       ("occupancy", "50.0"),
@@ -113,11 +116,9 @@ test "forty days out, a manager sees that half full is behind" {
       ("by_customer_type.leisure.pace", `"lagging"`),
       ("by_customer_type.business.pace", `"on_pace"`),
       ("by_customer_type.business.average_rate", "200.00"),
-    ] {
-      expect report.json_at("nights.1.{field}") == expected
-    }
+    ])
 
-    for (field, expected) in [
+    expect_fields(report, "summary", [
       ("rooms_sold", "9"),
       ("occupancy", "30.0"),
       ("average_rate", "128.89"),
@@ -126,9 +127,7 @@ test "forty days out, a manager sees that half full is behind" {
       ("forecast.rooms", "10"),
       ("by_customer_type.leisure.rooms_sold", "8"),
       ("by_customer_type.business.lagging_nights", "[]"),
-    ] {
-      expect report.json_at("summary.{field}") == expected
-    }
+    ])
   })
 }
 
@@ -230,7 +229,7 @@ test "weeks_back follows a holiday that moves" {
 
 test "a report as of an earlier day isn't changed by what has happened since" {
   with_server(() => {
-    inn = with_holiday_ahead("ann")
+    inn = with_half_full_saturday("ann")
     stay = book(inn, "X", "2027-04-10", "2027-04-12", "2027-02-01")
     before = inn.owner.get("{inn.path}/pace?as_of=2027-03-01").body
 
@@ -254,7 +253,7 @@ test "a hotel can be overbooked, and new rooms or a new currency apply to an ear
       (`{"rooms":4,"currency":"JPY"}`, "75.0", "3"),
     ] {
       expect inn.owner.patch(inn.path, correction).status() == 200
-      report = inn.owner.get("{inn.path}/pace?as_of=2027-01-06&from=2027-02-10&nights=1")
+      report = pace_from(inn, "2027-02-10", as_of: "2027-01-06")
       expect_fields(report, "nights.0", [
         ("rooms_sold", "3"),
         ("occupancy", occupancy),
@@ -319,21 +318,21 @@ test "a report is about coming nights, however far off" {
 
 test "an owner compares their own hotels, over the same nights" {
   with_server(() => {
-    inn = with_holiday_ahead("ann")
+    inn = with_half_full_saturday("ann")
     ann = scenes.Account { id: inn.owner_id, client: inn.owner }
     lodge = scenes.add_hotel(ann, "beach lodge", rooms: 4)
     _ = book(lodge, "A", "2027-04-10", "2027-04-11", "2027-02-01")
 
     // She only manages this one.
     other = open_hotel("bo")
-    expect other.owner.put("{other.path}/members/{ann.id}", `{"role":"manager"}`).status() == 200
+    expect scenes.give(other.owner, other, ann.id, "manager").status() == 200
     expect hire(inn, "cy", "clerk").client.get("/comparison").int_at("items.size") == 0
 
-    holiday = "from=2027-04-10&nights=1"
-    both = ann.client.get("/comparison?{holiday}")
+    saturday = "from=2027-04-10&nights=1"
+    both = ann.client.get("/comparison?{saturday}")
     expect both.int_at("items.size") == 2 and both.json_at("items.1.summary.occupancy") == "25.0"
     expect both.json_at("items.0.summary")
-      == ann.client.get("{inn.path}/pace?{holiday}").json_at("summary")
+      == ann.client.get("{inn.path}/pace?{saturday}").json_at("summary")
 
     // It's still February in Hawaii, and that goes for every page.
     _ = ann.client.patch(lodge.path, `{"time_zone":"Pacific/Honolulu"}`)
@@ -392,7 +391,7 @@ test "an owner gets her comparison, whatever happens to one of her hotels while 
   with_server(() => {
     (inn, shared) = (open_hotel("ann"), open_hotel("bo"))
     expect inn.owner_id == 2
-    expect shared.owner.put("{shared.path}/members/2", `{"role":"owner"}`).status() == 202
+    expect scenes.give(shared.owner, shared, 2, "owner").status() == 202
     expect scenes.accept(inn.owner, shared).status() == 200
 
     replies = simulate(only: [], () => tasks.map_index(2, i => {
@@ -417,15 +416,6 @@ test "an owner gets her comparison, whatever happens to one of her hotels while 
 
 // ## Holidays
 
-// The pace report from that night, as of 2026-02-23.
-fn pace_from(inn: Inn, night: Str, rest: Str = "nights=1") -> Reply {
-  inn.owner.get("{inn.path}/pace?as_of=2026-02-23&from={night}&{rest}")
-}
-
-fn expect_fields(reply: Reply, under: Str, fields: [(Str, Str)]) {
-  for (field, expected) in fields { expect reply.json_at("{under}.{field}") == expected }
-}
-
 // Easter Saturday was 2025-04-19, and is 2026-04-04. No holidays are recorded yet.
 fn with_easter_ahead() -> Inn {
   inn = open_hotel("ann", rooms: 40, records_from: "2022-01-01")
@@ -446,7 +436,7 @@ test "Easter is compared with Easter, and an ordinary Saturday with ordinary one
   set_time_limit(2m)
   with_server(() => {
     inn = with_easter_ahead()
-    expect_fields(pace_from(inn, "2026-04-04"), "nights.0", [
+    expect_fields(pace_from(inn, "2026-04-04", as_of: "2026-02-23"), "nights.0", [
       ("holiday", "null"),
       ("last_year_night", `"2025-04-05"`),
       ("usual_rooms_sold", "8"),
@@ -455,7 +445,7 @@ test "Easter is compared with Easter, and an ordinary Saturday with ordinary one
     ])
 
     for friday in ["2025-04-18", "2026-04-03"] { record_easter(inn, friday) }
-    expect_fields(pace_from(inn, "2026-04-04"), "nights.0", [
+    expect_fields(pace_from(inn, "2026-04-04", as_of: "2026-02-23"), "nights.0", [
       ("rooms_sold", "20"),
       ("revenue", "2000.00"),
       ("last_year_night", `"2025-04-19"`),
@@ -478,7 +468,7 @@ test "Easter is compared with Easter, and an ordinary Saturday with ordinary one
     expect curve.int_at("leads.40.last_year.rooms_sold") == 30
     expect curve.int_at("leads.0.last_year.rooms_sold") == 38
 
-    weekend = pace_from(inn, "2026-04-03", "nights=3")
+    weekend = pace_from(inn, "2026-04-03", as_of: "2026-02-23", rest: "nights=3")
     expect_fields(weekend, "summary", [
       (
         "holidays",
@@ -492,7 +482,7 @@ test "Easter is compared with Easter, and an ordinary Saturday with ordinary one
     comparison = inn.owner.get("/comparison?as_of=2026-02-23&from=2026-04-03&nights=3")
     expect comparison.json_at("items.0.summary") == weekend.json_at("summary")
 
-    ordinary = pace_from(inn, "2026-04-18")
+    ordinary = pace_from(inn, "2026-04-18", as_of: "2026-02-23")
     expect ordinary.json_at("summary.holidays") == "[]"
     expect_fields(ordinary, "nights.0", [
       ("last_year_night", `"2025-04-12"`),
@@ -519,7 +509,7 @@ test "four earlier Easters are enough to call one lagging, if the hotel was open
       _ = fill(inn, scenes.days_after(friday, 1), early, late)
     }
 
-    expect_fields(pace_from(inn, "2026-04-04"), "nights.0", [
+    expect_fields(pace_from(inn, "2026-04-04", as_of: "2026-02-23"), "nights.0", [
       ("similar_nights", `["2022-04-16","2023-04-08","2024-03-30","2025-04-19"]`),
       ("usual_rooms_sold", "29"),
       ("pace", `"lagging"`),
@@ -529,7 +519,7 @@ test "four earlier Easters are enough to call one lagging, if the hotel was open
     ])
 
     _ = take_out(inn, 40, "2022-04-16", "2022-04-17")
-    expect_fields(pace_from(inn, "2026-04-04"), "nights.0", [
+    expect_fields(pace_from(inn, "2026-04-04", as_of: "2026-02-23"), "nights.0", [
       ("holiday.earlier.size", "3"),
       ("pace", `"unknown"`),
       ("forecast.usual_gain", "8"),
@@ -547,7 +537,7 @@ test "a holiday on another weekday gives a forecast but no verdict, while its na
     _ = fill(inn, "2026-04-01", 18)
 
     for rest in ["nights=1", "nights=1&weeks_back=50"] {
-      expect_fields(pace_from(inn, "2026-04-01", rest), "nights.0", [
+      expect_fields(pace_from(inn, "2026-04-01", as_of: "2026-02-23", rest: rest), "nights.0", [
         ("last_year_night", `"2025-04-01"`),
         ("last_year.rooms_sold", "10"),
         ("holiday.earlier.size", "1"),
@@ -559,7 +549,7 @@ test "a holiday on another weekday gives a forecast but no verdict, while its na
     }
 
     // Last year's had no second night.
-    expect_fields(pace_from(inn, "2026-04-02"), "nights.0", [
+    expect_fields(pace_from(inn, "2026-04-02", as_of: "2026-02-23"), "nights.0", [
       ("holiday.earlier", "[]"),
       ("last_year_night", `"2025-04-03"`),
       ("pace", `"unknown"`),
@@ -567,7 +557,7 @@ test "a holiday on another weekday gives a forecast but no verdict, while its na
     ])
 
     expect inn.owner.patch("{inn.path}/holidays/{first}", `{"name":"Fairs"}`).status() == 200
-    expect_fields(pace_from(inn, "2026-04-01"), "nights.0", [
+    expect_fields(pace_from(inn, "2026-04-01", as_of: "2026-02-23"), "nights.0", [
       ("holiday.earlier", "[]"),
       ("last_year_night", `"2025-04-02"`),
       ("pace", `"unknown"`),
@@ -583,11 +573,15 @@ test "a summary adds up each holiday's nights in the report, even if the next ha
     _ = record_holiday(inn, "Fair", "2026-03-01", "2026-03-09")
     _ = record_holiday(inn, "Fair", "2026-02-24", "2026-02-28")
     _ = book(inn, "A", "2026-02-24", "2026-03-10", "2026-02-01")
-    expect_fields(pace_from(inn, "2026-02-26", "nights=5"), "summary.holidays", [
-      ("size", "2"),
-      ("0", `{"name":"Fair","rooms_sold":3,"last_year_rooms_sold":null,"forecast_rooms":3}`),
-      ("1", `{"name":"Fair","rooms_sold":2,"last_year_rooms_sold":null,"forecast_rooms":null}`),
-    ])
+    expect_fields(
+      pace_from(inn, "2026-02-26", as_of: "2026-02-23", rest: "nights=5"),
+      "summary.holidays",
+      [
+        ("size", "2"),
+        ("0", `{"name":"Fair","rooms_sold":3,"last_year_rooms_sold":null,"forecast_rooms":3}`),
+        ("1", `{"name":"Fair","rooms_sold":2,"last_year_rooms_sold":null,"forecast_rooms":null}`),
+      ],
+    )
   })
 }
 
@@ -597,7 +591,7 @@ test "two nights can have the same last year's night, and the summary counts it 
     _ = record_holiday(inn, "Fair", "2026-02-11", "2026-02-11")
     _ = book(inn, "A", "2026-02-04", "2026-02-05", "2025-11-01")
 
-    report = inn.owner.get("{inn.path}/pace?as_of=2027-01-06&from=2027-02-03&nights=8")
+    report = pace_from(inn, "2027-02-03", as_of: "2027-01-06", rest: "nights=8")
     for at in [0, 7] {
       expect report.text_at("nights.{at}.last_year_night") == "2026-02-04"
     }
@@ -615,7 +609,7 @@ test "a match counts the hotel's longest stay, which began that night until it w
     shorter = `{"check_in":"2023-04-02","check_out":"2023-04-03","changed_on":"2023-03-31"}`
     expect inn.owner.post("{long}/changes", shorter).status() == 200
 
-    expect pace_from(inn, "2026-04-01").json_at("nights.0.holiday.earlier")
+    expect pace_from(inn, "2026-04-01", as_of: "2026-02-23").json_at("nights.0.holiday.earlier")
       == `[{"night":"2023-04-01","rooms_sold":2,"final_rooms_sold":1}]`
   })
 }
@@ -644,10 +638,6 @@ fn with_quiet_last_season() -> Inn {
   inn
 }
 
-fn late_january(inn: Inn) -> Reply {
-  inn.owner.get("{inn.path}/pace?as_of=2027-01-06&from=2027-01-27&nights=1")
-}
-
 fn renovate(inn: Inn, rooms: Int) -> Int {
   take_out(inn, rooms, "2025-12-29", "2026-02-27").int_at("id")
 }
@@ -669,7 +659,7 @@ test "a night isn't judged by those that had fewer than half as many rooms in se
         outages.push(take_out(inn, out_now, "2027-01-27", "2027-01-28").int_at("id"))
       }
 
-      expect_fields(late_january(inn), "nights.0", [
+      expect_fields(pace_from(inn, "2027-01-27", as_of: "2027-01-06"), "nights.0", [
         ("similar_nights.size", if goes_by_last_season { "7" } else { "8" }),
         ("similar_nights.0", if goes_by_last_season { `"2026-01-07"` } else { `"2026-11-11"` }),
         ("usual_rooms_sold", if goes_by_last_season { "2" } else { "20" }),
@@ -694,7 +684,7 @@ test "a holiday that fell in a renovation isn't one of `earlier`, but is still l
       _ = record_holiday(inn, "Fair", night, night)
     }
 
-    expect_fields(late_january(inn), "nights.0", [
+    expect_fields(pace_from(inn, "2027-01-27", as_of: "2027-01-06"), "nights.0", [
       ("holiday.earlier", `[{"night":"2025-01-29","rooms_sold":0,"final_rooms_sold":0}]`),
       ("last_year_night", `"2026-01-28"`),
     ])
@@ -716,7 +706,7 @@ test "a holiday keeps its earlier years under a name that looks the same, and is
       ("P\u{e1}s coa", false),
     ] {
       added = record_holiday(inn, name, "2027-01-27", "2027-01-27")
-      report = late_january(inn)
+      report = pace_from(inn, "2027-01-27", as_of: "2027-01-06")
       earlier = `[{"night":"2026-02-04","rooms_sold":2,"final_rooms_sold":2}]`
       expect_fields(report, "nights.0", [
         ("holiday.earlier", if is_same { earlier } else { "[]" }),
@@ -742,6 +732,7 @@ test "capitals in a holiday's name follow Unicode's default rules, and not Turki
     inn = open_hotel("ann", records_from: "2022-01-01")
     _ = record_holiday(inn, last_years, "2026-02-04", "2026-02-04")
     _ = record_holiday(inn, this_years, "2027-01-27", "2027-01-27")
-    expect late_january(inn).json_at("nights.0.holiday.earlier") == earlier
+    expect pace_from(inn, "2027-01-27", as_of: "2027-01-06").json_at("nights.0.holiday.earlier")
+      == earlier
   })
 }

@@ -27,12 +27,14 @@ pub fn admin() -> TestClient { with_token("admin", admin_token) }
 
 pub data Account { id: Int, client: TestClient }
 
+// Has the admin issue the account a token.
+pub fn sign_in(name: Str, id: Int) -> Account {
+  token = admin().post("/accounts/{id}/token", "").text_at("token")
+  Account { id, client: with_token(name, token) }
+}
+
 pub fn new_account(name: Str) -> Account {
-  id = admin().post("/accounts", json.object().put("name", name).finish()).int_at("id")
-  Account {
-    id,
-    client: with_token(name, admin().post("/accounts/{id}/token", "").text_at("token")),
-  }
+  sign_in(name, admin().post("/accounts", json.object().put("name", name).finish()).int_at("id"))
 }
 
 // A hotel, with the path that its routes are under.
@@ -55,17 +57,23 @@ pub fn open_hotel(owner: Str, rooms: Int = 10, records_from: Str = "2025-01-01")
   add_hotel(new_account(owner), "{owner}'s inn", rooms, records_from)
 }
 
+pub fn give(by: TestClient, inn: Inn, account: Int, role: Str) -> Reply {
+  by.put("{inn.path}/members/{account}", json.object().put("role", role).finish())
+}
+
 pub fn accept(client: TestClient, inn: Inn) -> Reply {
   client.post("/offers/{inn.id()}/acceptance", "")
 }
 
 pub fn hire(inn: Inn, name: Str, role: Str) -> Account {
   account = new_account(name)
-  body = json.object().put("role", role).finish()
-  status = inn.owner.put("{inn.path}/members/{account.id}", body).status()
-  expect status == if role == "owner" { 202 } else { 200 }
+  expect give(inn.owner, inn, account.id, role).status() == if role == "owner" { 202 } else { 200 }
   if role == "owner" { expect accept(account.client, inn).status() == 200 }
   account
+}
+
+pub fn ask_copy(by: TestClient, from: Str, to: Inn) -> Reply {
+  by.post("{to.path}/copy", json.object().put("from", from).finish())
 }
 
 pub fn stay_body(
@@ -122,6 +130,28 @@ pub fn record_holiday(inn: Inn, name: Str, first_night: Str, last_night: Str) ->
   body =
     json.object().put("name", name).put("first_night", first_night).put("last_night", last_night)
   inn.owner.post("{inn.path}/holidays", body.finish())
+}
+
+// Reads a list two at a time, and returns the fields of each item with spaces between them.
+pub fn listed(client: TestClient, path: Str, fields: [Str]) -> List<Text> {
+  var items = List<Text>(), page = client.get("{path}?limit=2")
+  loop {
+    for i in 0..page.int_at("items.size") {
+      items.push(fields.map(field => page.text_at("items.{i}.{field}")).join(" "))
+    }
+
+    if not page.body.contains(`"next"`) { return items }
+    page = client.get("{path}?limit=2&after={page.text_at("next")}")
+  }
+}
+
+pub fn pace_from(inn: Inn, night: Str, as_of: Str, rest: Str = "nights=1") -> Reply {
+  inn.owner.get("{inn.path}/pace?as_of={as_of}&from={night}&{rest}")
+}
+
+// Each field is a path inside `under`, and the JSON that it should have.
+pub fn expect_fields(reply: Reply, under: Str, fields: [(Str, Str)]) {
+  for (field, expected) in fields { expect reply.json_at("{under}.{field}") == expected }
 }
 
 // Sends a statement straight to the database, as another program might.

@@ -137,7 +137,7 @@ src/ledger.stet says what each figure should be, in terms of a hotel's stays, ou
 **Checked by the database on every write:** a stay's versions never overlap and are never rewritten, no two of a hotel's stays share a reference unless one is voided, no night has more rooms out of service than the hotel has, no night is in two of its holidays, a hotel keeps an owner, and every offer's maker is an owner.
 
 **Only tested:**
-- Recording, saving and loading rows, and the JSON. Whole pace reports, a comparison's items and one night's reports are compared byte for byte with a separate model that replays the clerks' requests (src/replay.tests), for two hotels and four values of `weeks_back`, with and without holidays.
+- Recording, saving and loading rows, and the JSON. Whole pace reports, a comparison's items and one night's reports are compared byte for byte with a separate model that replays the clerks' requests (src/model.tests), for two hotels and four values of `weeks_back`, with and without holidays.
 - That voided stays count in no report. The replay voids some of its stays, and never tells the model of them. test/full_hotel.py has a report run out of memory, and work again once the stays are voided.
 - Time zones, signing in, and who may use each route.
 - Offers. Random changes of staff are compared with a model (src/hotels.tests), and an acceptance is raced against the other ways in which its offer can end.

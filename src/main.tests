@@ -1,9 +1,9 @@
-// Compares the real server's reports, byte for byte, with those of the model in replay.tests.
+// Compares the real server's reports, byte for byte, with those of the model in model.tests.
 import json
 import keys
 import random
 import server/scenarios
-import ./replay { Booking, Event, Feast, Model, Query, Repair, date, kinds }
+import ./model { Booking, Event, Feast, Model, Query, Repair, date, kinds }
 import ./scenes { Account, Inn, take_out, with_server }
 
 with scenarios, Keys, keys.KeyChecks = scenes.server_keys()

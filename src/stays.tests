@@ -2,7 +2,7 @@ import json
 import keys
 import tasks
 import server/scenarios { wait }
-import ./replay { date }
+import ./model { date }
 import ./scenes { Inn, hire, open_hotel, stay_body, with_server }
 
 with scenarios, Keys, keys.KeyChecks = scenes.server_keys()

@@ -1,7 +1,7 @@
 // The pace report: its figures and verdicts, and the days that it's for.
 import keys
 import server/scenarios { wait }
-import ../replay { date }
+import ../model { date }
 import ../scenes {
   book, days_after, expect_fields, fill, open_hotel, pace_from, record_holiday, with_server,
 }

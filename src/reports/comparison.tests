@@ -2,7 +2,7 @@
 import keys
 import tasks
 import server/scenarios { move_clock }
-import ../replay { date }
+import ../model { date }
 import ../scenes {
   Account, Inn, accept, add_hotel, book, give, hire, new_account, open_hotel, with_server,
 }

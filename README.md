@@ -141,7 +141,7 @@ src/ledger.stet says what each figure should be, in terms of a hotel's stays, ou
 - That voided stays count in no report. The replay voids some of its stays, and never tells the model of them. test/full_hotel.py has a report run out of memory, and work again once the stays are voided.
 - Time zones, signing in, and who may use each route.
 - Offers. Random changes of staff are compared with a model (src/hotels.tests), and an acceptance is raced against the other ways in which its offer can end.
-- Copies (src/copies.tests). Roles and offers at one hotel are tried against those at the other, and copies among random changes of staff are compared with a model that remembers who has gone (src/hotels.tests). A copy is raced against other copies and writes, and has to be whole or absent after simulated crashes and lost replies. test/full_hotel.py checks that copies in opposite directions don't deadlock.
+- Copies (src/copies.tests). Roles and offers at one hotel are tried against those at the other, and copies among random changes of staff are compared with a model that remembers who has gone (src/hotels.tests). A copy is raced against other copies and writes, and has to be whole or absent after simulated crashes and lost replies. test/large_copy.py checks that copies in opposite directions don't deadlock.
 - That a comparison still succeeds if one of its hotels changes, or changes hands, while it's being made.
 - That booking, showing, finding, changing, canceling, reinstating or voiding a stay reads only a few rows, however many its hotel has, and even if Postgres hasn't analyzed it (test/new_hotel.py, and slow/new_hotel.sh for hotels of 100,000).
 - That hotels are kept apart. One scene is played with and without another hotel's booking, outage and holiday, and an outsider has to be sent the same bytes by the routes for hotels, members, offers, stays, outages and holidays. The reports are too slow for that search, so each is compared before and after another hotel's business. Nothing checks how long a reply takes.

@@ -5,4 +5,4 @@ set -e
 DATA=$(mktemp -d)
 trap 'rm -rf "$DATA"' EXIT
 export DATA PROGRAM="${PROGRAM:-tmp/main}" PORT="${PORT:-8123}"
-sh kit/bin/with-database test/full_hotel.py 10000
+sh kit/bin/with-database test/full_hotel.py largest

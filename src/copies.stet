@@ -8,7 +8,7 @@ import ./access { UnlockedOwner }
 import ./holidays
 
 pub fn add_routes(edit router: http.Router<Text>) {
-  // This is enough for a holiday on every date that's allowed (slow/largest_hotel.sh).
+  // This is enough for a holiday on every date that's allowed (slow/largest_copy.sh).
   router.with(http.Options { time_limit: 2m }, group => {
     group.change("POST /hotels/:hotel/copy", copy_hotel)
   })

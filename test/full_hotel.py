@@ -1,17 +1,18 @@
 #!/usr/bin/env python3
-"""Runs the built server on a hotel that's always full, with busy clerks and the largest reports,
-and then copies a hotel with many holidays and staff.
+"""Runs the built server on a hotel that's always full, with busy clerks and the largest reports.
 
-Takes the hotel's number of rooms, and needs PROGRAM, PORT and an empty database in DATABASE_URL.
+Takes the name of one of SIZES, and needs what harness.py does.
 """
 import concurrent.futures
 import sys
 import time
 import urllib.error
 
-from harness import TODAY, call, day, run_sql, serving, sign_up, timed
+from harness import TODAY, call, check_no_deadlock, day, run_sql, serving, sign_up, timed
 
-ROOMS = int(sys.argv[1]) if len(sys.argv) > 1 else 500
+# The hotel's rooms, and then how many long stays, of how many versions each, are too much for a report.
+SIZES = {"usual": (500, 100, 2000), "largest": (10_000, 1, 300_000)}
+ROOMS, LONG_STAYS, VERSIONS = SIZES[sys.argv[1] if len(sys.argv) > 1 else "usual"]
 
 
 def fill_part(hotel, first, last):
@@ -120,18 +121,18 @@ def check_busy_clerks(token, path):
     assert len(timed(token, f"{path}/stays")["items"]) == 100
 
 
-def check_voiding(token, hotel, stays, versions):
+def check_voiding(token, hotel):
     """Adds stays of 650 nights, with too many versions for a pace report, and voids them."""
     path, query = f"/hotels/{hotel}", f"as_of={day(0)}&nights=100"
     before = call(token, "GET", f"{path}/pace?{query}")
     run_sql(f"""
         insert into stay (hotel_id, id, reference)
-          select '{hotel}', -n, 'LONG-' || n from generate_series(1, {stays}) n;
+          select '{hotel}', -n, 'LONG-' || n from generate_series(1, {LONG_STAYS}) n;
         insert into stay_version
           select '{hotel}', -n, number, '{day(-600)}',
-            case when number < {versions - 1} then date '{day(-600)}' end,
+            case when number < {VERSIONS - 1} then date '{day(-600)}' end,
             '{day(-500)}', '{day(150)}', 'group', number
-          from generate_series(1, {stays}) n, generate_series(0, {versions - 1}) number;
+          from generate_series(1, {LONG_STAYS}) n, generate_series(0, {VERSIONS - 1}) number;
         """)
     try:
         call(token, "GET", f"{path}/pace?{query}")
@@ -139,53 +140,11 @@ def check_voiding(token, hotel, stays, versions):
     except urllib.error.HTTPError as refusal:
         assert refusal.code == 507, refusal
 
-    for n in range(1, stays + 1):
-        assert len(call(token, "POST", f"{path}/stays/{-n}/void", {})["history"]) == versions
+    for n in range(1, LONG_STAYS + 1):
+        assert len(call(token, "POST", f"{path}/stays/{-n}/void", {})["history"]) == VERSIONS
 
     assert timed(token, f"{path}/pace?{query}") == before
     assert timed(token, f"/comparison?{query}")["items"][0]["summary"] == before["summary"]
-
-
-def found_inn(token):
-    return call(token, "POST", "/hotels", {
-        "name": "Inn", "rooms": 1, "currency": "EUR", "time_zone": "UTC", "records_from": day(0),
-    })["id"]
-
-
-def check_large_copy(token, holidays, staff):
-    """Copies holidays of one night each, and staff of whom a tenth are owners."""
-    source, target = found_inn(token), found_inn(token)
-    run_sql(f"""
-        insert into holiday (hotel_id, name, first_night, last_night)
-          select '{source}', repeat('é', 100), date '1900-01-01' + n, date '1900-01-01' + n
-          from generate_series(0, {holidays - 1}) n;
-        with hired as (insert into account (name) select 'staff' from generate_series(1, {staff}) returning id)
-        insert into st_seat (tenant, who, role)
-          select '{source}', id, case id % 10 when 0 then 'owner' else 'clerk' end from hired;
-        """)
-    assert timed(token, f"/hotels/{target}/copy", {"from": source}) == {
-        "holidays_added": holidays, "holidays_skipped": 0, "members_added": staff * 9 // 10,
-    }
-    assert timed(token, f"/hotels/{target}/copy", {"from": source}) == {
-        "holidays_added": 0, "holidays_skipped": holidays, "members_added": 0,
-    }
-
-    # All of them have left this one.
-    deserted = found_inn(token)
-    run_sql(f"""
-        delete from holiday where hotel_id = '{source}';
-        insert into departure select '{deserted}', who from st_seat where tenant = '{source}';
-        """)
-    assert timed(token, f"/hotels/{deserted}/copy", {"from": source})["members_added"] == 0
-
-
-def check_opposite_copies(token):
-    """A deadlock would only delay a copy, so this asks the database whether there was one."""
-    inns = [found_inn(token), found_inn(token)]
-    with concurrent.futures.ThreadPoolExecutor(8) as owners:
-        list(owners.map(
-            lambda n: call(token, "POST", f"/hotels/{inns[n % 2]}/copy", {"from": inns[1 - n % 2]}), range(100)))
-    run_sql("do $$ begin assert (select deadlocks from pg_stat_database where datname = current_database()) = 0; end $$")
 
 
 with serving():
@@ -198,11 +157,7 @@ with serving():
     fill(hotel, -400, 110)
     check_reports(token, f"/hotels/{hotel}")
     check_busy_clerks(token, f"/hotels/{hotel}")
-    check_voiding(token, hotel, *((1, 300_000) if ROOMS == 10_000 else (100, 2000)))
+    check_voiding(token, hotel)
     check_holidays(token, hotel)
-    if ROOMS == 10_000:
-        check_scattered_holidays(token, hotel)
-    check_opposite_copies(token)
-
-    # The largest has a holiday on every date that's allowed.
-    check_large_copy(token, *((401_767, 10_000) if ROOMS == 10_000 else (5000, 500)))
+    check_scattered_holidays(token, hotel)
+    check_no_deadlock()

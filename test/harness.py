@@ -62,3 +62,8 @@ def run_sql(statements):
     """Returns what they select, with a line for each row."""
     psql = ["psql", "-qAt", "-v", "ON_ERROR_STOP=1", os.environ["DATABASE_URL"]]
     return subprocess.run(psql, check=True, text=True, input=statements, stdout=subprocess.PIPE).stdout
+
+
+def check_no_deadlock():
+    """A deadlock would only delay a request, so this asks the database whether there was one."""
+    assert int(run_sql("select deadlocks from pg_stat_database where datname = current_database()")) == 0

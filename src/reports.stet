@@ -166,10 +166,9 @@ data PaceQuery is http.Query {
   weeks_back: WeeksBack = 52,
 }
 
-// What a pace report is worked out from. `today` is the hotel's own date.
+// What a pace report is worked out from.
 data Source {
   hotel: Hotel,
-  today: Day,
   as_of: Day,
   ahead: Span,
   weeks_back: WeeksBack,
@@ -177,24 +176,23 @@ data Source {
   records: List<Records>,
 } where as_of <= ahead.first
 
-// `reached` is the day that counts as today, if that isn't to be the hotel's own.
-fn read_source(manager: Manager, edit tx: Tx, query: PaceQuery, reached: Day?) -> Source {
-  // It's for the days that were asked for.
+fn read_source(
+  manager: Manager,
+  edit tx: Tx,
+  hotel: Hotel,
+  query: PaceQuery,
+  today: Day,
+) -> Source {
+  // It's for that hotel, and the days that were asked for.
   claim if succeeds {
-    result.as_of == (query.as_of?.day_number() else ((reached else result.today) - 1))
+    result.hotel == hotel
+      and result.as_of == (query.as_of?.day_number() else (today - 1))
       and result.ahead.first
         == (query.from?.day_number() else (result.as_of + Int(query.as_of is none)))
       and result.ahead.last - result.ahead.first + 1 == query.nights
       and result.weeks_back == query.weeks_back
   }
 
-  claim if succeeds {
-    any hotels.today(hotel) returned today { hotel == result.hotel and today == result.today }
-  }
-
-  hotel = hotels.find(manager.member, edit tx)
-  own_date = hotels.today(hotel)
-  today = reached else own_date
   as_of: Day = query.as_of?.day_number() else (today - 1)
   if as_of > today { fail calendar.bad_date("as_of", "can't be in the future") }
 
@@ -207,7 +205,7 @@ fn read_source(manager: Manager, edit tx: Tx, query: PaceQuery, reached: Day?) -
   almanac = holidays.load(manager, edit tx)
   spans = loading.spans_needed(outline_of(hotel, as_of, almanac), ahead, query.weeks_back)
   records = load(manager, edit tx, spans)
-  Source { hotel, today: own_date, as_of, ahead, weeks_back: query.weeks_back, almanac, records }
+  Source { hotel, as_of, ahead, weeks_back: query.weeks_back, almanac, records }
 }
 
 data Overview is Json {
@@ -274,7 +272,11 @@ fn Source.report(self) -> Report {
 
 fn show_pace(manager: Manager, request: http.Request, query: PaceQuery) -> Report {
   claim if succeeds {
-    any read_source(_, _, asked, _) returned found { asked == query and result.is_right(found) }
+    any read_source(_, _, _, asked, day) returned found {
+      asked == query
+        and result.is_right(found)
+        and any hotels.today(hotel) returned today { hotel == found.hotel and today == day }
+    }
   }
 
   // Part of a day is never set against whole ones, unless the caller asks for that.
@@ -283,7 +285,11 @@ fn show_pace(manager: Manager, request: http.Request, query: PaceQuery) -> Repor
   }
 
   queries.take_only(request, queries.names<PaceQuery>)
-  source = db.snapshot(tx => read_source(manager, edit tx, query, none))
+  source = db.snapshot(tx => {
+    hotel = hotels.find(manager.member, edit tx)
+    read_source(manager, edit tx, hotel, query, hotels.today(hotel))
+  })
+
   report = request.compute(() => source.report())
   prove report.is_right(source)
   report
@@ -301,45 +307,9 @@ fn Source.for_comparison(self, request: http.Request) -> Overview {
   request.compute(() => @overview(@outlook()))
 }
 
-// Returns none if the user no longer owns the hotel.
-fn read_if_owned(
-  user: SignedIn<Text>,
-  edit tx: Tx,
-  hotel: Hotel,
-  query: PaceQuery,
-  reached: Day,
-) -> Source? {
-  _ = try tx.find<Hotel>(access.owned_hotels(user), hotel.id)
-  read_source(access.manager_at(user, hotel.id, edit tx), edit tx, query, reached)
-}
-
-// Summarizes each hotel that the caller owns, over the same nights. One is loaded at a time, so a
-// page needs no more memory than its largest hotel.
-fn compare(
-  user: SignedIn<Text>,
-  request: http.Request,
-  query: PaceQuery,
-  paging: HotelPaging,
-) -> Page<Overview> {
-  claim if succeeds {
-    every item in result.items {
-      any read_source(_, _, asked, _) returned found { asked == query and item.is_right(found) }
-    }
-  }
-
-  claim if succeeds {
-    every item in result.items {
-      every other in result.items { item.as_of.day_number() == other.as_of.day_number() }
-    }
-  }
-
-  claim if succeeds and query.as_of is none {
-    every item in result.items {
-      any hotels.today(hotel) returned today { item.is_before(today, hotel) }
-    }
-  }
-
-  queries.take_only(request, queries.names<PaceQuery> + queries.names<HotelPaging>)
+// Returns a page of the user's hotels, and the latest date that all of their hotels have reached,
+// which is none if they own none. That's the comparison's today, on every page.
+fn list_owned(user: SignedIn<Text>, paging: HotelPaging) -> (Page<Hotel>, Day?) {
   (page, time_zones) = db.snapshot(tx => {
     mine = access.owned_hotels(user)
     (
@@ -348,46 +318,99 @@ fn compare(
     )
   })
 
-  // Hotels may be on different dates, so go by the latest one that they've all reached.
-  var reached = time_zones.map(name => hotels.today_in(name)).min()
-    else return Page { items: [], next: none }
+  (page, time_zones.map(name => hotels.today_in(name)).min())
+}
 
-  spec var as_of: Int = query.as_of?.day_number() else (reached - 1)
-  var items = List<Overview>(), done = 0
-  while done < page.items.size {
-    invariant every item in items {
-      any read_source(_, _, asked, _) returned found { asked == query and item.is_right(found) }
-    }
+// Since a hotel was listed, the user may have lost it, or its time zone may have moved it back to
+// an earlier date.
+type Reading = ready(Source) | lost | moved_back_to(Day)
 
-    invariant as_of == (query.as_of?.day_number() else (reached - 1))
+fn read_listed(
+  user: SignedIn<Text>,
+  edit tx: Tx,
+  listed: Hotel,
+  query: PaceQuery,
+  shared_today: Day,
+) -> Reading {
+  if tx.find<Hotel>(access.owned_hotels(user), listed.id) is none { return :lost }
+
+  manager = access.manager_at(user, listed.id, edit tx)
+  hotel = hotels.find(manager.member, edit tx)
+  today = hotels.today(hotel)
+  if query.as_of is none and today < shared_today { return :moved_back_to(today) }
+
+  :ready(read_source(manager, edit tx, hotel, query, shared_today))
+}
+
+// Whether each is right for what was read of its hotel.
+spec fn are_right(items: [Overview], query: PaceQuery) -> Bool {
+  every item in items {
+    any read_source(_, _, _, asked, _) returned found { asked == query and item.is_right(found) }
+  }
+}
+
+spec fn share_a_day(items: [Overview]) -> Bool {
+  every item in items {
+    every other in items { item.as_of.day_number() == other.as_of.day_number() }
+  }
+}
+
+// Whether each is as of a day that had ended at its hotel.
+spec fn have_whole_days(items: [Overview]) -> Bool {
+  every item in items {
+    any hotels.today(hotel) returned today { item.is_before(today, hotel) }
+  }
+}
+
+// One hotel is loaded at a time, so a page needs no more memory than its largest.
+fn summarize(
+  user: SignedIn<Text>,
+  request: http.Request,
+  page: [Hotel],
+  query: PaceQuery,
+  shared_today: Day,
+) -> List<Overview> {
+  claim if succeeds { are_right(result, query) and share_a_day(result) }
+  claim if succeeds and query.as_of is none { have_whole_days(result) }
+
+  spec as_of = query.as_of?.day_number() else (shared_today - 1)
+  var items = List<Overview>()
+  for listed in page {
+    invariant are_right(items, query)
     invariant every item in items { item.as_of.day_number() == as_of }
-    invariant if query.as_of is none {
-      every item in items {
-        any hotels.today(hotel) returned today { item.is_before(today, hotel) }
+    invariant if query.as_of is none { have_whole_days(items) }
+
+    match db.snapshot(tx => read_listed(user, edit tx, listed, query, shared_today)) {
+      :ready(source) => {
+        // Without these, the invariants need a long search.
+        prove any read_source(_, _, _, asked, _) returned found {
+          asked == query and identical(found, source)
+        }
+
+        prove source.as_of == as_of
+        items.push(source.for_comparison(request))
       }
+      :lost => {}
+      // Yesterday hasn't ended there, so start the page again.
+      // allow(may-not-terminate): each start has an earlier date, and time zones span only three.
+      :moved_back_to(today) => return summarize(user, request, page, query, today)
     }
-
-    listed = page.items[done]
-    done += 1
-    if_owned = db.snapshot(tx => read_if_owned(user, edit tx, listed, query, reached))
-    source = if_owned else continue
-    prove any read_source(_, _, asked, _) returned found {
-      asked == query and identical(found, source)
-    }
-
-    // If it has moved west meanwhile, so that yesterday hasn't ended there, start the page again.
-    if query.as_of is none and source.today < reached {
-      reached = source.today
-      spec as_of = reached - 1
-      items.clear()
-      done = 0
-      continue
-    }
-
-    prove source.as_of == as_of
-    overview = source.for_comparison(request)
-    items.push(overview)
   }
 
-  Page { items, next: page.next }
+  items
+}
+
+// Summarizes each hotel that the caller owns, over the same nights.
+fn compare(
+  user: SignedIn<Text>,
+  request: http.Request,
+  query: PaceQuery,
+  paging: HotelPaging,
+) -> Page<Overview> {
+  claim if succeeds { are_right(result.items, query) and share_a_day(result.items) }
+  claim if succeeds and query.as_of is none { have_whole_days(result.items) }
+
+  queries.take_only(request, queries.names<PaceQuery> + queries.names<HotelPaging>)
+  (page, some(shared_today)) = list_owned(user, paging) else return Page { items: [], next: none }
+  Page { items: summarize(user, request, page.items, query, shared_today), next: page.next }
 }

@@ -14,10 +14,10 @@ pub fn add_routes(edit router: http.Router<Text>) {
   })
 }
 
-data Source is Json { from: Text }
+data CopyRequest is Json { from: Text }
 data Counts is Json { holidays_added: Int, holidays_skipped: Int, members_added: Int }
 
-fn copy_hotel(caller: UnlockedOwner, edit tx: Tx, body: Source) -> Counts {
+fn copy_hotel(caller: UnlockedOwner, edit tx: Tx, body: CopyRequest) -> Counts {
   if body.from == caller.hotel {
     fail error.with_field(error.bad_request("must be another hotel"), "from")
   }

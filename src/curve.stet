@@ -34,11 +34,11 @@ pub spec fn Curve.agrees_with(
   @night.day_number() == night
     and @last_year_night.day_number() == last_year
     and @as_of.day_number() == as_of
-    and ledger.matches(@latest, night, as_of, as_of, customers)
+    and ledger.gives_sales(@latest, night, as_of, as_of, customers)
     and every lead, point in @leads {
       point.lead_days == lead
-        and ledger.matches(point.this_year, night, night - lead, as_of, customers)
-        and ledger.matches(point.last_year, last_year, last_year - lead, as_of, customers)
+        and ledger.gives_sales(point.this_year, night, night - lead, as_of, customers)
+        and ledger.gives_sales(point.last_year, last_year, last_year - lead, as_of, customers)
     }
 }
 

@@ -9,7 +9,7 @@ import server/row
 import server/row_ids { Id }
 import server/verbs { Verbs }
 import ./access { Holidays, Manager, Owner }
-import ./almanac { Almanac }
+import ./almanac { Almanac, Holiday }
 import ./calendar { Date }
 import ./hotels { Paging }
 import ./outages
@@ -27,7 +27,7 @@ type Name = Text where 1 <= it.char_count() <= 100
 const max_nights = 31
 
 data Details is Json, Row { name: Name, first_night: Date, last_night: Date }
-data Holiday is Json, Row { id: Id<Holidays>, details: format.Flat<Details> }
+data HolidayRow is Json, Row { id: Id<Holidays>, details: format.Flat<Details> }
 
 // `own_id` is that of the holiday that's being corrected. The database would refuse an overlap too,
 // but not with this code.
@@ -46,9 +46,9 @@ fn Details.check_nights(self, manager: Manager, edit tx: Tx, own_id: Int?) {
   }
 }
 
-fn add_holiday(manager: Manager, edit tx: Tx, new: Details) -> Created<Holiday> {
+fn add_holiday(manager: Manager, edit tx: Tx, new: Details) -> Created<HolidayRow> {
   new.check_nights(manager, edit tx, none)
-  Created(row.required(tx.execute_one<Holiday>("""
+  Created(row.required(tx.execute_one<HolidayRow>("""
     insert into {manager.holidays()} (name, first_night, last_night)
     values ({new.name}, {new.first_night}, {new.last_night})
     returning *
@@ -60,17 +60,22 @@ fn list_holidays(
   edit tx: Tx,
   request: http.Request,
   paging: Paging,
-) -> Page<Holiday> {
+) -> Page<HolidayRow> {
   queries.take_only(request, queries.names<Paging>)
-  tx.page<Holiday>(manager.holidays(), "first_night desc", paging.page())
+  tx.page<HolidayRow>(manager.holidays(), "first_night desc", paging.page())
 }
 
-fn correct_holiday(manager: Manager, edit tx: Tx, id: Int, patch: http.Patch<Details>) -> Holiday {
-  before = error.found(tx.find<Holiday>(manager.holidays(), id))
+fn correct_holiday(
+  manager: Manager,
+  edit tx: Tx,
+  id: Int,
+  patch: http.Patch<Details>,
+) -> HolidayRow {
+  before = error.found(tx.find<HolidayRow>(manager.holidays(), id))
   details = patch.applied_to(before.details.value)
   details.check_nights(manager, edit tx, id)
 
-  after = Holiday { id: before.id, details: format.Flat(details) }
+  after = HolidayRow { id: before.id, details: format.Flat(details) }
   tx.save(manager.holidays(), before, after)
   after
 }
@@ -102,7 +107,7 @@ pub fn load(manager: Manager, edit tx: Tx) -> Almanac {
   // allow(slow-guard): the order is checked once for each report.
   Almanac {
     holidays: rows.map(row => {
-      almanac.Holiday(row.name, row.first_night.day_number(), row.last_night.day_number())
+      Holiday(row.name, row.first_night.day_number(), row.last_night.day_number())
     }),
     outages: outages.on_holidays(manager, edit tx),
   }

@@ -50,7 +50,7 @@ pub spec fn Ledger.knows(self, night: Int, on: Int) -> Bool {
 }
 
 // A figure is shown just if it's known, and its day isn't after the report's `as_of`.
-pub spec fn Ledger.matches(
+pub spec fn Ledger.gives_sales(
   self,
   view: SalesView?,
   night: Int,

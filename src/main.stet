@@ -1,5 +1,5 @@
 // A reporting service that compares a hotel's bookings for each night with those at the same lead
-// time last year. Any number of copies can share the database. NOTES.md lists the rules that must
+// time last year. Any number of servers can share the database. NOTES.md lists the rules that must
 // always hold, and README.md says what checks each of them.
 
 import cores
@@ -7,7 +7,7 @@ import keys
 import settings
 import system
 import server/config
-import server/db { Db, Tx }
+import server/db { Db }
 import server/http
 import server/owned
 import ./access
@@ -66,13 +66,13 @@ pub fn serve(has_reports: Bool) {
   // Check the settings first, since a migration can't be undone.
   http_config.validate(host)
 
-  // Admitting a caller locks their hotel, so its writes take turns, across all copies of the
-  // server. What a handler has checked is therefore still true when it commits.
+  // Admitting a caller locks their hotel, so its writes take turns, whichever server they reach.
+  // What a handler has checked is therefore still true when it commits.
   var opened = db.open_from_settings(db.all_read_committed())
   opened.migrate<database.Migrations>()
 
   // Up to four cores serve requests. They share what's created above, and the database's
-  // connections. Each has its own copy of anything that's created inside this call.
+  // connections. Anything that's created inside this call belongs to one core.
   cores.each(config.core_count(port), _ => {
     with Db = opened {
       http.serve(

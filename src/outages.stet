@@ -13,7 +13,7 @@ import ./access { Manager, Member, Outages }
 import ./books { Span }
 import ./calendar { Date, date_of }
 import ./hotels { Paging, RoomCount }
-import ./nights
+import ./nights { Outage }
 import ./queries
 
 pub fn add_routes(edit router: http.Router<Text>) {
@@ -33,7 +33,7 @@ data Details is Json, Row {
   reason: Reason = "",
 }
 
-data Outage is Json, Row { id: Id<Outages>, details: format.Flat<Details> }
+data OutageRow is Json, Row { id: Id<Outages>, details: format.Flat<Details> }
 
 fn Details.check_dates(self) {
   if @back_on <= @first_night {
@@ -41,9 +41,9 @@ fn Details.check_dates(self) {
   }
 }
 
-fn add_outage(member: Member, edit tx: Tx, new: Details) -> Created<Outage> {
+fn add_outage(member: Member, edit tx: Tx, new: Details) -> Created<OutageRow> {
   new.check_dates()
-  Created(row.required(tx.execute_one<Outage>("""
+  Created(row.required(tx.execute_one<OutageRow>("""
     insert into {member.outages()} (first_night, back_on, rooms, reason)
     values ({new.first_night}, {new.back_on}, {new.rooms}, {new.reason})
     returning *
@@ -55,17 +55,17 @@ fn list_outages(
   edit tx: Tx,
   request: http.Request,
   paging: Paging,
-) -> Page<Outage> {
+) -> Page<OutageRow> {
   queries.take_only(request, queries.names<Paging>)
-  tx.page<Outage>(member.outages(), "back_on desc, id desc", paging.page())
+  tx.page<OutageRow>(member.outages(), "back_on desc, id desc", paging.page())
 }
 
-fn correct_outage(member: Member, edit tx: Tx, id: Int, patch: http.Patch<Details>) -> Outage {
-  before = error.found(tx.find<Outage>(member.outages(), id))
+fn correct_outage(member: Member, edit tx: Tx, id: Int, patch: http.Patch<Details>) -> OutageRow {
+  before = error.found(tx.find<OutageRow>(member.outages(), id))
   details = patch.applied_to(before.details.value)
   details.check_dates()
 
-  after = Outage { id: before.id, details: format.Flat(details) }
+  after = OutageRow { id: before.id, details: format.Flat(details) }
   tx.save(member.outages(), before, after)
   after
 }
@@ -75,7 +75,7 @@ fn remove_outage(member: Member, edit tx: Tx, id: Int) {
 }
 
 // Returns the outages that have a night in the span.
-pub fn during(member: Member, edit tx: Tx, span: Span) -> List<nights.Outage> {
+pub fn during(member: Member, edit tx: Tx, span: Span) -> List<Outage> {
   rows = tx.all<Details>("""
     select * from {member.outages()}
     where back_on > {date_of(span.first)} and first_night <= {date_of(span.last)}
@@ -85,7 +85,7 @@ pub fn during(member: Member, edit tx: Tx, span: Span) -> List<nights.Outage> {
 }
 
 // Returns the outages that have a night in one of the hotel's holidays.
-pub fn on_holidays(manager: Manager, edit tx: Tx) -> List<nights.Outage> {
+pub fn on_holidays(manager: Manager, edit tx: Tx) -> List<Outage> {
   rows = tx.all<Details>("""
     select * from {manager.member.outages()}
     where exists (
@@ -96,10 +96,6 @@ pub fn on_holidays(manager: Manager, edit tx: Tx) -> List<nights.Outage> {
   rows.map(row => row.in_days())
 }
 
-fn Details.in_days(self) -> nights.Outage {
-  nights.Outage {
-    first_night: @first_night.day_number(),
-    back_on: @back_on.day_number(),
-    rooms: @rooms,
-  }
+fn Details.in_days(self) -> Outage {
+  Outage { first_night: @first_night.day_number(), back_on: @back_on.day_number(), rooms: @rooms }
 }

@@ -15,8 +15,14 @@ pub spec fn questions(ahead: Span, as_of: Day, weeks_back: WeeksBack) -> [Questi
 
 spec fn Figures.agree_with(self, ledger: Ledger, asked: Question, customers: Customers) -> Bool {
   back = ledger.days_back(asked)
-  ledger.matches(@now.value.unless_blank(), asked.night, asked.as_of, asked.as_of, customers)
-    and ledger.matches(@last_year, asked.night - back, asked.as_of - back, asked.as_of, customers)
+  ledger.gives_sales(@now.value.unless_blank(), asked.night, asked.as_of, asked.as_of, customers)
+    and ledger.gives_sales(
+      @last_year,
+      asked.night - back,
+      asked.as_of - back,
+      asked.as_of,
+      customers,
+    )
     and pace.is_verdict(@usual_rooms_sold, @pace, ledger, asked, customers)
 }
 

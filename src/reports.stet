@@ -167,7 +167,7 @@ data PaceQuery is http.Query {
 }
 
 // What a pace report is worked out from.
-data Source {
+data Inputs {
   hotel: Hotel,
   as_of: Day,
   ahead: Span,
@@ -176,13 +176,13 @@ data Source {
   records: List<Records>,
 } where as_of <= ahead.first
 
-fn read_source(
+fn read_inputs(
   manager: Manager,
   edit tx: Tx,
   hotel: Hotel,
   query: PaceQuery,
   today: Day,
-) -> Source {
+) -> Inputs {
   // It's for that hotel, and the days that were asked for.
   claim if succeeds {
     result.hotel == hotel
@@ -205,7 +205,7 @@ fn read_source(
   almanac = holidays.load(manager, edit tx)
   spans = loading.spans_needed(outline_of(hotel, as_of, almanac), ahead, query.weeks_back)
   records = load(manager, edit tx, spans)
-  Source { hotel, as_of, ahead, weeks_back: query.weeks_back, almanac, records }
+  Inputs { hotel, as_of, ahead, weeks_back: query.weeks_back, almanac, records }
 }
 
 data Overview is Json {
@@ -218,16 +218,16 @@ data Overview is Json {
 
 data Report is Json { overview: format.Flat<Overview>, nights: List<NightView> }
 
-// Whether every figure is what the hotel's ledger gives, if the source has that ledger's rows.
-spec fn Overview.is_right(self, source: Source) -> Bool {
+// Whether every figure is what the hotel's ledger gives, if the inputs have that ledger's rows.
+spec fn Overview.is_right(self, inputs: Inputs) -> Bool {
   opaque
-  nights = questions(source.ahead, source.as_of, source.weeks_back)
-  @hotel == source.hotel
-    and @as_of.day_number() == source.as_of
-    and @from.day_number() == source.ahead.first
-    and @to.day_number() == source.ahead.last
+  nights = questions(inputs.ahead, inputs.as_of, inputs.weeks_back)
+  @hotel == inputs.hotel
+    and @as_of.day_number() == inputs.as_of
+    and @from.day_number() == inputs.ahead.first
+    and @to.day_number() == inputs.ahead.last
     and every ledger: Ledger {
-      if are_rows_of(ledger, source.hotel, source.almanac, source.records) {
+      if are_rows_of(ledger, inputs.hotel, inputs.almanac, inputs.records) {
         @summary.agrees_with(ledger, nights)
       }
     }
@@ -238,22 +238,22 @@ spec fn Overview.is_before(self, day: Day, hotel: Hotel) -> Bool {
   @hotel == hotel and @as_of.day_number() < day
 }
 
-spec fn Report.is_right(self, source: Source) -> Bool {
+spec fn Report.is_right(self, inputs: Inputs) -> Bool {
   opaque
-  nights = questions(source.ahead, source.as_of, source.weeks_back)
-  @overview.value.is_right(source) and every ledger: Ledger {
-    if are_rows_of(ledger, source.hotel, source.almanac, source.records) {
+  nights = questions(inputs.ahead, inputs.as_of, inputs.weeks_back)
+  @overview.value.is_right(inputs) and every ledger: Ledger {
+    if are_rows_of(ledger, inputs.hotel, inputs.almanac, inputs.records) {
       @nights.size == nights.size
         and every i, asked in nights { @nights[i].agrees_with(ledger, asked) }
     }
   }
 }
 
-fn Source.outlook(self) -> Outlook {
+fn Inputs.outlook(self) -> Outlook {
   Outlook(open_books(@hotel, @as_of, @almanac, @records), @ahead, @weeks_back)
 }
 
-fn Source.overview(self, outlook: Outlook) -> Overview {
+fn Inputs.overview(self, outlook: Outlook) -> Overview {
   Overview {
     hotel: @hotel,
     as_of: date_of(@as_of),
@@ -263,7 +263,7 @@ fn Source.overview(self, outlook: Outlook) -> Overview {
   }
 }
 
-fn Source.report(self) -> Report {
+fn Inputs.report(self) -> Report {
   claim result.is_right(self)
 
   outlook = @outlook()
@@ -272,7 +272,7 @@ fn Source.report(self) -> Report {
 
 fn show_pace(manager: Manager, request: http.Request, query: PaceQuery) -> Report {
   claim if succeeds {
-    any read_source(_, _, _, asked, day) returned found {
+    any read_inputs(_, _, _, asked, day) returned found {
       asked == query
         and result.is_right(found)
         and any hotels.today(hotel) returned today { hotel == found.hotel and today == day }
@@ -285,13 +285,13 @@ fn show_pace(manager: Manager, request: http.Request, query: PaceQuery) -> Repor
   }
 
   queries.take_only(request, queries.names<PaceQuery>)
-  source = db.snapshot(tx => {
+  inputs = db.snapshot(tx => {
     hotel = hotels.find(manager.member, edit tx)
-    read_source(manager, edit tx, hotel, query, hotels.today(hotel))
+    read_inputs(manager, edit tx, hotel, query, hotels.today(hotel))
   })
 
-  report = request.compute(() => source.report())
-  prove report.is_right(source)
+  report = request.compute(() => inputs.report())
+  prove report.is_right(inputs)
   report
 }
 
@@ -299,7 +299,7 @@ fn show_pace(manager: Manager, request: http.Request, query: PaceQuery) -> Repor
 
 type HotelPaging = owned.Wanted<20>
 
-fn Source.for_comparison(self, request: http.Request) -> Overview {
+fn Inputs.for_comparison(self, request: http.Request) -> Overview {
   claim if succeeds {
     result.is_right(self) and result.hotel == @hotel and result.as_of.day_number() == @as_of
   }
@@ -323,7 +323,7 @@ fn list_owned(user: SignedIn<Text>, paging: HotelPaging) -> (Page<Hotel>, Day?) 
 
 // Since a hotel was listed, the user may have lost it, or its time zone may have moved it back to
 // an earlier date.
-type Reading = ready(Source) | lost | moved_back_to(Day)
+type Reading = ready(Inputs) | lost | moved_back_to(Day)
 
 fn read_listed(
   user: SignedIn<Text>,
@@ -339,13 +339,13 @@ fn read_listed(
   today = hotels.today(hotel)
   if query.as_of is none and today < shared_today { return :moved_back_to(today) }
 
-  :ready(read_source(manager, edit tx, hotel, query, shared_today))
+  :ready(read_inputs(manager, edit tx, hotel, query, shared_today))
 }
 
 // Whether each is right for what was read of its hotel.
 spec fn are_right(items: [Overview], query: PaceQuery) -> Bool {
   every item in items {
-    any read_source(_, _, _, asked, _) returned found { asked == query and item.is_right(found) }
+    any read_inputs(_, _, _, asked, _) returned found { asked == query and item.is_right(found) }
   }
 }
 
@@ -381,14 +381,14 @@ fn summarize(
     invariant if query.as_of is none { have_whole_days(items) }
 
     match db.snapshot(tx => read_listed(user, edit tx, listed, query, shared_today)) {
-      :ready(source) => {
+      :ready(inputs) => {
         // Without these, the invariants need a long search.
-        prove any read_source(_, _, _, asked, _) returned found {
-          asked == query and identical(found, source)
+        prove any read_inputs(_, _, _, asked, _) returned found {
+          asked == query and identical(found, inputs)
         }
 
-        prove source.as_of == as_of
-        items.push(source.for_comparison(request))
+        prove inputs.as_of == as_of
+        items.push(inputs.for_comparison(request))
       }
       :lost => {}
       // Yesterday hasn't ended there, so start the page again.

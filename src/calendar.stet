@@ -1,5 +1,4 @@
 // Dates as clients send them, and as the rules count them.
-import error
 import time
 
 // The range catches a mistyped year, and leaves room to count days in both directions.
@@ -10,7 +9,3 @@ pub type Date = time.Date where 1900 <= it.year <= 2999
 pub type Day = time.DayNumber
 
 pub fn date_of(day: Day) -> time.Date { time.Date.from_day_number(day) }
-
-pub fn bad_date(field: Str, reason: error.Sentence) -> error.Error {
-  error.with_field(error.bad_request(reason), field)
-}

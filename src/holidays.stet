@@ -11,6 +11,7 @@ import server/verbs { Verbs }
 import ./access { Holidays, Manager, Owner }
 import ./almanac { Almanac, Holiday }
 import ./calendar { Date }
+import ./fields { Name, bad_field }
 import ./hotels { Paging }
 import ./outages
 import ./queries
@@ -22,8 +23,6 @@ pub fn add_routes(edit router: http.Router<Text>) {
   router.change("DELETE /hotels/:hotel/holidays/:id", remove_holiday)
 }
 
-type Name = Text where 1 <= it.char_count() <= 100
-
 const max_nights = 31
 
 data Details is Json, Row { name: Name, first_night: Date, last_night: Date }
@@ -34,7 +33,7 @@ data HolidayRow is Json, Row { id: Id<Holidays>, details: format.Flat<Details> }
 fn Details.check_nights(self, manager: Manager, edit tx: Tx, own_id: Int?) {
   nights = @last_night.day_number() - @first_night.day_number() + 1
   if not 1 <= nights <= max_nights {
-    fail calendar.bad_date("last_night", "must be first_night, or up to 30 days after it")
+    fail bad_field("last_night", "must be first_night, or up to 30 days after it")
   }
 
   overlapping = tx.all<Int>("""

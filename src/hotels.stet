@@ -12,6 +12,7 @@ import server/row_ids { Id }
 import server/verbs { Verbs }
 import ./access { Hotels, Member, OfferedHotel, Owner, Role }
 import ./calendar { Date, Day }
+import ./fields { Name }
 import ./queries
 
 pub fn add_routes(edit router: http.Router<Text>) {
@@ -37,8 +38,6 @@ pub type Paging = owned.Wanted<100>
 // ## Hotels
 
 pub type RoomCount = Int where 1 <= it <= 10_000
-
-type Name = Text where 1 <= it.char_count() <= 100
 
 type Currency = Text
   where it.size == 3 and it.bytes.all(byte => byte is 'A'..='Z'), "must be a code such as EUR"

@@ -12,6 +12,7 @@ import server/verbs { Verbs }
 import ./access { Manager, Member, Outages }
 import ./books { Span }
 import ./calendar { Date, date_of }
+import ./fields { bad_field }
 import ./hotels { Paging, RoomCount }
 import ./nights { Outage }
 import ./queries
@@ -36,9 +37,7 @@ data Details is Json, Row {
 data OutageRow is Json, Row { id: Id<Outages>, details: format.Flat<Details> }
 
 fn Details.check_dates(self) {
-  if @back_on <= @first_night {
-    fail calendar.bad_date("back_on", "must be after first_night")
-  }
+  if @back_on <= @first_night { fail bad_field("back_on", "must be after first_night") }
 }
 
 fn add_outage(member: Member, edit tx: Tx, new: Details) -> Created<OutageRow> {

@@ -12,6 +12,7 @@ import ./almanac { Almanac }
 import ./books { Books, Records, Span }
 import ./calendar { Date, Day, date_of }
 import ./curve { Curve }
+import ./fields { bad_field }
 import ./history { CustomerType }
 import ./holidays
 import ./hotels { Hotel }
@@ -194,11 +195,11 @@ fn read_inputs(
   }
 
   as_of: Day = query.as_of?.day_number() else (today - 1)
-  if as_of > today { fail calendar.bad_date("as_of", "can't be in the future") }
+  if as_of > today { fail bad_field("as_of", "can't be in the future") }
 
   first = (query.from else query.as_of)?.day_number() else today
   if first < as_of {
-    fail calendar.bad_date("from", "can't be before as_of, which is yesterday unless it's given")
+    fail bad_field("from", "can't be before as_of, which is yesterday unless it's given")
   }
 
   ahead = Span { first, last: first + query.nights - 1 }

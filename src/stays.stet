@@ -9,6 +9,7 @@ import server/row_ids { Id }
 import server/verbs { Verbs }
 import ./access { Manager, Member, Stays }
 import ./calendar { Date, Day, date_of }
+import ./fields { bad_field }
 import ./history { CustomerType, History, Rate, Refusal, Terms, Version }
 import ./hotels { Paging }
 import ./queries
@@ -125,14 +126,12 @@ fn list_stays(
 fn event_day(member: Member, edit tx: Tx, field: Str, given: Date?) -> Day {
   today = hotels.today(hotels.find(member, edit tx))
   day = given?.day_number() else today
-  if day > today { fail calendar.bad_date(field, "can't be in the future") }
+  if day > today { fail bad_field(field, "can't be in the future") }
   day
 }
 
 fn new_terms(check_in: Day, check_out: Day, customer_type: CustomerType, rate: Rate) -> Terms {
-  if check_out <= check_in {
-    fail calendar.bad_date("check_out", "must be after check_in")
-  }
+  if check_out <= check_in { fail bad_field("check_out", "must be after check_in") }
 
   Terms { check_in, check_out, customer_type, rate }
 }
@@ -154,7 +153,7 @@ fn book(member: Member, edit tx: Tx, new: NewStay) -> Created<StayView> {
   // Otherwise old stays that were entered without their dates would all pass for late bookings. A
   // guest who walks in after midnight does book on the day that they leave.
   if day > terms.check_out {
-    fail calendar.bad_date("booked_on", "must be given for a past stay, and not after check_out")
+    fail bad_field("booked_on", "must be given for a past stay, and not after check_out")
   }
 
   stay_rows.plan_for_any_hotel(edit tx)

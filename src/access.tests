@@ -1,5 +1,6 @@
 import keys
 import server/access_test { Customer }
+import server/db
 import server/request_search
 import server/scenarios { Reply }
 import server/test_db
@@ -98,8 +99,13 @@ fn do_business(inn: Inn) -> Reply {
   scenes.take_out(inn, 1, "2027-03-01", "2027-03-02")
 }
 
+// The test below calls every route thousands of times, and the reports are too slow for that.
 fn serve_records() -> u8 {
-  main.serve(has_reports: false) catch _ { return 1 }
+  server = main.Server.open() catch _ { return 1 }
+  with db.Db = server.database {
+    server.serve(main.add_record_routes) catch _ { return 1 }
+  }
+
   0
 }
 

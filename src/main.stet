@@ -4,6 +4,7 @@
 
 import cores
 import keys
+import net
 import settings
 import system
 import server/config
@@ -36,23 +37,28 @@ claim before stay_rows.versions_during(_, _, _) inside http.run_route {
   queries.take_only(_, _) returned _
 }
 
-fn add_routes(edit router: http.Router<Text>, has_reports: Bool) {
+// Every route but the reports.
+pub fn add_record_routes(edit router: http.Router<Text>) {
   accounts.add_routes(edit router)
   hotels.add_routes(edit router)
   stays.add_routes(edit router)
   outages.add_routes(edit router)
   holidays.add_routes(edit router)
   copies.add_routes(edit router)
-  if has_reports { reports.add_routes(edit router) }
   router.health("/healthz", () => true)
 }
 
-fn main() { serve(has_reports: true) }
+pub type Server {
+  host: net.Host,
+  port: net.Port,
+  admin_token: keys.Key,
+  http_config: http.Config,
+  pub readonly database: db.Database,
+}
 
-// HOSTS lists the names that the server answers to, and DATABASE_URL names the database. A test
-// that calls every route thousands of times leaves the reports out, since they're too slow for
-// that.
-pub fn serve(has_reports: Bool) {
+// Reads the settings, and brings the database up to date. HOSTS lists the names that the server
+// answers to, and DATABASE_URL names the database.
+pub fn Server.open() -> Server {
   system.private_file_modes()  // so that this machine's other users can't read what it saves
   host = settings.host("HOST") else "127.0.0.1"
   port = settings.port("PORT") else 8080
@@ -70,19 +76,31 @@ pub fn serve(has_reports: Bool) {
   // What a handler has checked is therefore still true when it commits.
   var opened = db.open_from_settings(db.all_read_committed())
   opened.migrate<database.Migrations>()
+  Server { host, port, admin_token, http_config, database: opened }
+}
 
-  // Up to four cores serve requests. They share what's created above, and the database's
-  // connections. Anything that's created inside this call belongs to one core.
-  cores.each(config.core_count(port), _ => {
-    with Db = opened {
-      http.serve(
-        host,
-        port,
-        http_config,
-        request => access.sign_in(request, admin_token),
-        http.json_errors,
-        router => add_routes(edit router, has_reports),
-      )
+pub fn Server.serve(self, add_routes: fn(edit http.Router<Text>)) {
+  http.serve(
+    @host,
+    @port,
+    @http_config,
+    request => access.sign_in(request, @admin_token),
+    http.json_errors,
+    add_routes,
+  )
+}
+
+fn main() {
+  server = Server.open()
+
+  // Up to four cores serve requests. They share `server`, and the database's connections. Anything
+  // that's created inside this call belongs to one core.
+  cores.each(config.core_count(server.port), _ => {
+    with Db = server.database {
+      server.serve(router => {
+        add_record_routes(edit router)
+        reports.add_routes(edit router)
+      })
     }
   })
 }

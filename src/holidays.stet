@@ -23,7 +23,9 @@ pub fn add_routes(edit router: http.Router<Text>) {
   router.change("DELETE /hotels/:hotel/holidays/:id", remove_holiday)
 }
 
-const max_nights = 31
+// From a holiday's first night to its last, so it has up to 31 nights. The database has this limit
+// too, so it takes a migration to raise it.
+const max_days_after = 30
 
 data Details is Json, Row { name: Name, first_night: Date, last_night: Date }
 data HolidayRow is Json, Row { id: Id<Holidays>, details: format.Flat<Details> }
@@ -31,9 +33,9 @@ data HolidayRow is Json, Row { id: Id<Holidays>, details: format.Flat<Details> }
 // `own_id` is that of the holiday that's being corrected. The database would refuse an overlap too,
 // but not with this code.
 fn Details.check_nights(self, manager: Manager, edit tx: Tx, own_id: Int?) {
-  nights = @last_night.day_number() - @first_night.day_number() + 1
-  if not 1 <= nights <= max_nights {
-    fail bad_field("last_night", "must be first_night, or up to 30 days after it")
+  days_after = @last_night.day_number() - @first_night.day_number()
+  if not 0 <= days_after <= max_days_after {
+    fail bad_field("last_night", "must be first_night, or up to {max_days_after} days after it")
   }
 
   overlapping = tx.all<Int>("""
@@ -86,14 +88,14 @@ fn remove_holiday(manager: Manager, edit tx: Tx, id: Int) {
 // Adds the source's holidays to the target, but for those that share a night with one of its own.
 // Returns how many were added, and how many skipped.
 pub fn add_from(source: Owner, target: Owner, edit tx: Tx) -> (Int, Int) {
-  // No holiday begins over 30 days before its last night, so the index finds the few to check.
+  // The limit on a holiday's length lets the index find the few to check.
   // `offset 0` makes Postgres use it. With stale statistics, it would compare every pair.
   added = tx.execute_and_count("""
     insert into {target.holidays()} (name, first_night, last_night)
     select new.name, new.first_night, new.last_night from {source.holidays()} new
     where not exists (
       select 1 from {target.holidays()} own
-      where own.first_night between new.first_night - 30 and new.last_night
+      where own.first_night between new.first_night - {max_days_after}::int and new.last_night
         and own.last_night >= new.first_night
       offset 0)
     """)

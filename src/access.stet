@@ -14,6 +14,7 @@ import server/owned
 import server/row_ids { Id }
 import server/tables { Admits, OfTenant }
 import server/verbs
+import ./plans { row_by_row }
 
 // ## Roles at a hotel
 // A handler whose first parameter is a Member, a Manager or an Owner runs only for such a person at

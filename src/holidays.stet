@@ -14,6 +14,7 @@ import ./calendar { Date }
 import ./fields { Name, bad_field }
 import ./hotels { Paging }
 import ./outages
+import ./plans { row_by_row }
 import ./queries
 
 pub fn add_routes(edit router: http.Router<Text>) {
@@ -89,7 +90,6 @@ fn remove_holiday(manager: Manager, edit tx: Tx, id: Int) {
 // Returns how many were added, and how many skipped.
 pub fn add_from(source: Owner, target: Owner, edit tx: Tx) -> (Int, Int) {
   // The limit on a holiday's length lets the index find the few to check.
-  // `offset 0` makes Postgres use it. With stale statistics, it would compare every pair.
   added = tx.execute_and_count("""
     insert into {target.holidays()} (name, first_night, last_night)
     select new.name, new.first_night, new.last_night from {source.holidays()} new
@@ -97,7 +97,7 @@ pub fn add_from(source: Owner, target: Owner, edit tx: Tx) -> (Int, Int) {
       select 1 from {target.holidays()} own
       where own.first_night between new.first_night - {max_days_after}::int and new.last_night
         and own.last_night >= new.first_night
-      offset 0)
+      {row_by_row})
     """)
   (added, row.required(tx.one<Int>("select count(*) from {source.holidays()}")) - added)
 }

@@ -6,6 +6,7 @@ import ./access { Manager, Member }
 import ./books { Span }
 import ./calendar { date_of }
 import ./history { CustomerType, History, Rate, Terms, Version }
+import ./plans { row_by_row }
 
 data VersionRow is Row {
   stay_id: Int,
@@ -42,20 +43,12 @@ fn VersionRow.version(self) -> Version {
   Version { terms, since: @since.day_number(), until: @until.map(date => date.day_number()) }
 }
 
-// Postgres expects no rows at a hotel that's newer than its statistics. Any index that begins with
-// the hotel then seems as good as the one for a stay, so it may read all of the hotel's to find
-// one. This has it plan for an average hotel until the transaction ends, for foreign keys too.
-pub fn plan_for_any_hotel(edit tx: Tx) {
-  _ = tx.one<Text>("select set_config('plan_cache_mode', 'force_generic_plan', true)")
-}
-
 // Returns a history for each id, in the same order. Each has to be that of one of the hotel's
 // stays.
 pub fn load(member: Member, edit tx: Tx, ids: [Int]) -> List<History> {
-  // `offset 0` has Postgres look each one up. With `any`, it reads all of a hotel that seems small.
   rows = tx.all<VersionRow>("""
     select version.* from unnest({ids}::bigint[]) wanted (id),
-      lateral (select * from {member.versions()} where stay_id = wanted.id offset 0) version
+      lateral (select * from {member.versions()} where stay_id = wanted.id {row_by_row}) version
     order by number
     """)
 

@@ -12,6 +12,7 @@ import ./calendar { Date, Day, date_of }
 import ./fields { bad_field }
 import ./history { CustomerType, History, Rate, Refusal, Terms, Version }
 import ./hotels { Paging }
+import ./plans
 import ./queries
 import ./stay_rows
 
@@ -86,7 +87,7 @@ fn Stay.view(self, history: History) -> StayView {
 }
 
 fn find(member: Member, edit tx: Tx, id: Int) -> (Stay, History) {
-  stay_rows.plan_for_any_hotel(edit tx)
+  plans.for_any_hotel(edit tx)
   stay = error.found(tx.find<Stay>(member.stays(), id))
   (stay, stay_rows.load(member, edit tx, [id])[0])
 }
@@ -111,7 +112,7 @@ fn list_stays(
     stays = stays.where("reference = {reference.upper_ascii()}")
   }
 
-  stay_rows.plan_for_any_hotel(edit tx)
+  plans.for_any_hotel(edit tx)
   page = tx.page<Stay>(stays, "entered_at, id", paging.page())
   histories = stay_rows.load(member, edit tx, page.items.map(stay => stay.id.value))
   Page {
@@ -156,7 +157,7 @@ fn book(member: Member, edit tx: Tx, new: NewStay) -> Created<StayView> {
     fail bad_field("booked_on", "must be given for a past stay, and not after check_out")
   }
 
-  stay_rows.plan_for_any_hotel(edit tx)
+  plans.for_any_hotel(edit tx)
   stay = tx.execute_one<Stay>("""
     insert into {member.stays()} (reference) values ({new.reference.upper_ascii()})
     on conflict (reference) where voided_on is null do nothing returning *

@@ -99,13 +99,13 @@ data Newcomer is Row { who: Text, role: Role }
 // Gives the source's staff their roles here too, unless they have a role or an offer already, or
 // have departed. Returns how many were seated, which leaves out its owners, who only get an offer.
 pub fn Owner.hire_from(self, edit tx: Tx, source: Owner) -> Int {
-  // With stale statistics and no `offset 0`, Postgres might compare each with every departure.
   newcomers = tx.all<Newcomer>("""
     select who, role from {source.members()} staff
     where not exists (select 1 from {@members()} seated where seated.who = staff.who)
       and not exists (select 1 from {@offers()} offered where offered.who = staff.who)
       and not exists (
-        select 1 from {Departures.readable(@member.tenant)} gone where gone.who = staff.who offset 0)
+        select 1 from {Departures.readable(@member.tenant)} gone
+        where gone.who = staff.who {row_by_row})
     """)
 
   var seated = 0

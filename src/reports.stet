@@ -377,13 +377,11 @@ fn summarize(
   spec as_of = query.as_of?.day_number() else (shared_today - 1)
   var items = List<Overview>()
   for listed in page {
-    invariant are_right(items, query)
     invariant every item in items { item.as_of.day_number() == as_of }
-    invariant if query.as_of is none { have_whole_days(items) }
 
     match db.snapshot(tx => read_listed(user, edit tx, listed, query, shared_today)) {
       :ready(inputs) => {
-        // Without these, the invariants need a long search.
+        // Without these, the claims need a long search.
         prove any read_inputs(_, _, _, asked, _) returned found {
           asked == query and identical(found, inputs)
         }

@@ -1,4 +1,4 @@
-// All that a hotel has recorded, and what its figures are by the rules in NOTES.md. The claims on
+// All that a hotel has recorded, and what its figures are by README.md and NOTES.md. The claims on
 // reports are stated in these terms. None of it is built, and it calls none of the reports' code.
 import ./almanac { Holiday }
 import ./calendar { Day }

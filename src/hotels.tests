@@ -146,7 +146,7 @@ test "an acceptance and whatever ends its offer take turns" {
       else => [([200, 204], "owner"), ([404, 204], "")]
     }
 
-    seats = listed(inn.owner, "{inn.path}/members", ["account", "role"])
+    seats = listed(inn.owner, "{inn.path}/members", ["account", "role"], page_size: 2)
     role = seats.filter_map(seat => seat.strip_prefix("{cy.id} ").map(name => Text(name))).join("")
     expect orders.has((statuses, role))
     expect cy.client.get("/offers").json_at("items") == "[]"
@@ -259,9 +259,9 @@ fn Staffing.take_a_step(
 
 fn Staffing.expect_lists(self, inn: Inn, clients: Map<Int, TestClient>) {
   owner = clients[@owners()[0]]
-  expect listed(owner, "{inn.path}/members", ["account", "role"])
+  expect listed(owner, "{inn.path}/members", ["account", "role"], page_size: 2)
     == @roles.map((account, role) => "{account} {role}").sorted()
-  expect listed(owner, "{inn.path}/offers", ["account"])
+  expect listed(owner, "{inn.path}/offers", ["account"], page_size: 2)
     == @makers.map((account, _) => "{account}").sorted()
 }
 
@@ -281,7 +281,7 @@ test "whatever anyone does, an account only becomes an owner by accepting an off
       edit model = models[at]
       model.take_a_step(inn, clients, by, who, edit rng)
       model.expect_lists(inn, clients)
-      expect listed(clients[who], "/offers", ["name"])
+      expect listed(clients[who], "/offers", ["name"], page_size: 2)
         == [0, 1, 2].filter(i => models[i].makers.has(who)).map(i => "inn {i}")
     }
   })

@@ -132,16 +132,16 @@ pub fn record_holiday(inn: Inn, name: Str, first_night: Str, last_night: Str) ->
   inn.owner.post("{inn.path}/holidays", body.finish())
 }
 
-// Reads a list two at a time, and returns the fields of each item with spaces between them.
-pub fn listed(client: TestClient, path: Str, fields: [Str]) -> List<Text> {
-  var items = List<Text>(), page = client.get("{path}?limit=2")
+// Reads all of a list, and returns the fields of each item with spaces between them.
+pub fn listed(client: TestClient, path: Str, fields: [Str], page_size: Int = 100) -> List<Text> {
+  var items = List<Text>(), page = client.get("{path}?limit={page_size}")
   loop {
     for i in 0..page.int_at("items.size") {
       items.push(fields.map(field => page.text_at("items.{i}.{field}")).join(" "))
     }
 
     if not page.body.contains(`"next"`) { return items }
-    page = client.get("{path}?limit=2&after={page.text_at("next")}")
+    page = client.get("{path}?limit={page_size}&after={page.text_at("next")}")
   }
 }
 
